@@ -1,0 +1,77 @@
+// What the school's editor records. Each line of a log is one Event, in JSON.
+import format
+import json { Json }
+
+pub type LineNumber = Int where it >= 1
+pub type Count = Int where it >= 0
+
+// The stages of a run, in the order that it goes through them.
+pub type Stage = syntax | compile | runtime
+
+// `failed_in` is the stage in which a run with this outcome met an error.
+pub table Outcome | failed_in: Stage? {
+  syntax_error    | :syntax
+  compile_error   | :compile
+  runtime_error   | :runtime
+  stopped         | none  // It started, and was killed or timed out.
+  finished        | none  // It ran to its end, but didn't pass the exercise's checks.
+  passed          | none
+}
+
+// One error, as a run reported it.
+pub data Diagnostic {
+  line: LineNumber,
+  kind: Text,
+  message: Text = "",
+  calls: List<LineNumber> = [],  // The lines of the calls that led there, outermost first.
+}
+
+pub data RunResult {
+  outcome: Outcome,
+  errors: List<Diagnostic> = [],
+  skipped: List<LineNumber> = [],  // Lines with code that this run is known not to have executed.
+  checked_all: Bool = false,       // The compiler went on to the end of the file after its errors.
+}
+  where errors.is_empty() == (outcome.failed_in is none),
+    "a run lists errors if its outcome is an error, and only then"
+
+// `offset` and `deleted` count UTF-16 code units, as editors in a browser do.
+pub data Edit { offset: Count, deleted: Count = 0, inserted: Text = "" }
+
+pub data Snapshot { text: Text }
+
+pub type Action = snapshot(Snapshot) | edit(Edit) | run(RunResult)
+pub Action is Json { tag = :member("type") }
+
+pub data Event { time: Moment, action: Action }
+
+// An event, with whose it is.
+pub data Entry { exercise: Text, student: Text, time: Moment, action: format.Flat<Action> }
+pub Entry is Json
+
+// One student's work on one exercise. Its events are in order of time.
+pub data Attempt { exercise: Text, student: Text, events: List<Event> }
+
+// The events that have been read so far, by exercise and student.
+pub type EventLog { events: Map<(Text, Text), List<Event>> }
+
+pub fn EventLog.new() -> EventLog { EventLog { events: Map() } }
+
+pub fn EventLog.add_line(edit self, line: [u8]) {
+  if line.trim().is_empty() { return }
+
+  Entry { exercise, student, time, action } = json.decode<Entry>(line)
+  @events.get_or_insert((exercise, student), []).push(Event { time, action: action.value })
+}
+
+// Returns the attempts in order of exercise, and then of student. Events that have the same time
+// stay in the order in which they were read.
+pub fn EventLog.into_attempts(take self) -> List<Attempt> {
+  var attempts = List<Attempt>()
+  for (exercise, student), edit events in @events {
+    events.sort_by(event => event.time)
+    attempts.push(Attempt { exercise, student, events: events.take() })
+  }
+
+  attempts.sorted_by(attempt => (attempt.exercise[..], attempt.student[..]))
+}

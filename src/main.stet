@@ -1,0 +1,53 @@
+// The command. It reads the logs and prints the report, and is the only module that uses ports.
+import cli
+import io
+import json
+import system
+import ./events { EventLog }
+import ./report
+
+// Follows each error through students' edits and runs, and reports the longest struggles.
+data Options {
+  logs: List<cli.File>,  // event logs in JSON Lines, or standard input if there are none
+}
+
+Options is cli.Cli { logs as "LOG" }
+
+const exit_damaged_log: u8 = 1
+const exit_unreadable_log: u8 = 2
+
+// Adds a file's events to the log. Says which lines it had to skip, and returns how many.
+fn read_events(edit log: EventLog, file: cli.File?) -> Int {
+  name = if file is some(named) { "{named.text()}" } else { "standard input" }
+  var line_number = 0, skipped = 0
+  io.reader_or_stdin(file?.path()).each_line(line => {
+    line_number += 1
+    log.add_line(line) catch json.Error(problem) {
+      skipped += 1
+      Log.line("errlife: {system.unquoted_line(name)}:{line_number}: skipped: {problem}")
+    }
+  })
+
+  skipped
+}
+
+// Returns how many lines were skipped.
+fn read_logs(edit log: EventLog, files: [cli.File]) -> Int {
+  if files.is_empty() { return read_events(edit log, none) }
+
+  var skipped = 0
+  for file in files { skipped += read_events(edit log, file) }
+  skipped
+}
+
+fn main() -> u8 {
+  options = cli.read<Options>("errlife") catch e { return cli.report(e) }
+  var log = EventLog()
+  skipped = read_logs(edit log, options.logs) catch e {
+    return io.report(exit_unreadable_log, "errlife: {e}")
+  }
+
+  output = report.as_text(log.into_attempts())
+  io.with_stdout(add => add(output))
+  if skipped > 0 { exit_damaged_log } else { 0 }
+}

@@ -1,0 +1,43 @@
+// These tests run the real main on a simulated machine.
+import server/scenarios { CommandResult, run_command, start_command }
+
+const ann_passes =
+  `{"exercise":"sum","student":"ann","time":"2027-01-05T10:00:00Z","type":"run","outcome":"passed"}`
+
+// Runs a test's commands on a machine that has two small logs.
+fn with_tool(scene: fn()) {
+  bo_passes = ann_passes.replace("ann", "bo")
+  scenarios.run(main, autostart: false, files: [("ann", ann_passes), ("bo", bo_passes)], scene)
+}
+
+test "logs come from files or from standard input" with scenarios {
+  with_tool(() => {
+    expect run_command("ann bo").stdout.starts_with("== sum: 2 students")
+    expect run_command("", input: ann_passes) == run_command("ann")
+    expect run_command("") == CommandResult { stdout: "The log has no events.\n" }
+  })
+}
+
+test "a damaged line is named and skipped, and the rest is reported" with scenarios {
+  with_tool(() => {
+    result = run_command("", input: ann_passes + "\n" + ann_passes.replace("passed", "won"))
+    expect result.exit_code == 1
+    expect result.stderr.starts_with("errlife: standard input:2: skipped: ")
+    expect result.stdout == run_command("ann").stdout
+  })
+}
+
+test "a log that can't be read means no report" with scenarios {
+  with_tool(() => {
+    expect run_command("ann x")
+      == CommandResult { exit_code: 2, stderr: "errlife: \"x\": no such file or folder\n" }
+  })
+}
+
+test "a reader that goes away ends the tool with 141" with scenarios {
+  with_tool(() => {
+    process = start_command("ann")
+    process.close_output()
+    expect process.wait_for_exit(1m) == 141
+  })
+}
