@@ -1,9 +1,13 @@
 // The text in a student's editor, rebuilt from the recorded changes.
 
-// The text is kept in UTF-16 code units, since that's what an edit counts.
-pub type Buffer { pub readonly units: List<u16> }
+pub type Buffer {
+  pub readonly units: List<u16>,    // The text is in UTF-16, since that's what an edit counts.
+  pub readonly marks: List<Size?>,  // For each unit, the line that `mark_lines` found it on.
+  marked_lines: Size = 0,
+}
+  claim @marks.size == @units.size
 
-pub fn Buffer.new() -> Buffer { Buffer { units: [] } }
+pub fn Buffer.new() -> Buffer { Buffer { units: [], marks: [] } }
 
 // Makes an edit, or returns false if it reaches outside the text.
 pub fn Buffer.splice(edit self, offset: Int, deleted: Int, inserted: [u16]) -> Bool {
@@ -12,11 +16,19 @@ pub fn Buffer.splice(edit self, offset: Int, deleted: Int, inserted: [u16]) -> B
     @units == (old @units)[..offset] + inserted + (old @units)[offset + deleted..]
   }
 
+  // Every character that stays keeps its mark, and no new one has a mark.
+  claim if result {
+    @marks[..offset] == (old @marks)[..offset]
+      and @marks[offset + inserted.size..] == (old @marks)[offset + deleted..]
+      and every at in offset..offset + inserted.size { @marks[at] is none }
+  }
+
   claim if not result { identical(self, old self) }
 
   if offset < 0 or deleted < 0 or offset > @units.size - deleted { return false }
 
   @units.replace_range(offset, offset + deleted, copy inserted)
+  @marks.replace_range(offset, offset + deleted, unmarked(inserted.size))
   true
 }
 
@@ -28,6 +40,7 @@ pub fn Buffer.sync(edit self, snapshot: [u16]) -> Bool {
   if @units == snapshot { return true }
 
   @units = copy snapshot
+  @marks = unmarked(snapshot.size)
   false
 }
 
@@ -36,6 +49,52 @@ pub fn Buffer.lines(self) -> List<Text> {
   text = Text.from_utf16(@units)
   text.split('\n').map(line => copy line)
 }
+
+// Marks the characters that stand for each line: its visible ones, or a blank line's LF.
+pub fn Buffer.mark_lines(edit self) {
+  claim @units == old @units
+
+  var line = 0, is_blank = true
+  for at, unit in @units {
+    invariant @marks.size == @units.size
+
+    is_visible = unit > ' '
+    @marks[at] = if is_visible or (unit == '\n' and is_blank) { line } else { none }
+    if is_visible { is_blank = false }
+    if unit == '\n' {
+      line += 1
+      is_blank = true
+    }
+  }
+
+  @marked_lines = line + 1
+}
+
+// For each line that was marked, returns the line that now has most of its marked characters, or
+// none if they're all gone. Edits never reorder characters, so the answers are in order.
+pub fn Buffer.trace_lines(self) -> List<Size?> {
+  var traces = List<Size?>.filled(@marked_lines, none), most = List.filled(@marked_lines, 0)
+  var line = 0, counting: Size? = none, count = 0
+  for at, unit in @units {
+    if @marks[at] is some(marked) {
+      count = if counting == marked { count + 1 } else { 1 }
+      counting = marked
+      if count > most[marked] {
+        most[marked] = count
+        traces[marked] = line
+      }
+    }
+
+    if unit == '\n' {
+      line += 1
+      counting = none
+    }
+  }
+
+  traces
+}
+
+fn unmarked(size: Size) -> List<Size?> { List<Size?>.filled(size, none) }
 
 test "offsets count UTF-16 code units" {
   var buffer = Buffer()

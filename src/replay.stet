@@ -2,12 +2,14 @@
 // replay can't be trusted.
 import ./buffer { Buffer }
 import ./events { Edit, Event, RunResult }
+import ./line_map { LineMap }
 
 pub data Run {
   event: Int,  // Its position among the attempt's events.
   time: Moment,
   code: List<Text>,
   result: RunResult,
+  line_map: LineMap,  // From the code of the run before, which for the first run has no lines.
 }
 
 // What showed that the replay had gone wrong.
@@ -82,7 +84,10 @@ fn Player.record_run(edit self, event: Int, time: Moment, result: RunResult) {
   // Compilers put an unexpected end of file on the line after the last.
   if result.errors.any(error => error.line > code.size + 1) { @note(:error_outside_text) }
 
-  @replay.runs.push(Run { event, time, code, result })
+  before: [Text] = if @replay.runs.last() is some(run) { run.code } else { [] }
+  line_map = LineMap(before, code, @buffer.trace_lines())
+  @buffer.mark_lines()
+  @replay.runs.push(Run { event, time, code, result, line_map })
 }
 
 fn Player.note(edit self, fault: Fault) {

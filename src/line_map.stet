@@ -1,0 +1,156 @@
+// Says where each line of one run's code is in the next run's. Lines are counted from 0.
+import diff
+
+// Where a line is now. A line that was removed leaves a gap, which is just above `line`.
+pub data Place { line: Size, is_removed: Bool = false }
+
+pub type LineMap {
+  places: List<Place>,   // One for each old line.
+  origins: List<Size?>,  // For each new line whose text hasn't changed, the old line that it was.
+}
+
+// `traces` says where the edits left each old line's characters, and is trusted first. It knows
+// nothing of a line that was cut and pasted or typed again, so those are looked for by their text.
+pub fn LineMap.new(before: [Text], after: [Text], traces: [Size?]) -> LineMap {
+  var matcher = Matcher(before, after)
+  for line, trace in traces {
+    if trace is some(target) and not before[line].is_blank() { matcher.link(line, target) }
+  }
+
+  matcher.match_retyped()
+  matcher.match_moved()
+  matcher.match_rewritten()
+
+  places = matcher.places(traces)
+  var origins = List<Size?>.filled(after.size, none)
+  for line, place in places {
+    if not place.is_removed and before[line] == after[place.line] { origins[place.line] = line }
+  }
+
+  LineMap { places, origins }
+}
+
+pub fn LineMap.follow(self, place: Place) -> Place {
+  // The end of the file stays the end. A line beyond that comes from an unreliable stretch, where
+  // its number is all that's known.
+  if place.line == @places.size { return Place { ..place, line: @origins.size } }
+
+  next = @places.get(place.line) else return place
+  Place { line: next.line, is_removed: place.is_removed or next.is_removed }
+}
+
+// Returns the old line that this one was, or none if it's new or has been changed.
+pub fn LineMap.origin(self, line: Size) -> Size? { try @origins.get(line) }
+
+type Link { target: Size, is_moved: Bool }
+
+// The old and new lines that are still unmatched, between two lines that stayed in order.
+type Gap { lost: List<Size>, fresh: List<Size> }
+
+// Links old lines to new ones. It leaves blank lines out, since they all look alike.
+type Matcher { before: [Text], after: [Text], links: List<Link?>, is_taken: List<Bool> }
+
+fn Matcher.new(before: [Text], after: [Text]) -> Matcher {
+  links = List<Link?>.filled(before.size, none)
+  Matcher { before, after, links, is_taken: List.filled(after.size, false) }
+}
+
+fn Matcher.link(edit self, line: Size, target: Size, is_moved: Bool = false) {
+  @links[line] = Link { target, is_moved }
+  @is_taken[target] = true
+}
+
+fn Matcher.is_lost(self, line: Size) -> Bool {
+  @links[line] is none and not @before[line].is_blank()
+}
+
+fn Matcher.fresh_lines(self, from: Size, to: Size) -> List<Size> {
+  var fresh = List<Size>()
+  for line in from..to {
+    if not @is_taken[line] and not @after[line].is_blank() { fresh.push(line) }
+  }
+
+  fresh
+}
+
+// Returns the gaps that have lost a line.
+fn Matcher.gaps(self) -> List<Gap> {
+  var gaps = List<Gap>(), lost = List<Size>(), from = 0
+  for line, link in @links {
+    if @is_lost(line) { lost.push(line) }
+    if link is some(kept) and not kept.is_moved {
+      if not lost.is_empty() {
+        gaps.push(Gap { lost: lost.take(), fresh: @fresh_lines(from, kept.target) })
+      }
+
+      from = kept.target
+    }
+  }
+
+  if not lost.is_empty() {
+    gaps.push(Gap { lost, fresh: @fresh_lines(from, @after.size) })
+  }
+
+  gaps
+}
+
+// Finds lines that were put back where they were, as by an undo or by pasting over the whole file.
+fn Matcher.match_retyped(edit self) {
+  for gap in @gaps() {
+    changes = diff.items(
+      gap.lost.map(line => @before[line].trim()),
+      gap.fresh.map(line => @after[line].trim()),
+    )
+    for change in changes {
+      if change is :same(lost, fresh) { @link(gap.lost[lost], gap.fresh[fresh]) }
+    }
+  }
+}
+
+// Finds lines that turned up somewhere else, however they're indented there.
+fn Matcher.match_moved(edit self) {
+  var arrivals = Map<Text, Deque<Size>>()
+  for line in @fresh_lines(0, @after.size) {
+    arrivals.get_or_insert(@after[line].trim(), Deque()).push_back(line)
+  }
+
+  for line in 0..@before.size {
+    if not @is_lost(line) { continue }
+
+    edit candidates = arrivals.get(@before[line].trim()) else continue
+    if candidates.pop_front() is some(target) { @link(line, target, is_moved: true) }
+  }
+}
+
+// Takes a line that was written in place of a lost one to be its new version.
+fn Matcher.match_rewritten(edit self) {
+  for gap in @gaps() {
+    pairs = diff.pair_lines(
+      gap.lost.map(line => @before[line][..]),
+      gap.fresh.map(line => @after[line][..]),
+      text => text.bytes,
+    )
+    for (lost, fresh) in pairs { @link(gap.lost[lost], gap.fresh[fresh]) }
+  }
+}
+
+fn Matcher.places(self, traces: [Size?]) -> List<Place> {
+  var places = List<Place>(), line_below = @after.size
+  for line, link in reverse @links {
+    if link is some(kept) and not kept.is_moved { line_below = kept.target }
+
+    target = link?.target else @blank_line_target(line, traces)
+    places.push(Place { line: target else line_below, is_removed: target is none })
+  }
+
+  places.reversed()
+}
+
+// A blank line is traced by its LF. The last line has none, so it stays last while it's blank.
+fn Matcher.blank_line_target(self, line: Size, traces: [Size?]) -> Size? {
+  if not @before[line].is_blank() { return none }
+  if line < @before.size - 1 { return traces[line] }
+
+  last = try @after.last()
+  if last.is_blank() { @after.size - 1 } else { none }
+}

@@ -1,0 +1,82 @@
+import ./replay
+import ./session { Session }
+
+// Edits the code between two runs, and shows where each line went. "^2" is the gap above line 2.
+fn after_edits(code: Str, edits: fn(edit Session)) -> Text {
+  var session = Session(code)
+  session.run(:finished)
+  edits(edit session)
+  session.run(:finished)
+
+  played = replay.replay(session.events)
+  places = played.runs[1].line_map.places
+  places.map(place => if place.is_removed { "^{place.line}" } else { "{place.line}" }).join(" ")
+}
+
+test "lines shift as others come and go" {
+  expect after_edits("a\nb\nc", session => session.insert_before("b", "x\ny\n")) == "0 3 4"
+  expect after_edits("a\nb\nc", session => session.replace("b\n", "")) == "0 ^1 1"
+  expect after_edits("a\nb\nc", session => session.replace("\nc", "")) == "0 1 ^2"
+  expect after_edits("a\n\nc", session => session.insert_before("\nc", "x\n")) == "0 2 3"
+  expect after_edits("a\n", session => session.append("b\n")) == "0 2"
+}
+
+test "the edits tell identical lines apart" {
+  expect after_edits("a\na\na", session => session.splice(0, 0, "a\n")) == "1 2 3"
+  expect after_edits("a\na\na", session => session.splice(2, 2, "")) == "0 ^1 1"
+}
+
+test "typing in front of a line and then pressing Enter pushes it down" {
+  moved = after_edits("a\nb", session => {
+    for key in ["l", "o", "n", "g", "\n"] { session.insert_before("b", key) }
+  })
+
+  expect moved == "0 2"
+}
+
+test "a split line goes with its larger part, and joined lines share a place" {
+  expect after_edits("a; long\nc", session => session.replace("; ", "\n")) == "1 2"
+  expect after_edits("a\nb\nc", session => session.replace("\n", " ")) == "0 0 1"
+}
+
+test "a line that's cut and pasted is followed, even to a blank line or a new indent" {
+  moved = after_edits("a\nb\nc\n", session => {
+    session.replace("a", "")
+    session.append("  a")
+  })
+
+  expect moved == "3 1 2 ^4"
+}
+
+test "a line that's deleted and written anew is the same line" {
+  rewritten = after_edits("a\nprint(totl)\nc", session => {
+    session.replace("print(totl)\n", "")
+    session.insert_before("c", "x = 1\nprint(total)\n")
+  })
+
+  expect rewritten == "0 2 3"
+}
+
+test "lines are found again after the whole text is replaced" {
+  expect after_edits("a\nb\nc\nd", session => session.replace("a\nb\nc\nd", "d\nx\na\nB\nc"))
+    == "2 3 4 0"
+
+  restored = after_edits("a\nb", session => {
+    session.text = "x\na\nb"
+    session.snapshot()
+  })
+
+  expect restored == "1 2"
+}
+
+test "a gap and the end of the file are followed too" {
+  map = LineMap(["a", "b"], ["x", "a", "b"], [1, 2])
+  expect map.follow(Place { line: 1, is_removed: true }) == Place { line: 2, is_removed: true }
+  expect map.follow(Place { line: 2 }) == Place { line: 3 }
+  expect map.follow(Place { line: 9 }) == Place { line: 9 }
+}
+
+test "only an unchanged line has an origin" {
+  map = LineMap(["a", "b"], ["x", "a", "b!"], [1, 2])
+  expect [0, 1, 2, 3].map(line => map.origin(line)) == [none, 0, none, none]
+}
