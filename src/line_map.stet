@@ -1,8 +1,9 @@
 // Says where each line of one run's code is in the next run's. Lines are counted from 0.
 import diff
+import ./events { Count }
 
 // Where a line is now. A line that was removed leaves a gap, which is just above `line`.
-pub data Place { line: Size, is_removed: Bool = false }
+pub data Place { line: Count, is_removed: Bool = false }
 
 pub type LineMap {
   places: List<Place>,   // One for each old line.
@@ -40,7 +41,7 @@ pub fn LineMap.follow(self, place: Place) -> Place {
 }
 
 // Returns the old line that this one was, or none if it's new or has been changed.
-pub fn LineMap.origin(self, line: Size) -> Size? { try @origins.get(line) }
+pub fn LineMap.origin(self, line: Int) -> Size? { try @origins.get(line) }
 
 type Link { target: Size, is_moved: Bool }
 

@@ -1,0 +1,82 @@
+// Where an error is, and whether a run got past that point.
+import ./events { Diagnostic, RunResult, Stage }
+import ./line_map { LineMap, Place }
+
+// `calls` are the calls that led to a runtime error, outermost first.
+pub data Spot { stage: Stage, calls: List<Place>, place: Place }
+
+pub fn Spot.of(stage: Stage, error: Diagnostic) -> Spot {
+  calls = error.calls.map(line => Place { line: line - 1 })
+  Spot { stage, calls, place: Place { line: error.line - 1 } }
+}
+
+pub fn Spot.follow(self, line_map: LineMap) -> Spot {
+  calls = @calls.map(call => line_map.follow(call))
+  Spot { stage: @stage, calls, place: line_map.follow(@place) }
+}
+
+// Whether it's on the line with this number, which counts from 1 as a run's do.
+pub fn Spot.is_on(self, line_number: Int) -> Bool {
+  claim result == (not @place.is_removed and line_number == @place.line + 1)
+
+  not @place.is_removed and line_number > 0 and line_number - 1 == @place.line
+}
+
+// Whether the run shows that the spot was passed without an error. If there's doubt, it doesn't.
+pub fn Spot.is_passed_by(self, run: RunResult) -> Bool {
+  // A run that failed in an earlier stage never got here.
+  claim if run.outcome is :syntax_error and @stage is not :syntax { not result }
+  claim if run.outcome is :compile_error and @stage is :runtime { not result }
+
+  // Nor is it passed by a run that failed on this very line,
+  claim if run.outcome.failed_in == @stage and not @place.is_removed {
+    every error in run.errors {
+      if error.line == @place.line + 1 { not result }
+    }
+  }
+
+  // or that stopped above it, outside any call,
+  claim if run.outcome.failed_in == @stage and @calls.is_empty() and not run.checked_all {
+    if (every error in run.errors { error.calls.is_empty() and error.line <= @place.line }) {
+      not result
+    }
+  }
+
+  // or that was killed, or took another branch.
+  claim if @stage is :runtime and run.outcome is :stopped { not result }
+  claim if @stage is :runtime and not @place.is_removed {
+    every line in run.skipped {
+      if line == @place.line + 1 { not result }
+    }
+  }
+
+  // A run that skipped nothing and reached its end has passed every spot.
+  claim if run.outcome is :finished | :passed and run.skipped.is_empty() { result }
+
+  if @stage is :runtime and run.skipped.any(line => @is_on(line)) { return false }
+
+  failed_in =
+    run.outcome.failed_in else return @stage is not :runtime or run.outcome is not :stopped
+  if failed_in != @stage { return Int(failed_in) > Int(@stage) }
+  if run.errors.any(error => @is_on(error.line)) { return false }
+
+  (run.checked_all and @stage is not :runtime) or run.errors.any(error => @comes_before(error))
+}
+
+// Compares the two call paths at the first line where they part. A function can be defined above
+// code that runs before it, so the errors' own lines aren't enough.
+fn Spot.comes_before(self, error: Diagnostic) -> Bool {
+  claim if @calls.is_empty() and error.calls.is_empty() and error.line <= @place.line { not result }
+
+  var depth = 0
+  while depth < @calls.size and depth < error.calls.size {
+    call = @calls[depth]
+    if call.is_removed or call.line != error.calls[depth] - 1 { break }
+
+    depth += 1
+  }
+
+  ours = @calls.get(depth) else @place
+  theirs = (error.calls.get(depth) else error.line) - 1
+  if ours.is_removed { theirs >= ours.line } else { theirs > ours.line }
+}
