@@ -12,6 +12,11 @@ pub data Run {
   line_map: LineMap,  // From the code of the run before, which for the first run has no lines.
 }
 
+// Returns the line with this number, without its indent. Past the end of the code there's no text.
+pub fn Run.line_text(self, number: Int) -> Str {
+  if @code.get(number - 1) is some(line) { line.trim() } else { "" }
+}
+
 // What showed that the replay had gone wrong.
 pub type Fault = snapshot_differs | edit_outside_text | error_outside_text
 

@@ -1,0 +1,67 @@
+// One error, from the run that first showed it to the run that got past it. Only this module can
+// call an error fixed. Runs are named by their position among the attempt's runs.
+import ./events { Diagnostic, LineNumber, RunResult, Stage }
+import ./line_map { LineMap }
+import ./spot { Spot }
+
+pub data Sighting { run: Int, line: LineNumber, message: Text }
+
+pub type Life {
+  pub readonly kind: Text,
+  pub readonly spot: Spot,  // In the code of the latest run.
+  pub readonly sightings: List<Sighting>,
+  pub readonly hidden_in: List<Int> = [],  // The runs that neither showed it nor got past it.
+  pub readonly fixed_in: Int? = none,
+}
+  claim @sightings.size > 0
+
+pub fn Life.new(run: Int, stage: Stage, error: Diagnostic) -> Life {
+  claim result.fixed_in is none
+
+  sighting = Sighting { run, line: error.line, message: error.message }
+  Life { kind: error.kind, spot: Spot.of(stage, error), sightings: [sighting] }
+}
+
+pub fn Life.first(self) -> read Sighting { @sightings[0] }
+
+pub fn Life.last(self) -> read Sighting { @sightings[@sightings.size - 1] }
+
+pub fn Life.is_open(self) -> Bool { @fixed_in is none }
+
+// Whether a report is of this kind of error, on this line. The message isn't compared, since it may
+// hold a line number or an address, and changes as a student tries one thing after another.
+pub fn Life.matches(self, stage: Stage, error: Diagnostic) -> Bool {
+  @spot.stage == stage and @kind == error.kind and @spot.is_on(error.line)
+}
+
+pub fn Life.follow(edit self, line_map: LineMap) {
+  // No edit fixes an error, not even one that removes its line.
+  claim @fixed_in == old @fixed_in
+
+  @spot = @spot.follow(line_map)
+}
+
+// Records that a run showed the error. One that's shown twice in a run counts once.
+pub fn Life.show(edit self, run: Int, error: Diagnostic) {
+  claim @fixed_in == old @fixed_in
+  claim @last().run == run
+
+  if @last().run == run { return }
+
+  @spot = Spot.of(@spot.stage, error)
+  @sightings.push(Sighting { run, line: error.line, message: error.message })
+}
+
+// Decides what a run meant for the error, once all that it showed has been recorded.
+pub fn Life.settle(edit self, run: Int, outcome: RunResult) {
+  claim @fixed_in
+    == if (old self).is_open() and @last().run != run and @spot.is_passed_by(outcome) {
+      some(run)
+    } else {
+      old @fixed_in
+    }
+
+  if not @is_open() or @last().run == run { return }
+
+  if @spot.is_passed_by(outcome) { @fixed_in = run } else { @hidden_in.push(run) }
+}

@@ -1,0 +1,76 @@
+// Follows every error through an attempt's runs.
+import ./events { Diagnostic, Stage }
+import ./life { Life }
+import ./replay { Run }
+
+// Returns the errors in the order that they first showed.
+pub fn follow_errors(runs: [Run]) -> List<Life> {
+  var lives = List<Life>()
+  for index, run in runs {
+    for edit life in lives { life.follow(run.line_map) }
+    if run.result.outcome.failed_in is some(stage) {
+      record_errors(edit lives, runs[..index + 1], stage)
+    }
+
+    for edit life in lives { life.settle(index, run.result) }
+  }
+
+  lives
+}
+
+// Here and below, `runs` ends with the run that's being looked at.
+fn record_errors(edit lives: List<Life>, runs: [Run], stage: Stage) {
+  run = runs.size - 1
+  errors = runs[run].result.errors
+
+  // Errors that are on their own lines go first, so that no guess can take one's place.
+  for error in errors { _ = show_matching(edit lives, run, stage, error) }
+
+  for error in errors {
+    if show_matching(edit lives, run, stage, error) { continue }
+
+    if lives.find_where(life => was_carried(life, runs, stage, error)) is some(carried) {
+      lives[carried].show(run, error)
+    } else {
+      lives.push(Life(run, stage, error))
+    }
+  }
+}
+
+// Returns whether any open error matched. Several can, if their lines were joined.
+fn show_matching(edit lives: List<Life>, run: Int, stage: Stage, error: Diagnostic) -> Bool {
+  var is_known = false
+  for edit life in lives {
+    if life.is_open() and life.matches(stage, error) {
+      life.show(run, error)
+      is_known = true
+    }
+  }
+
+  is_known
+}
+
+// Whether the student carried an open error to a line that the line maps don't connect with its
+// own. That happens when they cut it and only paste it after a run, move it and also change it, or
+// split its line.
+fn was_carried(life: Life, runs: [Run], stage: Stage, error: Diagnostic) -> Bool {
+  if not life.is_open() or life.spot.stage != stage or life.kind != error.kind { return false }
+
+  latest = runs[runs.size - 1]
+  old_text = runs[life.last().run].line_text(life.last().line)
+  new_text = latest.line_text(error.line)
+  is_removed = life.spot.place.is_removed
+  is_in_place = not is_removed and latest.line_text(life.spot.place.line + 1) == old_text
+  is_piece = not new_text.is_empty() and old_text.contains(new_text)
+  is_alike =
+    new_text == old_text or (error.message == life.last().message and (is_removed or is_piece))
+
+  is_alike and not is_in_place and was_written_in(runs[life.last().run + 1..], error.line - 1)
+}
+
+// Whether a line of the last of these runs was added or changed for any of them.
+fn was_written_in(runs: [Run], line: Int) -> Bool {
+  var earlier = line
+  for run in reverse runs { earlier = run.line_map.origin(earlier) else return true }
+  false
+}

@@ -1,0 +1,253 @@
+import ./replay
+import ./session { Session }
+
+fn lives_in(session: Session) -> List<Life> { follow_errors(replay.replay(session.events).runs) }
+
+// Has a letter for each run: x if it showed the error, h if it hid it, F if it fixed it, or a dot.
+fn history(life: Life, runs: Int) -> Text {
+  var letters = ""
+  for run in 0..runs {
+    if life.sightings.any(sighting => sighting.run == run) { letters.add("x") }
+    if life.hidden_in.has(run) { letters.add("h") }
+    if life.fixed_in == run { letters.add("F") }
+    if letters.size == run { letters.add(".") }
+  }
+
+  letters
+}
+
+fn histories(session: Session) -> List<Text> {
+  runs = session.events.count(event => event.action is :run(_))
+  lives_in(session).map(life => history(life, runs))
+}
+
+test "an error keeps its identity as its line shifts, though its message changes" {
+  var session = Session("a\nbad\n")
+  session.syntax_error(2, "unterminated string (detected at line 2)")
+  session.insert_before("a", "x\ny\n")
+  session.syntax_error(4, "unterminated string (detected at line 4)")
+  session.replace("bad", "good")
+  session.run(:passed)
+  expect histories(session) == ["xxF"]
+}
+
+test "an error with the same line number on another line is another error" {
+  var session = Session("a\nbad\n")
+  session.crash(2)
+  session.insert_before("bad", "worse\n")
+  session.crash(2)
+  session.replace("worse\n", "")
+  session.crash(2)
+  expect histories(session) == ["xhx", ".xF"]
+}
+
+test "deleting an error's line doesn't fix it until a run gets past the gap" {
+  var session = Session("a\nbad\nc\n")
+  session.crash(2)
+  session.replace("bad\n", "")
+  expect histories(session) == ["x"]
+
+  session.syntax_error(2)
+  session.run(:stopped)
+  session.run(:finished)
+  expect histories(session) == ["xhhF", ".xF."]
+}
+
+test "another kind of error on the same line leaves the first one open" {
+  var session = Session("bad\n")
+  session.crash(1, "NameError")
+  session.crash(1, "TypeError")
+  session.run(:passed)
+  expect histories(session) == ["xhF", ".xF"]
+}
+
+test "a compiler's errors are followed one by one, and repeats in a run count once" {
+  var session = Session("a\nb\nc\n")
+  session.run(:compile_error, [1, 1, 3].map(line => Diagnostic { line, kind: "type" }))
+  session.replace("a\n", "")
+  session.run(:compile_error, [Diagnostic { line: 2, kind: "type" }])
+  expect histories(session) == ["xF", "xx"]
+}
+
+test "joining two lines that have errors fixes neither" {
+  var session = Session("a\nb\n")
+  session.run(:compile_error, [1, 2].map(line => Diagnostic { line, kind: "type" }))
+  session.replace("\n", " ")
+  session.run(:compile_error, [Diagnostic { line: 1, kind: "type" }])
+  expect histories(session) == ["xx", "xx"]
+}
+
+test "the call that led to an error is followed as well" {
+  var session = Session("def f():\n  bad\na\nf()\n")
+  session.crash(2, calls: [4])
+  session.insert_before("a\nf", "x\ny\nz\n")
+  session.crash(5)
+  expect histories(session) == ["xh", ".x"]
+}
+
+test "an error that's cut, and only pasted after a run, is still the same error" {
+  var session = Session("a\nbad\nc\n")
+  session.syntax_error(2, "at line 2")
+  session.replace("bad\n", "")
+  session.syntax_error(1)
+  session.append("bad\n")
+  session.syntax_error(1)
+  session.replace("a", "A")
+  session.syntax_error(3, "at line 3")
+  expect histories(session) == ["xhhx", ".xxF"]
+}
+
+test "an error goes with a line that's moved and changed, or with its part of a split line" {
+  var moved = Session("bad\nb\n")
+  moved.syntax_error(1)
+  moved.replace("bad\n", "")
+  moved.append("still bad\n")
+  moved.syntax_error(2)
+  expect histories(moved) == ["xx"]
+
+  var split = Session("a long start; bad\n")
+  split.syntax_error(1)
+  split.replace("; ", "\n")
+  split.syntax_error(2)
+  expect histories(split) == ["xx"]
+}
+
+test "the same mistake on another line is another error" {
+  var mended = Session("if a\nb\n")
+  mended.syntax_error(1)
+  mended.replace("if a", "if a:")
+  mended.append("if c\n")
+  mended.syntax_error(3)
+  expect histories(mended) == ["xF", ".x"]
+
+  var deleted = Session("bad\nb\nbad\n")
+  deleted.syntax_error(1)
+  deleted.replace("bad\n", "")
+  deleted.syntax_error(2)
+  expect histories(deleted) == ["xF", ".x"]
+
+  var copied = Session("a\nbad\n")
+  copied.syntax_error(2)
+  copied.insert_before("a", "bad\n")
+  copied.syntax_error(1)
+  expect histories(copied) == ["xh", ".x"]
+}
+
+// The model is a program whose lines know who they are, so it has no tracking to do. A run stops at
+// the first line that's misspelled, or if there's none, at the first that crashes.
+type Flaw = sound | misspelled | crashing
+data ModelLine { name: Int, flaw: Flaw }
+data ModelError { name: Int, flaw: Flaw, history: Text }
+type Row = Int where 0 <= it <= 5
+
+type Step =
+  | paste_line(Row, Flaw)
+  | type_line(Row, Flaw)
+  | change(Row, Flaw)
+  | move(Row, Row)
+  | delete_sound_line(Row)
+  | run
+
+type Model {
+  session: Session = Session(""),
+  lines: List<ModelLine> = [],
+  errors: List<ModelError> = [],
+  runs: Int = 0,
+}
+
+fn ModelLine.text(self) -> Text { "line{@name} {@flaw.name}\n" }
+
+fn Model.offset(self, row: Int) -> Int { @lines[..row].sum(line => line.text().size) }
+
+fn Model.insert(edit self, row: Int, line: ModelLine, key_by_key: Bool = false) {
+  at = min(row, @lines.size)
+  offset = @offset(at)
+  text = line.text()
+  if key_by_key {
+    for key in 0..text.size { @session.splice(offset + key, 0, text[key..key + 1]) }
+  } else {
+    @session.splice(offset, 0, text)
+  }
+
+  @lines.insert(at, line)
+}
+
+fn Model.remove(edit self, row: Int) -> ModelLine {
+  offset = @offset(row)
+  @session.splice(offset, @lines[row].text().size, "")
+  @lines.remove(row)
+}
+
+fn Model.run(edit self) {
+  stop = @lines.find_where(line => line.flaw is :misspelled)
+    else @lines.find_where(line => line.flaw is :crashing)
+  stopped_at = stop.map(row => @lines[row])
+  var is_known = false
+  for edit error in @errors {
+    row = @lines.find_where(line => line.name == error.name)
+    letter = if error.history.contains("F") {
+      "."
+    } else if stopped_at == ModelLine { name: error.name, flaw: error.flaw } {
+      is_known = true
+      "x"
+    } else if stop is some(stop_row) and stopped_at is some(line) and row is some(error_row) {
+      is_past = if line.flaw == error.flaw { stop_row > error_row } else { line.flaw is :crashing }
+      if is_past { "F" } else { "h" }
+    } else {
+      "F"
+    }
+
+    error.history.add(letter)
+  }
+
+  if stop is some(row) and stopped_at is some(line) {
+    if line.flaw is :misspelled { @session.syntax_error(row + 1) } else { @session.crash(row + 1) }
+    if not is_known {
+      @errors.push(ModelError {
+        name: line.name,
+        flaw: line.flaw,
+        history: ".".repeat(@runs) + "x",
+      })
+    }
+  } else {
+    @session.run(:finished)
+  }
+
+  @runs += 1
+}
+
+fn Model.has_open_error(self, line: ModelLine) -> Bool {
+  @errors.any(error => error.name == line.name and not error.history.contains("F"))
+}
+
+fn Model.take_step(edit self, number: Int, step: Step) {
+  match step {
+    :paste_line(row, flaw) => @insert(row, ModelLine { name: number, flaw })
+    :type_line(row, flaw) => @insert(row, ModelLine { name: number, flaw }, key_by_key: true)
+    :change(row, flaw) => if @lines.get(row) is some(line) {
+      @session.replace("line{line.name} {line.flaw.name}", "line{line.name} {flaw.name}")
+      @lines[row].flaw = flaw
+    }
+    :move(from, to) => if from < @lines.size {
+      line = @remove(from)
+      @insert(to, line)
+    }
+    :delete_sound_line(row) => if @lines.get(row) is some(line) and not @has_open_error(line) {
+      _ = @remove(row)
+    }
+    :run => @run()
+  }
+}
+
+test "errors live as they do in a model whose lines know who they are" (steps: List<Step>) {
+  var model = Model {}
+  for number, step in steps {
+    // A line that's both moved and changed between two runs can't be told from a new one.
+    if step is :change(_, _) { model.run() }
+    model.take_step(number, step)
+    if step is :change(_, _) { model.run() }
+  }
+
+  model.run()
+  expect histories(model.session) == model.errors.map(error => error.history)
+}
