@@ -45,6 +45,9 @@ pub Action is Json { tag = :member("type") }
 
 pub data Event { time: Moment, action: Action }
 
+// Whether the student did something. An editor may take snapshots while nobody is there.
+pub fn Event.is_activity(self) -> Bool { @action is not :snapshot(_) }
+
 // An event, with whose it is.
 pub data Entry { exercise: Text, student: Text, time: Moment, action: format.Flat<Action> }
 pub Entry is Json
