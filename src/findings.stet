@@ -1,0 +1,111 @@
+// What's reported about one attempt. Here runs and errors are numbered from 1, as people read them.
+import time
+import ./change { Hunk }
+import ./events { Attempt, Stage }
+import ./life { Life }
+import ./replay { Fault, Replay, Run }
+import ./tracker
+import ./work_clock { WorkClock }
+
+pub data Limits { longest_pause: Duration }
+
+pub data Findings {
+  exercise: Text,
+  student: Text,
+  errors: List<Struggle>,
+  unreliable: List<UnreliableStretch>,
+}
+
+// The life of one error. Its message, line and code are as they were when it first showed.
+pub data Struggle {
+  number: Int,
+  stage: Stage,
+  kind: Text,
+  message: Text,
+  line: Int,
+  code: Text,
+  first_seen: Moment,
+  lasted: time.Seconds,  // Working time, until it was fixed or the student last worked.
+  breaks: Int,
+  shown_in: List<Int>,
+  hidden: Hidden?,
+  fix: Fix?,
+  is_reliable: Bool,
+}
+
+// Runs that didn't reach an error, and the kinds of error that stopped them.
+pub data Hidden { runs: List<Int>, behind: List<Text> }
+
+// `change` leads from the last run that showed the error to the run that got past it. A hunk on the
+// error's own line comes first.
+pub data Fix { run: Int, time: Moment, change: List<Hunk> }
+
+pub data UnreliableStretch { from: Moment, to: Moment, fault: Fault }
+
+type Study { attempt: read Attempt, played: Replay, clock: WorkClock }
+
+pub fn Findings.of(attempt: Attempt, limits: Limits) -> Findings {
+  events = attempt.events
+  study = Study {
+    attempt,
+    played: replay.replay(events),
+    clock: WorkClock(events, limits.longest_pause),
+  }
+
+  lives = tracker.follow_errors(study.played.runs)
+  Findings {
+    exercise: attempt.exercise,
+    student: attempt.student,
+    errors: List.filled_by(lives.size, index => study.struggle(index + 1, lives[index])),
+    unreliable: study.played.unreliable.map(stretch => UnreliableStretch {
+      from: events[stretch.first].time,
+      to: events[stretch.last].time,
+      fault: stretch.fault,
+    }),
+  }
+}
+
+fn Study.struggle(self, number: Int, life: Life) -> Struggle {
+  runs = @played.runs
+  first = life.first()
+  start = runs[first.run]
+  end_event = if life.fixed_in is some(run) { runs[run].event } else { @attempt.events.size - 1 }
+  elapsed = @clock.between(start.event, end_event)
+  Struggle {
+    number,
+    stage: life.spot.stage,
+    kind: life.kind,
+    message: first.message,
+    line: first.line,
+    code: start.line_text(first.line),
+    first_seen: start.time,
+    lasted: elapsed.worked,
+    breaks: elapsed.breaks,
+    shown_in: life.sightings.map(sighting => sighting.run + 1),
+    hidden: hidden_by(life.hidden_in, runs),
+    fix: fix_of(life, runs),
+    is_reliable: @played.is_reliable(start.event, end_event),
+  }
+}
+
+fn hidden_by(hiding: [Int], runs: [Run]) -> Hidden? {
+  if hiding.is_empty() { return none }
+
+  var behind = List<Text>()
+  for run in hiding {
+    if runs[run].result.errors.first() is some(error) { behind.push_unique(error.kind) }
+  }
+
+  Hidden { runs: hiding.map(run => run + 1), behind }
+}
+
+fn fix_of(life: Life, runs: [Run]) -> Fix? {
+  fixed_in = try life.fixed_in
+  last = life.last()
+  hunks = change.between(runs[last.run].code, runs[fixed_in].code)
+  Fix {
+    run: fixed_in + 1,
+    time: runs[fixed_in].time,
+    change: hunks.sorted_by(hunk => not hunk.touches(last.line)),
+  }
+}

@@ -1,0 +1,61 @@
+import ./session { Session }
+
+fn findings_of(session: Session) -> Findings {
+  Findings.of(session.attempt(), Limits { longest_pause: 10m })
+}
+
+test "a struggle lasts until a run gets past it, and its fix leaves out what was undone" {
+  var session = Session("a\nbad\n")
+  session.crash(2)
+  session.replace("bad", "worse")
+  session.crash(2)
+  session.replace("worse", "good")
+  session.replace("a", "a(")
+  session.syntax_error(1)
+  session.now += 2h
+  session.replace("(", "")
+  session.run(:passed)
+
+  struggle = findings_of(session).errors[0]
+  expect struggle.lasted == 6m and struggle.breaks == 1
+  expect struggle.shown_in == [1, 2] and struggle.code == "bad"
+  expect struggle.hidden == Hidden { runs: [3], behind: ["SyntaxError"] }
+  hunk = Hunk { old_line: 2, removed: ["worse"], new_line: 2, added: ["good"] }
+  expect struggle.fix == Fix { run: 4, time: Moment.epoch() + 2h + 8m, change: [hunk] }
+}
+
+test "the change on the error's own line comes first" {
+  var session = Session("a\nb\nbad\n")
+  session.crash(3)
+  session.replace("a", "A")
+  session.replace("bad", "good")
+  session.run(:passed)
+  expect findings_of(session).errors[0].fix?.change.map(hunk => hunk.old_line) == [3, 1]
+}
+
+test "an error that's never fixed lasts until the student last worked" {
+  var session = Session("bad\n")
+  session.crash(1)
+  session.replace("bad", "good")
+  session.snapshot()
+
+  struggle = findings_of(session).errors[0]
+  expect struggle.fix is none and struggle.lasted == 1m
+}
+
+test "just the errors that lived in an unreliable stretch are marked" {
+  var session = Session("a\nb\nc\nd\n")
+  session.crash(1)
+  session.crash(2)
+  session.snapshot()
+  session.crash(3)
+  session.text += "lost\n"
+  session.snapshot()
+  session.crash(4)
+  session.run(:passed)
+
+  found = findings_of(session)
+  expect found.errors.map(error => error.is_reliable) == [true, false, false, true]
+  from = Moment.epoch() + 4m
+  expect found.unreliable == [UnreliableStretch { from, to: from + 1m, fault: :snapshot_differs }]
+}
