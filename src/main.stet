@@ -4,14 +4,20 @@ import io
 import json
 import system
 import ./events { EventLog }
+import ./findings { Findings, Limits }
 import ./report
 
 // Follows each error through students' edits and runs, and reports the longest struggles.
 data Options {
-  logs: List<cli.File>,  // event logs in JSON Lines, or standard input if there are none
+  logs: List<cli.File>,         // event logs in JSON Lines, or standard input if there are none
+  top: Positive = 5,            // how many struggles to list for each exercise
+  longest_pause: Period = 10m,  // a longer pause is a break, and isn't counted
 }
 
-Options is cli.Cli { logs as "LOG" }
+type Positive = Int where it >= 1
+type Period = Duration where it > 0s, "must be longer than 0s"
+
+Options is cli.Cli { logs as "LOG", longest_pause as "--break" }
 
 const exit_damaged_log: u8 = 1
 const exit_unreadable_log: u8 = 2
@@ -47,7 +53,9 @@ fn main() -> u8 {
     return io.report(exit_unreadable_log, "errlife: {e}")
   }
 
-  output = report.as_text(log.into_attempts())
+  limits = Limits { longest_pause: options.longest_pause }
+  all = log.into_attempts().map(attempt => Findings.of(attempt, limits))
+  output = report.as_text(all, options.top)
   io.with_stdout(add => add(output))
   if skipped > 0 { exit_damaged_log } else { 0 }
 }

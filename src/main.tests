@@ -41,3 +41,9 @@ test "a reader that goes away ends the tool with 141" with scenarios {
     expect process.wait_for_exit(1m) == 141
   })
 }
+
+test "an option that's out of range is refused" with scenarios {
+  with_tool(() => {
+    expect run_command(each("--top 0", "--break 0s")).exit_code == 2
+  })
+}

@@ -1,15 +1,135 @@
 // The report that a teacher reads.
 import printf
-import ./events { Attempt }
+import time
+import ./findings { Findings, Fix, Hidden, Struggle }
+import ./replay { Fault }
 
-// The attempts have to be in order of exercise.
-pub fn as_text(attempts: [Attempt]) -> Text {
-  if attempts.is_empty() { return "The log has no events.\n" }
+const max_change_lines = 10
 
-  attempts.chunks_by(attempt => attempt.exercise[..]).map(group => exercise_text(group)).join("\n")
+// `all` has to be in order of exercise. `top` is how many struggles to list for each.
+pub fn as_text(all: [Findings], top: Int) -> Text {
+  if all.is_empty() { return "The log has no events.\n" }
+
+  var page = Page {}
+  for group in all.chunks_by(found => found.exercise[..]) {
+    if not page.text.is_empty() { page.line("") }
+    page.line("== {group[0].exercise}: {group.size.with_noun("student")} ==")
+    page.longest_struggles(group, top)
+    page.unreliable_stretches(group)
+  }
+
+  take page.text
 }
 
-fn exercise_text(attempts: [Attempt]) -> Text {
-  name = printf.replace_control_chars(attempts[0].exercise)
-  "== {name}: {attempts.size.with_noun("student")} ==\n"
+type Page { text: Text = "" }
+
+// Students write most of what's shown, so nothing reaches the terminal except through here.
+fn Page.line(edit self, text: Str) {
+  @text.add(printf.replace_control_chars(text.trim_end().replace("\t", "    ")))
+  @text.add("\n")
+}
+
+fn Page.heading(edit self, title: Str) {
+  @line("")
+  @line(title)
+}
+
+fn Page.detail(edit self, text: Str) { @line("    {text}") }
+
+type Ranked { student: Str, struggle: read Struggle }
+
+fn Page.longest_struggles(edit self, group: [Findings], top: Int) {
+  var ranking = List<Ranked>()
+  for found in group {
+    for struggle in found.errors { ranking.push(Ranked { student: found.student, struggle }) }
+  }
+
+  if ranking.is_empty() { return @heading("No errors.") }
+
+  ranking.sort_by(entry => (-entry.struggle.lasted, -entry.struggle.shown_in.size))
+  longest = ranking.first_items(top)
+  @heading("Longest struggles ({longest.size} of {ranking.size.with_noun("error")})")
+  for entry in longest { @struggle(entry.student, entry.struggle) }
+}
+
+fn Page.struggle(edit self, student: Str, struggle: Struggle) {
+  away = if struggle.breaks > 0 {
+    ", not counting {struggle.breaks.with_noun("break")}"
+  } else {
+    ""
+  }
+
+  @heading("  {student}: {span(struggle.lasted)}{away}{caveat(struggle.is_reliable)}")
+  @detail(title(struggle))
+  @detail("{gutter(struggle.line)} | {struggle.code}")
+  @detail(
+    "Shown in {struggle.shown_in.size.with_noun("run")}, "
+      + "first in run {struggle.shown_in[0]} at {moment(struggle.first_seen)}."
+  )
+  if struggle.hidden is some(hidden) { @detail("Still open, but {hiding(hidden)}.") }
+  if struggle.fix is some(fix) { @fix(fix) } else { @detail("No run ever got past it.") }
+}
+
+fn Page.fix(edit self, fix: Fix) {
+  passed = "Run {fix.run} got past it at {moment(fix.time)}"
+  if fix.change.is_empty() { return @detail("{passed}, with no change to the code.") }
+
+  var rows = List<Text>()
+  for hunk in fix.change {
+    for at, text in hunk.removed { rows.push("{gutter(hunk.old_line + at)} - {text}") }
+    for at, text in hunk.added { rows.push("{gutter(hunk.new_line + at)} + {text}") }
+  }
+
+  @detail("{passed}, after this change:")
+  for row in rows.first_items(max_change_lines) { @detail(row) }
+  if rows.size > max_change_lines {
+    @detail("... and {(rows.size - max_change_lines).with_noun("more line")}")
+  }
+}
+
+fn Page.unreliable_stretches(edit self, group: [Findings]) {
+  if group.all(found => found.unreliable.is_empty()) { return }
+
+  @heading("Unreliable stretches")
+  for found in group {
+    for stretch in found.unreliable {
+      period = "{moment(stretch.from)} to {moment(stretch.to)}"
+      @line("  {found.student}: {period}, {explanation(stretch.fault)}")
+    }
+  }
+}
+
+table explanation(fault: Fault) -> Str {
+  :snapshot_differs   => "the replayed text doesn't match the snapshot"
+  :edit_outside_text  => "an edit reaches outside the replayed text"
+  :error_outside_text => "an error is on a line that the replayed text doesn't have"
+}
+
+fn title(struggle: Struggle) -> Text {
+  name = "{struggle.kind} on line {struggle.line}"
+  (first_line, _) = struggle.message.trim().cut('\n')
+  if first_line.is_empty() { name } else { "{name}: {first_line}" }
+}
+
+fn hiding(hidden: Hidden) -> Text {
+  unreached = "not reached in {hidden.runs.size.with_noun("run")}"
+  if hidden.behind.is_empty() { return unreached }
+
+  "{unreached}, hidden behind {hidden.behind.join(" and ")}"
+}
+
+fn caveat(is_reliable: Bool) -> Str {
+  if is_reliable { "" } else { " [unreliable]" }
+}
+
+fn gutter(line: Int) -> Text { "{line}".pad_start(5) }
+
+fn moment(at: Moment) -> Text { "{time.date(at)} {time.format(at)[11..19]}" }
+
+fn span(length: Duration) -> Text {
+  seconds = length.seconds()
+  if seconds < 60 { return "{seconds}s" }
+  if seconds < 3600 { return "{seconds / 60}m {(seconds % 60).zero_pad(2)}s" }
+
+  "{seconds / 3600}h {(seconds / 60 % 60).zero_pad(2)}m"
 }

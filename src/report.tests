@@ -1,0 +1,60 @@
+import ./findings { Limits }
+import ./session { Session }
+
+fn findings_of(session: Session, student: Str = "ann") -> Findings {
+  Findings.of(session.attempt(student), Limits { longest_pause: 10m })
+}
+
+fn report_of(session: Session) -> Text { as_text([findings_of(session)], 5) }
+
+// A session with one error, which takes this many minutes to fix.
+fn struggle_for(minutes: Int, fix: Str = "good") -> Session {
+  var session = Session("bad\n")
+  for _ in 1..minutes { session.syntax_error(1) }
+  session.replace("bad", fix)
+  session.run(:passed)
+  session
+}
+
+test "the longest struggles come first, with the change that ended each" {
+  all = [("ann", 2), ("bo", 61), ("cy", 3)].map(((name, minutes)) => {
+    findings_of(struggle_for(minutes), name)
+  })
+
+  expected = """
+    Longest struggles (2 of 3 errors)
+
+      bo: 1h 01m
+        SyntaxError on line 1: invalid syntax
+            1 | bad
+        Shown in 60 runs, first in run 1 at 1970-01-01 00:01:00.
+        Run 61 got past it at 1970-01-01 01:02:00, after this change:
+            1 - bad
+            1 + good
+
+      cy: 3m 00s
+    """
+  expect as_text(all, 2).contains(expected)
+  expect not as_text(all, 2).contains("ann")
+}
+
+test "a long change is cut short, and an empty one is named" {
+  expect report_of(struggle_for(2, "x\n".repeat(11) + "x"))
+    .contains("9 + x\n    ... and 3 more lines")
+  expect report_of(struggle_for(2, "bad")).contains("with no change to the code.")
+}
+
+test "a student's code can't control the terminal" {
+  report = report_of(struggle_for(2, "\tgo\u{1b}[2J\r"))
+  expect report.contains("1 +     go\u{fffd}[2J\n")
+}
+
+test "an unreliable stretch is listed, and so marked on its errors" {
+  var session = struggle_for(2)
+  session.text = "other"
+  session.snapshot()
+
+  report = report_of(session)
+  expect report.contains("  ann: 2m 00s [unreliable]\n")
+  expect report.contains("  ann: 1970-01-01 00:01:00 to 1970-01-01 00:04:00, the replayed text")
+}
