@@ -28,7 +28,9 @@ pub data Struggle {
   lasted: time.Seconds,  // Working time, until it was fixed or the student last worked.
   breaks: Int,
   shown_in: List<Int>,
+  hidden_before: Hidden?,  // Before it first showed.
   hidden: Hidden?,
+  repeats: Int?,  // The number of a fixed error that this one brings back.
   fix: Fix?,
   is_reliable: Bool,
 }
@@ -56,7 +58,7 @@ pub fn Findings.of(attempt: Attempt, limits: Limits) -> Findings {
   Findings {
     exercise: attempt.exercise,
     student: attempt.student,
-    errors: List.filled_by(lives.size, index => study.struggle(index + 1, lives[index])),
+    errors: List.filled_by(lives.size, index => study.struggle(lives, index)),
     unreliable: study.played.unreliable.map(stretch => UnreliableStretch {
       from: events[stretch.first].time,
       to: events[stretch.last].time,
@@ -65,14 +67,18 @@ pub fn Findings.of(attempt: Attempt, limits: Limits) -> Findings {
   }
 }
 
-fn Study.struggle(self, number: Int, life: Life) -> Struggle {
+fn Study.struggle(self, lives: [Life], index: Int) -> Struggle {
+  life = lives[index]
   runs = @played.runs
   first = life.first()
   start = runs[first.run]
   end_event = if life.fixed_in is some(run) { runs[run].event } else { @attempt.events.size - 1 }
+  first_run_used = life.past.repeats.map(earlier => lives[earlier].first().run)
+    else life.past.hidden_in.first()
+    else first.run
   elapsed = @clock.between(start.event, end_event)
   Struggle {
-    number,
+    number: index + 1,
     stage: life.spot.stage,
     kind: life.kind,
     message: first.message,
@@ -82,9 +88,11 @@ fn Study.struggle(self, number: Int, life: Life) -> Struggle {
     lasted: elapsed.worked,
     breaks: elapsed.breaks,
     shown_in: life.sightings.map(sighting => sighting.run + 1),
+    hidden_before: hidden_by(life.past.hidden_in, runs),
     hidden: hidden_by(life.hidden_in, runs),
+    repeats: life.past.repeats.map(earlier => earlier + 1),
     fix: fix_of(life, runs),
-    is_reliable: @played.is_reliable(start.event, end_event),
+    is_reliable: @played.is_reliable(runs[first_run_used].event, end_event),
   }
 }
 

@@ -51,6 +51,7 @@ test "just the errors that lived in an unreliable stretch are marked" {
   session.crash(3)
   session.text += "lost\n"
   session.snapshot()
+  session.replace("d", "D")
   session.crash(4)
   session.run(:passed)
 
@@ -58,4 +59,16 @@ test "just the errors that lived in an unreliable stretch are marked" {
   expect found.errors.map(error => error.is_reliable) == [true, false, false, true]
   from = Moment.epoch() + 4m
   expect found.unreliable == [UnreliableStretch { from, to: from + 1m, fault: :snapshot_differs }]
+}
+
+test "an error is marked if the runs that hid it are unreliable" {
+  var session = Session("a\nb\n")
+  session.crash(1)
+  session.text += "lost\n"
+  session.snapshot()
+  session.crash(2)
+
+  struggle = findings_of(session).errors[1]
+  expect struggle.hidden_before == Hidden { runs: [1], behind: ["NameError"] }
+  expect not struggle.is_reliable
 }

@@ -6,7 +6,15 @@ import ./spot { Spot }
 
 pub data Sighting { run: Int, line: LineNumber, message: Text }
 
+// What's known of an error from before it showed.
+pub data Past {
+  // The runs just before, which had its line as it is but didn't get past it.
+  hidden_in: List<Int>,
+  repeats: Int?,  // The fixed error that this one brings back, by its position among the errors.
+}
+
 pub type Life {
+  pub readonly past: Past,
   pub readonly kind: Text,
   pub readonly spot: Spot,  // In the code of the latest run.
   pub readonly sightings: List<Sighting>,
@@ -15,11 +23,11 @@ pub type Life {
 }
   claim @sightings.size > 0
 
-pub fn Life.new(run: Int, stage: Stage, error: Diagnostic) -> Life {
+pub fn Life.new(run: Int, stage: Stage, error: Diagnostic, past: Past) -> Life {
   claim result.fixed_in is none
 
   sighting = Sighting { run, line: error.line, message: error.message }
-  Life { kind: error.kind, spot: Spot.of(stage, error), sightings: [sighting] }
+  Life { past, kind: error.kind, spot: Spot.of(stage, error), sightings: [sighting] }
 }
 
 pub fn Life.first(self) -> read Sighting { @sightings[0] }

@@ -62,6 +62,11 @@ fn Page.struggle(edit self, student: Str, struggle: Struggle) {
   @heading("  {student}: {span(struggle.lasted)}{away}{caveat(struggle.is_reliable)}")
   @detail(title(struggle))
   @detail("{gutter(struggle.line)} | {struggle.code}")
+  if struggle.repeats is not none { @detail("It had been fixed before, and came back.") }
+  if struggle.hidden_before is some(hidden) {
+    @detail("Its line was already there, but {hiding(hidden)}.")
+  }
+
   @detail(
     "Shown in {struggle.shown_in.size.with_noun("run")}, "
       + "first in run {struggle.shown_in[0]} at {moment(struggle.first_seen)}."

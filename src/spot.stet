@@ -15,6 +15,13 @@ pub fn Spot.follow(self, line_map: LineMap) -> Spot {
   Spot { stage: @stage, calls, place: line_map.follow(@place) }
 }
 
+// Returns the spot in the run before, or none if its line or one of its calls has changed since.
+pub fn Spot.earlier(self, line_map: LineMap) -> Spot? {
+  var calls = List<Place>()
+  for call in @calls { calls.push(Place { line: try line_map.origin(call.line) }) }
+  Spot { stage: @stage, calls, place: Place { line: try line_map.origin(@place.line) } }
+}
+
 // Whether it's on the line with this number, which counts from 1 as a run's do.
 pub fn Spot.is_on(self, line_number: Int) -> Bool {
   claim result == (not @place.is_removed and line_number == @place.line + 1)

@@ -1,7 +1,8 @@
 // Follows every error through an attempt's runs.
 import ./events { Diagnostic, Stage }
-import ./life { Life }
+import ./life { Life, Past }
 import ./replay { Run }
+import ./spot { Spot }
 
 // Returns the errors in the order that they first showed.
 pub fn follow_errors(runs: [Run]) -> List<Life> {
@@ -32,7 +33,12 @@ fn record_errors(edit lives: List<Life>, runs: [Run], stage: Stage) {
     if lives.find_where(life => was_carried(life, runs, stage, error)) is some(carried) {
       lives[carried].show(run, error)
     } else {
-      lives.push(Life(run, stage, error))
+      past = Past {
+        hidden_in: runs_that_hid(Spot.of(stage, error), runs),
+        repeats: lives.find_last_where(life => has_come_back(life, runs, stage, error)),
+      }
+
+      lives.push(Life(run, stage, error, past))
     }
   }
 }
@@ -73,4 +79,28 @@ fn was_written_in(runs: [Run], line: Int) -> Bool {
   var earlier = line
   for run in reverse runs { earlier = run.line_map.origin(earlier) else return true }
   false
+}
+
+// Goes back from a new error's first run, for as long as its line was there and wasn't passed.
+fn runs_that_hid(spot: Spot, runs: [Run]) -> List<Int> {
+  var hiding = List<Int>(), earlier = spot
+  for run in reverse 1..runs.size {
+    earlier = earlier.earlier(runs[run].line_map) else break
+    if earlier.is_passed_by(runs[run - 1].result) { break }
+
+    hiding.push(run - 1)
+  }
+
+  hiding.reversed()
+}
+
+// Whether a new error is a fixed one over again, in code that had it before.
+fn has_come_back(life: Life, runs: [Run], stage: Stage, error: Diagnostic) -> Bool {
+  if life.is_open() or life.spot.stage != stage or life.kind != error.kind { return false }
+
+  text = runs[runs.size - 1].line_text(error.line)
+  is_same_line = life.spot.is_on(error.line)
+    or (life.spot.place.is_removed and was_written_in(runs[life.last().run + 1..], error.line - 1))
+
+  is_same_line and life.sightings.any(seen => runs[seen.run].line_text(seen.line) == text)
 }

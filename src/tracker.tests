@@ -133,6 +133,40 @@ test "the same mistake on another line is another error" {
   expect histories(copied) == ["xh", ".x"]
 }
 
+test "an error whose line was there but never reached was hidden behind the errors before it" {
+  var session = Session("a(\nb\nbad\n")
+  session.syntax_error(1)
+  session.replace("a(", "x\na")
+  session.crash(3)
+  session.replace("b\n", "B\n")
+  session.crash(4)
+  expect lives_in(session).map(life => life.past.hidden_in) == [[], [0], [0, 1]]
+}
+
+test "an error wasn't hidden if its line is new, or if a run had got past it" {
+  var session = Session("a\nb\nc\n")
+  session.crash(1)
+  session.replace("b", "B")
+  session.crash(2)
+  session.run(:finished)
+  session.crash(3)
+  expect lives_in(session).map(life => life.past.hidden_in.size) == [0, 0, 0]
+}
+
+test "a fixed error that comes back is a new struggle, which names the old one" {
+  var session = Session("bad\nb\n")
+  session.crash(1)
+  session.replace("bad\n", each("good\n", ""))
+  session.run(:finished)
+  session.replace(copy session.text, "bad\nb\n")
+  session.crash(1)
+  session.run(:finished)
+  session.replace("bad", "different")
+  session.crash(1)
+  expect histories(session) == ["xF...", "..xF.", "....x"]
+  expect lives_in(session).map(life => life.past.repeats) == [none, 0, none]
+}
+
 // The model is a program whose lines know who they are, so it has no tracking to do. A run stops at
 // the first line that's misspelled, or if there's none, at the first that crashes.
 type Flaw = sound | misspelled | crashing
