@@ -4,6 +4,7 @@ import ./change { Hunk }
 import ./events { Attempt, Stage }
 import ./life { Life }
 import ./replay { Fault, Replay, Run }
+import ./returns { Return }
 import ./tracker
 import ./work_clock { WorkClock }
 
@@ -13,6 +14,7 @@ pub data Findings {
   exercise: Text,
   student: Text,
   errors: List<Struggle>,
+  returns: List<Retry>,
   unreliable: List<UnreliableStretch>,
 }
 
@@ -42,6 +44,9 @@ pub data Hidden { runs: List<Int>, behind: List<Text> }
 // error's own line comes first.
 pub data Fix { run: Int, time: Moment, change: List<Hunk> }
 
+// A run of code that had already been tried.
+pub data Retry { run: Int, time: Moment, first_tried_in: Int, is_reliable: Bool }
+
 pub data UnreliableStretch { from: Moment, to: Moment, fault: Fault }
 
 type Study { attempt: read Attempt, played: Replay, clock: WorkClock }
@@ -59,6 +64,7 @@ pub fn Findings.of(attempt: Attempt, limits: Limits) -> Findings {
     exercise: attempt.exercise,
     student: attempt.student,
     errors: List.filled_by(lives.size, index => study.struggle(lives, index)),
+    returns: returns.find(study.played.runs).map(found => study.retry(found)),
     unreliable: study.played.unreliable.map(stretch => UnreliableStretch {
       from: events[stretch.first].time,
       to: events[stretch.last].time,
@@ -93,6 +99,16 @@ fn Study.struggle(self, lives: [Life], index: Int) -> Struggle {
     repeats: life.past.repeats.map(earlier => earlier + 1),
     fix: fix_of(life, runs),
     is_reliable: @played.is_reliable(runs[first_run_used].event, end_event),
+  }
+}
+
+fn Study.retry(self, found: Return) -> Retry {
+  run = @played.runs[found.run]
+  Retry {
+    run: found.run + 1,
+    time: run.time,
+    first_tried_in: found.first_tried_in + 1,
+    is_reliable: @played.is_reliable(@played.runs[found.first_tried_in].event, run.event),
   }
 }
 

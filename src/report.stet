@@ -15,6 +15,7 @@ pub fn as_text(all: [Findings], top: Int) -> Text {
     if not page.text.is_empty() { page.line("") }
     page.line("== {group[0].exercise}: {group.size.with_noun("student")} ==")
     page.longest_struggles(group, top)
+    page.returns(group)
     page.unreliable_stretches(group)
   }
 
@@ -89,6 +90,18 @@ fn Page.fix(edit self, fix: Fix) {
   for row in rows.first_items(max_change_lines) { @detail(row) }
   if rows.size > max_change_lines {
     @detail("... and {(rows.size - max_change_lines).with_noun("more line")}")
+  }
+}
+
+fn Page.returns(edit self, group: [Findings]) {
+  if group.all(found => found.returns.is_empty()) { return }
+
+  @heading("Returns to code that was already tried")
+  for found in group {
+    for retry in found.returns {
+      repeat = "run {retry.run} at {moment(retry.time)} has the code of run {retry.first_tried_in}"
+      @line("  {found.student}: {repeat}{caveat(retry.is_reliable)}")
+    }
   }
 }
 

@@ -58,3 +58,15 @@ test "an unreliable stretch is listed, and so marked on its errors" {
   expect report.contains("  ann: 2m 00s [unreliable]\n")
   expect report.contains("  ann: 1970-01-01 00:01:00 to 1970-01-01 00:04:00, the replayed text")
 }
+
+test "a return is listed, and is marked if its stretch is unreliable" {
+  var session = struggle_for(2)
+  session.replace("good", "bad")
+  session.syntax_error(1)
+  listed = "  ann: run 3 at 1970-01-01 00:05:00 has the code of run 1"
+  expect report_of(session).contains("{listed}\n")
+
+  session.text = "other"
+  session.snapshot()
+  expect report_of(session).contains("{listed} [unreliable]\n")
+}
