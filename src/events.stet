@@ -67,6 +67,21 @@ pub fn EventLog.add_line(edit self, line: [u8]) {
   @events.get_or_insert((exercise, student), []).push(Event { time, action: action.value })
 }
 
+// Returns the time of the latest event.
+pub fn EventLog.end(self) -> Moment? {
+  var end: Moment? = none
+  for _, events in @events {
+    for event in events { end = max(end else event.time, event.time) }
+  }
+
+  end
+}
+
+pub fn EventLog.drop_after(edit self, end: Moment) {
+  for _, edit events in @events { events.retain(event => event.time <= end) }
+  @events.retain((_, events) => not events.is_empty())
+}
+
 // Returns the attempts in order of exercise, and then of student. Events that have the same time
 // stay in the order in which they were read.
 pub fn EventLog.into_attempts(take self) -> List<Attempt> {

@@ -1,21 +1,35 @@
 // What's reported about one attempt. Here runs and errors are numbered from 1, as people read them.
 import time
 import ./change { Hunk }
-import ./events { Attempt, Stage }
+import ./events { Attempt, Outcome, Stage }
 import ./life { Life }
 import ./replay { Fault, Replay, Run }
 import ./returns { Return }
+import ./standing { Standing }
 import ./tracker
 import ./work_clock { WorkClock }
 
-pub data Limits { longest_pause: Duration }
+pub data Limits { longest_pause: Duration, give_up_after: Duration, log_end: Moment }
 
 pub data Findings {
   exercise: Text,
   student: Text,
+  standing: Standing,
+  left_off: LeftOff?,  // For a student who started and hasn't passed.
   errors: List<Struggle>,
   returns: List<Retry>,
   unreliable: List<UnreliableStretch>,
+}
+
+// How things stood when the student last worked.
+pub data LeftOff {
+  time: Moment,
+  worked: time.Seconds,  // On the whole exercise.
+  runs: Int,
+  last_outcome: Outcome?,
+  stuck_on: Int?,  // The number of the oldest error that the last run showed.
+  edits_since_run: Int,
+  is_reliable: Bool,
 }
 
 // The life of one error. Its message, line and code are as they were when it first showed.
@@ -60,9 +74,12 @@ pub fn Findings.of(attempt: Attempt, limits: Limits) -> Findings {
   }
 
   lives = tracker.follow_errors(study.played.runs)
+  standing = Standing.of(events, limits.log_end, limits.give_up_after)
   Findings {
     exercise: attempt.exercise,
     student: attempt.student,
+    standing,
+    left_off: if standing is :gave_up | :still_working { study.left_off(lives) } else { none },
     errors: List.filled_by(lives.size, index => study.struggle(lives, index)),
     returns: returns.find(study.played.runs).map(found => study.retry(found)),
     unreliable: study.played.unreliable.map(stretch => UnreliableStretch {
@@ -70,6 +87,22 @@ pub fn Findings.of(attempt: Attempt, limits: Limits) -> Findings {
       to: events[stretch.last].time,
       fault: stretch.fault,
     }),
+  }
+}
+
+fn Study.left_off(self, lives: [Life]) -> LeftOff {
+  events = @attempt.events
+  runs = @played.runs
+  last = events.find_last_where(event => event.is_activity()) else panic("the student has started")
+  last_run_event = runs.last()?.event else 0
+  LeftOff {
+    time: events[last].time,
+    worked: @clock.between(0, last).worked,
+    runs: runs.size,
+    last_outcome: runs.last()?.result.outcome,
+    stuck_on: lives.find_where(life => life.last().run == runs.size - 1).map(index => index + 1),
+    edits_since_run: events[last_run_event..].count(event => event.action is :edit(_)),
+    is_reliable: @played.is_reliable(last_run_event, last),
   }
 }
 

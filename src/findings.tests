@@ -1,7 +1,11 @@
 import ./session { Session }
 
 fn findings_of(session: Session) -> Findings {
-  Findings.of(session.attempt(), Limits { longest_pause: 10m })
+  Findings.of(session.attempt(), Limits {
+    longest_pause: 10m,
+    give_up_after: 1h,
+    log_end: session.now + 1h,
+  })
 }
 
 test "a struggle lasts until a run gets past it, and its fix leaves out what was undone" {
@@ -71,4 +75,24 @@ test "an error is marked if the runs that hid it are unreliable" {
   struggle = findings_of(session).errors[1]
   expect struggle.hidden_before == Hidden { runs: [1], behind: ["NameError"] }
   expect not struggle.is_reliable
+}
+
+test "a student who gave up left off at the error of their last run" {
+  var session = Session("a\nb\n")
+  session.crash(2)
+  session.syntax_error(1)
+  session.append("c")
+  session.snapshot()
+
+  found = findings_of(session)
+  expect found.standing is :gave_up
+  expect found.left_off == LeftOff {
+    time: Moment.epoch() + 3m,
+    worked: 2m,
+    runs: 2,
+    last_outcome: :syntax_error,
+    stuck_on: 2,
+    edits_since_run: 1,
+    is_reliable: true,
+  }
 }

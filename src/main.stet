@@ -12,6 +12,8 @@ data Options {
   logs: List<cli.File>,         // event logs in JSON Lines, or standard input if there are none
   top: Positive = 5,            // how many struggles to list for each exercise
   longest_pause: Period = 10m,  // a longer pause is a break, and isn't counted
+  give_up_after: Period = 1h,   // how long away from an unfinished exercise means giving up
+  until: Moment?,               // when the log ends, if not at its latest event
 }
 
 type Positive = Int where it >= 1
@@ -46,6 +48,18 @@ fn read_logs(edit log: EventLog, files: [cli.File]) -> Int {
   skipped
 }
 
+fn study(take log: EventLog, options: Options) -> List<Findings> {
+  log_end = options.until else log.end() else return []
+  log.drop_after(log_end)
+  limits = Limits {
+    longest_pause: options.longest_pause,
+    give_up_after: options.give_up_after,
+    log_end,
+  }
+
+  log.into_attempts().map(attempt => Findings.of(attempt, limits))
+}
+
 fn main() -> u8 {
   options = cli.read<Options>("errlife") catch e { return cli.report(e) }
   var log = EventLog()
@@ -53,9 +67,7 @@ fn main() -> u8 {
     return io.report(exit_unreadable_log, "errlife: {e}")
   }
 
-  limits = Limits { longest_pause: options.longest_pause }
-  all = log.into_attempts().map(attempt => Findings.of(attempt, limits))
-  output = report.as_text(all, options.top)
+  output = report.as_text(study(log, options), options.top)
   io.with_stdout(add => add(output))
   if skipped > 0 { exit_damaged_log } else { 0 }
 }

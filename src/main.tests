@@ -47,3 +47,17 @@ test "an option that's out of range is refused" with scenarios {
     expect run_command(each("--top 0", "--break 0s")).exit_code == 2
   })
 }
+
+test "giving up is judged at the end of the log, which --until can move" with scenarios {
+  log = ann_passes.replace("passed", "finished") + "\n" + ann_passes.replace("T10", "T13")
+  with_tool(() => {
+    (arguments, standing) = each(
+      ("", "1 passed"),
+      ("--until 2027-01-05T10:59:59Z", "1 still working"),
+      ("--until 2027-01-05T11:00:00Z", "1 gave up"),
+      ("--until 2027-01-05T11:00:00Z --give-up-after 2h", "1 still working"),
+    )
+    expect run_command(arguments, input: log).stdout.starts_with("== sum: 1 student ({standing})")
+    expect run_command("--until 2027-01-01T00:00:00Z ann").stdout == "The log has no events.\n"
+  })
+}

@@ -1,8 +1,9 @@
 // The report that a teacher reads.
 import printf
 import time
-import ./findings { Findings, Fix, Hidden, Struggle }
+import ./findings { Findings, Fix, Hidden, LeftOff, Struggle }
 import ./replay { Fault }
+import ./standing { Standing }
 
 const max_change_lines = 10
 
@@ -13,8 +14,10 @@ pub fn as_text(all: [Findings], top: Int) -> Text {
   var page = Page {}
   for group in all.chunks_by(found => found.exercise[..]) {
     if not page.text.is_empty() { page.line("") }
-    page.line("== {group[0].exercise}: {group.size.with_noun("student")} ==")
+    page.line("== {group[0].exercise}: {group.size.with_noun("student")} ({tally(group)}) ==")
     page.longest_struggles(group, top)
+    page.stopping_points(group, :gave_up, "Where students gave up")
+    page.stopping_points(group, :still_working, "Still working when the log ends")
     page.returns(group)
     page.unreliable_stretches(group)
   }
@@ -93,6 +96,33 @@ fn Page.fix(edit self, fix: Fix) {
   }
 }
 
+fn Page.stopping_points(edit self, group: [Findings], standing: Standing, heading: Str) {
+  if not group.any(found => found.standing == standing) { return }
+
+  @heading(heading)
+  for found in group {
+    if found.standing == standing and found.left_off is some(left_off) {
+      @left_off(found, left_off)
+    }
+  }
+}
+
+fn Page.left_off(edit self, found: Findings, point: LeftOff) {
+  effort = "after {span(point.worked)} and {point.runs.with_noun("run")}"
+  @heading("  {found.student}: at {moment(point.time)}, {effort}{caveat(point.is_reliable)}")
+  if point.stuck_on is some(number) {
+    struggle = found.errors[number - 1]
+    @detail("Stuck for {span(struggle.lasted)}{caveat(struggle.is_reliable)} on {title(struggle)}")
+    @detail("{gutter(struggle.line)} | {struggle.code}")
+  }
+
+  if point.last_outcome is some(:stopped) { @detail("The last run was stopped before it ended.") }
+  if point.last_outcome is some(:finished) { @detail("The last run ended, but didn't pass.") }
+  if point.edits_since_run > 0 {
+    @detail("Then made {point.edits_since_run.with_noun("edit")} without running the code.")
+  }
+}
+
 fn Page.returns(edit self, group: [Findings]) {
   if group.all(found => found.returns.is_empty()) { return }
 
@@ -115,6 +145,16 @@ fn Page.unreliable_stretches(edit self, group: [Findings]) {
       @line("  {found.student}: {period}, {explanation(stretch.fault)}")
     }
   }
+}
+
+fn tally(group: [Findings]) -> Text {
+  var counts = List<Text>()
+  for standing in Standing.all {
+    count = group.count(found => found.standing == standing)
+    if count > 0 { counts.push("{count.with_commas()} {standing.label}") }
+  }
+
+  counts.join(", ")
 }
 
 table explanation(fault: Fault) -> Str {

@@ -2,7 +2,8 @@ import ./findings { Limits }
 import ./session { Session }
 
 fn findings_of(session: Session, student: Str = "ann") -> Findings {
-  Findings.of(session.attempt(student), Limits { longest_pause: 10m })
+  limits = Limits { longest_pause: 10m, give_up_after: 1h, log_end: session.now + 1h }
+  Findings.of(session.attempt(student), limits)
 }
 
 fn report_of(session: Session) -> Text { as_text([findings_of(session)], 5) }
@@ -69,4 +70,16 @@ test "a return is listed, and is marked if its stretch is unreliable" {
   session.text = "other"
   session.snapshot()
   expect report_of(session).contains("{listed} [unreliable]\n")
+}
+
+test "a student can give up without an error" {
+  var session = Session("")
+  session.append("a")
+  expect report_of(session).contains("after 0s and 0 runs\n    Then made 1 edit without running")
+
+  session.run(:stopped)
+  expect report_of(session).ends_with("and 1 run\n    The last run was stopped before it ended.\n")
+
+  session.run(:finished)
+  expect report_of(session).ends_with("and 2 runs\n    The last run ended, but didn't pass.\n")
 }
