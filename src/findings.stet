@@ -1,4 +1,5 @@
 // What's reported about one attempt. Here runs and errors are numbered from 1, as people read them.
+import json { Json }
 import time
 import ./change { Hunk }
 import ./events { Attempt, Outcome, Stage }
@@ -20,6 +21,8 @@ pub data Findings {
   returns: List<Retry>,
   unreliable: List<UnreliableStretch>,
 }
+
+pub Findings is Json
 
 // How things stood when the student last worked.
 pub data LeftOff {

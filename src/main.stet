@@ -9,20 +9,24 @@ import ./report
 
 // Follows each error through students' edits and runs, and reports the longest struggles.
 data Options {
-  logs: List<cli.File>,         // event logs in JSON Lines, or standard input if there are none
-  top: Positive = 5,            // how many struggles to list for each exercise
+  logs: List<cli.File>,  // event logs in JSON Lines, or standard input if there are none
+  top: Positive = 5,  // how many struggles to list for each exercise
   longest_pause: Period = 10m,  // a longer pause is a break, and isn't counted
-  give_up_after: Period = 1h,   // how long away from an unfinished exercise means giving up
-  until: Moment?,               // when the log ends, if not at its latest event
+  give_up_after: Period = 1h,  // how long away from an unfinished exercise means giving up
+  until: Moment?,  // when the log ends, if not at its latest event
+  as_json: Bool,  // print all the findings, as a line of JSON for each student and exercise
 }
 
 type Positive = Int where it >= 1
 type Period = Duration where it > 0s, "must be longer than 0s"
 
-Options is cli.Cli { logs as "LOG", longest_pause as "--break" }
+Options is cli.Cli {
+  logs as "LOG", longest_pause as "--break", as_json as "--json"
+}
 
 const exit_damaged_log: u8 = 1
 const exit_unreadable_log: u8 = 2
+const exit_output_lost: u8 = 3
 
 // Adds a file's events to the log. Says which lines it had to skip, and returns how many.
 fn read_events(edit log: EventLog, file: cli.File?) -> Int {
@@ -67,7 +71,16 @@ fn main() -> u8 {
     return io.report(exit_unreadable_log, "errlife: {e}")
   }
 
-  output = report.as_text(study(log, options), options.top)
-  io.with_stdout(add => add(output))
+  all = study(log, options)
+  io.with_stdout(add => {
+    if options.as_json {
+      for found in all { add("{json.encode(found)}\n") }
+    } else {
+      add(report.as_text(all, options.top))
+    }
+  }) catch e {
+    return io.report(exit_output_lost, "errlife: the output is incomplete: {e}")
+  }
+
   if skipped > 0 { exit_damaged_log } else { 0 }
 }

@@ -61,3 +61,12 @@ test "giving up is judged at the end of the log, which --until can move" with sc
     expect run_command("--until 2027-01-01T00:00:00Z ann").stdout == "The log has no events.\n"
   })
 }
+
+test "--json prints a line for each attempt" with scenarios {
+  with_tool(() => {
+    ann = `{"exercise":"sum","student":"ann","standing":"passed",`
+      + `"errors":[],"returns":[],"unreliable":[]}`
+    expect run_command("--json bo ann")
+      == CommandResult { stdout: "{ann}\n{ann.replace("ann", "bo")}\n" }
+  })
+}
