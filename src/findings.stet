@@ -3,7 +3,7 @@ import json { Json }
 import time
 import ./change { Hunk }
 import ./events { Attempt, Outcome, Stage }
-import ./life { Life }
+import ./life { Life, Sighting }
 import ./replay { Fault, Replay, Run }
 import ./returns { Return }
 import ./standing { Standing }
@@ -35,15 +35,13 @@ pub data LeftOff {
   is_reliable: Bool,
 }
 
-// The life of one error. Its message, line and code are as they were when it first showed.
+// The life of one error.
 pub data Struggle {
   number: Int,
   stage: Stage,
   kind: Text,
-  message: Text,
-  line: Int,
-  code: Text,
-  first_seen: Moment,
+  first_seen: Seen,
+  last_seen: Seen,
   lasted: time.Seconds,  // Working time, until it was fixed or the student last worked.
   breaks: Int,
   shown_in: List<Int>,
@@ -53,6 +51,9 @@ pub data Struggle {
   fix: Fix?,
   is_reliable: Bool,
 }
+
+// An error as one run showed it. `code` is the text of its line.
+pub data Seen { time: Moment, line: Int, code: Text, message: Text }
 
 // Runs that didn't reach an error, and the kinds of error that stopped them.
 pub data Hidden { runs: List<Int>, behind: List<Text> }
@@ -123,10 +124,8 @@ fn Study.struggle(self, lives: [Life], index: Int) -> Struggle {
     number: index + 1,
     stage: life.spot.stage,
     kind: life.kind,
-    message: first.message,
-    line: first.line,
-    code: start.line_text(first.line),
-    first_seen: start.time,
+    first_seen: seen(first, runs),
+    last_seen: seen(life.last(), runs),
     lasted: elapsed.worked,
     breaks: elapsed.breaks,
     shown_in: life.sightings.map(sighting => sighting.run + 1),
@@ -146,6 +145,12 @@ fn Study.retry(self, found: Return) -> Retry {
     first_tried_in: found.first_tried_in + 1,
     is_reliable: @played.is_reliable(@played.runs[found.first_tried_in].event, run.event),
   }
+}
+
+fn seen(sighting: Sighting, runs: [Run]) -> Seen {
+  run = runs[sighting.run]
+  line = sighting.line
+  Seen { time: run.time, line, code: run.line_text(line), message: sighting.message }
 }
 
 fn hidden_by(hiding: [Int], runs: [Run]) -> Hidden? {

@@ -22,7 +22,8 @@ test "a struggle lasts until a run gets past it, and its fix leaves out what was
 
   struggle = findings_of(session).errors[0]
   expect struggle.lasted == 6m and struggle.breaks == 1
-  expect struggle.shown_in == [1, 2] and struggle.code == "bad"
+  expect struggle.shown_in == [1, 2]
+  expect struggle.first_seen.code == "bad" and struggle.last_seen.code == "worse"
   expect struggle.hidden == Hidden { runs: [3], behind: ["SyntaxError"] }
   hunk = Hunk { old_line: 2, removed: ["worse"], new_line: 2, added: ["good"] }
   expect struggle.fix == Fix { run: 4, time: Moment.epoch() + 2h + 8m, change: [hunk] }

@@ -1,7 +1,7 @@
 // The report that a teacher reads.
 import printf
 import time
-import ./findings { Findings, Fix, Hidden, LeftOff, Struggle }
+import ./findings { Findings, Fix, Hidden, LeftOff, Seen, Struggle }
 import ./replay { Fault }
 import ./standing { Standing }
 
@@ -64,8 +64,7 @@ fn Page.struggle(edit self, student: Str, struggle: Struggle) {
   }
 
   @heading("  {student}: {span(struggle.lasted)}{away}{caveat(struggle.is_reliable)}")
-  @detail(title(struggle))
-  @detail("{gutter(struggle.line)} | {struggle.code}")
+  @error(struggle.kind, struggle.first_seen)
   if struggle.repeats is not none { @detail("It had been fixed before, and came back.") }
   if struggle.hidden_before is some(hidden) {
     @detail("Its line was already there, but {hiding(hidden)}.")
@@ -73,10 +72,17 @@ fn Page.struggle(edit self, student: Str, struggle: Struggle) {
 
   @detail(
     "Shown in {struggle.shown_in.size.with_noun("run")}, "
-      + "first in run {struggle.shown_in[0]} at {moment(struggle.first_seen)}."
+      + "first in run {struggle.shown_in[0]} at {moment(struggle.first_seen.time)}."
   )
-  if struggle.hidden is some(hidden) { @detail("Still open, but {hiding(hidden)}.") }
+  if struggle.hidden is some(hidden) { @detail("After it showed, it was {hiding(hidden)}.") }
   if struggle.fix is some(fix) { @fix(fix) } else { @detail("No run ever got past it.") }
+}
+
+fn Page.error(edit self, kind: Str, seen: Seen) {
+  title = "{kind} on line {seen.line}"
+  (summary, _) = seen.message.trim().cut('\n')
+  @detail(if summary.is_empty() { title } else { "{title}: {summary}" })
+  @detail("{gutter(seen.line)} | {seen.code}")
 }
 
 fn Page.fix(edit self, fix: Fix) {
@@ -112,8 +118,8 @@ fn Page.left_off(edit self, found: Findings, point: LeftOff) {
   @heading("  {found.student}: at {moment(point.time)}, {effort}{caveat(point.is_reliable)}")
   if point.stuck_on is some(number) {
     struggle = found.errors[number - 1]
-    @detail("Stuck for {span(struggle.lasted)}{caveat(struggle.is_reliable)} on {title(struggle)}")
-    @detail("{gutter(struggle.line)} | {struggle.code}")
+    @detail("Stuck for {span(struggle.lasted)}{caveat(struggle.is_reliable)} on this:")
+    @error(struggle.kind, struggle.last_seen)
   }
 
   if point.last_outcome is some(:stopped) { @detail("The last run was stopped before it ended.") }
@@ -161,12 +167,6 @@ table explanation(fault: Fault) -> Str {
   :snapshot_differs   => "the replayed text doesn't match the snapshot"
   :edit_outside_text  => "an edit reaches outside the replayed text"
   :error_outside_text => "an error is on a line that the replayed text doesn't have"
-}
-
-fn title(struggle: Struggle) -> Text {
-  name = "{struggle.kind} on line {struggle.line}"
-  (first_line, _) = struggle.message.trim().cut('\n')
-  if first_line.is_empty() { name } else { "{name}: {first_line}" }
 }
 
 fn hiding(hidden: Hidden) -> Text {

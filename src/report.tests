@@ -83,3 +83,17 @@ test "a student can give up without an error" {
   session.run(:finished)
   expect report_of(session).ends_with("and 2 runs\n    The last run ended, but didn't pass.\n")
 }
+
+test "a student who gave up is shown with the error as they last saw it" {
+  var session = Session("bad\n")
+  session.syntax_error(1)
+  session.replace("bad", "a\nstill bad")
+  session.syntax_error(2, "try again\nand again")
+  expected = """
+      ann: at 1970-01-01 00:03:00, after 2m 00s and 2 runs
+        Stuck for 2m 00s on this:
+        SyntaxError on line 2: try again
+            2 | still bad
+    """
+  expect report_of(session).ends_with("Where students gave up\n\n{expected}\n")
+}
