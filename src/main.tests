@@ -70,3 +70,28 @@ test "--json prints a line for each attempt" with scenarios {
       == CommandResult { stdout: "{ann}\n{ann.replace("ann", "bo")}\n" }
   })
 }
+
+const sample_log: [u8] = embed "../sample/class.jsonl"
+const sample_report: [u8] = embed "../sample/report.txt"
+
+test "the sample class gives the sample report" with scenarios {
+  with_tool(() => {
+    expect run_command("", input: sample_log)
+      == CommandResult { stdout: sample_report.utf8_lossy() }
+  })
+}
+
+test "a student's errors are the same alone as in the class, in any order of lines" with scenarios {
+  student = each("ann", "bo", "cy")
+  own_lines = sample_log.utf8_lossy()
+    .lines()
+    .filter(line => line.contains("\"{student}\""))
+    .reversed()
+    .join("\n")
+  with_tool(() => {
+    arguments = "--json --until 2027-01-06T00:00:00Z"
+    alone = run_command(arguments, input: own_lines).stdout
+    expect alone.contains(`"kind"`)
+    expect run_command(arguments, input: sample_log).stdout.contains(alone)
+  })
+}
