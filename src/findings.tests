@@ -1,3 +1,4 @@
+import ./events { Diagnostic, Edit }
 import ./session { Session }
 
 fn findings_of(session: Session) -> Findings {
@@ -95,5 +96,59 @@ test "a student who gave up left off at the error of their last run" {
     stuck_on: 2,
     edits_since_run: 1,
     is_reliable: true,
+  }
+}
+
+type Small = Int where 0 <= it <= 8
+type Scrap = letter | line | newline | indented | nothing
+
+// A step of a log that needn't make sense. Its edits may not fit, and its errors may be anywhere.
+type Noise =
+  | splice(offset: Small, deleted: Small, Scrap)
+  | snapshot(Scrap)
+  | run(Outcome, line: Small, call: Small?)
+
+table Scrap.text(self) -> Str {
+  :letter   => "a"
+  :line     => "b\n"
+  :newline  => "\n"
+  :indented => " a\nc\n b"
+  :nothing  => ""
+}
+
+test "in any log, each run of an error's life shows it or hides it, until one fixes it" (
+  log: List<Noise>,
+) {
+  var session = Session("a\nb\n\nc\na\n"), runs = 0
+  for noise in log {
+    match noise {
+      :splice(offset, deleted, scrap) =>
+        session.record(:edit(Edit { offset, deleted, inserted: scrap.text() }))
+      :snapshot(scrap) => {
+        session.text += scrap.text()
+        session.snapshot()
+      }
+      :run(outcome, line, call) => {
+        var errors = List<Diagnostic>()
+        if outcome.failed_in is not none {
+          errors.push(Diagnostic { line: line + 1, kind: "Error" })
+        }
+
+        for edit error in errors {
+          if call is some(above) { error.calls.push(above + 1) }
+        }
+
+        session.run(outcome, errors)
+        runs += 1
+      }
+    }
+  }
+
+  for error in findings_of(session).errors {
+    var lived = copy error.shown_in
+    if error.hidden is some(hidden) { lived.extend(hidden.runs) }
+    first = error.shown_in[0]
+    end = error.fix?.run else runs + 1
+    expect lived.sorted() == List.filled_by(end - first, at => first + at)
   }
 }

@@ -1,0 +1,77 @@
+#!/usr/bin/env python3
+"""Runs the built program, $PROGRAM, on a whole school's log and on some outsized attempts."""
+import datetime
+import json
+import os
+import subprocess
+import time
+
+START = datetime.datetime(2027, 1, 5)
+
+
+def event(second, student, exercise, **fields):
+    at = (START + datetime.timedelta(seconds=second)).isoformat() + "Z"
+    return json.dumps({"time": at, "student": student, "exercise": exercise, **fields}) + "\n"
+
+
+def crash(line):
+    return dict(type="run", outcome="runtime_error", errors=[{"line": line, "kind": "NameError"}])
+
+
+def numbered(word, count):
+    return "".join(f"{word}_{n} = {n}\n" for n in range(count))
+
+
+def pushed_down(lines, keys):
+    """One error, which is pushed down by lines that are typed above it key by key."""
+    text = numbered("x", lines) + "bad\n"
+    yield dict(type="snapshot", text=text)
+    for n in range(keys // 10):
+        yield crash(lines + 1 + n)
+        for offset, key in enumerate("y = 12345\n"):
+            yield dict(type="edit", offset=offset, inserted=key)
+        text = "y = 12345\n" + text
+    yield dict(type="snapshot", text=text)
+    yield dict(type="run", outcome="passed")
+
+
+def staircase(lines):
+    """Every line has an error, which hides all those below it."""
+    yield dict(type="snapshot", text=numbered("x", lines))
+    for line in range(1, lines + 1):
+        yield crash(line)
+    yield dict(type="run", outcome="passed")
+
+
+def pasted_over(lines):
+    """A long file is replaced by another that has no line in common with it."""
+    text = numbered("x", lines)
+    yield dict(type="snapshot", text=text)
+    yield crash(lines // 2)
+    yield dict(type="edit", offset=0, deleted=len(text), inserted=numbered("y", lines * 2))
+    yield dict(type="run", outcome="passed")
+
+
+def check(name, attempts, errors_each):
+    with open("log", "w") as log:
+        for student, exercise, actions in attempts:
+            log.writelines(event(n, student, exercise, **action) for n, action in enumerate(actions))
+
+    began = time.monotonic()
+    output = subprocess.check_output([os.environ["PROGRAM"], "--json", "log"])
+    print(f"{name}: {os.path.getsize('log') >> 20} MB in {time.monotonic() - began:.1f} s")
+    findings = [json.loads(line) for line in output.splitlines()]
+    assert len(findings) == len(attempts), name
+    for found in findings:
+        assert found["standing"] == "passed" and not found["unreliable"], name
+        assert len(found["errors"]) == errors_each, name
+        assert all("fix" in error for error in found["errors"]), name
+
+    assert b"Longest struggles" in subprocess.check_output([os.environ["PROGRAM"], "log"]), name
+
+
+school = [(f"s{s}", f"e{e}", pushed_down(50, 500)) for s in range(200) for e in range(10)]
+check("a school", school, 1)
+check("a long struggle", [("ann", "sum", pushed_down(1000, 20_000))], 1)
+check("a staircase", [("ann", "sum", staircase(2000))], 2000)
+check("a long paste", [("ann", "sum", pasted_over(50_000))], 1)
