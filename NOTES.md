@@ -21,3 +21,23 @@
 5. A student who passed, or who may still be working, is never said to have given up.
 6. Time away from the exercise is never counted as struggle.
 7. One student's work on one exercise never changes the errors that are found in another's.
+
+## Other rules
+- Reports of the same stage and kind on the same line are one error, whatever their messages say.
+- Another kind of error on the same line doesn't fix the first, which stays open behind it.
+- A split line goes with its larger part. A line that's deleted and written anew in the same place,
+  between two runs, is the same line.
+- An open error also goes to a newly written line that has its old text, unless its own line still
+  does. If its line was removed or split, the same message there is enough.
+- A struggle runs from the run that first showed the error to the run that got past it, or else to
+  the student's last edit or run. Runs that hid it before it showed don't add to it.
+- An error is said to have been hidden before it showed if its line and calls were there unchanged,
+  and not passed. A change elsewhere may still be what caused it.
+- A fixed error that comes back is a new struggle, which says so.
+- Struggles are ranked by working time, and then by how many runs showed them.
+- The report shows ten lines of a change, with those on the error's line first. `--json` has all.
+- A return is a run of exactly the code of an earlier run, with a run of other code in between.
+- Snapshots don't count as activity. A student who has only snapshots hasn't started.
+- An edit that reaches outside the text is left out. It makes its stretch unreliable, and so does an
+  error that's more than one line past the end. The next snapshot restores the text.
+- Findings from an unreliable stretch are marked, and are still listed and ranked.
