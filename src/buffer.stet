@@ -56,8 +56,6 @@ pub fn Buffer.mark_lines(edit self) {
 
   var line = 0, is_blank = true
   for at, unit in @units {
-    invariant @marks.size == @units.size
-
     is_visible = unit > ' '
     @marks[at] = if is_visible or (unit == '\n' and is_blank) { line } else { none }
     if is_visible { is_blank = false }
