@@ -95,3 +95,134 @@ test "a student's errors are the same alone as in the class, in any order of lin
     expect run_command(arguments, input: sample_log).stdout.contains(alone)
   })
 }
+
+// A student's events on one exercise, as lines of a log. Each has its time of day, and its fields.
+fn log_of(student: Str, exercise: Str, events: [(Str, Str)]) -> Text {
+  owner = `"student":"` + student + `","exercise":"` + exercise + `"`
+  events.map(((at, fields)) => "\{\"time\":\"2027-01-05T{at}Z\",{owner},{fields}}\n").join("")
+}
+
+// Runs the command on these logs, and expects it to print just this.
+fn expect_output(options: Str, logs: [Text], stdout: Str) {
+  with_tool(() => {
+    var arguments = "{options}"
+    for number, log in logs {
+      scenarios.write_file("log{number}", log)
+      arguments.add(" log{number}")
+    }
+
+    expect run_command(arguments.trim()) == CommandResult { stdout }
+  })
+}
+
+const passes = `"type":"run","outcome":"passed"`
+const finishes = `"type":"run","outcome":"finished"`
+const opens_sum = `"type":"snapshot","text":"print(x)\n"`
+const mends_sum = `"type":"edit","offset":6,"deleted":1,"inserted":"1"`
+
+const lacks_x = `"type":"run","outcome":"runtime_error",`
+  + `"errors":[{"line":1,"kind":"NameError","message":"name 'x' is not defined"}]`
+
+// How --json gives `lacks_x`, in a run at this time of day.
+fn lack_seen_at(at: Str) -> Text {
+  `{"time":"2027-01-05T`
+    + at
+    + `.000Z",`
+    + `"line":1,"code":"print(x)","message":"name 'x' is not defined"}`
+}
+
+test "time on another exercise is a break" with scenarios {
+  sum = log_of("ann", "sum", [
+    ("09:00:00", opens_sum),
+    ("09:00:10", lacks_x),
+    ("09:09:20", mends_sum),
+    ("09:09:30", passes),
+  ])
+  other = log_of("ann", "loop", [
+    ("09:01:00", `"type":"edit","offset":0,"inserted":"f"`),
+    ("09:05:00", `"type":"edit","offset":1,"inserted":"o"`),
+    ("09:09:00", `"type":"edit","offset":2,"inserted":"r"`),
+  ])
+  expected = """
+    == loop: 1 student (1 still working) ==
+
+    No errors.
+
+    Still working when the log ends
+
+      ann: at 2027-01-05 09:09:00, after 8m 00s and 0 runs
+        Then made 3 edits without running the code.
+
+    == sum: 1 student (1 passed) ==
+
+    Longest struggles (1 of 1 error)
+
+      ann: 10s, not counting 1 break
+        NameError on line 1: name 'x' is not defined
+            1 | print(x)
+        Shown in 1 run, first in run 1 at 2027-01-05 09:00:10.
+        Run 2 got past it at 2027-01-05 09:09:30, after this change:
+            1 - print(x)
+            1 + print(1)
+    """
+  expect_output("", [sum + other], "{expected}\n")
+}
+
+test "a snapshot, another student or a run at either end makes no break" with scenarios {
+  log = log_of("ann", "sum", [("09:00:00", opens_sum), ("09:00:10", lacks_x)])
+    + log_of("ann", "loop", [("09:00:10", passes)])
+    + log_of("ann", "maps", [("09:03:20", `"type":"snapshot","text":""`)])
+    + log_of("bo", "loop", [("09:05:00", passes)])
+    + log_of("ann", "sets", [("09:09:20", passes)])
+    + log_of("ann", "sum", [("09:09:20", mends_sum), ("09:09:30", passes)])
+  nothing = `"errors":[],"returns":[],"unreliable":[]}`
+  seen = lack_seen_at("09:00:10")
+  expected: List<Text> = [
+    `{"exercise":"loop","student":"ann","standing":"passed",` + nothing,
+    `{"exercise":"loop","student":"bo","standing":"passed",` + nothing,
+    `{"exercise":"maps","student":"ann","standing":"not_started",` + nothing,
+    `{"exercise":"sets","student":"ann","standing":"passed",` + nothing,
+    `{"exercise":"sum","student":"ann","standing":"passed","errors":[{"number":1,`
+      + `"stage":"runtime","kind":"NameError","first_seen":`
+      + seen
+      + `,"last_seen":`
+      + seen
+      + `,"lasted":560,"breaks":0,"shown_in":[1],"fix":{"run":2,"time":"2027-01-05T09:09:30.000Z",`
+      + `"change":[{"old_line":1,"removed":["print(x)"],"new_line":1,"added":["print(1)"]}]},`
+      + `"is_reliable":true}],"returns":[],"unreliable":[]}`,
+  ]
+  expect_output("--json", [log], expected.join("\n") + "\n")
+}
+
+test "an exercise in another log makes a break, and just one if it's also long" with scenarios {
+  sum = log_of("ann", "sum", [
+    ("09:00:00", opens_sum),
+    ("09:00:10", lacks_x),
+    ("09:01:10", lacks_x),
+    ("09:03:20", lacks_x),
+    ("09:03:50", lacks_x),
+    ("09:25:00", lacks_x),
+  ])
+  other = log_of("ann", "loop", [
+    ("09:01:40", finishes),
+    ("09:02:40", finishes),
+    ("09:05:00", finishes),
+    ("09:06:00", finishes),
+    ("10:25:00", finishes),
+  ])
+  expected: List<Text> = [
+    `{"exercise":"loop","student":"ann","standing":"still_working","left_off":{`
+      + `"time":"2027-01-05T10:25:00.000Z","worked":120,"runs":5,"last_outcome":"finished",`
+      + `"edits_since_run":0,"is_reliable":true},"errors":[],"returns":[],"unreliable":[]}`,
+    `{"exercise":"sum","student":"ann","standing":"gave_up","left_off":{`
+      + `"time":"2027-01-05T09:25:00.000Z","worked":90,"runs":5,"last_outcome":"runtime_error",`
+      + `"stuck_on":1,"edits_since_run":0,"is_reliable":true},"errors":[{"number":1,`
+      + `"stage":"runtime","kind":"NameError","first_seen":`
+      + lack_seen_at("09:00:10")
+      + `,"last_seen":`
+      + lack_seen_at("09:25:00")
+      + `,"lasted":90,"breaks":2,`
+      + `"shown_in":[1,2,3,4,5],"is_reliable":true}],"returns":[],"unreliable":[]}`,
+  ]
+  expect_output("--json", [sum, other], expected.join("\n") + "\n")
+}
