@@ -226,3 +226,101 @@ test "an exercise in another log makes a break, and just one if it's also long" 
   ]
   expect_output("--json", [sum, other], expected.join("\n") + "\n")
 }
+
+// A day in a class, in which students go back and forth between exercises.
+type Student = ann | bo
+type Exercise = sum | sets | maps
+
+table Wait | length: Duration {
+  at_once  | 0s
+  briefly  | 1m
+  longest  | 10m
+  too_long | 11m
+}
+
+table Deed | fields: Str {
+  save     | opens_sum
+  mend     | mends_sum
+  crash    | lacks_x
+  finish   | finishes
+}
+
+data Move { wait: Wait, student: Student, exercise: Exercise, deed: Deed }
+data Done { time: Moment, student: Str, exercise: Str, deed: Deed }
+
+// Each move also takes `gap`, so that a test can keep two from being at the same time.
+fn day_of(moves: [Move], gap: Duration = 0s) -> List<Done> {
+  var day = List<Done>(), time = Moment.epoch()
+  for move in moves {
+    time += move.wait.length + gap
+    day.push(Done {
+      time,
+      student: move.student.name,
+      exercise: move.exercise.name,
+      deed: move.deed,
+    })
+  }
+
+  day
+}
+
+fn study_day(day: [Done]) -> List<Findings> {
+  var log = EventLog()
+  for done in day {
+    owner = "\"student\":\"{done.student}\",\"exercise\":\"{done.exercise}\""
+    log.add_line("\{\"time\":\"{done.time}\",{owner},{done.deed.fields}}")
+  }
+
+  study(log, Options { logs: [], until: none, as_json: false })
+}
+
+// The working time and the breaks among some edits and runs of one attempt, the slow way.
+fn model_time(own: [Done], day: [Done]) -> (Duration, Int) {
+  var worked = 0s, breaks = 0
+  for at in 1..own.size {
+    from = own[at - 1]
+    to = own[at]
+    was_elsewhere = day.any(other => {
+      other.student == to.student
+        and other.exercise != to.exercise
+        and other.deed is not :save
+        and from.time < other.time < to.time
+    })
+
+    pause = to.time - from.time
+    if was_elsewhere or pause > 10m { breaks += 1 } else { worked += pause }
+  }
+
+  (worked, breaks)
+}
+
+test "every working time is as a model has it, however students switch" (moves: List<Move>) {
+  day = day_of(moves)
+  for found in study_day(day) {
+    own = day.filter(done => {
+      done.student == found.student and done.exercise == found.exercise and done.deed is not :save
+    })
+
+    if found.left_off is some(left_off) { expect left_off.worked == model_time(own, day).0 }
+
+    runs = List.filled_by(own.size, at => at).filter(at => own[at].deed is not :mend)
+    for error in found.errors {
+      first = runs[error.shown_in[0] - 1]
+      last = if error.fix is some(fix) { runs[fix.run - 1] } else { own.size - 1 }
+      expect (error.lasted, error.breaks) == model_time(own[first..last + 1], day)
+    }
+  }
+}
+
+test "a student never works for more time than has gone by" (moves: List<Move>) {
+  // Events at the same instant don't show which exercise the student was on.
+  day = day_of(moves, gap: 1s).filter(done => done.student == "ann")
+  if day.first() is some(first) and day.last() is some(last) {
+    var worked = 0s
+    for found in study_day(day) {
+      if found.left_off is some(left_off) { worked += left_off.worked }
+    }
+
+    expect worked <= last.time - first.time
+  }
+}
