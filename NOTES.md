@@ -19,7 +19,8 @@
 4. The change that's shown for a fix is just what differs between the last run that showed the error
    and the run that got past it.
 5. A student who passed, or who may still be working, is never said to have given up.
-6. Time away from the exercise is never counted as struggle.
+6. Time away from the exercise is never counted as struggle. Nor is time that the log shows the
+   student spent on another exercise.
 7. One student's work on one exercise never changes the errors that are found in another's.
 
 ## Other rules
@@ -37,6 +38,7 @@
 - Struggles are ranked by working time, and then by how many runs showed them.
 - The report shows ten lines of a change, with those on the error's line first. `--json` has all.
 - A return is a run of exactly the code of an earlier run, with a run of other code in between.
+- An edit or run on another exercise at the very instant that a pause starts or ends makes no break.
 - Snapshots don't count as activity. A student who has only snapshots hasn't started.
 - An edit that reaches outside the text is left out. It makes its stretch unreliable, and so does an
   error that's more than one line past the end. The next snapshot restores the text.

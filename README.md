@@ -54,6 +54,12 @@ calls. A runtime error's line isn't passed by a run that was stopped, or that li
 A log without `skipped` can't show that a run took another branch, and no log shows which turn of a
 loop it was in, so such an error may be called fixed and then come back.
 
+## How long a struggle lasted
+Every time that's reported is working time: the pauses between a student's edits and runs on the
+exercise, without the breaks. A pause is a break if it's longer than `--break`, or if the student
+edited or ran another exercise strictly inside it, in any of the logs given. Snapshots and other
+students' events make no break.
+
 ## What's proved, and what's only tested
 Proved:
 - No edit fixes an error. It's fixed just when a run doesn't show it and gets past its spot.
@@ -65,13 +71,17 @@ Proved:
   stretch that ends there.
 - A student who passed, or who only opened the exercise, isn't said to have given up. Given events
   in order of time, nor is one who has edited or run anything within `--give-up-after`.
-- A pause that's longer than `--break` adds nothing to the working time, and any other adds all of it.
+- A pause is one break, and adds nothing to the working time, if it's longer than `--break` or one
+  of the edits and runs that were gathered for the student is strictly inside it. Any other adds all
+  of its time. No time that's counted reaches back over one of those edits and runs.
 
 Only tested:
 - Where an error's spot is after edits, and so that it keeps its identity. This is also compared
   with a model, on generated sessions.
 - The order of spots along calls, errors that were hidden or came back, and returns to tried code.
 - Where an unreliable stretch begins, and which findings it marks.
+- Gathering a student's edits and runs from all their exercises, and the times that are reported.
+  These are also compared with a model, on generated days of a class.
 - The change that's shown for a fix, finding the pauses, reading and sorting the log, keeping
   students apart, and the report.
 

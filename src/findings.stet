@@ -7,6 +7,7 @@ import ./life { Life, Sighting }
 import ./replay { Fault, Replay, Run }
 import ./returns { Return }
 import ./standing { Standing }
+import ./timeline { Timeline }
 import ./tracker
 import ./work_clock { WorkClock }
 
@@ -69,12 +70,12 @@ pub data UnreliableStretch { from: Moment, to: Moment, fault: Fault }
 
 type Study { attempt: read Attempt, played: Replay, clock: WorkClock }
 
-pub fn Findings.of(attempt: Attempt, limits: Limits) -> Findings {
+pub fn Findings.of(attempt: Attempt, timeline: Timeline, limits: Limits) -> Findings {
   events = attempt.events
   study = Study {
     attempt,
     played: replay.replay(events),
-    clock: WorkClock(events, limits.longest_pause),
+    clock: WorkClock(events, timeline, limits.longest_pause),
   }
 
   lives = tracker.follow_errors(study.played.runs)

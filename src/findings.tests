@@ -2,7 +2,7 @@ import ./events { Diagnostic, Edit }
 import ./session { Session }
 
 fn findings_of(session: Session) -> Findings {
-  Findings.of(session.attempt(), Limits {
+  Findings.of(session.attempt(), session.timeline(), Limits {
     longest_pause: 10m,
     give_up_after: 1h,
     log_end: session.now + 1h,

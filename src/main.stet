@@ -6,6 +6,7 @@ import system
 import ./events { EventLog }
 import ./findings { Findings, Limits }
 import ./report
+import ./timeline
 
 // Follows each error through students' edits and runs, and reports the longest struggles.
 data Options {
@@ -61,7 +62,9 @@ fn study(take log: EventLog, options: Options) -> List<Findings> {
     log_end,
   }
 
-  log.into_attempts().map(attempt => Findings.of(attempt, limits))
+  attempts = log.into_attempts()
+  timelines = timeline.by_student(attempts)
+  attempts.map(attempt => Findings.of(attempt, timelines[attempt.student], limits))
 }
 
 fn main() -> u8 {

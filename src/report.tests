@@ -3,7 +3,7 @@ import ./session { Session }
 
 fn findings_of(session: Session, student: Str = "ann") -> Findings {
   limits = Limits { longest_pause: 10m, give_up_after: 1h, log_end: session.now + 1h }
-  Findings.of(session.attempt(student), limits)
+  Findings.of(session.attempt(student), session.timeline(), limits)
 }
 
 fn report_of(session: Session) -> Text { as_text([findings_of(session)], 5) }

@@ -1,5 +1,6 @@
 // Records a student's session, for the other tests.
 import ./events { Action, Attempt, Diagnostic, Edit, Event, Outcome, RunResult, Snapshot }
+import ./timeline { Timeline }
 
 // Events are a minute apart. The text has to be ASCII, so that its bytes are its offsets.
 pub type Session { pub text: Text, pub now: Moment, pub events: List<Event> }
@@ -47,4 +48,9 @@ pub fn Session.crash(edit self, line: Int, kind: Str = "NameError", calls: [Int]
 
 pub fn Session.attempt(self, student: Str = "ann") -> Attempt {
   Attempt { exercise: "sum", student, events: @events }
+}
+
+// The timeline of a student who has no other exercise.
+pub fn Session.timeline(self) -> Timeline {
+  Timeline(@events.filter(event => event.is_activity()).map(event => event.time))
 }

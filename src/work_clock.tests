@@ -9,7 +9,7 @@ test "a pause counts in full up to the limit, and not at all beyond it" {
   session.append("c")
   session.run(:passed)
 
-  clock = WorkClock(session.events, 10m)
+  clock = WorkClock(session.events, session.timeline(), 10m)
   expect clock.between(0, 2) == Elapsed { worked: 10m }
   expect clock.between(0, 4) == Elapsed { worked: 11m, breaks: 1 }
   expect clock.between(3, 4) == Elapsed { worked: 1m }
@@ -20,5 +20,5 @@ test "an editor that's left open and keeps saving isn't work" {
   session.append("a")
   for _ in 0..60 { session.snapshot() }
   session.append("b")
-  expect WorkClock(session.events, 10m).between(0, 62) == Elapsed { breaks: 1 }
+  expect WorkClock(session.events, session.timeline(), 10m).between(0, 62) == Elapsed { breaks: 1 }
 }
