@@ -324,3 +324,122 @@ test "a student never works for more time than has gone by" (moves: List<Move>) 
     expect worked <= last.time - first.time
   }
 }
+
+const opens_mean = `"type":"snapshot","text":"xs = []\nprint(sum(xs) / len(xs))\n"`
+const adds_check = `"type":"edit","offset":8,"inserted":"if xs:\n    "`
+
+fn divides_by_zero(line: Int) -> Text {
+  `"type":"run","outcome":"runtime_error","errors":[{"line":`
+    + "{line}"
+    + `,"kind":"ZeroDivisionError","message":"division by zero"}]`
+}
+
+// How --json gives `divides_by_zero`, in a run at this time of day.
+fn division_seen_at(at: Str, line: Int) -> Text {
+  `{"time":"2027-01-05T`
+    + at
+    + `.000Z","line":`
+    + "{line}"
+    + `,"code":"print(sum(xs) / len(xs))","message":"division by zero"}`
+}
+
+fn skipping(run: Str, line: Int) -> Text { "{run},\"skipped\":[{line}]" }
+
+test "a struggle ends when the student passes without reaching the error" with scenarios {
+  log = log_of("bo", "mean", [
+    ("09:00:00", opens_mean),
+    ("09:00:10", divides_by_zero(2)),
+    ("09:01:10", adds_check),
+    ("09:01:15", skipping(passes, 3)),
+    ("09:07:55", `"type":"edit","offset":0,"inserted":"# The mean.\n"`),
+    ("09:08:00", skipping(passes, 4)),
+  ])
+  expected = """
+    == mean: 1 student (1 passed) ==
+
+    Longest struggles (1 of 1 error)
+
+      bo: 1m 05s
+        ZeroDivisionError on line 2: division by zero
+            2 | print(sum(xs) / len(xs))
+        Shown in 1 run, first in run 1 at 2027-01-05 09:00:10.
+        Run 2 passed the exercise without reaching it at 2027-01-05 09:01:15, after this change:
+            2 - print(sum(xs) / len(xs))
+            2 + if xs:
+            3 +     print(sum(xs) / len(xs))
+    """
+  expect_output("", [log], "{expected}\n")
+}
+
+test "a fix after a bypass adds no time, breaks or hiding runs" with scenarios {
+  log = log_of("bo", "mean", [
+    ("09:00:00", opens_mean),
+    ("09:00:10", divides_by_zero(2)),
+    ("09:01:10", adds_check),
+    ("09:01:15", skipping(finishes, 3)),
+    ("09:01:40", skipping(passes, 3)),
+    ("09:02:10", skipping(passes, 3)),
+    ("09:33:20", `"type":"edit","offset":6,"inserted":"4"`),
+    ("09:33:30", finishes),
+  ])
+  seen = division_seen_at("09:00:10", 2)
+  expected = `{"exercise":"mean","student":"bo","standing":"passed","errors":[{"number":1,`
+    + `"stage":"runtime","kind":"ZeroDivisionError","first_seen":`
+    + seen
+    + `,"last_seen":`
+    + seen
+    + `,"lasted":90,"breaks":0,"shown_in":[1],"hidden":{"runs":[2],"behind":[]},`
+    + `"bypass":{"run":3,"time":"2027-01-05T09:01:40.000Z","change":[{"old_line":2,`
+    + `"removed":["print(sum(xs) / len(xs))"],"new_line":2,`
+    + `"added":["if xs:","    print(sum(xs) / len(xs))"]}]},`
+    + `"fix":{"run":5,"time":"2027-01-05T09:33:30.000Z","change":[{"old_line":1,`
+    + `"removed":["xs = []","print(sum(xs) / len(xs))"],"new_line":1,`
+    + `"added":["xs = [4]","if xs:","    print(sum(xs) / len(xs))"]}]},`
+    + `"is_reliable":true}],"returns":[],"unreliable":[]}`
+  expect_output("--json", [log], "{expected}\n")
+}
+
+test "a passing run only hid an error that shows again" with scenarios {
+  log = log_of("bo", "mean", [
+    ("09:00:00", opens_mean),
+    ("09:00:10", divides_by_zero(2)),
+    ("09:01:10", adds_check),
+    ("09:01:15", skipping(passes, 3)),
+    ("09:01:40", `"type":"edit","offset":11,"inserted":"not "`),
+    ("09:01:50", divides_by_zero(3)),
+    ("09:03:20", `"type":"edit","offset":0,"inserted":"#\n"`),
+  ])
+  expected = `{"exercise":"mean","student":"bo","standing":"passed","errors":[{"number":1,`
+    + `"stage":"runtime","kind":"ZeroDivisionError","first_seen":`
+    + division_seen_at("09:00:10", 2)
+    + `,"last_seen":`
+    + division_seen_at("09:01:50", 3)
+    + `,"lasted":190,"breaks":0,"shown_in":[1,3],"hidden":{"runs":[2],"behind":[]},`
+    + `"is_reliable":true}],"returns":[],"unreliable":[]}`
+  expect_output("--json", [log], "{expected}\n")
+}
+
+test "a bypass may need no change, and a later fix is reported after it" with scenarios {
+  log = log_of("cy", "ask", [
+    ("09:00:00", `"type":"snapshot","text":"if input():\n    print(x)\n"`),
+    ("09:00:10", lacks_x.replace(`"line":1`, `"line":2`)),
+    ("09:00:40", skipping(passes, 2)),
+    ("09:05:00", `"type":"edit","offset":22,"deleted":1,"inserted":"1"`),
+    ("09:05:10", passes),
+  ])
+  expected = """
+    == ask: 1 student (1 passed) ==
+
+    Longest struggles (1 of 1 error)
+
+      cy: 30s
+        NameError on line 2: name 'x' is not defined
+            2 | print(x)
+        Shown in 1 run, first in run 1 at 2027-01-05 09:00:10.
+        Run 2 passed the exercise without reaching it at 2027-01-05 09:00:40, with no change to the code.
+        Run 3 got past it at 2027-01-05 09:05:10, after this change:
+            2 -     print(x)
+            2 +     print(1)
+    """
+  expect_output("", [log], "{expected}\n")
+}
