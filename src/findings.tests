@@ -152,3 +152,78 @@ test "in any log, each run of an error's life shows it or hides it, until one fi
     expect lived.sorted() == List.filled_by(end - first, at => first + at)
   }
 }
+
+type Line = Int where 1 <= it <= 3
+
+// A step of a session in which runs often take another branch.
+type Turn =
+  | crash(Line)
+  | misspell(Line)
+  | finish(skipped: List<Line>)
+  | pass(skipped: List<Line>)
+  | tinker
+  | leave
+
+fn session_of(turns: [Turn]) -> Session {
+  var session = Session("a\nb\nc\n")
+  for turn in turns {
+    match turn {
+      :crash(line) => session.crash(line)
+      :misspell(line) => session.syntax_error(line)
+      :finish(skipped) => session.run_without(:finished, skipped.map(line => line))
+      :pass(skipped) => session.run_without(:passed, skipped.map(line => line))
+      :tinker => session.append("#")
+      :leave => session.now += 1h
+    }
+  }
+
+  session
+}
+
+test "once a student has passed, an error that never shows again gains nothing" (
+  before: List<Turn>,
+  skipped: List<Line>,
+  after: List<Turn>,
+) {
+  until_passing = before + [Turn.pass(skipped)]
+  later = findings_of(session_of(until_passing + after)).errors
+  for index, error in findings_of(session_of(until_passing)).errors {
+    if later[index].shown_in == error.shown_in {
+      expect later[index].lasted == error.lasted and later[index].breaks == error.breaks
+      expect later[index].hidden == error.hidden
+    }
+  }
+}
+
+test "a struggle ends at its fix, or sooner at the first pass after it last showed" (
+  turns: List<Turn>,
+) {
+  session = session_of(turns)
+  events = session.events
+  runs = List.filled_by(events.size, at => at).filter(at => events[at].action is :run(_))
+  for error in findings_of(session).errors {
+    first = error.shown_in[0]
+    last = error.shown_in[error.shown_in.size - 1]
+    var ended_in: Int? = none
+    for number in last + 1..=runs.size {
+      has_passed = events[runs[number - 1]].action is :run(run) and run.outcome is :passed
+      if has_passed or error.fix?.run == number {
+        ended_in = number
+        break
+      }
+    }
+
+    var worked = 0s, breaks = 0
+    end = if ended_in is some(number) { runs[number - 1] } else { events.size - 1 }
+    for at in runs[first - 1]..end {
+      pause = events[at + 1].time - events[at].time
+      if pause > 10m { breaks += 1 } else { worked += pause }
+    }
+
+    expect error.lasted == worked and error.breaks == breaks
+
+    lived = List.filled_by((ended_in else runs.size + 1) - first, at => first + at)
+    hiding = if error.hidden is some(hidden) { hidden.runs } else { [] }
+    expect hiding == lived.filter(number => not error.shown_in.has(number))
+  }
+}

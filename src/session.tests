@@ -38,6 +38,10 @@ pub fn Session.run(edit self, outcome: Outcome, errors: [Diagnostic] = []) {
   @record(:run(RunResult { outcome, errors: copy errors }))
 }
 
+pub fn Session.run_without(edit self, outcome: Outcome, skipped: [Int]) {
+  @record(:run(RunResult { outcome, skipped: skipped.map(line => line) }))
+}
+
 pub fn Session.syntax_error(edit self, line: Int, message: Str = "invalid syntax") {
   @run(:syntax_error, [Diagnostic { line, kind: "SyntaxError", message }])
 }
