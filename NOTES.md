@@ -17,11 +17,12 @@
 3. If the replayed text differs from a snapshot at all, the stretch since the snapshot before is
    marked unreliable, and so is whatever is reported from it.
 4. The change that's shown for a fix is just what differs between the last run that showed the error
-   and the run that got past it.
+   and the run that got past it. The same goes for a bypass, and its passing run.
 5. A student who passed, or who may still be working, is never said to have given up.
 6. Time away from the exercise is never counted as struggle. Nor is time that the log shows the
    student spent on another exercise.
 7. One student's work on one exercise never changes the errors that are found in another's.
+8. Once a student has passed, an error that never shows again gains no more time.
 
 ## Other rules
 - Reports of the same stage and kind on the same line are one error, whatever their messages say.
@@ -30,8 +31,9 @@
   between two runs, is the same line.
 - An open error also goes to a newly written line that has its old text, unless its own line still
   does. If its line was removed or split, the same message there is enough.
-- A struggle runs from the run that first showed the error to the run that got past it, or else to
-  the student's last edit or run. Runs that hid it before it showed don't add to it.
+- Runs that hid an error before it showed don't add to its struggle.
+- A bypassed error is still open, so an unreliable stretch marks it until it's fixed, even after its
+  struggle has ended.
 - An error is said to have been hidden before it showed if its line and calls were there unchanged,
   and not passed. A change elsewhere may still be what caused it.
 - A fixed error that comes back is a new struggle, which says so.

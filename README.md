@@ -60,9 +60,22 @@ exercise, without the breaks. A pause is a break if it's longer than `--break`, 
 edited or ran another exercise strictly inside it, in any of the logs given. Snapshots and other
 students' events make no break.
 
+A struggle runs from the run that first showed the error to the run that got past it, or else to the
+student's last edit or run. But it ends sooner if, after the error last showed, a run passes the
+exercise without reaching it, as when its line was put behind a check. That's a *bypass*, and the
+report shows its change as it does a fix's:
+
+    Run 2 passed the exercise without reaching it at 2027-01-05 09:01:15, after this change:
+
+In `--json` it's `bypass`, which is shaped like `fix`. The error still isn't fixed. That run and
+later ones aren't listed as hiding it, and a later fix is reported but adds no time or breaks. If
+the error shows again before it's fixed, it's still one struggle, and the passing run only hid it.
+
 ## What's proved, and what's only tested
 Proved:
 - No edit fixes an error. It's fixed just when a run doesn't show it and gets past its spot.
+- A struggle ends at the first run that fixes the error, or passes the exercise without showing it.
+  No edit moves that end, and no later run does unless it shows the error again, which undoes a bypass.
 - A run doesn't get past a spot if it failed in an earlier stage, or in the same stage on that line.
   Nor does it get past a runtime error if it was stopped or skipped that line. A run that reached
   its end and skipped nothing gets past every spot.
@@ -82,7 +95,8 @@ Only tested:
 - Where an unreliable stretch begins, and which findings it marks.
 - Gathering a student's edits and runs from all their exercises, and the times that are reported.
   These are also compared with a model, on generated days of a class.
-- The change that's shown for a fix, finding the pauses, reading and sorting the log, keeping
-  students apart, and the report.
+- That a struggle's time and the runs that hid it stop at its end, also on generated sessions.
+- The change that's shown for a fix or a bypass, finding the pauses, reading and sorting the log,
+  keeping students apart, and the report.
 
 The whole log is held in memory. A million events (129 MB) take about two seconds and 160 MB.

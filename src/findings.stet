@@ -43,13 +43,15 @@ pub data Struggle {
   kind: Text,
   first_seen: Seen,
   last_seen: Seen,
-  lasted: time.Seconds,  // Working time, until it was fixed or the student last worked.
+  // Working time, until it was bypassed or fixed, or the student last worked.
+  lasted: time.Seconds,
   breaks: Int,
   shown_in: List<Int>,
   hidden_before: Hidden?,  // Before it first showed.
   hidden: Hidden?,
-  repeats: Int?,  // The number of a fixed error that this one brings back.
-  fix: Fix?,
+  repeats: Int?,    // The number of a fixed error that this one brings back.
+  bypass: Ending?,  // A run that passed the exercise without reaching it.
+  fix: Ending?,
   is_reliable: Bool,
 }
 
@@ -59,9 +61,9 @@ pub data Seen { time: Moment, line: Int, code: Text, message: Text }
 // Runs that didn't reach an error, and the kinds of error that stopped them.
 pub data Hidden { runs: List<Int>, behind: List<Text> }
 
-// `change` leads from the last run that showed the error to the run that got past it. A hunk on the
-// error's own line comes first.
-pub data Fix { run: Int, time: Moment, change: List<Hunk> }
+// A run that bypassed or fixed an error. `change` leads to it from the last run that showed the
+// error. A hunk on the error's own line comes first.
+pub data Ending { run: Int, time: Moment, change: List<Hunk> }
 
 // A run of code that had already been tried.
 pub data Retry { run: Int, time: Moment, first_tried_in: Int, is_reliable: Bool }
@@ -116,11 +118,16 @@ fn Study.struggle(self, lives: [Life], index: Int) -> Struggle {
   runs = @played.runs
   first = life.first()
   start = runs[first.run]
-  end_event = if life.fixed_in is some(run) { runs[run].event } else { @attempt.events.size - 1 }
+  last_event = @attempt.events.size - 1
+  end_event = if life.ended_in() is some(run) { runs[run].event } else { last_event }
+
+  // The runs after a bypass are still relied on, since one of them could show or fix the error.
+  last_event_used = if life.fixed_in is some(run) { runs[run].event } else { last_event }
   first_run_used = life.past.repeats.map(earlier => lives[earlier].first().run)
     else life.past.hidden_in.first()
     else first.run
   elapsed = @clock.between(start.event, end_event)
+  hidden_in = life.hidden_in.filter(run => run < (life.bypassed_in else runs.size))
   Struggle {
     number: index + 1,
     stage: life.spot.stage,
@@ -131,10 +138,11 @@ fn Study.struggle(self, lives: [Life], index: Int) -> Struggle {
     breaks: elapsed.breaks,
     shown_in: life.sightings.map(sighting => sighting.run + 1),
     hidden_before: hidden_by(life.past.hidden_in, runs),
-    hidden: hidden_by(life.hidden_in, runs),
+    hidden: hidden_by(hidden_in, runs),
     repeats: life.past.repeats.map(earlier => earlier + 1),
-    fix: fix_of(life, runs),
-    is_reliable: @played.is_reliable(runs[first_run_used].event, end_event),
+    bypass: life.bypassed_in.map(run => ending(life, run, runs)),
+    fix: life.fixed_in.map(run => ending(life, run, runs)),
+    is_reliable: @played.is_reliable(runs[first_run_used].event, last_event_used),
   }
 }
 
@@ -165,13 +173,12 @@ fn hidden_by(hiding: [Int], runs: [Run]) -> Hidden? {
   Hidden { runs: hiding.map(run => run + 1), behind }
 }
 
-fn fix_of(life: Life, runs: [Run]) -> Fix? {
-  fixed_in = try life.fixed_in
+fn ending(life: Life, run: Int, runs: [Run]) -> Ending {
   last = life.last()
-  hunks = change.between(runs[last.run].code, runs[fixed_in].code)
-  Fix {
-    run: fixed_in + 1,
-    time: runs[fixed_in].time,
+  hunks = change.between(runs[last.run].code, runs[run].code)
+  Ending {
+    run: run + 1,
+    time: runs[run].time,
     change: hunks.sorted_by(hunk => not hunk.touches(last.line)),
   }
 }

@@ -27,7 +27,7 @@ test "a struggle lasts until a run gets past it, and its fix leaves out what was
   expect struggle.first_seen.code == "bad" and struggle.last_seen.code == "worse"
   expect struggle.hidden == Hidden { runs: [3], behind: ["SyntaxError"] }
   hunk = Hunk { old_line: 2, removed: ["worse"], new_line: 2, added: ["good"] }
-  expect struggle.fix == Fix { run: 4, time: Moment.epoch() + 2h + 8m, change: [hunk] }
+  expect struggle.fix == Ending { run: 4, time: Moment.epoch() + 2h + 8m, change: [hunk] }
 }
 
 test "the change on the error's own line comes first" {
@@ -77,6 +77,38 @@ test "an error is marked if the runs that hid it are unreliable" {
   struggle = findings_of(session).errors[1]
   expect struggle.hidden_before == Hidden { runs: [1], behind: ["NameError"] }
   expect not struggle.is_reliable
+}
+
+test "only the first pass since an error last showed bypasses it, and doesn't fix it" {
+  var session = Session("a\nbad\n")
+  session.crash(2)
+  session.run_without(:passed, [2])
+  session.syntax_error(1)
+  session.replace("bad", "worse")
+  session.crash(2)
+  session.replace("a", "if a:")
+  session.run_without(:passed, [2])
+  session.syntax_error(1)
+  session.run_without(:passed, [2])
+
+  struggle = findings_of(session).errors[0]
+  hunk = Hunk { old_line: 1, removed: ["a"], new_line: 1, added: ["if a:"] }
+  expect struggle.bypass == Ending { run: 5, time: Moment.epoch() + 7m, change: [hunk] }
+  expect struggle.fix is none and struggle.lasted == 6m
+  expect struggle.hidden == Hidden { runs: [2, 3], behind: ["SyntaxError"] }
+}
+
+test "a bypassed error is marked if a later run that could have fixed it is unreliable" {
+  var session = Session("bad\n")
+  session.crash(1)
+  session.run_without(:passed, [1])
+  session.snapshot()
+  expect findings_of(session).errors[0].is_reliable
+
+  session.run(each(Outcome.finished, :stopped))
+  session.text += "lost\n"
+  session.snapshot()
+  expect not findings_of(session).errors[0].is_reliable
 }
 
 test "a student who gave up left off at the error of their last run" {
@@ -221,6 +253,7 @@ test "a struggle ends at its fix, or sooner at the first pass after it last show
     }
 
     expect error.lasted == worked and error.breaks == breaks
+    expect error.bypass?.run == if ended_in == error.fix?.run { none } else { ended_in }
 
     lived = List.filled_by((ended_in else runs.size + 1) - first, at => first + at)
     hiding = if error.hidden is some(hidden) { hidden.runs } else { [] }

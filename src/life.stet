@@ -19,12 +19,14 @@ pub type Life {
   pub readonly spot: Spot,  // In the code of the latest run.
   pub readonly sightings: List<Sighting>,
   pub readonly hidden_in: List<Int> = [],  // The runs that neither showed it nor got past it.
+  // The first run since it last showed that passed the exercise, but didn't get past it.
+  pub readonly bypassed_in: Int? = none,
   pub readonly fixed_in: Int? = none,
 }
   claim @sightings.size > 0
 
 pub fn Life.new(run: Int, stage: Stage, error: Diagnostic, past: Past) -> Life {
-  claim result.fixed_in is none
+  claim result.fixed_in is none and result.bypassed_in is none
 
   sighting = Sighting { run, line: error.line, message: error.message }
   Life { past, kind: error.kind, spot: Spot.of(stage, error), sightings: [sighting] }
@@ -36,6 +38,9 @@ pub fn Life.last(self) -> read Sighting { @sightings[@sightings.size - 1] }
 
 pub fn Life.is_open(self) -> Bool { @fixed_in is none }
 
+// The run that ended the struggle. A bypassed error is still open, and may be fixed later.
+pub fn Life.ended_in(self) -> Int? { @bypassed_in else @fixed_in }
+
 // Whether a report is of this kind of error, on this line. The message isn't compared, since it may
 // hold a line number or an address, and changes as a student tries one thing after another.
 pub fn Life.matches(self, stage: Stage, error: Diagnostic) -> Bool {
@@ -44,7 +49,7 @@ pub fn Life.matches(self, stage: Stage, error: Diagnostic) -> Bool {
 
 pub fn Life.follow(edit self, line_map: LineMap) {
   // No edit fixes an error, not even one that removes its line.
-  claim @fixed_in == old @fixed_in
+  claim @fixed_in == old @fixed_in and @bypassed_in == old @bypassed_in
 
   @spot = @spot.follow(line_map)
 }
@@ -53,10 +58,12 @@ pub fn Life.follow(edit self, line_map: LineMap) {
 pub fn Life.show(edit self, run: Int, error: Diagnostic) {
   claim @fixed_in == old @fixed_in
   claim @last().run == run
+  claim if (old self).last().run != run { @bypassed_in is none }
 
   if @last().run == run { return }
 
   @spot = Spot.of(@spot.stage, error)
+  @bypassed_in = none
   @sightings.push(Sighting { run, line: error.line, message: error.message })
 }
 
@@ -69,7 +76,25 @@ pub fn Life.settle(edit self, run: Int, outcome: RunResult) {
       old @fixed_in
     }
 
+  // A struggle ends at the first run that fixes the error, or passes without showing it.
+  claim @ended_in()
+    == if (old self).ended_in() is none
+        and @last().run != run
+        and (outcome.outcome is :passed or @spot.is_passed_by(outcome)) {
+          some(run)
+        } else {
+          (old self).ended_in()
+        }
+
+  // A run that got past the error is never said to have missed it.
+  claim if @spot.is_passed_by(outcome) { @bypassed_in == old @bypassed_in }
+
   if not @is_open() or @last().run == run { return }
 
-  if @spot.is_passed_by(outcome) { @fixed_in = run } else { @hidden_in.push(run) }
+  if @spot.is_passed_by(outcome) {
+    @fixed_in = run
+  } else {
+    @hidden_in.push(run)
+    if outcome.outcome is :passed and @bypassed_in is none { @bypassed_in = run }
+  }
 }

@@ -1,7 +1,7 @@
 // The report that a teacher reads.
 import printf
 import time
-import ./findings { Findings, Fix, Hidden, LeftOff, Seen, Struggle }
+import ./findings { Ending, Findings, Hidden, LeftOff, Seen, Struggle }
 import ./replay { Fault }
 import ./standing { Standing }
 
@@ -75,7 +75,9 @@ fn Page.struggle(edit self, student: Str, struggle: Struggle) {
       + "first in run {struggle.shown_in[0]} at {moment(struggle.first_seen.time)}."
   )
   if struggle.hidden is some(hidden) { @detail("After it showed, it was {hiding(hidden)}.") }
-  if struggle.fix is some(fix) { @fix(fix) } else { @detail("No run ever got past it.") }
+  if struggle.bypass is some(bypass) { @ending(bypass, "passed the exercise without reaching it") }
+  if struggle.fix is some(fix) { @ending(fix, "got past it") }
+  if struggle.bypass is none and struggle.fix is none { @detail("No run ever got past it.") }
 }
 
 fn Page.error(edit self, kind: Str, seen: Seen) {
@@ -85,17 +87,17 @@ fn Page.error(edit self, kind: Str, seen: Seen) {
   @detail("{gutter(seen.line)} | {seen.code}")
 }
 
-fn Page.fix(edit self, fix: Fix) {
-  passed = "Run {fix.run} got past it at {moment(fix.time)}"
-  if fix.change.is_empty() { return @detail("{passed}, with no change to the code.") }
+fn Page.ending(edit self, ending: Ending, how: Str) {
+  summary = "Run {ending.run} {how} at {moment(ending.time)}"
+  if ending.change.is_empty() { return @detail("{summary}, with no change to the code.") }
 
   var rows = List<Text>()
-  for hunk in fix.change {
+  for hunk in ending.change {
     for at, text in hunk.removed { rows.push("{gutter(hunk.old_line + at)} - {text}") }
     for at, text in hunk.added { rows.push("{gutter(hunk.new_line + at)} + {text}") }
   }
 
-  @detail("{passed}, after this change:")
+  @detail("{summary}, after this change:")
   for row in rows.first_items(max_change_lines) { @detail(row) }
   if rows.size > max_change_lines {
     @detail("... and {(rows.size - max_change_lines).with_noun("more line")}")
