@@ -54,6 +54,10 @@ calls. A runtime error's line isn't passed by a run that was stopped, or that li
 A log without `skipped` can't show that a run took another branch, and no log shows which turn of a
 loop it was in, so such an error may be called fixed and then come back.
 
+Nor can a log show that a parser skipped over an earlier mistake. With a syntax error on line 2, a
+student may drop a closing quote on line 3. The parser then reports only line 3, so the first error
+is called fixed, and later comes back.
+
 ## How long a struggle lasted
 Every time that's reported is working time: the pauses between a student's edits and runs on the
 exercise, without the breaks. A pause is a break if it's longer than `--break`, or if the student

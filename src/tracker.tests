@@ -167,6 +167,18 @@ test "a fixed error that comes back is a new struggle, which names the old one" 
   expect lives_in(session).map(life => life.past.repeats) == [none, 0, none]
 }
 
+// A log can't tell this from a real fix. README.md gives it as a limit.
+test "a syntax error is called fixed if the parser reports only a dropped quote below it" {
+  var session = Session("a\nif b\nprint('c')\n")
+  session.syntax_error(2)
+  session.replace("c'", "c")
+  session.syntax_error(3, "unterminated string literal")
+  session.replace("'c", "'c'")
+  session.syntax_error(2)
+  expect histories(session) == ["xF.", ".xh", "..x"]
+  expect lives_in(session)[2].past.repeats == 0
+}
+
 // The model is a program whose lines know who they are, so it has no tracking to do. A run stops at
 // the first line that's misspelled, or if there's none, at the first that crashes.
 type Flaw = sound | misspelled | crashing
