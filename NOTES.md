@@ -1,15 +1,5 @@
 # Notes
 
-## Open questions about the spec
-- **What does the school's recorder write?** SPEC.md names no format, so this program defines one,
-  in JSON Lines. It takes an exercise to be a single file.
-- **What is "past that spot" while a program runs?** A traceback doesn't say which turn of a loop or
-  which branch was taken. We go by the order of the lines along the call path, and by the lines that
-  the run says it skipped, if it says so.
-- **Are edits after the last snapshot reliable?** Nothing contradicts them, so they aren't marked.
-- **When has a student given up?** We say: when they never passed, and have left the exercise alone
-  for an hour by the end of the log.
-
 ## Rules that must always hold
 1. An error stays the same error when edits only shift or move its line.
 2. An error is never called fixed until a run gets past its spot. Being hidden by another error, or
@@ -25,6 +15,12 @@
 8. Once a student has passed, an error that never shows again gains no more time.
 
 ## Other rules
+- A log is in the JSON Lines format that README.md gives, and an exercise is a single file.
+- Whether a running program got past a spot goes by the order of the lines along the call path, and
+  by the lines that the run says it skipped, if it says so.
+- Edits after the last snapshot aren't marked unreliable, since nothing contradicts them.
+- A student has given up when they never passed, and have left the exercise alone for an hour
+  (`--give-up-after`) by the end of the log.
 - Reports of the same stage and kind on the same line are one error, whatever their messages say.
 - Another kind of error on the same line doesn't fix the first, which stays open behind it.
 - A split line goes with its larger part. A line that's deleted and written anew in the same place,
