@@ -103,4 +103,4 @@ Only tested:
 - The change that's shown for a fix or a bypass, finding the pauses, reading and sorting the log,
   keeping students apart, and the report.
 
-The whole log is held in memory. A million events (129 MB) take about two seconds and 160 MB.
+The whole log is held in memory. A million events (129 MB) take about two seconds and 170 MB.

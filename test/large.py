@@ -52,15 +52,19 @@ def pasted_over(lines):
     yield dict(type="run", outcome="passed")
 
 
+def study(name):
+    began = time.monotonic()
+    output = subprocess.check_output([os.environ["PROGRAM"], "--json", "log"])
+    print(f"{name}: {os.path.getsize('log') >> 20} MB in {time.monotonic() - began:.1f} s")
+    return [json.loads(line) for line in output.splitlines()]
+
+
 def check(name, attempts, errors_each):
     with open("log", "w") as log:
         for student, exercise, actions in attempts:
             log.writelines(event(n, student, exercise, **action) for n, action in enumerate(actions))
 
-    began = time.monotonic()
-    output = subprocess.check_output([os.environ["PROGRAM"], "--json", "log"])
-    print(f"{name}: {os.path.getsize('log') >> 20} MB in {time.monotonic() - began:.1f} s")
-    findings = [json.loads(line) for line in output.splitlines()]
+    findings = study(name)
     assert len(findings) == len(attempts), name
     for found in findings:
         assert found["standing"] == "passed" and not found["unreliable"], name
@@ -70,8 +74,26 @@ def check(name, attempts, errors_each):
     assert b"Longest struggles" in subprocess.check_output([os.environ["PROGRAM"], "log"]), name
 
 
+def check_juggler(exercises, rounds):
+    """One student takes many exercises in turn, and passes each without reaching its error."""
+    actions = [dict(type="snapshot", text="bad\n"), crash(1)]
+    actions += [dict(type="edit", offset=0)] * rounds
+    actions += [dict(type="run", outcome="passed", skipped=[1])] * rounds
+    with open("log", "w") as log:
+        for e in range(exercises):
+            for n, action in enumerate(actions):
+                log.write(event((n * exercises + e) / 100, "ann", f"e{e}", **action))
+
+    errors = [error for found in study("a juggler") for error in found["errors"]]
+    assert len(errors) == exercises
+    for error in errors:
+        assert error["lasted"] == 0 and error["breaks"] == rounds + 1, error
+        assert error["bypass"]["run"] == 2 and "fix" not in error and "hidden" not in error, error
+
+
 school = [(f"s{s}", f"e{e}", pushed_down(50, 500)) for s in range(200) for e in range(10)]
 check("a school", school, 1)
 check("a long struggle", [("ann", "sum", pushed_down(1000, 20_000))], 1)
 check("a staircase", [("ann", "sum", staircase(2000))], 2000)
 check("a long paste", [("ann", "sum", pasted_over(50_000))], 1)
+check_juggler(2000, 100)
