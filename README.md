@@ -79,7 +79,7 @@ the error shows again before it's fixed, it's still one struggle, and the passin
 Proved:
 - No edit fixes an error. It's fixed just when a run doesn't show it and gets past its spot.
 - A struggle ends at the first run that fixes the error, or passes the exercise without showing it.
-  No edit moves that end, and no later run does unless it shows the error again, which undoes a bypass.
+  Nothing later moves that end, except that a run which shows the error again undoes a bypass.
 - A run doesn't get past a spot if it failed in an earlier stage, or in the same stage on that line.
   Nor does it get past a runtime error if it was stopped or skipped that line. A run that reached
   its end and skipped nothing gets past every spot.
@@ -88,9 +88,9 @@ Proved:
   stretch that ends there.
 - A student who passed, or who only opened the exercise, isn't said to have given up. Given events
   in order of time, nor is one who has edited or run anything within `--give-up-after`.
-- A pause is one break, and adds nothing to the working time, if it's longer than `--break` or one
-  of the edits and runs that were gathered for the student is strictly inside it. Any other adds all
-  of its time. No time that's counted reaches back over one of those edits and runs.
+- Given a list of the student's edits and runs, a pause is one break, and adds no working time, if
+  it's longer than `--break` or one of them is strictly inside it. Any other adds all of its time.
+  No pause that's counted spans one of them. Gathering that list is only tested.
 
 Only tested:
 - Where an error's spot is after edits, and so that it keeps its identity. This is also compared
