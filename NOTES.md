@@ -26,7 +26,8 @@
 - A split line goes with its larger part. A line that's deleted and written anew in the same place,
   between two runs, is the same line.
 - An open error also goes to a newly written line that has its old text, unless its own line still
-  does. If its line was removed or split, the same message there is enough.
+  does. If its line was removed or split, the same message there is enough. A line that was only
+  indented isn't newly written.
 - Runs that hid an error before it showed don't add to its struggle.
 - A bypassed error is still open, so an unreliable stretch marks it until it's fixed, even after its
   struggle has ended.

@@ -5,9 +5,12 @@ import ./events { Count }
 // Where a line is now. A line that was removed leaves a gap, which is just above `line`.
 pub data Place { line: Count, is_removed: Bool = false }
 
+// The old line that a new one was. Only the white space around it can have changed.
+type Origin = unchanged(Size) | reindented(Size) | written
+
 pub type LineMap {
-  places: List<Place>,   // One for each old line.
-  origins: List<Size?>,  // For each new line whose text hasn't changed, the old line that it was.
+  places: List<Place>,    // One for each old line.
+  origins: List<Origin>,  // One for each new line.
 }
 
 // `traces` says where the edits left each old line's characters, and is trusted first. It knows
@@ -23,9 +26,15 @@ pub fn LineMap.new(before: [Text], after: [Text], traces: [Size?]) -> LineMap {
   matcher.match_rewritten()
 
   places = matcher.places(traces)
-  var origins = List<Size?>.filled(after.size, none)
+  var origins = List.filled(after.size, Origin.written)
   for line, place in places {
-    if not place.is_removed and before[line] == after[place.line] { origins[place.line] = line }
+    if place.is_removed { continue }
+
+    if before[line] == after[place.line] {
+      origins[place.line] = :unchanged(line)
+    } else if before[line].trim() == after[place.line].trim() {
+      origins[place.line] = :reindented(line)
+    }
   }
 
   LineMap { places, origins }
@@ -41,7 +50,18 @@ pub fn LineMap.follow(self, place: Place) -> Place {
 }
 
 // Returns the old line that this one was, or none if it's new or has been changed.
-pub fn LineMap.origin(self, line: Int) -> Size? { try @origins.get(line) }
+pub fn LineMap.origin(self, line: Int) -> Size? {
+  if @origins.get(line) is some(:unchanged(earlier)) { earlier } else { none }
+}
+
+// The same, except that a new indent doesn't count as a change.
+pub fn LineMap.origin_at_any_indent(self, line: Int) -> Size? {
+  if @origins.get(line) is some(:unchanged(earlier) | :reindented(earlier)) {
+    earlier
+  } else {
+    none
+  }
+}
 
 type Link { target: Size, is_moved: Bool }
 

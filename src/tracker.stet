@@ -74,10 +74,14 @@ fn was_carried(life: Life, runs: [Run], stage: Stage, error: Diagnostic) -> Bool
   is_alike and not is_in_place and was_written_in(runs[life.last().run + 1..], error.line - 1)
 }
 
-// Whether a line of the last of these runs was added or changed for any of them.
+// Whether a line of the last of these runs was added or changed for any of them. Indenting a line
+// isn't writing it.
 fn was_written_in(runs: [Run], line: Int) -> Bool {
   var earlier = line
-  for run in reverse runs { earlier = run.line_map.origin(earlier) else return true }
+  for run in reverse runs {
+    earlier = run.line_map.origin_at_any_indent(earlier) else return true
+  }
+
   false
 }
 

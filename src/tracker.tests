@@ -133,6 +133,23 @@ test "the same mistake on another line is another error" {
   expect histories(copied) == ["xh", ".x"]
 }
 
+test "indenting a line doesn't make it the home of an error that had its text" {
+  var mended = Session("bad\nbad\n")
+  mended.crash(1)
+  mended.replace("bad", "good")
+  mended.insert_before("bad", "  ")
+  mended.crash(2)
+  expect histories(mended) == ["xF", ".x"]
+
+  var deleted = Session("bad\nb\nbad\n")
+  deleted.crash(1)
+  deleted.replace("bad\n", "")
+  deleted.crash(1)
+  deleted.insert_before("bad", "  ")
+  deleted.crash(2)
+  expect lives_in(deleted).map(life => life.past.repeats) == [none, none, none]
+}
+
 test "an error whose line was there but never reached was hidden behind the errors before it" {
   var session = Session("a(\nb\nbad\n")
   session.syntax_error(1)
@@ -151,6 +168,14 @@ test "an error wasn't hidden if its line is new, or if a run had got past it" {
   session.run(:finished)
   session.crash(3)
   expect lives_in(session).map(life => life.past.hidden_in.size) == [0, 0, 0]
+}
+
+test "an error wasn't hidden if its line has been indented since" {
+  var session = Session("a\nb\n")
+  session.syntax_error(1)
+  session.insert_before("b", "  ")
+  session.syntax_error(2, "unexpected indent")
+  expect lives_in(session)[1].past.hidden_in.is_empty()
 }
 
 test "a fixed error that comes back is a new struggle, which names the old one" {
