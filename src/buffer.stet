@@ -16,20 +16,84 @@ pub fn Buffer.splice(edit self, offset: Int, deleted: Int, inserted: [u16]) -> B
     @units == (old @units)[..offset] + inserted + (old @units)[offset + deleted..]
   }
 
-  // Every character that stays keeps its mark, and no new one has a mark.
+  // Every character that stays keeps its mark.
   claim if result {
     @marks[..offset] == (old @marks)[..offset]
       and @marks[offset + inserted.size..] == (old @marks)[offset + deleted..]
-      and every at in offset..offset + inserted.size { @marks[at] is none }
+  }
+
+  // No new one has a mark, unless just the spacing has changed, and then the rest keep theirs.
+  claim if result {
+    if solid((old @units)[offset..offset + deleted]) == solid(inserted) {
+      solid_marks(inserted, @marks[offset..offset + inserted.size]) == solid_marks(
+        (old @units)[offset..offset + deleted],
+        (old @marks)[offset..offset + deleted],
+      )
+    } else {
+      every at in offset..offset + inserted.size { @marks[at] is none }
+    }
   }
 
   claim if not result { identical(self, old self) }
 
   if offset < 0 or deleted < 0 or offset > @units.size - deleted { return false }
 
-  @units.replace_range(offset, offset + deleted, copy inserted)
-  @marks.replace_range(offset, offset + deleted, unmarked(inserted.size))
+  end = offset + deleted
+  marks = respaced(@units[offset..end], @marks[offset..end], inserted) else unmarked(inserted.size)
+  @units.replace_range(offset, end, copy inserted)
+  @marks.replace_range(offset, end, marks)
   true
+}
+
+// An editor may indent a block by replacing it. If `after` differs from `before` only in its spaces
+// and tabs, returns the marks for `after`.
+fn respaced(before: [u16], marks: [Size?], after: [u16]) -> List<Size?>? {
+  require marks.size == before.size
+  claim (result is not none) == (solid(before) == solid(after))
+  claim if result is some(kept) {
+    kept.size == after.size and solid_marks(after, kept) == solid_marks(before, marks)
+  }
+
+  if before.filter(unit => not is_spacing(unit)) != after.filter(unit => not is_spacing(unit)) {
+    return none
+  }
+
+  var waiting = List<Size?>()
+  for at, unit in before {
+    invariant waiting == solid_marks(before[..at], marks[..at])
+
+    if not is_spacing(unit) { waiting.push(marks[at]) }
+  }
+
+  var kept = List<Size?>(), next = 0
+  for at, unit in after {
+    invariant kept.size == at and next <= waiting.size and next == solid(after[..at]).size
+    invariant solid_marks(after[..at], kept) == waiting[..next]
+
+    if is_spacing(unit) {
+      kept.push(none)
+    } else {
+      kept.push(waiting[next])
+      next += 1
+    }
+  }
+
+  kept
+}
+
+fn is_spacing(unit: u16) -> Bool { unit == ' ' or unit == '\t' }
+
+// The text without its spaces and tabs.
+spec fn solid(units: [u16]) -> [u16] { units.filter(unit => unit != ' ' and unit != '\t') }
+
+// The marks of what's left.
+spec fn solid_marks(units: [u16], marks: [Size?]) -> [Size?] {
+  claim if marks.size == units.size { result.size == solid(units).size }
+
+  unit = units.last() else return []
+  mark = marks.last() else return []
+  earlier = solid_marks(units[..units.size - 1], marks[..marks.size - 1])
+  if unit == ' ' or unit == '\t' { earlier } else { earlier + [mark] }
 }
 
 // Returns whether the text matched the snapshot. Either way, it does afterward.

@@ -26,6 +26,23 @@ test "the edits tell identical lines apart" {
   expect after_edits("a\na\na", session => session.splice(2, 2, "")) == "0 ^1 1"
 }
 
+test "identical lines stay apart when their block is replaced by an indented copy" {
+  moved = after_edits("a\nb\nc\na\n", session => {
+    session.replace("b\nc\n", "")
+    session.splice(0, 0, "b\nc\n")
+    session.replace("a\na\n", "  a\n  a\n")
+  })
+
+  expect moved == "2 0 1 3 4"
+
+  pushed = after_edits("a\n\nb\n", session => {
+    session.replace("a\n\nb", "\ta\n\t\n\tb")
+    session.splice(0, 0, "a\n")
+  })
+
+  expect pushed == "1 2 3 4"
+}
+
 test "typing in front of a line and then pressing Enter pushes it down" {
   moved = after_edits("a\nb", session => {
     for key in ["l", "o", "n", "g", "\n"] { session.insert_before("b", key) }
