@@ -25,6 +25,8 @@
 - Another kind of error on the same line doesn't fix the first, which stays open behind it.
 - A split line goes with its larger part. A line that's deleted and written anew in the same place,
   between two runs, is the same line.
+- Lines that are cut or pasted over are found again by their text. Identical ones are told apart by
+  their neighbors, and otherwise keep their order. Changing just a line's spacing never loses it.
 - An open error also goes to a newly written line that has its old text, unless its own line still
   does. If its line was removed or split, the same message there is enough. A line that was only
   indented isn't newly written.

@@ -118,14 +118,38 @@ fn Matcher.gaps(self) -> List<Gap> {
 // Finds lines that were put back where they were, as by an undo or by pasting over the whole file.
 fn Matcher.match_retyped(edit self) {
   for gap in @gaps() {
-    changes = diff.items(
+    pairs = common_lines(
       gap.lost.map(line => @before[line].trim()),
       gap.fresh.map(line => @after[line].trim()),
     )
-    for change in changes {
-      if change is :same(lost, fresh) { @link(gap.lost[lost], gap.fresh[fresh]) }
-    }
+    for (lost, fresh) in pairs { @link(gap.lost[lost], gap.fresh[fresh]) }
   }
+}
+
+// Pairs as many equal lines as it can, in order. Identical lines only trade places if that pairs
+// more of them.
+fn common_lines(before: [Str], after: [Str]) -> List<(Size, Size)> {
+  in_turn = common_items(numbered(before), numbered(after))
+  if in_turn.size == min(before.size, after.size) { return in_turn }
+
+  freely = common_items(before, after)
+  if freely.size > in_turn.size { freely } else { in_turn }
+}
+
+fn common_items<T: Key>(before: [T], after: [T]) -> List<(Size, Size)> {
+  diff.items(before, after).filter_map(change => if change is :same(a, b) { (a, b) } else { none })
+}
+
+// Tells identical lines apart, by how many of them have come so far.
+fn numbered(lines: [Str]) -> List<(Str, Int)> {
+  var counts = Map<Text, Int>(), turns = List<(Str, Int)>()
+  for line in lines {
+    edit count = counts.get_or_insert(line, 0)
+    count += 1
+    turns.push((line, count))
+  }
+
+  turns
 }
 
 // Finds lines that turned up somewhere else, however they're indented there.

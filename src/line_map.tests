@@ -86,6 +86,14 @@ test "lines are found again after the whole text is replaced" {
   expect restored == "1 2"
 }
 
+test "identical lines that are pasted over keep their order, unless their neighbors say otherwise" {
+  expect after_edits("b\na\na", session => session.replace("b\na\na", "a\nb\na")) == "1 0 2"
+  expect after_edits(
+    "a\nb\nc\na\nd",
+    session => session.replace(copy session.text, "b\nc\na\nd\na"),
+  ) == "4 0 1 2 3"
+}
+
 test "a gap and the end of the file are followed too" {
   map = LineMap(["a", "b"], ["x", "a", "b"], [1, 2])
   expect map.follow(Place { line: 1, is_removed: true }) == Place { line: 2, is_removed: true }
