@@ -2,7 +2,7 @@
 // call an error fixed. Runs are named by their position among the attempt's runs.
 import ./events { Diagnostic, LineNumber, RunResult, Stage }
 import ./line_map { LineMap }
-import ./spot { Spot }
+import ./spot { Spot, gets_past }
 
 pub data Sighting { run: Int, line: LineNumber, message: Text }
 
@@ -70,7 +70,7 @@ pub fn Life.show(edit self, run: Int, error: Diagnostic) {
 // Decides what a run meant for the error, once all that it showed has been recorded.
 pub fn Life.settle(edit self, run: Int, outcome: RunResult) {
   claim @fixed_in
-    == if (old self).is_open() and @last().run != run and @spot.is_passed_by(outcome) {
+    == if (old self).is_open() and @last().run != run and gets_past(outcome, @spot) {
       some(run)
     } else {
       old @fixed_in
@@ -80,14 +80,14 @@ pub fn Life.settle(edit self, run: Int, outcome: RunResult) {
   claim @ended_in()
     == if (old self).ended_in() is none
         and @last().run != run
-        and (outcome.outcome is :passed or @spot.is_passed_by(outcome)) {
+        and (outcome.outcome is :passed or gets_past(outcome, @spot)) {
           some(run)
         } else {
           (old self).ended_in()
         }
 
   // A run that got past the error is never said to have missed it.
-  claim if @spot.is_passed_by(outcome) { @bypassed_in == old @bypassed_in }
+  claim if gets_past(outcome, @spot) { @bypassed_in == old @bypassed_in }
 
   if not @is_open() or @last().run == run { return }
 

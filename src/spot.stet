@@ -31,6 +31,8 @@ pub fn Spot.is_on(self, line_number: Int) -> Bool {
 
 // Whether the run shows that the spot was passed without an error. If there's doubt, it doesn't.
 pub fn Spot.is_passed_by(self, run: RunResult) -> Bool {
+  claim result == gets_past(run, self)
+
   // A run that failed in an earlier stage never got here.
   claim if run.outcome is :syntax_error and @stage is not :syntax { not result }
   claim if run.outcome is :compile_error and @stage is :runtime { not result }
@@ -73,6 +75,7 @@ pub fn Spot.is_passed_by(self, run: RunResult) -> Bool {
 // Compares the two call paths at the first line where they part. A function can be defined above
 // code that runs before it, so the errors' own lines aren't enough.
 fn Spot.comes_before(self, error: Diagnostic) -> Bool {
+  claim result == is_further_on(error, self)
   claim if @calls.is_empty() and error.calls.is_empty() and error.line <= @place.line { not result }
 
   var depth = 0
@@ -86,4 +89,61 @@ fn Spot.comes_before(self, error: Diagnostic) -> Bool {
   ours = @calls.get(depth) else @place
   theirs = (error.calls.get(depth) else error.line) - 1
   if ours.is_removed { theirs >= ours.line } else { theirs > ours.line }
+}
+
+// The rule for getting past a spot, as README.md gives it. It uses none of the code above.
+pub spec fn gets_past(run: RunResult, spot: Spot) -> Bool {
+  was_skipped = spot.stage is :runtime and any line in run.skipped { is_at(spot.place, line) }
+  failed_there = any error in run.errors { is_at(spot.place, error.line) }
+  failed_further_on = any error in run.errors { is_further_on(error, spot) }
+  match (spot.stage, run.outcome) {
+    (:syntax, :syntax_error) | (:compile, :compile_error) =>
+      not failed_there and (failed_further_on or run.checked_all)
+    (:runtime, :runtime_error) => not was_skipped and not failed_there and failed_further_on
+    (:runtime, :finished | :passed) => not was_skipped
+    (:runtime, _) | (:compile, :syntax_error) => false
+    else => true
+  }
+}
+
+// After going through some of the same calls as the spot, the error's path is on a lower line.
+spec fn is_further_on(error: Diagnostic, spot: Spot) -> Bool {
+  any depth in 0..=min(spot.calls.size, error.calls.size) {
+    shares_calls(error, spot, depth)
+      and is_above(
+        if depth < spot.calls.size { spot.calls[depth] } else { spot.place },
+        if depth < error.calls.size { error.calls[depth] } else { error.line },
+      )
+  }
+}
+
+spec fn shares_calls(error: Diagnostic, spot: Spot, depth: Int) -> Bool {
+  every outer in 0..depth {
+    outer < spot.calls.size
+      and outer < error.calls.size
+      and is_at(spot.calls[outer], error.calls[outer])
+  }
+}
+
+// These take a line's number as a run gives it, from 1.
+pub spec fn is_at(place: Place, number: Int) -> Bool {
+  not place.is_removed and place.line + 1 == number
+}
+
+spec fn is_above(place: Place, number: Int) -> Bool {
+  place.line + 1 < number or (place.is_removed and place.line + 1 == number)
+}
+
+// If one error counts as past another, the other never counts as past it. So going back to an
+// earlier error can't fix a later one.
+pub proof fn further_on_is_one_way(stage: Stage, first: Diagnostic, second: Diagnostic) {
+  claim not (Spot.of(stage, first).comes_before(second)
+    and Spot.of(stage, second).comes_before(first))
+}
+
+// An error that's further on than one that got past a spot is past that spot too.
+pub proof fn further_on_is_transitive(spot: Spot, next: Diagnostic, last: Diagnostic) {
+  claim if spot.comes_before(next) and Spot.of(spot.stage, next).comes_before(last) {
+    spot.comes_before(last)
+  }
 }
