@@ -18,6 +18,7 @@ pub type Life {
   pub readonly kind: Text,
   pub readonly spot: Spot,  // In the code of the latest run.
   pub readonly sightings: List<Sighting>,
+  pub readonly last_report: ProofOnly<Diagnostic>,  // The last sighting in full, with its calls.
   pub readonly hidden_in: List<Int> = [],  // The runs that neither showed it nor got past it.
   // The first run since it last showed that passed the exercise, but didn't get past it.
   pub readonly bypassed_in: Int? = none,
@@ -29,7 +30,13 @@ pub fn Life.new(run: Int, stage: Stage, error: Diagnostic, past: Past) -> Life {
   claim result.fixed_in is none and result.bypassed_in is none
 
   sighting = Sighting { run, line: error.line, message: error.message }
-  Life { past, kind: error.kind, spot: Spot.of(stage, error), sightings: [sighting] }
+  Life {
+    past,
+    kind: error.kind,
+    spot: Spot.of(stage, error),
+    sightings: [sighting],
+    last_report: proof_only(error),
+  }
 }
 
 pub fn Life.first(self) -> read Sighting { @sightings[0] }
@@ -64,6 +71,7 @@ pub fn Life.show(edit self, run: Int, error: Diagnostic) {
 
   @spot = Spot.of(@spot.stage, error)
   @bypassed_in = none
+  @last_report = proof_only(error)
   @sightings.push(Sighting { run, line: error.line, message: error.message })
 }
 

@@ -6,11 +6,15 @@ import ./line_map { LineMap, Place }
 pub data Spot { stage: Stage, calls: List<Place>, place: Place }
 
 pub fn Spot.of(stage: Stage, error: Diagnostic) -> Spot {
+  claim result == reported_spot(stage, error)
+
   calls = error.calls.map(line => Place { line: line - 1 })
   Spot { stage, calls, place: Place { line: error.line - 1 } }
 }
 
 pub fn Spot.follow(self, line_map: LineMap) -> Spot {
+  claim result == moved_spot(self, line_map)
+
   calls = @calls.map(call => line_map.follow(call))
   Spot { stage: @stage, calls, place: line_map.follow(@place) }
 }
@@ -89,6 +93,17 @@ fn Spot.comes_before(self, error: Diagnostic) -> Bool {
   ours = @calls.get(depth) else @place
   theirs = (error.calls.get(depth) else error.line) - 1
   if ours.is_removed { theirs >= ours.line } else { theirs > ours.line }
+}
+
+pub spec fn reported_spot(stage: Stage, error: Diagnostic) -> Spot {
+  calls = error.calls.map(number => Place { line: number - 1 })
+  Spot { stage, calls, place: Place { line: error.line - 1 } }
+}
+
+// A spot's line and each of its calls go where the line map says.
+pub spec fn moved_spot(spot: Spot, line_map: LineMap) -> Spot {
+  calls = spot.calls.map(call => line_map.follow(call))
+  Spot { stage: spot.stage, calls, place: line_map.follow(spot.place) }
 }
 
 // The rule for getting past a spot, as README.md gives it. It uses none of the code above.

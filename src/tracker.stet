@@ -2,15 +2,34 @@
 import ./events { Diagnostic, Stage }
 import ./life { Life, Past }
 import ./replay { Run }
-import ./spot { Spot }
+import ./spot { Spot, is_at }
+import ./story { is_just_shown, is_true_to, spot_in, is_reported_at }
 
 // Returns the errors in the order that they first showed.
 pub fn follow_errors(runs: [Run]) -> List<Life> {
+  claim every life in result { is_true_to(life, runs, runs.size) }
+
   var lives = List<Life>()
   for index, run in runs {
+    invariant every life in lives {
+      is_true_to(life, runs, index) and life.spot == spot_in(life, runs, index - 1)
+    }
+
     for edit life in lives { life.follow(run.line_map) }
+    prove every life in lives {
+      is_true_to(life, runs, index) and life.spot == spot_in(life, runs, index)
+    }
+
     if run.result.outcome.failed_in is some(stage) {
       record_errors(edit lives, runs[..index + 1], stage)
+    }
+
+    prove every life in lives {
+      is_just_shown(life, runs[index].result, index)
+        or (is_true_to(life, runs, index)
+          and life.spot == spot_in(life, runs, index)
+          and not (life.fixed_in is none
+            and is_reported_at(life.spot, life.kind, runs[index].result)))
     }
 
     for edit life in lives { life.settle(index, run.result) }
@@ -21,6 +40,19 @@ pub fn follow_errors(runs: [Run]) -> List<Life> {
 
 // Here and below, `runs` ends with the run that's being looked at.
 fn record_errors(edit lives: List<Life>, runs: [Run], stage: Stage) {
+  proved require runs.size > 0 and runs[runs.size - 1].result.outcome.failed_in == stage
+  proved require every life in lives { life.last().run < runs.size - 1 }
+  spec now = runs.size - 1
+  spec reported = runs[now].result
+  claim lives.size >= (old lives).size
+  claim every at in 0..lives.size {
+    is_just_shown(lives[at], reported, now)
+      or (at < (old lives).size
+        and identical(lives[at], (old lives)[at])
+        and not (lives[at].fixed_in is none
+          and is_reported_at(lives[at].spot, lives[at].kind, reported)))
+  }
+
   run = runs.size - 1
   errors = runs[run].result.errors
 

@@ -1,0 +1,66 @@
+// What's proved of each error's whole life, in terms of the runs alone. None of this is built.
+import ./events { RunResult }
+import ./life { Life }
+import ./replay { Run }
+import ./spot { Spot, gets_past, is_at, moved_spot, reported_spot }
+
+// Whether what's said of the error since it last showed is right for the first `done` runs.
+pub spec fn is_true_to(life: Life, runs: [Run], done: Int) -> Bool {
+  last = life.last().run
+  end = life.fixed_in else done
+  0 <= last < end <= done <= runs.size
+    and was_last_shown_by(life, runs[last].result)
+    and (life.fixed_in is none
+      or (end < done and gets_past(runs[end].result, spot_in(life, runs, end))))
+    and (every run in last + 1..end { only_hid(life, runs, run) })
+    and is_first_pass(life.bypassed_in, runs, last + 1, end)
+}
+
+// The run neither got past the error, nor reported its kind on the line where the edits had put it.
+spec fn only_hid(life: Life, runs: [Run], run: Int) -> Bool {
+  0 <= run < runs.size
+    and not gets_past(runs[run].result, spot_in(life, runs, run))
+    and not is_reported_at(spot_in(life, runs, run), life.kind, runs[run].result)
+}
+
+// `pass` is the first run in `from..to` that passed the exercise, if there is one.
+spec fn is_first_pass(pass: Int?, runs: [Run], from: Int, to: Int) -> Bool {
+  0 <= from
+    and to <= runs.size
+    and (pass is none
+      or (pass is some(run) and from <= run < to and runs[run].result.outcome is :passed))
+    and every run in from..(pass else to) { runs[run].result.outcome is not :passed }
+}
+
+// Where the error is in the code of this run, going by the line maps since it last showed.
+pub spec fn spot_in(life: Life, runs: [Run], run: Int) -> Spot {
+  followed(reported_spot(life.spot.stage, life.last_report), runs, life.last().run, run)
+}
+
+spec fn followed(spot: Spot, runs: [Run], from: Int, to: Int) -> Spot {
+  claim result.stage == spot.stage
+
+  if to <= from or to < 0 or to >= runs.size { return spot }
+  moved_spot(followed(spot, runs, from, to - 1), runs[to].line_map)
+}
+
+pub spec fn is_reported_at(spot: Spot, kind: Text, run: RunResult) -> Bool {
+  run.outcome.failed_in == spot.stage
+    and any error in run.errors { error.kind == kind and is_at(spot.place, error.line) }
+}
+
+spec fn was_last_shown_by(life: Life, run: RunResult) -> Bool {
+  run.outcome.failed_in == life.spot.stage
+    and run.errors.has(life.last_report)
+    and life.last_report.kind == life.kind
+    and life.last_report.line == life.last().line
+}
+
+// The run with this position has just been recorded as showing the error.
+pub spec fn is_just_shown(life: Life, run: RunResult, position: Int) -> Bool {
+  life.last().run == position
+    and was_last_shown_by(life, run)
+    and life.spot == reported_spot(life.spot.stage, life.last_report)
+    and life.fixed_in is none
+    and life.bypassed_in is none
+}
