@@ -1,5 +1,5 @@
 // What's proved of each error's whole life, in terms of the runs alone. None of this is built.
-import ./events { RunResult }
+import ./events { Diagnostic, RunResult, Stage }
 import ./life { Life }
 import ./replay { Run }
 import ./spot { Spot, gets_past, is_at, moved_spot, reported_spot }
@@ -63,4 +63,71 @@ pub spec fn is_just_shown(life: Life, run: RunResult, position: Int) -> Bool {
     and life.spot == reported_spot(life.spot.stage, life.last_report)
     and life.fixed_in is none
     and life.bypassed_in is none
+}
+
+// The rest is about recording one run's errors. `before` is the errors as they were until then.
+pub spec fn is_recording(before: [Life], after: [Life], run: RunResult, position: Int) -> Bool {
+  before.size <= after.size
+    and (every at, was in before {
+      identical(after[at], was)
+        or (goes_on(was, after[at]) and is_just_shown(after[at], run, position))
+    })
+    and every at in before.size..after.size { is_just_shown(after[at], run, position) }
+}
+
+pub spec fn shows_again(
+  before: [Life],
+  after: [Life],
+  stage: Stage,
+  errors: [Diagnostic],
+  position: Int,
+) -> Bool {
+  before.size <= after.size and every at, was in before {
+    every error in errors {
+      if is_open_at(was, stage, error) {
+        after[at].last().run == position and after[at].spot.place == was.spot.place
+      }
+    }
+  }
+}
+
+pub spec fn is_new(life: Life, before: [Life]) -> Bool {
+  every was in before { not is_open_at(was, life.spot.stage, life.last_report) }
+}
+
+pub spec fn is_open_at(life: Life, stage: Stage, error: Diagnostic) -> Bool {
+  life.fixed_in is none
+    and life.spot.stage == stage
+    and life.kind == error.kind
+    and is_at(life.spot.place, error.line)
+}
+
+pub spec fn shows(life: Life, error: Diagnostic, position: Int) -> Bool {
+  life.last().run == position and life.kind == error.kind and life.last().line == error.line
+}
+
+pub spec fn is_shown_by(life: Life, stage: Stage, error: Diagnostic, position: Int) -> Bool {
+  shows(life, error, position)
+    and life.last_report == error
+    and life.spot == reported_spot(stage, error)
+    and life.fixed_in is none
+    and life.bypassed_in is none
+}
+
+pub spec fn is_shown_as(
+  was: Life,
+  life: Life,
+  stage: Stage,
+  error: Diagnostic,
+  position: Int,
+) -> Bool {
+  was.last().run != position and goes_on(was, life) and is_shown_by(life, stage, error, position)
+}
+
+// It's the same open error, with all its sightings.
+spec fn goes_on(was: Life, life: Life) -> Bool {
+  was.fixed_in is none
+    and life.kind == was.kind
+    and life.spot.stage == was.spot.stage
+    and was.sightings.is_prefix_of(life.sightings)
 }

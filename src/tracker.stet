@@ -3,7 +3,10 @@ import ./events { Diagnostic, Stage }
 import ./life { Life, Past }
 import ./replay { Run }
 import ./spot { Spot, is_at }
-import ./story { is_just_shown, is_true_to, spot_in, is_reported_at }
+import ./story {
+  is_just_shown, is_new, is_open_at, is_recording, is_reported_at, is_shown_as, is_shown_by,
+  is_true_to, shows, shows_again, spot_in,
+}
 
 // Returns the errors in the order that they first showed.
 pub fn follow_errors(runs: [Run]) -> List<Life> {
@@ -44,39 +47,89 @@ fn record_errors(edit lives: List<Life>, runs: [Run], stage: Stage) {
   proved require every life in lives { life.last().run < runs.size - 1 }
   spec now = runs.size - 1
   spec reported = runs[now].result
-  claim lives.size >= (old lives).size
-  claim every at in 0..lives.size {
-    is_just_shown(lives[at], reported, now)
-      or (at < (old lives).size
-        and identical(lives[at], (old lives)[at])
-        and not (lives[at].fixed_in is none
-          and is_reported_at(lives[at].spot, lives[at].kind, reported)))
+
+  // The errors so far keep their places in the list, and all that may happen to one is to show.
+  claim is_recording(old lives, lives, reported, now)
+
+  // An open error that's reported where it now is shows again as itself, and not as a new one.
+  claim shows_again(old lives, lives, stage, reported.errors, now)
+  claim every at in (old lives).size..lives.size { is_new(lives[at], old lives) }
+
+  // No report is dropped.
+  claim every error in reported.errors {
+    any life in lives { shows(life, error, now) }
   }
 
   run = runs.size - 1
   errors = runs[run].result.errors
 
   // Errors that are on their own lines go first, so that no guess can take one's place.
-  for error in errors { _ = show_matching(edit lives, run, stage, error) }
+  for done, error in errors {
+    invariant lives.size == (old lives).size and is_recording(old lives, lives, reported, now)
+    invariant every at in 0..lives.size { lives[at].spot.place == (old lives)[at].spot.place }
+    invariant shows_again(old lives, lives, stage, errors[..done], now)
 
-  for error in errors {
-    if show_matching(edit lives, run, stage, error) { continue }
+    _ = show_matching(edit lives, run, stage, error)
+  }
 
-    if lives.find_where(life => was_carried(life, runs, stage, error)) is some(carried) {
-      lives[carried].show(run, error)
-    } else {
-      past = Past {
-        hidden_in: runs_that_hid(Spot.of(stage, error), runs),
-        repeats: lives.find_last_where(life => has_come_back(life, runs, stage, error)),
-      }
-
-      lives.push(Life(run, stage, error, past))
+  for done, error in errors {
+    invariant is_recording(old lives, lives, reported, now)
+    invariant shows_again(old lives, lives, stage, errors, now)
+    invariant every at in (old lives).size..lives.size { is_new(lives[at], old lives) }
+    invariant every earlier in errors[..done] {
+      any life in lives { shows(life, earlier, now) }
     }
+
+    record_error(edit lives, runs, stage, error)
+  }
+}
+
+fn record_error(edit lives: List<Life>, runs: [Run], stage: Stage, error: Diagnostic) {
+  proved require runs.size > 0
+  proved require every life in lives {
+    if life.last().run == runs.size - 1 { is_at(life.spot.place, life.last().line) }
+  }
+
+  spec now = runs.size - 1
+  claim (old lives).size <= lives.size <= (old lives).size + 1
+  claim every at, was in old lives {
+    identical(lives[at], was) or is_shown_as(was, lives[at], stage, error, now)
+  }
+
+  claim if lives.size > (old lives).size {
+    is_shown_by(lives[lives.size - 1], stage, error, now)
+      and every life in old lives { not is_open_at(life, stage, error) }
+  }
+
+  claim any life in lives { shows(life, error, now) }
+
+  run = runs.size - 1
+  if show_matching(edit lives, run, stage, error) { return }
+
+  if lives.find_where(life => was_carried(life, runs, stage, error)) is some(carried) {
+    lives[carried].show(run, error)
+  } else {
+    past = Past {
+      hidden_in: runs_that_hid(Spot.of(stage, error), runs),
+      repeats: lives.find_last_where(life => has_come_back(life, runs, stage, error)),
+    }
+
+    lives.push(Life(run, stage, error, past))
   }
 }
 
 // Returns whether any open error matched. Several can, if their lines were joined.
 fn show_matching(edit lives: List<Life>, run: Int, stage: Stage, error: Diagnostic) -> Bool {
+  claim result == any life in old lives { is_open_at(life, stage, error) }
+  claim lives.size == (old lives).size
+  claim every at, was in old lives {
+    if is_open_at(was, stage, error) and was.last().run != run {
+      is_shown_as(was, lives[at], stage, error, run)
+    } else {
+      identical(lives[at], was)
+    }
+  }
+
   var is_known = false
   for edit life in lives {
     if life.is_open() and life.matches(stage, error) {
@@ -92,6 +145,13 @@ fn show_matching(edit lives: List<Life>, run: Int, stage: Stage, error: Diagnost
 // own. That happens when they cut it and only paste it after a run, move it and also change it, or
 // split its line.
 fn was_carried(life: Life, runs: [Run], stage: Stage, error: Diagnostic) -> Bool {
+  claim if result {
+    life.fixed_in is none
+      and life.spot.stage == stage
+      and life.kind == error.kind
+      and life.last().run != runs.size - 1
+  }
+
   if not life.is_open() or life.spot.stage != stage or life.kind != error.kind { return false }
 
   latest = runs[runs.size - 1]
@@ -109,6 +169,8 @@ fn was_carried(life: Life, runs: [Run], stage: Stage, error: Diagnostic) -> Bool
 // Whether a line of the last of these runs was added or changed for any of them. Indenting a line
 // isn't writing it.
 fn was_written_in(runs: [Run], line: Int) -> Bool {
+  claim if runs.is_empty() { not result }
+
   var earlier = line
   for run in reverse runs {
     earlier = run.line_map.origin_at_any_indent(earlier) else return true
