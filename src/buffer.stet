@@ -117,9 +117,13 @@ pub fn Buffer.lines(self) -> List<Text> {
 // Marks the characters that stand for each line: its visible ones, or a blank line's LF.
 pub fn Buffer.mark_lines(edit self) {
   claim @units == old @units
+  claim is_freshly_marked(self)
 
   var line = 0, is_blank = true
   for at, unit in @units {
+    invariant line == line_at(@units, at) and is_blank == is_blank_so_far(@units, at)
+    invariant every done in 0..at { @marks[done] == fresh_mark(@units, done) }
+
     is_visible = unit > ' '
     @marks[at] = if is_visible or (unit == '\n' and is_blank) { line } else { none }
     if is_visible { is_blank = false }
@@ -135,9 +139,31 @@ pub fn Buffer.mark_lines(edit self) {
 // For each line that was marked, returns the line that now has most of its marked characters, or
 // none if they're all gone. Edits never reorder characters, so the answers are in order.
 pub fn Buffer.trace_lines(self) -> List<Size?> {
+  claim result.size == @marked_lines
+
+  // A line is only traced to one that has some of it, so one that wasn't split is traced exactly.
+  claim every marked, trace in result {
+    if trace is some(line) { has_part_of(self, line, marked) }
+  }
+
+  // It's never lost while any of it is left.
+  claim every mark in @marks {
+    if mark is some(marked) { marked < result.size and result[marked] is not none }
+  }
+
   var traces = List<Size?>.filled(@marked_lines, none), most = List.filled(@marked_lines, 0)
   var line = 0, counting: Size? = none, count = 0
   for at, unit in @units {
+    invariant line == line_at(@units, at) and count >= 0
+    invariant traces.size == @marked_lines and most.size == @marked_lines
+    invariant every marked, trace in traces {
+      if trace is some(found) { has_part_of(self, found, marked) } else { most[marked] == 0 }
+    }
+
+    invariant every mark in @marks[..at] {
+      if mark is some(marked) { marked < traces.size and traces[marked] is not none }
+    }
+
     if @marks[at] is some(marked) {
       count = if counting == marked { count + 1 } else { 1 }
       counting = marked
@@ -154,6 +180,41 @@ pub fn Buffer.trace_lines(self) -> List<Size?> {
   }
 
   traces
+}
+
+// Whether this line has a character that was marked as on the line `marked`.
+pub spec fn has_part_of(buffer: Buffer, line: Int, marked: Int) -> Bool {
+  any at in 0..buffer.units.size {
+    buffer.marks[at] is some(mark) and mark == marked and line_at(buffer.units, at) == line
+  }
+}
+
+pub spec fn is_freshly_marked(buffer: Buffer) -> Bool {
+  buffer.marked_lines == line_at(buffer.units, buffer.units.size) + 1
+    and every at in 0..buffer.units.size { buffer.marks[at] == fresh_mark(buffer.units, at) }
+}
+
+spec fn fresh_mark(units: [u16], at: Int) -> Int? {
+  require 0 <= at < units.size
+
+  if units[at] > ' ' or (units[at] == '\n' and is_blank_so_far(units, at)) {
+    line_at(units, at)
+  } else {
+    none
+  }
+}
+
+spec fn line_at(units: [u16], at: Int) -> Int {
+  require 0 <= at <= units.size
+
+  units[..at].count(unit => unit == '\n')
+}
+
+// Whether nothing is visible between this position and the LF before it.
+spec fn is_blank_so_far(units: [u16], at: Int) -> Bool {
+  require 0 <= at <= units.size
+
+  at == 0 or units[at - 1] == '\n' or (units[at - 1] <= ' ' and is_blank_so_far(units, at - 1))
 }
 
 fn unmarked(size: Size) -> List<Size?> { List<Size?>.filled(size, none) }

@@ -16,6 +16,16 @@ pub type LineMap {
 // `traces` says where the edits left each old line's characters, and is trusted first. It knows
 // nothing of a line that was cut and pasted or typed again, so those are looked for by their text.
 pub fn LineMap.new(before: [Text], after: [Text], traces: [Size?]) -> LineMap {
+  require traces.size == before.size
+  claim result.places.size == before.size
+
+  // A line that the edits only shifted is where they left it, however many others look like it.
+  claim every line, trace in traces {
+    if trace is some(target) and (not before[line].is_blank() or line < before.size - 1) {
+      result.places[line] == Place { line: target }
+    }
+  }
+
   var matcher = Matcher(before, after)
   for line, trace in traces {
     if trace is some(target) and not before[line].is_blank() { matcher.link(line, target) }
@@ -41,6 +51,11 @@ pub fn LineMap.new(before: [Text], after: [Text], traces: [Size?]) -> LineMap {
 }
 
 pub fn LineMap.follow(self, place: Place) -> Place {
+  claim if place.line < @places.size {
+    result.line == @places[place.line].line
+      and result.is_removed == (place.is_removed or @places[place.line].is_removed)
+  }
+
   // The end of the file stays the end. A line beyond that comes from an unreliable stretch, where
   // its number is all that's known.
   if place.line == @places.size { return Place { ..place, line: @origins.size } }
@@ -70,6 +85,14 @@ type Gap { lost: List<Size>, fresh: List<Size> }
 
 // Links old lines to new ones. It leaves blank lines out, since they all look alike.
 type Matcher { before: [Text], after: [Text], links: List<Link?>, is_taken: List<Bool> }
+  claim @links.size == @before.size and @is_taken.size == @after.size
+
+// Whether the matcher has only linked lines that were lost.
+spec fn only_adds(was: Matcher, now: Matcher) -> Bool {
+  now.before == was.before and now.after == was.after and every line, link in was.links {
+    if link is not none or was.before[line].is_blank() { now.links[line] == link }
+  }
+}
 
 fn Matcher.new(before: [Text], after: [Text]) -> Matcher {
   links = List<Link?>.filled(before.size, none)
@@ -96,6 +119,12 @@ fn Matcher.fresh_lines(self, from: Size, to: Size) -> List<Size> {
 
 // Returns the gaps that have lost a line.
 fn Matcher.gaps(self) -> List<Gap> {
+  claim every gap in result {
+    every line in gap.lost {
+      line < @links.size and @links[line] is none and not @before[line].is_blank()
+    }
+  }
+
   var gaps = List<Gap>(), lost = List<Size>(), from = 0
   for line, link in @links {
     if @is_lost(line) { lost.push(line) }
@@ -117,6 +146,8 @@ fn Matcher.gaps(self) -> List<Gap> {
 
 // Finds lines that were put back where they were, as by an undo or by pasting over the whole file.
 fn Matcher.match_retyped(edit self) {
+  claim only_adds(old self, self)
+
   for gap in @gaps() {
     pairs = common_lines(
       gap.lost.map(line => @before[line].trim()),
@@ -154,6 +185,8 @@ fn numbered(lines: [Str]) -> List<(Str, Int)> {
 
 // Finds lines that turned up somewhere else, however they're indented there.
 fn Matcher.match_moved(edit self) {
+  claim only_adds(old self, self)
+
   var arrivals = Map<Text, Deque<Size>>()
   for line in @fresh_lines(0, @after.size) {
     arrivals.get_or_insert(@after[line].trim(), Deque()).push_back(line)
@@ -169,6 +202,8 @@ fn Matcher.match_moved(edit self) {
 
 // Takes a line that was written in place of a lost one to be its new version.
 fn Matcher.match_rewritten(edit self) {
+  claim only_adds(old self, self)
+
   for gap in @gaps() {
     pairs = diff.pair_lines(
       gap.lost.map(line => @before[line][..]),
@@ -180,8 +215,15 @@ fn Matcher.match_rewritten(edit self) {
 }
 
 fn Matcher.places(self, traces: [Size?]) -> List<Place> {
+  require traces.size == @before.size
+  claim result.size == @links.size
+  claim every line in 0..result.size { is_placed(self, traces, line, result[line]) }
+
   var places = List<Place>(), line_below = @after.size
   for line, link in reverse @links {
+    invariant places.size == @links.size - line
+    invariant every at, place in places { is_placed(self, traces, @links.size - 1 - at, place) }
+
     if link is some(kept) and not kept.is_moved { line_below = kept.target }
 
     target = link?.target else @blank_line_target(line, traces)
@@ -189,6 +231,14 @@ fn Matcher.places(self, traces: [Size?]) -> List<Place> {
   }
 
   places.reversed()
+}
+
+spec fn is_placed(matcher: Matcher, traces: [Size?], line: Int, place: Place) -> Bool {
+  require traces.size == matcher.before.size and 0 <= line < traces.size
+
+  is_blank = matcher.before[line].is_blank() and line < traces.size - 1
+  target = matcher.links[line]?.target else (if is_blank { traces[line] } else { none })
+  target is none or (target == place.line and not place.is_removed)
 }
 
 // A blank line is traced by its LF. The last line has none, so it stays last while it's blank.
