@@ -26,9 +26,34 @@ pub fn LineMap.new(before: [Text], after: [Text], traces: [Size?]) -> LineMap {
     }
   }
 
+  // One that was cut and pasted is found at any indent, unless another like it was cut or written.
+  claim every line in 0..before.size {
+    every target in 0..after.size {
+      if was_moved(before, after, traces, line, target) {
+        result.places[line] == Place { line: target }
+      }
+    }
+  }
+
   var matcher = Matcher(before, after)
   for line, trace in traces {
+    invariant matcher.before == before and matcher.after == after
+    invariant every at, link in matcher.links {
+      link?.target == if at < line and not before[at].is_blank() { traces[at] } else { none }
+    }
+
+    invariant every at, is_taken in matcher.is_taken {
+      is_taken == any done in 0..line { traces[done] == at and not before[done].is_blank() }
+    }
+
     if trace is some(target) and not before[line].is_blank() { matcher.link(line, target) }
+  }
+
+  spec traced = matcher
+  prove every line in 0..before.size {
+    every target in 0..after.size {
+      if was_moved(before, after, traces, line, target) { is_only_pair(traced, line, target) }
+    }
   }
 
   matcher.match_retyped()
@@ -48,6 +73,26 @@ pub fn LineMap.new(before: [Text], after: [Text], traces: [Size?]) -> LineMap {
   }
 
   LineMap { places, origins }
+}
+
+// Whether these are the only old line with its text that the edits removed, and the only new line
+// with that text that they wrote.
+spec fn was_moved(before: [Text], after: [Text], traces: [Size?], line: Int, target: Int) -> Bool {
+  require 0 <= line < before.size and 0 <= target < after.size and traces.size == before.size
+
+  text = before[line].trim()
+  not before[line].is_blank()
+    and not after[target].is_blank()
+    and (every other in 0..before.size {
+      (traces[other] is none and before[other].trim() == text) == (other == line)
+    })
+    and every other in 0..after.size {
+      is_traced = any from in 0..before.size {
+        traces[from] == other and not before[from].is_blank()
+      }
+
+      (not is_traced and after[other].trim() == text) == (other == target)
+    }
 }
 
 pub fn LineMap.follow(self, place: Place) -> Place {
@@ -94,6 +139,35 @@ spec fn only_adds(was: Matcher, now: Matcher) -> Bool {
   }
 }
 
+// Whether these are the only lost line and the only fresh line that have their text.
+spec fn is_only_pair(matcher: Matcher, line: Int, target: Int) -> Bool {
+  require 0 <= line < matcher.before.size and 0 <= target < matcher.after.size
+
+  text = matcher.before[line].trim()
+  not matcher.before[line].is_blank()
+    and not matcher.after[target].is_blank()
+    and (every other, link in matcher.links {
+      (link is none
+          and not matcher.before[other].is_blank()
+          and matcher.before[other].trim() == text)
+        == (other == line)
+    })
+    and every other, is_taken in matcher.is_taken {
+      (not is_taken and matcher.after[other].trim() == text) == (other == target)
+    }
+}
+
+// Whether every such pair has been linked, or is still such a pair.
+spec fn keeps_pairs(was: Matcher, now: Matcher) -> Bool {
+  now.before == was.before and now.after == was.after and every line in 0..was.before.size {
+    every target in 0..was.after.size {
+      if is_only_pair(was, line, target) {
+        now.links[line]?.target == target or is_only_pair(now, line, target)
+      }
+    }
+  }
+}
+
 fn Matcher.new(before: [Text], after: [Text]) -> Matcher {
   links = List<Link?>.filled(before.size, none)
   Matcher { before, after, links, is_taken: List.filled(after.size, false) }
@@ -109,6 +183,13 @@ fn Matcher.is_lost(self, line: Size) -> Bool {
 }
 
 fn Matcher.fresh_lines(self, from: Size, to: Size) -> List<Size> {
+  claim every line in result { line < @after.size and not @is_taken[line] }
+  claim every line in from..to {
+    if line < @after.size and not @is_taken[line] and not @after[line].is_blank() {
+      result.has(line)
+    }
+  }
+
   var fresh = List<Size>()
   for line in from..to {
     if not @is_taken[line] and not @after[line].is_blank() { fresh.push(line) }
@@ -119,6 +200,10 @@ fn Matcher.fresh_lines(self, from: Size, to: Size) -> List<Size> {
 
 // Returns the gaps that have lost a line.
 fn Matcher.gaps(self) -> List<Gap> {
+  claim every gap in result {
+    every line in gap.fresh { line < @after.size and not @is_taken[line] }
+  }
+
   claim every gap in result {
     every line in gap.lost {
       line < @links.size and @links[line] is none and not @before[line].is_blank()
@@ -147,13 +232,24 @@ fn Matcher.gaps(self) -> List<Gap> {
 // Finds lines that were put back where they were, as by an undo or by pasting over the whole file.
 fn Matcher.match_retyped(edit self) {
   claim only_adds(old self, self)
+  claim keeps_pairs(old self, self)
 
   for gap in @gaps() {
+    invariant only_adds(old self, self) and keeps_pairs(old self, self)
+
     pairs = common_lines(
       gap.lost.map(line => @before[line].trim()),
       gap.fresh.map(line => @after[line].trim()),
     )
-    for (lost, fresh) in pairs { @link(gap.lost[lost], gap.fresh[fresh]) }
+    for (lost, fresh) in pairs {
+      invariant only_adds(old self, self) and keeps_pairs(old self, self)
+
+      line = gap.lost[lost]
+      target = gap.fresh[fresh]
+      if @before[line].trim() != @after[target].trim() { panic("a diff pairs equal lines") }
+
+      @link(line, target)
+    }
   }
 }
 
@@ -186,13 +282,45 @@ fn numbered(lines: [Str]) -> List<(Str, Int)> {
 // Finds lines that turned up somewhere else, however they're indented there.
 fn Matcher.match_moved(edit self) {
   claim only_adds(old self, self)
+  claim every line in 0..@before.size {
+    every target in 0..@after.size {
+      if is_only_pair(old self, line, target) { @links[line]?.target == target }
+    }
+  }
 
   var arrivals = Map<Text, Deque<Size>>()
-  for line in @fresh_lines(0, @after.size) {
+  fresh = @fresh_lines(0, @after.size)
+  for done, line in fresh {
+    invariant every text, queue in arrivals {
+      every at in queue {
+        at < @after.size and not @is_taken[at] and @after[at].trim() == text
+      }
+    }
+
+    invariant every at in fresh[..done] {
+      arrivals.get(@after[at].trim()) is some(queue) and queue.size > 0
+    }
+
     arrivals.get_or_insert(@after[line].trim(), Deque()).push_back(line)
   }
 
   for line in 0..@before.size {
+    invariant only_adds(old self, self)
+    invariant every later in line..@before.size { @links[later] == (old self).links[later] }
+    invariant every lost in 0..@before.size {
+      every target in 0..@after.size {
+        if is_only_pair(old self, lost, target) {
+          if lost < line {
+            @links[lost]?.target == target
+          } else {
+            arrivals.get(@before[lost].trim()) is some(queue)
+              and queue.size > 0
+              and queue.items()[0] == target
+          }
+        }
+      }
+    }
+
     if not @is_lost(line) { continue }
 
     edit candidates = arrivals.get(@before[line].trim()) else continue
