@@ -110,6 +110,8 @@ pub fn Buffer.sync(edit self, snapshot: [u16]) -> Bool {
 
 // Returns the text split at each LF, so text that ends with one has an empty last line.
 pub fn Buffer.lines(self) -> List<Text> {
+  claim are_lines_of(result, @units)
+
   text = Text.from_utf16(@units)
   text.split('\n').map(line => copy line)
 }
@@ -180,6 +182,12 @@ pub fn Buffer.trace_lines(self) -> List<Size?> {
   }
 
   traces
+}
+
+pub spec fn lines_of(units: [u16]) -> [[u8]] { utf8_of_utf16(units).parts('\n') }
+
+pub spec fn are_lines_of(code: [Text], units: [u16]) -> Bool {
+  code.size == lines_of(units).size and every at, line in code { line.bytes == lines_of(units)[at] }
 }
 
 // Whether this line has a character that was marked as on the line `marked`.

@@ -9,8 +9,8 @@ pub data Place { line: Count, is_removed: Bool = false }
 type Origin = unchanged(Size) | reindented(Size) | written
 
 pub type LineMap {
-  places: List<Place>,    // One for each old line.
-  origins: List<Origin>,  // One for each new line.
+  pub readonly places: List<Place>,  // One for each old line.
+  origins: List<Origin>,             // One for each new line.
 }
 
 // `traces` says where the edits left each old line's characters, and is trusted first. It knows
