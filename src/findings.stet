@@ -123,9 +123,10 @@ fn Study.struggle(self, lives: [Life], index: Int) -> Struggle {
 
   // The runs after a bypass are still relied on, since one of them could show or fix the error.
   last_event_used = if life.fixed_in is some(run) { runs[run].event } else { last_event }
-  first_run_used = life.past.repeats.map(earlier => lives[earlier].first().run)
-    else life.past.hidden_in.first()
-    else first.run
+  first_run_used = min(
+    life.past.hidden_in.min() else first.run,
+    life.past.repeats.map(earlier => lives[earlier].first().run) else first.run,
+  )
   elapsed = @clock.between(start.event, end_event)
   hidden_in = life.hidden_in.filter(run => run < (life.bypassed_in else runs.size))
   Struggle {

@@ -79,6 +79,20 @@ test "an error is marked if the runs that hid it are unreliable" {
   expect not struggle.is_reliable
 }
 
+test "an error that came back is marked if it was hidden in an unreliable run before all that" {
+  var session = Session("def f():\n  bad\nf()\na\nf()\n")
+  session.syntax_error(4)
+  session.text += "lost\n"
+  session.snapshot()
+  session.crash(2, calls: [3])
+  session.crash(4)
+  session.crash(2, calls: [5])
+
+  errors = findings_of(session).errors
+  expect errors[3].repeats == 2 and errors[3].hidden_before?.runs == [1, 2, 3]
+  expect not errors[3].is_reliable
+}
+
 test "only the first pass since an error last showed bypasses it, and doesn't fix it" {
   var session = Session("a\nbad\n")
   session.crash(2)
