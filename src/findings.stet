@@ -4,9 +4,10 @@ import time
 import ./change { Hunk }
 import ./events { Attempt, Outcome, Stage }
 import ./life { Life, Sighting }
-import ./replay { Fault, Replay, Run }
+import ./replay { Fault, Replay, Run, are_runs_of, is_marked }
 import ./returns { Return }
 import ./standing { Standing }
+import ./story { are_in_order, is_true_to }
 import ./timeline { Timeline }
 import ./tracker
 import ./work_clock { WorkClock }
@@ -73,6 +74,31 @@ pub data UnreliableStretch { from: Moment, to: Moment, fault: Fault }
 type Study { attempt: read Attempt, played: Replay, clock: WorkClock }
 
 pub fn Findings.of(attempt: Attempt, timeline: Timeline, limits: Limits) -> Findings {
+  spec played = replay.replay(attempt.events)
+
+  // Whatever is reported from an unreliable stretch is marked,
+  claim every error in result.errors {
+    if error.is_reliable { rests_on_reliable_runs(error, played, attempt.events.size) }
+  }
+
+  claim every retry in result.returns {
+    retry.is_reliable == are_reliable(played, retry.first_tried_in, retry.run)
+  }
+
+  claim if result.left_off is some(point) and point.is_reliable {
+    every at, event in attempt.events {
+      if event.action is not :snapshot(_) and (every run in played.runs { run.event <= at }) {
+        not is_marked(played.unreliable, at)
+      }
+    }
+  }
+
+  // and each such stretch is listed. Without one, nothing is marked.
+  claim result.unreliable.size == played.unreliable.size
+  claim if played.unreliable.is_empty() {
+    result.errors.all(error => error.is_reliable) and result.left_off?.is_reliable != false
+  }
+
   events = attempt.events
   study = Study {
     attempt,
@@ -114,6 +140,15 @@ fn Study.left_off(self, lives: [Life]) -> LeftOff {
 }
 
 fn Study.struggle(self, lives: [Life], index: Int) -> Struggle {
+  proved require are_runs_of(@played.runs, @attempt.events, @attempt.events.size)
+  proved require every life in lives { is_true_to(life, @played.runs, @played.runs.size) }
+  proved require are_in_order(lives, @played.runs.size)
+  claim if result.is_reliable {
+    rests_on_reliable_runs(result, @played, @attempt.events.size)
+  }
+
+  claim if @played.unreliable.is_empty() { result.is_reliable }
+
   life = lives[index]
   runs = @played.runs
   first = life.first()
@@ -181,5 +216,36 @@ fn ending(life: Life, run: Int, runs: [Run]) -> Ending {
     run: run + 1,
     time: runs[run].time,
     change: hunks.sorted_by(hunk => not hunk.touches(last.line)),
+  }
+}
+
+// Whether every run that the struggle names is reliable, and if it's still open, all that came
+// since.
+spec fn rests_on_reliable_runs(error: Struggle, played: Replay, event_count: Int) -> Bool {
+  (every run in error.shown_in { is_reliable_run(played, run) })
+    and (error.hidden_before is not some(hidden)
+      or every run in hidden.runs { is_reliable_run(played, run) })
+    and (error.hidden is not some(hidden)
+      or every run in hidden.runs { is_reliable_run(played, run) })
+    and (error.bypass is not some(bypass) or is_reliable_run(played, bypass.run))
+    and error.shown_in.first() is some(first)
+    and if error.fix is some(fix) {
+      are_reliable(played, first, fix.run)
+    } else {
+      1 <= first <= played.runs.size and every event in played.runs[first - 1].event..event_count {
+        not is_marked(played.unreliable, event)
+      }
+    }
+}
+
+spec fn is_reliable_run(played: Replay, number: Int) -> Bool {
+  1 <= number <= played.runs.size
+    and not is_marked(played.unreliable, played.runs[number - 1].event)
+}
+
+// Whether no unreliable stretch has either of the runs with these numbers, or lies between them.
+spec fn are_reliable(played: Replay, first: Int, last: Int) -> Bool {
+  1 <= first <= last <= played.runs.size and every stretch in played.unreliable {
+    stretch.last < played.runs[first - 1].event or played.runs[last - 1].event < stretch.first
   }
 }

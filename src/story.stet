@@ -65,6 +65,18 @@ pub spec fn is_just_shown(life: Life, run: RunResult, position: Int) -> Bool {
     and life.bypassed_in is none
 }
 
+// Whether the runs that showed or hid each error lie within its life, as far as the run `next`.
+pub spec fn are_in_order(lives: [Life], next: Int) -> Bool {
+  every life in lives {
+    first = life.first().run
+    (every run in life.past.hidden_in { run < first })
+      and (every sighting in life.sightings {
+        0 <= first <= sighting.run <= life.last().run <= next
+      })
+      and every run in life.hidden_in { first < run < next and run < (life.fixed_in else next) }
+  }
+}
+
 // The rest is about recording one run's errors. `before` is the errors as they were until then.
 pub spec fn is_recording(before: [Life], after: [Life], run: RunResult, position: Int) -> Bool {
   before.size <= after.size

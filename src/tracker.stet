@@ -4,16 +4,18 @@ import ./life { Life, Past }
 import ./replay { Run }
 import ./spot { Spot, is_at }
 import ./story {
-  is_just_shown, is_new, is_open_at, is_recording, is_reported_at, is_shown_as, is_shown_by,
-  is_true_to, shows, shows_again, spot_in,
+  are_in_order, is_just_shown, is_new, is_open_at, is_recording, is_reported_at, is_shown_as,
+  is_shown_by, is_true_to, shows, shows_again, spot_in,
 }
 
 // Returns the errors in the order that they first showed.
 pub fn follow_errors(runs: [Run]) -> List<Life> {
   claim every life in result { is_true_to(life, runs, runs.size) }
+  claim are_in_order(result, runs.size)
 
   var lives = List<Life>()
   for index, run in runs {
+    invariant are_in_order(lives, index)
     invariant every life in lives {
       is_true_to(life, runs, index) and life.spot == spot_in(life, runs, index - 1)
     }
@@ -50,6 +52,7 @@ fn record_errors(edit lives: List<Life>, runs: [Run], stage: Stage) {
 
   // The errors so far keep their places in the list, and all that may happen to one is to show.
   claim is_recording(old lives, lives, reported, now)
+  claim if are_in_order(old lives, now) { are_in_order(lives, now) }
 
   // An open error that's reported where it now is shows again as itself, and not as a new one.
   claim shows_again(old lives, lives, stage, reported.errors, now)
@@ -91,6 +94,7 @@ fn record_error(edit lives: List<Life>, runs: [Run], stage: Stage, error: Diagno
   }
 
   spec now = runs.size - 1
+  claim if are_in_order(old lives, now) { are_in_order(lives, now) }
   claim (old lives).size <= lives.size <= (old lives).size + 1
   claim every at, was in old lives {
     identical(lives[at], was) or is_shown_as(was, lives[at], stage, error, now)
@@ -122,6 +126,7 @@ fn record_error(edit lives: List<Life>, runs: [Run], stage: Stage, error: Diagno
 fn show_matching(edit lives: List<Life>, run: Int, stage: Stage, error: Diagnostic) -> Bool {
   claim result == any life in old lives { is_open_at(life, stage, error) }
   claim lives.size == (old lives).size
+  claim if are_in_order(old lives, run) { are_in_order(lives, run) }
   claim every at, was in old lives {
     if is_open_at(was, stage, error) and was.last().run != run {
       is_shown_as(was, lives[at], stage, error, run)
@@ -181,6 +186,8 @@ fn was_written_in(runs: [Run], line: Int) -> Bool {
 
 // Goes back from a new error's first run, for as long as its line was there and wasn't passed.
 fn runs_that_hid(spot: Spot, runs: [Run]) -> List<Int> {
+  claim every run in result { run < runs.size - 1 }
+
   var hiding = List<Int>(), earlier = spot
   for run in reverse 1..runs.size {
     earlier = earlier.earlier(runs[run].line_map) else break
