@@ -76,6 +76,26 @@ type Study { attempt: read Attempt, played: Replay, clock: WorkClock }
 pub fn Findings.of(attempt: Attempt, timeline: Timeline, limits: Limits) -> Findings {
   spec played = replay.replay(attempt.events)
 
+  // Each error is reported with the runs that the tracker found to show, bypass and fix it.
+  claim result.errors.size == tracker.follow_errors(played.runs).size
+  claim every at, life in tracker.follow_errors(played.runs) {
+    has_runs_of(result.errors[at], life)
+  }
+
+  // The change for a fix or a bypass leads to that run, from the last one that showed the error.
+  claim every error in result.errors {
+    every end in [error.fix, error.bypass] {
+      if end is some(ending) {
+        error.shown_in.last() is some(last)
+          and last < ending.run
+          and is_permutation(
+            ending.change,
+            change.between(played.runs[last - 1].code, played.runs[ending.run - 1].code),
+          )
+      }
+    }
+  }
+
   // Whatever is reported from an unreliable stretch is marked,
   claim every error in result.errors {
     if error.is_reliable { rests_on_reliable_runs(error, played, attempt.events.size) }
@@ -217,6 +237,13 @@ fn ending(life: Life, run: Int, runs: [Run]) -> Ending {
     time: runs[run].time,
     change: hunks.sorted_by(hunk => not hunk.touches(last.line)),
   }
+}
+
+spec fn has_runs_of(error: Struggle, life: Life) -> Bool {
+  error.shown_in.size == life.sightings.size
+    and (every at, sighting in life.sightings { error.shown_in[at] == sighting.run + 1 })
+    and error.fix?.run == life.fixed_in.map(run => run + 1)
+    and error.bypass?.run == life.bypassed_in.map(run => run + 1)
 }
 
 // Whether every run that the struggle names is reliable, and if it's still open, all that came

@@ -1,5 +1,5 @@
 // Checks the findings against what a student really had, when the recorder may lose edits.
-import ./findings { Findings, Limits }
+import ./findings { Ending, Findings, Limits }
 import ./report
 import ./session { Session }
 
@@ -107,4 +107,34 @@ test "the report shows each mark, on its finding" (steps: Steps) {
   expect stucks == if stuck_on == false { 1 } else { 0 }
   expect marks.size - returns - stops - stucks == found.errors.count(error => not error.is_reliable)
   expect lines.count(line => line.contains("match the snapshot")) == found.unreliable.size
+}
+
+// Lists a change's lines as "1 - a0" and "1 + a1".
+fn rows_of(ending: Ending) -> List<Text> {
+  var rows = List<Text>()
+  for hunk in ending.change {
+    for at, text in hunk.removed { rows.push("{hunk.old_line + at} - {text}") }
+    for at, text in hunk.added { rows.push("{hunk.new_line + at} + {text}") }
+  }
+
+  rows.sorted()
+}
+
+test "a reliable fix or bypass shows just what the student changed since the error last showed" (
+  steps: Steps,
+) {
+  (recording, found) = record(steps)
+  for error in found.errors.filter(error => error.is_reliable) {
+    before = recording.runs[error.shown_in[error.shown_in.size - 1] - 1].code
+    for ending in [error.fix, error.bypass].filter_map(end => end) {
+      var expected = List<Text>()
+      for at, text in recording.runs[ending.run - 1].code {
+        if text != before[at] {
+          expected.extend(["{at + 1} - {before[at]}", "{at + 1} + {text}"])
+        }
+      }
+
+      expect rows_of(ending) == expected.sorted()
+    }
+  }
 }
