@@ -52,8 +52,28 @@ pub fn Event.is_activity(self) -> Bool { @action is not :snapshot(_) }
 pub data Entry { exercise: Text, student: Text, time: Moment, action: format.Flat<Action> }
 pub Entry is Json
 
-// One student's work on one exercise. Its events are in order of time.
-pub data Attempt { exercise: Text, student: Text, events: List<Event> }
+// One student's work on one exercise.
+pub type Attempt {
+  pub readonly exercise: Text,
+  pub readonly student: Text,
+  pub readonly events: List<Event>,
+}
+  claim is_in_order(@events)
+
+pub spec fn is_in_order(events: [Event]) -> Bool {
+  every later in 0..events.size {
+    every earlier in 0..later { events[earlier].time <= events[later].time }
+  }
+}
+
+// Events that have the same time stay in the order that they're given in.
+pub fn Attempt.new(take exercise: Text, take student: Text, take events: List<Event>) -> Attempt {
+  claim result.exercise == old exercise and result.student == old student
+  claim is_permutation(result.events, old events)
+
+  events.sort_by(event => event.time)
+  Attempt { exercise, student, events }
+}
 
 // The events that have been read so far, by exercise and student.
 pub type EventLog { events: Map<(Text, Text), List<Event>> }
@@ -87,8 +107,7 @@ pub fn EventLog.drop_after(edit self, end: Moment) {
 pub fn EventLog.into_attempts(take self) -> List<Attempt> {
   var attempts = List<Attempt>()
   for (exercise, student), edit events in @events {
-    events.sort_by(event => event.time)
-    attempts.push(Attempt { exercise, student, events: events.take() })
+    attempts.push(Attempt(exercise, student, events.take()))
   }
 
   attempts.sorted_by(attempt => (attempt.exercise[..], attempt.student[..]))

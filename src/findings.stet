@@ -76,6 +76,14 @@ type Study { attempt: read Attempt, played: Replay, clock: WorkClock }
 pub fn Findings.of(attempt: Attempt, timeline: Timeline, limits: Limits) -> Findings {
   spec played = replay.replay(attempt.events)
 
+  // Nobody is said to have given up who passed, or who has edited or run anything lately.
+  claim if result.standing is :gave_up {
+    every event in attempt.events {
+      (event.action is not :run(run) or run.outcome is not :passed)
+        and (event.action is :snapshot(_) or limits.log_end - event.time >= limits.give_up_after)
+    }
+  }
+
   // Each error is reported with the runs that the tracker found to show, bypass and fix it.
   claim result.errors.size == tracker.follow_errors(played.runs).size
   claim every at, life in tracker.follow_errors(played.runs) {

@@ -50,9 +50,7 @@ pub fn Session.crash(edit self, line: Int, kind: Str = "NameError", calls: [Int]
   @run(:runtime_error, [Diagnostic { line, kind, calls: calls.map(call => call) }])
 }
 
-pub fn Session.attempt(self, student: Str = "ann") -> Attempt {
-  Attempt { exercise: "sum", student, events: @events }
-}
+pub fn Session.attempt(self, student: Str = "ann") -> Attempt { Attempt("sum", student, @events) }
 
 // The timeline of a student who has no other exercise.
 pub fn Session.timeline(self) -> Timeline {
