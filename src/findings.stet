@@ -10,7 +10,7 @@ import ./standing { Standing }
 import ./story { are_in_order, is_true_to }
 import ./timeline { Timeline }
 import ./tracker
-import ./work_clock { WorkClock }
+import ./work_clock { Elapsed, Pause, WorkClock, is_elapsed, pauses_of }
 
 pub data Limits { longest_pause: Duration, give_up_after: Duration, log_end: Moment }
 
@@ -90,6 +90,14 @@ pub fn Findings.of(attempt: Attempt, timeline: Timeline, limits: Limits) -> Find
     has_runs_of(result.errors[at], life)
   }
 
+  // A struggle lasts for the pauses from its first run to its bypass or its fix, or else to the
+  // end.
+  spec pauses = pauses_of(attempt.events, timeline, limits.longest_pause)
+  claim every error in result.errors { has_lasted(error, played.runs, pauses) }
+  claim if result.left_off is some(point) {
+    point.worked.micros() == pauses.sum(pause => pause.micros_worked)
+  }
+
   // The change for a fix or a bypass leads to that run, from the last one that showed the error.
   claim every error in result.errors {
     every end in [error.fix, error.bypass] {
@@ -152,9 +160,18 @@ pub fn Findings.of(attempt: Attempt, timeline: Timeline, limits: Limits) -> Find
 }
 
 fn Study.left_off(self, lives: [Life]) -> LeftOff {
+  proved require @clock.pauses.size == @attempt.events.size
+  proved require every at, event in @attempt.events {
+    if at == 0 or event.action is :snapshot(_) { @clock.pauses[at].micros_worked == 0 }
+  }
+
+  claim result.worked.micros() == @clock.pauses.sum(pause => pause.micros_worked)
+
   events = @attempt.events
   runs = @played.runs
   last = events.find_last_where(event => event.is_activity()) else panic("the student has started")
+  prove @clock.pauses[..1].sum(pause => pause.micros_worked) == 0
+  prove @clock.pauses[last + 1..].sum(pause => pause.micros_worked) == 0
   last_run_event = runs.last()?.event else 0
   LeftOff {
     time: events[last].time,
@@ -171,11 +188,13 @@ fn Study.struggle(self, lives: [Life], index: Int) -> Struggle {
   proved require are_runs_of(@played.runs, @attempt.events, @attempt.events.size)
   proved require every life in lives { is_true_to(life, @played.runs, @played.runs.size) }
   proved require are_in_order(lives, @played.runs.size)
+  proved require @clock.pauses.size == @attempt.events.size
   claim if result.is_reliable {
     rests_on_reliable_runs(result, @played, @attempt.events.size)
   }
 
   claim if @played.unreliable.is_empty() { result.is_reliable }
+  claim has_lasted(result, @played.runs, @clock.pauses)
 
   life = lives[index]
   runs = @played.runs
@@ -252,6 +271,21 @@ spec fn has_runs_of(error: Struggle, life: Life) -> Bool {
     and (every at, sighting in life.sightings { error.shown_in[at] == sighting.run + 1 })
     and error.fix?.run == life.fixed_in.map(run => run + 1)
     and error.bypass?.run == life.bypassed_in.map(run => run + 1)
+}
+
+spec fn has_lasted(error: Struggle, runs: [Run], pauses: [Pause]) -> Bool {
+  first = error.shown_in.first() else return false
+  start = runs.get(first - 1) else return false
+  ending = error.bypass else error.fix
+  from = start.event + 1
+  to = if ending is some(end) {
+    if runs.get(end.run - 1) is some(run) { run.event + 1 } else { -1 }
+  } else {
+    pauses.size
+  }
+
+  0 <= from <= to <= pauses.size
+    and is_elapsed(Elapsed { worked: error.lasted, breaks: error.breaks }, pauses[from..to])
 }
 
 // Whether every run that the struggle names is reliable, and if it's still open, all that came

@@ -1,5 +1,5 @@
 // When each student was at work, on any exercise.
-import ./events { Attempt }
+import ./events { Attempt, Event }
 
 // The times of one student's edits and runs.
 pub type Timeline { pub readonly times: List<Moment> }
@@ -15,17 +15,57 @@ pub fn Timeline.new(take times: List<Moment>) -> Timeline {
 }
 
 pub fn by_student(attempts: [Attempt]) -> Map<Text, Timeline> {
-  var times = Map<Text, List<Moment>>()
-  for attempt in attempts {
-    edit own = times.get_or_insert(attempt.student, [])
-    for event in attempt.events {
-      if event.is_activity() { own.push(event.time) }
+  // A timeline has all the student's edits and runs, on every exercise, and nothing else.
+  claim every attempt in attempts { result.has(attempt.student) }
+  claim every student, timeline in result {
+    every time: Moment {
+      timeline.times.has(time) == was_active(attempts, student, time)
     }
   }
 
-  var timelines = Map<Text, Timeline>()
-  for student, edit own in times { timelines[student] = Timeline(own.take()) }
-  timelines
+  var times = Map<Text, List<Moment>>()
+  for done, attempt in attempts {
+    invariant every earlier in attempts[..done] { times.has(earlier.student) }
+    invariant every student, own in times {
+      every time: Moment { own.has(time) == was_active(attempts[..done], student, time) }
+    }
+
+    prove every student: Text {
+      every time: Moment {
+        was_active(attempts[..done + 1], student, time)
+          == (was_active(attempts[..done], student, time)
+            or (attempt.student == student and is_active_at(attempt.events, time)))
+      }
+    }
+
+    add_activity(edit times.get_or_insert(attempt.student, []), attempt.events)
+  }
+
+  Map.of_pairs(times.map((student, own) => (copy student, Timeline(own))))
+}
+
+fn add_activity(edit times: List<Moment>, events: [Event]) {
+  claim every time: Moment {
+    times.has(time) == ((old times).has(time) or is_active_at(events, time))
+  }
+
+  for done, event in events {
+    invariant every time: Moment {
+      times.has(time) == ((old times).has(time) or is_active_at(events[..done], time))
+    }
+
+    if event.is_activity() { times.push(event.time) }
+  }
+}
+
+spec fn is_active_at(events: [Event], time: Moment) -> Bool {
+  any event in events { event.time == time and event.action is not :snapshot(_) }
+}
+
+spec fn was_active(attempts: [Attempt], student: Text, time: Moment) -> Bool {
+  any attempt in attempts {
+    attempt.student == student and is_active_at(attempt.events, time)
+  }
 }
 
 pub fn Timeline.is_active_between(self, from: Moment, to: Moment) -> Bool {
