@@ -81,6 +81,14 @@ pub type EventLog { events: Map<(Text, Text), List<Event>> }
 pub fn EventLog.new() -> EventLog { EventLog { events: Map() } }
 
 pub fn EventLog.add_line(edit self, line: [u8]) {
+  // A line only adds to the events of its own student and exercise, and a damaged one to nobody's.
+  claim if fails { identical(self, old self) }
+  claim if json.decode<Entry>(line) returns entry {
+    every owner: (Text, Text) {
+      owner == (entry.exercise, entry.student) or @events.get(owner) == (old @events).get(owner)
+    }
+  }
+
   if line.trim().is_empty() { return }
 
   Entry { exercise, student, time, action } = json.decode<Entry>(line)
@@ -105,10 +113,19 @@ pub fn EventLog.drop_after(edit self, end: Moment) {
 // Returns the attempts in order of exercise, and then of student. Events that have the same time
 // stay in the order in which they were read.
 pub fn EventLog.into_attempts(take self) -> List<Attempt> {
+  claim result.size == (old @events).size
+  claim every attempt in result { is_from(attempt, old self) }
+
   var attempts = List<Attempt>()
   for (exercise, student), edit events in @events {
     attempts.push(Attempt(exercise, student, events.take()))
   }
 
   attempts.sorted_by(attempt => (attempt.exercise[..], attempt.student[..]))
+}
+
+// Whether the attempt has just the events that the log has for its student and exercise.
+spec fn is_from(attempt: Attempt, log: EventLog) -> Bool {
+  log.events.get((attempt.exercise, attempt.student)) is some(events)
+    and is_permutation(attempt.events, events)
 }

@@ -90,6 +90,12 @@ pub fn Findings.of(attempt: Attempt, timeline: Timeline, limits: Limits) -> Find
     has_runs_of(result.errors[at], life)
   }
 
+  // Apart from their times, the errors depend on this attempt alone.
+  claim every at, error in result.errors {
+    untimed = untimed_struggle(attempt, played, tracker.follow_errors(played.runs), at)
+    error == Struggle { ..untimed, lasted: error.lasted, breaks: error.breaks }
+  }
+
   // A struggle lasts for the pauses from its first run to its bypass or its fix, or else to the
   // end.
   spec pauses = pauses_of(attempt.events, timeline, limits.longest_pause)
@@ -189,27 +195,47 @@ fn Study.struggle(self, lives: [Life], index: Int) -> Struggle {
   proved require every life in lives { is_true_to(life, @played.runs, @played.runs.size) }
   proved require are_in_order(lives, @played.runs.size)
   proved require @clock.pauses.size == @attempt.events.size
-  claim if result.is_reliable {
-    rests_on_reliable_runs(result, @played, @attempt.events.size)
-  }
-
-  claim if @played.unreliable.is_empty() { result.is_reliable }
   claim has_lasted(result, @played.runs, @clock.pauses)
+  claim result == Struggle {
+    ..untimed_struggle(@attempt, @played, lives, index),
+    lasted: result.lasted,
+    breaks: result.breaks,
+  }
 
   life = lives[index]
   runs = @played.runs
+  end_event = if life.ended_in() is some(run) { runs[run].event } else { @attempt.events.size - 1 }
+  elapsed = @clock.between(runs[life.first().run].event, end_event)
+  Struggle {
+    ..untimed_struggle(@attempt, @played, lives, index),
+    lasted: elapsed.worked,
+    breaks: elapsed.breaks,
+  }
+}
+
+// This isn't given the clock, which is how other attempts could reach it.
+fn untimed_struggle(attempt: Attempt, played: Replay, lives: [Life], index: Int) -> Struggle {
+  proved require are_runs_of(played.runs, attempt.events, attempt.events.size)
+  proved require every life in lives { is_true_to(life, played.runs, played.runs.size) }
+  proved require are_in_order(lives, played.runs.size)
+  claim if result.is_reliable { rests_on_reliable_runs(result, played, attempt.events.size) }
+  claim if played.unreliable.is_empty() { result.is_reliable }
+
+  life = lives[index]
+  runs = played.runs
   first = life.first()
-  start = runs[first.run]
-  last_event = @attempt.events.size - 1
-  end_event = if life.ended_in() is some(run) { runs[run].event } else { last_event }
 
   // The runs after a bypass are still relied on, since one of them could show or fix the error.
-  last_event_used = if life.fixed_in is some(run) { runs[run].event } else { last_event }
+  last_event_used = if life.fixed_in is some(run) {
+    runs[run].event
+  } else {
+    attempt.events.size - 1
+  }
+
   first_run_used = min(
     life.past.hidden_in.min() else first.run,
     life.past.repeats.map(earlier => lives[earlier].first().run) else first.run,
   )
-  elapsed = @clock.between(start.event, end_event)
   hidden_in = life.hidden_in.filter(run => run < (life.bypassed_in else runs.size))
   Struggle {
     number: index + 1,
@@ -217,15 +243,15 @@ fn Study.struggle(self, lives: [Life], index: Int) -> Struggle {
     kind: life.kind,
     first_seen: seen(first, runs),
     last_seen: seen(life.last(), runs),
-    lasted: elapsed.worked,
-    breaks: elapsed.breaks,
+    lasted: 0s,
+    breaks: 0,
     shown_in: life.sightings.map(sighting => sighting.run + 1),
     hidden_before: hidden_by(life.past.hidden_in, runs),
     hidden: hidden_by(hidden_in, runs),
     repeats: life.past.repeats.map(earlier => earlier + 1),
     bypass: life.bypassed_in.map(run => ending(life, run, runs)),
     fix: life.fixed_in.map(run => ending(life, run, runs)),
-    is_reliable: @played.is_reliable(runs[first_run_used].event, last_event_used),
+    is_reliable: played.is_reliable(runs[first_run_used].event, last_event_used),
   }
 }
 

@@ -1,5 +1,6 @@
 // These tests run the real main on a simulated machine.
 import server/scenarios { CommandResult, run_command, start_command }
+import ./findings { Struggle }
 
 const ann_passes =
   `{"exercise":"sum","student":"ann","time":"2027-01-05T10:00:00Z","type":"run","outcome":"passed"}`
@@ -322,6 +323,56 @@ test "a student never works for more time than has gone by" (moves: List<Move>) 
     }
 
     expect worked <= last.time - first.time
+  }
+}
+
+// Names that run together, or differ only in case, are still different students and exercises.
+table Name | text: Str {
+  short    | "a"
+  long     | "aa"
+  capital  | "A"
+}
+
+table Act   | fields: Str {
+  open      | opens_sum
+  push_down | `"type":"edit","offset":0,"inserted":"y\n"`
+  mend      | mends_sum
+  crash     | lacks_x
+  divide    | `"type":"run","outcome":"runtime_error","errors":[{"line":2,"kind":"ZeroDivisionError"}]`
+  skip      | `"type":"run","outcome":"passed","skipped":[1]`
+  finish    | finishes
+}
+
+type Minute = Int where 0 <= it <= 30
+data Logged { minute: Minute, student: Name, exercise: Name, act: Act }
+
+fn study_logged(lines: [Logged]) -> List<Findings> {
+  var log = EventLog()
+  for line in lines {
+    at = "09:{line.minute.zero_pad(2)}:00"
+    log.add_line(log_of(line.student.text, line.exercise.text, [(at[..], line.act.fields)]))
+  }
+
+  study(log, Options { logs: [], until: none, as_json: false })
+}
+
+fn untimed(errors: [Struggle]) -> List<Struggle> {
+  errors.map(error => Struggle { ..error, lasted: 0s, breaks: 0 })
+}
+
+test "in any class, an attempt's errors are those that it has alone" (lines: List<Logged>) {
+  all = study_logged(lines)
+  expect all.size == Set.of(lines.map(line => (line.student, line.exercise))).size
+
+  for found in all {
+    own = lines.filter(line => line.student.text == found.student)
+    alone = study_logged(own.filter(line => line.exercise.text == found.exercise))[0]
+    expect untimed(found.errors) == untimed(alone.errors)
+    expect found.returns == alone.returns and found.unreliable == alone.unreliable
+
+    // Only the student's own work on other exercises can change the times.
+    expect study_logged(own).first_where(same => same.exercise == found.exercise)?.errors
+      == found.errors
   }
 }
 
