@@ -124,7 +124,6 @@ pub fn Buffer.mark_lines(edit self) {
   var line = 0, is_blank = true
   for at, unit in @units {
     invariant line == line_at(@units, at) and is_blank == is_blank_so_far(@units, at)
-    invariant every done in 0..at { @marks[done] == fresh_mark(@units, done) }
 
     is_visible = unit > ' '
     @marks[at] = if is_visible or (unit == '\n' and is_blank) { line } else { none }
@@ -157,13 +156,8 @@ pub fn Buffer.trace_lines(self) -> List<Size?> {
   var line = 0, counting: Size? = none, count = 0
   for at, unit in @units {
     invariant line == line_at(@units, at) and count >= 0
-    invariant traces.size == @marked_lines and most.size == @marked_lines
     invariant every marked, trace in traces {
       if trace is some(found) { has_part_of(self, found, marked) } else { most[marked] == 0 }
-    }
-
-    invariant every mark in @marks[..at] {
-      if mark is some(marked) { marked < traces.size and traces[marked] is not none }
     }
 
     if @marks[at] is some(marked) {

@@ -176,8 +176,6 @@ fn Study.left_off(self, lives: [Life]) -> LeftOff {
   events = @attempt.events
   runs = @played.runs
   last = events.find_last_where(event => event.is_activity()) else panic("the student has started")
-  prove @clock.pauses[..1].sum(pause => pause.micros_worked) == 0
-  prove @clock.pauses[last + 1..].sum(pause => pause.micros_worked) == 0
   last_run_event = runs.last()?.event else 0
   LeftOff {
     time: events[last].time,

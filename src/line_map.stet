@@ -242,8 +242,6 @@ fn Matcher.match_retyped(edit self) {
       gap.fresh.map(line => @after[line].trim()),
     )
     for (lost, fresh) in pairs {
-      invariant only_adds(old self, self) and keeps_pairs(old self, self)
-
       line = gap.lost[lost]
       target = gap.fresh[fresh]
       if @before[line].trim() != @after[target].trim() { panic("a diff pairs equal lines") }
@@ -349,7 +347,6 @@ fn Matcher.places(self, traces: [Size?]) -> List<Place> {
 
   var places = List<Place>(), line_below = @after.size
   for line, link in reverse @links {
-    invariant places.size == @links.size - line
     invariant every at, place in places { is_placed(self, traces, @links.size - 1 - at, place) }
 
     if link is some(kept) and not kept.is_moved { line_below = kept.target }

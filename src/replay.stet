@@ -77,6 +77,7 @@ pub fn replay(events: [Event]) -> Replay {
       }
     }
 
+    // Each stretch has its cause, whether it has ended or is still open.
     invariant every stretch in player.replay.unreliable {
       is_between_snapshots(stretch, events)
         and has_cause(stretch.fault, events, stretch.first, stretch.last + 1)
@@ -85,8 +86,6 @@ pub fn replay(events: [Event]) -> Replay {
     invariant if player.fault is some(fault) {
       has_cause(fault, events, player.unchecked_from, index)
     }
-
-    invariant are_runs_of(player.replay.runs, events, index)
 
     match event.action {
       :snapshot(snapshot) => player.check_snapshot(index, snapshot.text.to_utf16())

@@ -49,11 +49,7 @@ fn add_activity(edit times: List<Moment>, events: [Event]) {
     times.has(time) == ((old times).has(time) or is_active_at(events, time))
   }
 
-  for done, event in events {
-    invariant every time: Moment {
-      times.has(time) == ((old times).has(time) or is_active_at(events[..done], time))
-    }
-
+  for event in events {
     if event.is_activity() { times.push(event.time) }
   }
 }

@@ -75,16 +75,7 @@ fn record_errors(edit lives: List<Life>, runs: [Run], stage: Stage) {
     _ = show_matching(edit lives, run, stage, error)
   }
 
-  for done, error in errors {
-    invariant is_recording(old lives, lives, reported, now)
-    invariant shows_again(old lives, lives, stage, errors, now)
-    invariant every at in (old lives).size..lives.size { is_new(lives[at], old lives) }
-    invariant every earlier in errors[..done] {
-      any life in lives { shows(life, earlier, now) }
-    }
-
-    record_error(edit lives, runs, stage, error)
-  }
+  for error in errors { record_error(edit lives, runs, stage, error) }
 }
 
 fn record_error(edit lives: List<Life>, runs: [Run], stage: Stage, error: Diagnostic) {

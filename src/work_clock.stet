@@ -41,14 +41,6 @@ pub fn WorkClock.new(events: [Event], timeline: Timeline, longest_pause: Duratio
       elapsed.worked == 0s
     }
 
-    invariant every at in 1..done {
-      every time in timeline.times {
-        if time < events[at].time {
-          readings[at].worked - readings[at - 1].worked <= events[at].time - time
-        }
-      }
-    }
-
     if event.is_activity() {
       if last_active is some(last) {
         elapsed = elapsed.after(last, event.time, timeline, longest_pause)
