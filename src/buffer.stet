@@ -39,7 +39,13 @@ pub fn Buffer.splice(edit self, offset: Int, deleted: Int, inserted: [u16]) -> B
   if offset < 0 or deleted < 0 or offset > @units.size - deleted { return false }
 
   end = offset + deleted
-  marks = respaced(@units[offset..end], @marks[offset..end], inserted) else unmarked(inserted.size)
+  kept = if deleted > 0 {
+    respaced(@units[offset..end], @marks[offset..end], inserted)
+  } else {
+    none
+  }
+
+  marks = kept else unmarked(inserted.size)
   @units.replace_range(offset, end, copy inserted)
   @marks.replace_range(offset, end, marks)
   true

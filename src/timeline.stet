@@ -41,7 +41,18 @@ pub fn by_student(attempts: [Attempt]) -> Map<Text, Timeline> {
     add_activity(edit times.get_or_insert(attempt.student, []), attempt.events)
   }
 
-  Map.of_pairs(times.map((student, own) => (copy student, Timeline(own))))
+  var timelines = Map<Text, Timeline>()
+  spec gathered = times.entry_list()
+  spec var made = 0
+  for student, own in take times {
+    invariant 0 <= made <= gathered.size
+    invariant every entry in gathered[..made] { timelines.has(entry.key) }
+
+    timelines[student] = Timeline(own)
+    spec made += 1
+  }
+
+  timelines
 }
 
 fn add_activity(edit times: List<Moment>, events: [Event]) {
