@@ -1,5 +1,10 @@
 # Notes
 
+## Open question
+- An error in a function was reached through one call. A later run lists that call in `skipped`, but
+  runs the error's line from another call. Has it got past the spot? For now it has, since
+  README.md only speaks of the error's own line. If not, a passing run there would be a bypass.
+
 ## Rules that must always hold
 1. An error stays the same error when edits only shift or move its line.
 2. An error is never called fixed until a run gets past its spot. Being hidden by another error, or
@@ -25,6 +30,7 @@
 - Another kind of error on the same line doesn't fix the first, which stays open behind it.
 - A split line goes with its larger part. A line that's deleted and written anew in the same place,
   between two runs, is the same line.
+- A removed line's spot is the gap above the line that was below it, and moves with that line.
 - Lines that are cut or pasted over are found again by their text. Identical ones are told apart by
   their neighbors, and otherwise keep their order. Changing just a line's spacing never loses it.
 - An open error also goes to a newly written line that has its old text, unless its own line still
@@ -43,4 +49,6 @@
 - Snapshots don't count as activity. A student who has only snapshots hasn't started.
 - An edit that reaches outside the text is left out. It makes its stretch unreliable, and so does an
   error that's more than one line past the end. The next snapshot restores the text.
+- Where a student left off is marked by an unreliable stretch from their last run to their last
+  edit. An earlier one doesn't mark it, though its totals of time and runs cover that too.
 - Findings from an unreliable stretch are marked, and are still listed and ranked.

@@ -94,6 +94,18 @@ test "identical lines that are pasted over keep their order, unless their neighb
   ) == "4 0 1 2 3"
 }
 
+// The edits don't say which was pasted where. README.md gives it as a limit.
+test "identical lines that are each cut and pasted are taken to have kept their order" {
+  crossed = after_edits("a\nb\na\nc\n", session => {
+    session.splice(0, 2, "")
+    session.append("a\n")
+    session.splice(2, 2, "")
+    session.splice(0, 0, "a\n")
+  })
+
+  expect crossed == "0 1 3 2 4"
+}
+
 test "a gap and the end of the file are followed too" {
   map = LineMap(["a", "b"], ["x", "a", "b"], [1, 2])
   expect map.follow(Place { line: 1, is_removed: true }) == Place { line: 2, is_removed: true }

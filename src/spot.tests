@@ -57,6 +57,11 @@ test "a run that skipped the line hasn't passed it" {
   expect spot_at(:syntax, [5]).is_passed_by(run)
 }
 
+// NOTES.md has this as an open question.
+test "a run that skipped the call to a line, but not the line, has passed it" {
+  expect spot_at(:runtime, [20, 2]).is_passed_by(RunResult { outcome: :passed, skipped: [20] })
+}
+
 test "the gap of a removed line is passed on reaching the line below it" {
   gap = Spot { stage: :runtime, calls: [], place: Place { line: 4, is_removed: true } }
   expect not gap.is_passed_by(failure(:runtime_error, [4]))

@@ -53,6 +53,17 @@ test "deleting an error's line doesn't fix it until a run gets past the gap" {
   expect histories(session) == ["xhhF", ".xF."]
 }
 
+test "once a run has been made without an error's line, its gap moves with the line below" {
+  var session = Session("a\nb\nbad\nc\n")
+  session.crash(3)
+  session.replace("bad\n", "")
+  session.crash(1, "TypeError")
+  session.replace("c\n", "")
+  session.insert_before("a", "c\n")
+  session.crash(2, "TypeError")
+  expect histories(session) == ["xhF", ".xx"]
+}
+
 test "another kind of error on the same line leaves the first one open" {
   var session = Session("bad\n")
   session.crash(1, "NameError")
