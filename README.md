@@ -58,6 +58,10 @@ Nor can a log show that a parser skipped over an earlier mistake. With a syntax 
 student may drop a closing quote on line 3. The parser then reports only line 3, so the first error
 is called fixed, and later comes back.
 
+Nor does a log say that a paste is of what was cut. If a line is cut, and an identical one is cut or
+written before the next run, they're told apart by their neighbors and their order, which may be
+wrong.
+
 ## How long a struggle lasted
 Every time that's reported is working time: the pauses between a student's edits and runs on the
 exercise, without the breaks. A pause is a break if it's longer than `--break`, or if the student
@@ -76,31 +80,69 @@ later ones aren't listed as hiding it, and a later fix is reported but adds no t
 the error shows again before it's fixed, it's still one struggle, and the passing run only hid it.
 
 ## What's proved, and what's only tested
-Proved:
-- No edit fixes an error. It's fixed just when a run doesn't show it and gets past its spot.
-- A struggle ends at the first run that fixes the error, or passes the exercise without showing it.
-  Nothing later moves that end, except that a run which shows the error again undoes a bypass.
-- A run doesn't get past a spot if it failed in an earlier stage, or in the same stage on that line.
-  Nor does it get past a runtime error if it was stopped or skipped that line. A run that reached
-  its end and skipped nothing gets past every spot.
-- An edit changes just the range that it names, and is refused just when that's outside the text.
-- After the starter code, a snapshot that differs at all from the replayed text marks an unreliable
-  stretch that ends there.
-- A student who passed, or who only opened the exercise, isn't said to have given up. Given events
-  in order of time, nor is one who has edited or run anything within `--give-up-after`.
-- Given a list of the student's edits and runs, a pause is one break, and adds no working time, if
-  it's longer than `--break` or one of them is strictly inside it. Any other adds all of its time.
-  No pause that's counted spans one of them. Gathering that list is only tested.
+The numbers are those of the rules in [NOTES.md](NOTES.md). The proofs start from the decoded events
+and stop at the findings, and don't rule out a panic. Reading the log, passing each attempt and its
+student's timeline to the analysis, and printing the report or the JSON are only tested.
 
-Only tested:
-- Where an error's spot is after edits, and so that it keeps its identity. This is also compared
-  with a model, on generated sessions.
-- The order of spots along calls, errors that were hidden or came back, and returns to tried code.
-- Where an unreliable stretch begins, and which findings it marks.
-- Gathering a student's edits and runs from all their exercises, and the times that are reported.
-  These are also compared with a model, on generated days of a class.
-- That a struggle's time and the runs that hid it stop at its end, also on generated sessions.
-- The change that's shown for a fix or a bypass, finding the pauses, reading and sorting the log,
-  keeping students apart, and the report.
+**1. An error keeps its identity.**
+- Proved, a step at a time: each character is marked with its line at a run, and keeps its mark
+  through edits. A line that has any marked character left is found on a line that has one, so a
+  line that was only shifted or indented is found exactly, however many look like it. That leaves
+  out a blank last line.
+- Proved: a line that was cut and pasted is found at any indent, if no other with its text was cut
+  or written. That the diff library pairs only equal lines there is checked on every call.
+- Proved: an open error whose kind is reported, in its stage, on the line where it now is shows
+  again as itself, and starts no new error. Every report is counted as some error.
+- Only tested: those steps together, identical lines that are cut or pasted over, lines that are
+  split or rewritten, and an error that's carried to a new line. Two models check most of that on
+  generated sessions. One has repeated and blank lines, calls, and blocks that are moved and
+  indented.
 
-The whole log is held in memory. A million events (129 MB) take about two seconds and 170 MB.
+**2. An error is fixed only by a run that gets past it.**
+- Proved, over all of an attempt's runs: the fix is the first run since the error last showed that
+  gets past its spot, as its line and its calls were followed to that run. If there's no such run,
+  it isn't fixed. "Gets past" is the rule above, stated apart from the code.
+- Proved: two errors are never each further on than the other, and "further on" is transitive.
+- Only tested: that the order along calls is the order in which a program runs, on a model without
+  loops or branches; where a removed line's gap goes; and errors that were hidden or came back.
+
+**3. What rests on a wrong replay is marked.**
+- Proved, over the whole replay: a stretch between snapshots is unreliable just when the one that
+  ends it differs at all, an edit doesn't fit, or an error is too far past the end. An edit changes
+  just the range that it names, and each run has the text that was replayed up to it.
+- Proved: a struggle is marked if any run that it names is in such a stretch, or any event from its
+  first run to its fix, or else to the end. A return is marked just when one lies between its two
+  runs or has either. Where a student left off is marked if their last run or a later edit is in
+  one. Without such a stretch, nothing is marked.
+- Only tested, against a recorder that loses edits: that no other struggle or stopping point is
+  marked, that an error which came back is marked along with its earlier life, and that the report
+  shows each mark.
+
+**4. The change that's shown.**
+- Proved: for a fix or a bypass, it's the comparison of that run's code with the code of the last
+  run that showed the error.
+- Only tested, on generated texts and sessions: the comparison itself, and the order of its parts.
+
+**5. Giving up.**
+- Proved: a student who passed, who only opened the exercise, or who has edited or run it within
+  `--give-up-after` of the log's end isn't said to have given up. Finding that end is only tested.
+
+**6 and 8. Working time.**
+- Proved: a struggle's time is exactly the sum of its pauses that aren't breaks, and its breaks are
+  the rest. It runs from its first run to its bypass, or else its fix, or else the end. A bypass is
+  the first passing run since the error last showed, if that comes before any fix. The time on a
+  whole exercise is such a sum too.
+- Proved: a pause is a break just when it's longer than `--break`, or has a moment of the student's
+  timeline strictly inside it. That timeline has their edits and runs on every exercise, and no
+  others.
+- Only tested: that the runs listed as hiding an error stop at its bypass.
+
+**7. Attempts are kept apart.**
+- Proved: a line of the log changes no events but those of its own student and exercise, and an
+  attempt has just those, in order of time. All that's found about an error, but for its time and
+  breaks, depends on its attempt alone.
+- Only tested, on generated classes: all that together, and that other students change no times.
+
+Finding returns to tried code is only tested.
+
+The whole log is held in memory. A million events (129 MB) take two to three seconds and 170 MB.

@@ -84,6 +84,11 @@ pub fn Findings.of(attempt: Attempt, timeline: Timeline, limits: Limits) -> Find
     }
   }
 
+  // Nor is one who only opened the exercise.
+  claim if result.standing is :gave_up {
+    any event in attempt.events { event.action is not :snapshot(_) }
+  }
+
   // Each error is reported with the runs that the tracker found to show, bypass and fix it.
   claim result.errors.size == tracker.follow_errors(played.runs).size
   claim every at, life in tracker.follow_errors(played.runs) {
