@@ -64,6 +64,17 @@ test "once a run has been made without an error's line, its gap moves with the l
   expect histories(session) == ["xhF", ".xx"]
 }
 
+test "a deleted line's gap goes with its block, when that's moved" {
+  var session = Session("a\nbad\nb\nc\n")
+  session.crash(2)
+  session.replace("bad\n", "")
+  session.replace("a\nb\n", "")
+  session.append("a\nb\n")
+  session.crash(1, "TypeError")
+  session.crash(3, "TypeError")
+  expect histories(session) == ["xhF", ".xF", "..x"]
+}
+
 test "another kind of error on the same line leaves the first one open" {
   var session = Session("bad\n")
   session.crash(1, "NameError")
