@@ -75,6 +75,35 @@ test "a deleted line's gap goes with its block, when that's moved" {
   expect histories(session) == ["xhF", ".xF", "..x"]
 }
 
+data BlockMove { from: Row, last: Row, to: Row }
+
+test "a deleted line is passed just when a run is past the line above it, and at the line below" (
+  deleted: Row,
+  moves: List<BlockMove>,
+  stop: Row,
+) {
+  var lines = List.filled_by(7, row => "line{row}\n")
+  var session = Session(lines.join(""))
+  session.crash(deleted + 1)
+  session.replace(lines.remove(deleted), "")
+  if each(false, true) { session.run(:stopped) }
+
+  for move in moves {
+    block = copy lines[move.from..=max(move.from, move.last)]
+    session.replace(block.join(""), "")
+    lines.remove_range(move.from, move.from + block.size)
+
+    to = min(move.to, lines.size)
+    session.splice(lines[..to].join("").size, 0, block.join(""))
+    lines.replace_range(to, to, block)
+  }
+
+  session.crash(stop + 1, "TypeError")
+  is_past_above = deleted == 0 or lines[..stop].has("line{deleted - 1}\n")
+  is_at_below = lines[..=stop].has("line{deleted + 1}\n")
+  expect lives_in(session)[0].is_open() != (is_past_above and is_at_below)
+}
+
 test "another kind of error on the same line leaves the first one open" {
   var session = Session("bad\n")
   session.crash(1, "NameError")
