@@ -30,7 +30,8 @@
 - Another kind of error on the same line doesn't fix the first, which stays open behind it.
 - A split line goes with its larger part. A line that's deleted and written anew in the same place,
   between two runs, is the same line.
-- A removed line's spot is the gap above the line that was below it, and moves with that line.
+- A removed line's spot is the gap above the line that was below it, and moves with that line. If the
+  line that was above it ends up further down, the gap is just below that one.
 - Lines that are cut or pasted over are found again by their text. Identical ones are told apart by
   their neighbors, and otherwise keep their order. Changing just a line's spacing never loses it.
 - An open error also goes to a newly written line that has its old text, unless its own line still

@@ -97,8 +97,13 @@ spec fn was_moved(before: [Text], after: [Text], traces: [Size?], line: Int, tar
 
 pub fn LineMap.follow(self, place: Place) -> Place {
   claim if place.line < @places.size {
-    result.line == @places[place.line].line
+    result.line >= @places[place.line].line
       and result.is_removed == (place.is_removed or @places[place.line].is_removed)
+  }
+
+  // Only a gap can be further down than its line, and only if the line above it is too.
+  claim if place.line < @places.size and result.line > @places[place.line].line {
+    place.is_removed and place.line > 0 and @places[place.line - 1].line > @places[place.line].line
   }
 
   // The end of the file stays the end. A line beyond that comes from an unreliable stretch, where
@@ -106,7 +111,17 @@ pub fn LineMap.follow(self, place: Place) -> Place {
   if place.line == @places.size { return Place { ..place, line: @origins.size } }
 
   next = @places.get(place.line) else return place
-  Place { line: next.line, is_removed: place.is_removed or next.is_removed }
+  if place.is_removed { gap_between(@places.get(place.line - 1), next.line) } else { next }
+}
+
+// Places a gap, given where the lines on either side of it are now. If they've changed order,
+// nothing says which it went with, so it's where a run will have got past both.
+fn gap_between(above: Place?, below: Count) -> Place {
+  if above is some(upper) and upper.line > below {
+    Place { line: if upper.is_removed { upper.line } else { upper.line + 1 }, is_removed: true }
+  } else {
+    Place { line: below, is_removed: true }
+  }
 }
 
 // Returns the old line that this one was, or none if it's new or has been changed.
@@ -345,17 +360,23 @@ fn Matcher.places(self, traces: [Size?]) -> List<Place> {
   claim result.size == @links.size
   claim every line in 0..result.size { is_placed(self, traces, line, result[line]) }
 
-  var places = List<Place>(), line_below = @after.size
+  var lines_below = List.filled(@links.size, @after.size), below = @after.size
   for line, link in reverse @links {
-    invariant every at, place in places { is_placed(self, traces, @links.size - 1 - at, place) }
-
-    if link is some(kept) and not kept.is_moved { line_below = kept.target }
-
-    target = link?.target else @blank_line_target(line, traces)
-    places.push(Place { line: target else line_below, is_removed: target is none })
+    lines_below[line] = below
+    if link is some(kept) { below = kept.target }
   }
 
-  places.reversed()
+  var places = List<Place>(), above: Place? = none
+  for line, link in @links {
+    invariant every at, place in places { is_placed(self, traces, at, place) }
+
+    if link is some(kept) { above = Place { line: kept.target } }
+
+    target = link?.target else @blank_line_target(line, traces)
+    places.push(target.map(at => Place { line: at }) else gap_between(above, lines_below[line]))
+  }
+
+  places
 }
 
 spec fn is_placed(matcher: Matcher, traces: [Size?], line: Int, place: Place) -> Bool {

@@ -53,7 +53,7 @@ test "deleting an error's line doesn't fix it until a run gets past the gap" {
   expect histories(session) == ["xhhF", ".xF."]
 }
 
-test "once a run has been made without an error's line, its gap moves with the line below" {
+test "moving the line below a gap to the top doesn't take a run past the gap" {
   var session = Session("a\nb\nbad\nc\n")
   session.crash(3)
   session.replace("bad\n", "")
@@ -61,7 +61,7 @@ test "once a run has been made without an error's line, its gap moves with the l
   session.replace("c\n", "")
   session.insert_before("a", "c\n")
   session.crash(2, "TypeError")
-  expect histories(session) == ["xhF", ".xx"]
+  expect histories(session) == ["xhh", ".xx"]
 }
 
 test "a deleted line's gap goes with its block, when that's moved" {
