@@ -163,6 +163,28 @@ test "an error goes with a line that's moved and changed, or with its part of a 
   expect histories(split) == ["xx"]
 }
 
+test "a line that's moved and changed isn't passed by a run that stops above its new place" {
+  var session = Session("print(totl)\nb\nc\n")
+  session.crash(1)
+  session.replace("print(totl)\n", "")
+  session.append("print(totl)\n")
+  session.replace(")", ", 1)")
+  session.crash(1, "TypeError")
+  session.crash(3)
+  expect histories(session) == ["xhx", ".xF"]
+}
+
+test "nor is an error whose call is moved and changed" {
+  var session = Session("def f(n):\n  bad\nf(1)\nb\n")
+  session.crash(2, calls: [3])
+  session.replace("f(1)", "f(2)")
+  session.replace("f(2)\n", "")
+  session.append("f(2)\n")
+  session.crash(3, "TypeError")
+  session.crash(2, calls: [4])
+  expect histories(session) == ["xhx", ".xF"]
+}
+
 test "the same mistake on another line is another error" {
   var mended = Session("if a\nb\n")
   mended.syntax_error(1)
