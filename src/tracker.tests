@@ -287,8 +287,10 @@ type Row = Int where 0 <= it <= 5
 type Step =
   | paste_line(Row, Flaw)
   | type_line(Row, Flaw)
-  | change(Row, Flaw)
+  | change(Row, Flaw)  // The whole line is typed over.
+  | amend(Row, Flaw)   // Just its last word is.
   | move(Row, Row)
+  | drag(Row, Row)  // The line is put in its new place before it's taken from its old one.
   | delete_sound_line(Row)
   | run
 
@@ -372,9 +374,18 @@ fn Model.take_step(edit self, number: Int, step: Step) {
       @session.replace("line{line.name} {line.flaw.name}", "line{line.name} {flaw.name}")
       @lines[row].flaw = flaw
     }
+    :amend(row, flaw) => if @lines.get(row) is some(line) {
+      size = line.flaw.name.size
+      @session.splice(@offset(row + 1) - 1 - size, size, flaw.name)
+      @lines[row].flaw = flaw
+    }
     :move(from, to) => if from < @lines.size {
       line = @remove(from)
       @insert(to, line)
+    }
+    :drag(from, to) => if @lines.get(from) is some(line) {
+      @insert(to, line)
+      _ = @remove(if to <= from { from + 1 } else { from })
     }
     :delete_sound_line(row) => if @lines.get(row) is some(line) and not @has_open_error(line) {
       _ = @remove(row)
@@ -386,7 +397,7 @@ fn Model.take_step(edit self, number: Int, step: Step) {
 test "errors live as they do in a model whose lines know who they are" (steps: List<Step>) {
   var model = Model {}
   for number, step in steps {
-    // A line that's both moved and changed between two runs can't be told from a new one.
+    // A line that's both moved and written anew between two runs can't be told from a new one.
     if step is :change(_, _) { model.run() }
     model.take_step(number, step)
     if step is :change(_, _) { model.run() }
@@ -394,4 +405,27 @@ test "errors live as they do in a model whose lines know who they are" (steps: L
 
   model.run()
   expect histories(model.session) == model.errors.map(error => error.history)
+}
+
+type Rearranging = amend(Row, Flaw) | move(Row, Row) | drag(Row, Row)
+
+test "every line is followed, however often it's moved and changed between two runs" (
+  steps: List<Rearranging>,
+) {
+  var model = Model {}
+  for name in 0..6 { model.insert(name, ModelLine { name, flaw: :crashing }) }
+  model.run()
+  for step in steps {
+    model.take_step(0, match step {
+      :amend(row, flaw) => Step.amend(row, flaw)
+      :move(from, to) => Step.move(from, to)
+      :drag(from, to) => Step.drag(from, to)
+    })
+  }
+
+  model.run()
+  places = replay.replay(model.session.events).runs[1].line_map.places
+  for row, line in model.lines {
+    expect places[line.name].line == row and not places[line.name].is_removed
+  }
 }
