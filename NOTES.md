@@ -34,6 +34,8 @@
   line that was above it ends up further down, the gap is just below that one.
 - Lines that are cut or pasted over are found again by their text. Identical ones are told apart by
   their neighbors, and otherwise keep their order. Changing just a line's spacing never loses it.
+- A line is also followed if it's changed before it's cut, or after it's pasted. The paste may come
+  in the edit just before the cut. But a line that has its old text exactly is preferred.
 - An open error also goes to a newly written line that has its old text, unless its own line still
   does. If its line was removed or split, the same message there is enough. A line that was only
   indented isn't newly written.

@@ -60,7 +60,8 @@ is called fixed, and later comes back.
 
 Nor does a log say that a paste is of what was cut. If a line is cut, and an identical one is cut or
 written before the next run, they're told apart by their neighbors and their order, which may be
-wrong.
+wrong. And a line that's both moved and typed again from nothing between two runs is taken to have
+been removed.
 
 ## How long a struggle lasted
 Every time that's reported is working time: the pauses between a student's edits and runs on the
@@ -94,9 +95,9 @@ student's timeline to the analysis, and printing the report or the JSON are only
 - Proved: an open error whose kind is reported, in its stage, on the line where it now is shows
   again as itself, and starts no new error. Every report is counted as some error.
 - Only tested: those steps together, identical lines that are cut or pasted over, lines that are
-  split or rewritten, and an error that's carried to a new line. Two models check most of that on
-  generated sessions. One has repeated and blank lines, calls, and blocks that are moved and
-  indented.
+  split, rewritten, or both moved and changed, and an error that's carried to a new line. Two models
+  check most of that on generated sessions. One has repeated and blank lines, calls, and blocks that
+  are moved and indented.
 
 **2. An error is fixed only by a run that gets past it.**
 - Proved, over all of an attempt's runs: the fix is the first run since the error last showed that

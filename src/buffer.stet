@@ -2,8 +2,8 @@
 
 pub type Buffer {
   pub readonly units: List<u16>,    // The text is in UTF-16, since that's what an edit counts.
-  pub readonly marks: List<Size?>,  // For each unit, the line that `mark_lines` found it on.
-  marked_lines: Size = 0,
+  pub readonly marks: List<Size?>,  // For each unit, the line that it was on when it was marked.
+  marked_lines: Size = 0,           // The lines of the last run, and then any pasted since.
 }
   claim @marks.size == @units.size
 
@@ -143,8 +143,70 @@ pub fn Buffer.mark_lines(edit self) {
   @marked_lines = line + 1
 }
 
+// A line that one edit cut or pasted, with its text less its spacing.
+pub data WholeLine { mark: Size, text: List<u16> }
+
+// Returns the marked lines that are wholly within these units.
+pub fn Buffer.whole_lines(self, offset: Int, size: Int) -> List<WholeLine> {
+  @line_ranges(offset, size).filter_map(((from, to)) => {
+    mark = try @first_mark(from, to)
+    WholeLine { mark, text: @units[from..to].filter(unit => unit > ' ') }
+  })
+}
+
+// Gives a new mark to each line that has none, and is wholly within these units.
+pub fn Buffer.mark_pasted(edit self, offset: Int, size: Int) {
+  claim @units == old @units
+
+  // What has a mark keeps it.
+  claim every at, mark in old @marks { mark is none or @marks[at] == mark }
+
+  for (from, to) in @line_ranges(offset, size) {
+    if @first_mark(from, to) is not none { continue }
+
+    for at in from..to {
+      if @units[at] > ' ' { @marks[at] = @marked_lines }
+    }
+
+    @marked_lines += 1
+  }
+}
+
+fn Buffer.first_mark(self, from: Size, to: Size) -> Size? {
+  claim if result is none {
+    every at in from..to { @marks[at] is none }
+  }
+
+  for mark in @marks[from..to] {
+    if mark is not none { return mark }
+  }
+
+  none
+}
+
+// Splits these units at each LF, and returns where each part starts and ends, if it has all that's
+// visible on its line and isn't blank. A single unit is a keystroke, which moves no line.
+fn Buffer.line_ranges(self, offset: Int, size: Int) -> List<(Size, Size)> {
+  if size < 2 or offset > @units.size - size { return [] }
+
+  var ranges = List<(Size, Size)>(), from = offset
+  for to in offset..=offset + size {
+    if to < offset + size and @units[to] != '\n' { continue }
+
+    before = @units[..from].last_where(unit => unit > ' ' or unit == '\n') else '\n'
+    after = @units[to..].first_where(unit => unit > ' ' or unit == '\n') else '\n'
+    if before == '\n' and after == '\n' and @units[from..to].any(unit => unit > ' ') {
+      ranges.push((from, to))
+    }
+
+    from = to + 1
+  }
+
+  ranges
+}
+
 // For each line that was marked, returns the line that now has most of its marked characters, or
-// none if they're all gone. Edits never reorder characters, so the answers are in order.
+// none if they're all gone. Edits never reorder characters, so the last run's lines are in order.
 pub fn Buffer.trace_lines(self) -> List<Size?> {
   claim result.size == @marked_lines
 

@@ -15,7 +15,13 @@ pub type LineMap {
 
 // `traces` says where the edits left each old line's characters, and is trusted first. It knows
 // nothing of a line that was cut and pasted or typed again, so those are looked for by their text.
-pub fn LineMap.new(before: [Text], after: [Text], traces: [Size?]) -> LineMap {
+// `moves` pairs old lines with where they were pasted, and finds those whose text has changed too.
+pub fn LineMap.new(
+  before: [Text],
+  after: [Text],
+  traces: [Size?],
+  moves: [(Size, Size)] = [],
+) -> LineMap {
   require traces.size == before.size
   claim result.places.size == before.size
 
@@ -58,6 +64,7 @@ pub fn LineMap.new(before: [Text], after: [Text], traces: [Size?]) -> LineMap {
 
   matcher.match_retyped()
   matcher.match_moved()
+  matcher.match_pasted(moves)
   matcher.match_rewritten()
 
   places = matcher.places(traces)
@@ -338,6 +345,15 @@ fn Matcher.match_moved(edit self) {
 
     edit candidates = arrivals.get(@before[line].trim()) else continue
     if candidates.pop_front() is some(target) { @link(line, target, is_moved: true) }
+  }
+}
+
+// Finds lines that were moved, and also changed.
+fn Matcher.match_pasted(edit self, moves: [(Size, Size)]) {
+  claim only_adds(old self, self)
+
+  for (line, target) in moves {
+    if @is_lost(line) and not @is_taken[target] { @link(line, target, is_moved: true) }
   }
 }
 

@@ -65,6 +65,40 @@ test "a line that's cut and pasted is followed, even to a blank line or a new in
   expect moved == "3 1 2 ^4"
 }
 
+test "a line that's cut and pasted is followed, though it's changed first, or afterward" {
+  moved = after_edits("one\ntwo\nsix\n", session => {
+    session.replace("ne", "nce")
+    session.replace("once\n", "")
+    session.replace("two\n", "")
+    session.append("\tonce\n")
+    session.replace("ce", "ly")
+  })
+
+  expect moved == "1 ^2 0 2"
+}
+
+test "a copy that's changed doesn't take the place of a line that's rewritten later" {
+  copied = after_edits("one\ntwo\n", session => {
+    session.append("one\n")
+    session.splice(10, 1, "")
+    session.replace("one", "six")
+  })
+
+  expect copied == "0 1 3"
+}
+
+// Nothing of the line is left to follow. README.md gives it as a limit.
+test "a line that's erased and typed again, and also moved, is taken to be removed" {
+  retyped = after_edits("ab\ntwo\n", session => {
+    for _ in 0..2 { session.splice(0, 1, "") }
+    for at, key in ["c", "d"] { session.splice(at, 0, key) }
+    session.replace("cd\n", "")
+    session.append("cd\n")
+  })
+
+  expect retyped == "^0 0 2"
+}
+
 test "a line that's deleted and written anew is the same line" {
   rewritten = after_edits("a\nprint(totl)\nc", session => {
     session.replace("print(totl)\n", "")

@@ -206,7 +206,7 @@ fn Program.mend(edit self, part: Part, at: Int) {
   line = @parts[Int(part)].get(at) else return
   if line.statement is not :crashing | :misspelled { return }
 
-  // A line that's both moved and changed between two runs can't be told from a new one.
+  // Either of its texts may be that of another line that's been cut.
   @keep_apart(written: [line.statement, :sound])
   @session.splice(@offset(part, at + 1) - 2, 1, "1")
   @parts[Int(part)][at].statement = :sound

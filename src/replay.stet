@@ -1,6 +1,7 @@
 // Replays an attempt's events, to find the code that each run ran, and the stretches in which the
 // replay can't be trusted.
 import ./buffer { Buffer, are_lines_of, has_part_of, is_freshly_marked, lines_of }
+import ./clipboard { Clipboard }
 import ./events { Edit, Event, RunResult }
 import ./line_map { LineMap }
 
@@ -40,6 +41,7 @@ pub fn Replay.is_reliable(self, first: Int, last: Int) -> Bool {
 
 type Player {
   buffer: Buffer = Buffer(),
+  clipboard: Clipboard = Clipboard(),
   unchecked_from: Int = 0,  // The first event after the latest snapshot.
   fault: Fault? = none,     // The first one since then.
   replay: Replay = Replay { runs: [], unreliable: [] },
@@ -118,9 +120,14 @@ fn Player.check_snapshot(edit self, event: Int, snapshot: [u16]) {
 }
 
 fn Player.apply(edit self, change: Edit) {
-  if not @buffer.splice(change.offset, change.deleted, change.inserted.to_utf16()) {
-    @note(:edit_outside_text)
+  inserted = change.inserted.to_utf16()
+  cut = @buffer.whole_lines(change.offset, change.deleted)
+  if not @buffer.splice(change.offset, change.deleted, inserted) {
+    return @note(:edit_outside_text)
   }
+
+  @buffer.mark_pasted(change.offset, inserted.size)
+  @clipboard.record(cut, @buffer.whole_lines(change.offset, inserted.size))
 }
 
 fn Player.record_run(edit self, event: Int, time: Moment, result: RunResult) {
@@ -144,7 +151,9 @@ fn Player.record_run(edit self, event: Int, time: Moment, result: RunResult) {
   if result.errors.any(error => error.line > code.size + 1) { @note(:error_outside_text) }
 
   before: [Text] = if @replay.runs.last() is some(run) { run.code } else { [] }
-  line_map = LineMap(before, code, @buffer.trace_lines())
+  traces = @buffer.trace_lines()
+  line_map = LineMap(before, code, traces[..before.size], @clipboard.moves(before.size, traces))
+  @clipboard = Clipboard()
   @buffer.mark_lines()
   @replay.runs.push(Run { event, time, code, result, line_map })
 }

@@ -396,18 +396,12 @@ fn Model.take_step(edit self, number: Int, step: Step) {
 
 test "errors live as they do in a model whose lines know who they are" (steps: List<Step>) {
   var model = Model {}
-  for number, step in steps {
-    // A line that's both moved and written anew between two runs can't be told from a new one.
-    if step is :change(_, _) { model.run() }
-    model.take_step(number, step)
-    if step is :change(_, _) { model.run() }
-  }
-
+  for number, step in steps { model.take_step(number, step) }
   model.run()
   expect histories(model.session) == model.errors.map(error => error.history)
 }
 
-type Rearranging = amend(Row, Flaw) | move(Row, Row) | drag(Row, Row)
+type Rearranging = change(Row, Flaw) | amend(Row, Flaw) | move(Row, Row) | drag(Row, Row)
 
 test "every line is followed, however often it's moved and changed between two runs" (
   steps: List<Rearranging>,
@@ -417,6 +411,7 @@ test "every line is followed, however often it's moved and changed between two r
   model.run()
   for step in steps {
     model.take_step(0, match step {
+      :change(row, flaw) => Step.change(row, flaw)
       :amend(row, flaw) => Step.amend(row, flaw)
       :move(from, to) => Step.move(from, to)
       :drag(from, to) => Step.drag(from, to)
