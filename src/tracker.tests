@@ -185,6 +185,16 @@ test "nor is an error whose call is moved and changed" {
   expect histories(session) == ["xhx", ".xF"]
 }
 
+test "an error at the end of the file is the same error after Enter is pressed there" {
+  var session = Session("print(1")
+  session.syntax_error(2, "unexpected EOF")
+  session.append("\n")
+  session.syntax_error(2, "unexpected EOF")
+  session.replace("1", "1)")
+  session.run(:passed)
+  expect histories(session) == ["xxF"]
+}
+
 test "the same mistake on another line is another error" {
   var mended = Session("if a\nb\n")
   mended.syntax_error(1)
