@@ -195,6 +195,35 @@ test "an error at the end of the file is the same error after Enter is pressed t
   expect histories(session) == ["xxF"]
 }
 
+table Key | text: Str {
+  letter  | "x"
+  space   | " "
+  enter   | "\n"
+  line    | "y\n"
+  delete  | ""
+}
+
+data Keystroke { key: Key, from_end: Row, then_run: Bool }
+
+test "an unexpected end of file is one error, however the file is edited" (keys: List<Keystroke>) {
+  // Parsers differ on whether a blank last line counts.
+  counts_blank_line = each(false, true)
+  var session = Session("f(")
+  session.syntax_error(2)
+  for stroke in keys {
+    end = max(session.text.size - stroke.from_end, 2)
+    deleted = if stroke.key is :delete and end > 2 { 1 } else { 0 }
+    session.splice(end - deleted, deleted, stroke.key.text)
+    if stroke.then_run {
+      line_count = session.text.count("\n") + 1
+      is_left_out = not counts_blank_line and session.text.ends_with("\n")
+      session.syntax_error(if is_left_out { line_count } else { line_count + 1 })
+    }
+  }
+
+  expect lives_in(session).size == 1
+}
+
 test "the same mistake on another line is another error" {
   var mended = Session("if a\nb\n")
   mended.syntax_error(1)
