@@ -39,6 +39,8 @@
 - An open error also goes to a newly written line that has its old text, unless its own line still
   does. If its line was removed or split, the same message there is enough. A line that was only
   indented isn't newly written.
+- A blank last line and the line after the last are both the end of the file, so an error keeps its
+  identity from one to the other.
 - Runs that hid an error before it showed don't add to its struggle.
 - A bypassed error is still open, so an unreliable stretch marks it until it's fixed, even after its
   struggle has ended.

@@ -18,6 +18,12 @@ pub fn Run.line_text(self, number: Int) -> Str {
   if @code.get(number - 1) is some(line) { line.trim() } else { "" }
 }
 
+// Whether this number stands for the end of the file: a blank last line, or the line after the
+// last.
+pub fn Run.is_end(self, number: Int) -> Bool {
+  @code.size <= number <= @code.size + 1 and @line_text(number).is_empty()
+}
+
 // What showed that the replay had gone wrong.
 pub type Fault = snapshot_differs | edit_outside_text | error_outside_text
 

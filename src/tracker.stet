@@ -138,8 +138,8 @@ fn show_matching(edit lives: List<Life>, run: Int, stage: Stage, error: Diagnost
 }
 
 // Whether the student carried an open error to a line that the line maps don't connect with its
-// own. That happens when they cut it and only paste it after a run, move it and also change it, or
-// split its line.
+// own. That happens when they cut it and only paste it after a run, retype it somewhere else, or
+// split its line. It also happens at the end of the file, as a blank last line comes and goes.
 fn was_carried(life: Life, runs: [Run], stage: Stage, error: Diagnostic) -> Bool {
   claim if result {
     life.fixed_in is none
@@ -149,9 +149,13 @@ fn was_carried(life: Life, runs: [Run], stage: Stage, error: Diagnostic) -> Bool
   }
 
   if not life.is_open() or life.spot.stage != stage or life.kind != error.kind { return false }
+  if life.last().run == runs.size - 1 { return false }
 
   latest = runs[runs.size - 1]
-  old_text = runs[life.last().run].line_text(life.last().line)
+  earlier = runs[life.last().run]
+  if earlier.is_end(life.last().line) and latest.is_end(error.line) { return true }
+
+  old_text = earlier.line_text(life.last().line)
   new_text = latest.line_text(error.line)
   is_removed = life.spot.place.is_removed
   is_in_place = not is_removed and latest.line_text(life.spot.place.line + 1) == old_text
