@@ -45,6 +45,15 @@ test "a long change is cut short, and an empty one is named" {
   expect report_of(struggle_for(2, "bad")).contains("with no change to the code.")
 }
 
+test "a long change shows the error's own line, though it's far down a block that was indented" {
+  var session = Session("x = 1\n".repeat(11) + "print(totl)\n")
+  session.crash(12)
+  session.replace(copy session.text, "try:\n" + "  x = 1\n".repeat(11) + "  print(total)\n")
+  session.run(:passed)
+  expect report_of(session)
+    .contains("change:\n       12 - print(totl)\n       13 +   print(total)\n")
+}
+
 test "a student's code can't control the terminal" {
   report = report_of(struggle_for(2, "\tgo\u{1b}[2J\r"))
   expect report.contains("1 +     go\u{fffd}[2J\n")
