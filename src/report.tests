@@ -54,6 +54,44 @@ test "a long change shows the error's own line, though it's far down a block tha
     .contains("change:\n       12 - print(totl)\n       13 +   print(total)\n")
 }
 
+type Row = Int where 0 <= it <= 15
+
+test "however much else changed, the report has the error's line before and after its fix" (
+  bad_row: Row,
+  moved_to: Row?,
+  changed: Set<Row>,
+  added: List<Row>,
+) {
+  var lines = List.filled_by(16, row => if row == bad_row { copy "bad\n" } else { "<{row}>\n" })
+  var session = Session(lines.join(""))
+  session.crash(bad_row + 1)
+  if moved_to is some(to) {
+    session.replace(lines.remove(bad_row), "")
+    session.splice(lines[..to].join("").size, 0, "bad\n")
+  }
+
+  for row in changed {
+    if row != bad_row { session.insert_before("<{row}>", "  ") }
+  }
+
+  session.run(:stopped)
+  for row in added {
+    if row != bad_row { session.insert_before("<{row}>", "new\n") }
+  }
+
+  session.replace("ad", "etter")
+  session.run(:passed)
+
+  new_row = session.text.lines().find("better") else panic("it was mended")
+  report = report_of(session)
+  expect report.contains(" {bad_row + 1} - bad\n") and report.contains(" {new_row + 1} + better\n")
+
+  hunks = findings_of(session).errors[0].fix?.change else panic("it was fixed")
+  size = hunks.sum(hunk => hunk.removed.size + hunk.added.size)
+  shown = report.lines().filter(line => line.contains(" - ") or line.contains(" + "))
+  expect shown.size == min(size, 10) and Set.of(shown).size == shown.size
+}
+
 test "a student's code can't control the terminal" {
   report = report_of(struggle_for(2, "\tgo\u{1b}[2J\r"))
   expect report.contains("1 +     go\u{fffd}[2J\n")
