@@ -48,7 +48,8 @@
   and not passed. A change elsewhere may still be what caused it.
 - A fixed error that comes back is a new struggle, which says so.
 - Struggles are ranked by working time, and then by how many runs showed them.
-- The report shows ten lines of a change, with those on the error's line first. `--json` has all.
+- The report cuts a longer change to ten lines, and then puts the error's own line first, as it was
+  and as it became. `--json` has all.
 - A return is a run of exactly the code of an earlier run, with a run of other code in between.
 - An edit or run on another exercise at the very instant that a pause starts or ends makes no break.
 - Snapshots don't count as activity. A student who has only snapshots hasn't started.

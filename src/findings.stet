@@ -2,8 +2,9 @@
 import json { Json }
 import time
 import ./change { Hunk }
-import ./events { Attempt, Outcome, Stage }
+import ./events { Attempt, LineNumber, Outcome, Stage }
 import ./life { Life, Sighting }
+import ./line_map { Place }
 import ./replay { Fault, Replay, Run, are_runs_of, is_marked }
 import ./returns { Return }
 import ./standing { Standing }
@@ -64,7 +65,14 @@ pub data Hidden { runs: List<Int>, behind: List<Text> }
 
 // A run that bypassed or fixed an error. `change` leads to it from the last run that showed the
 // error. A hunk on the error's own line comes first.
-pub data Ending { run: Int, time: Moment, change: List<Hunk> }
+pub data Ending {
+  run: Int,
+  time: Moment,
+  change: List<Hunk>,
+  line: Int? = none,  // The error's line in this run, unless it was removed.
+}
+
+pub Ending is Json { skip line }
 
 // A run of code that had already been tried.
 pub data Retry { run: Int, time: Moment, first_tried_in: Int, is_reliable: Bool }
@@ -292,7 +300,15 @@ fn ending(life: Life, run: Int, runs: [Run]) -> Ending {
     run: run + 1,
     time: runs[run].time,
     change: hunks.sorted_by(hunk => not hunk.touches(last.line)),
+    line: line_after(last.line, runs[last.run + 1..=run]),
   }
+}
+
+// Follows the line with this number through some later runs.
+fn line_after(number: LineNumber, later: [Run]) -> Int? {
+  var place = Place { line: number - 1 }
+  for run in later { place = run.line_map.follow(place) }
+  if place.is_removed { none } else { place.line + 1 }
 }
 
 spec fn has_runs_of(error: Struggle, life: Life) -> Bool {

@@ -75,8 +75,11 @@ fn Page.struggle(edit self, student: Str, struggle: Struggle) {
       + "first in run {struggle.shown_in[0]} at {moment(struggle.first_seen.time)}."
   )
   if struggle.hidden is some(hidden) { @detail("After it showed, it was {hiding(hidden)}.") }
-  if struggle.bypass is some(bypass) { @ending(bypass, "passed the exercise without reaching it") }
-  if struggle.fix is some(fix) { @ending(fix, "got past it") }
+  if struggle.bypass is some(bypass) {
+    @ending(struggle.last_seen, bypass, "passed the exercise without reaching it")
+  }
+
+  if struggle.fix is some(fix) { @ending(struggle.last_seen, fix, "got past it") }
   if struggle.bypass is none and struggle.fix is none { @detail("No run ever got past it.") }
 }
 
@@ -87,18 +90,37 @@ fn Page.error(edit self, kind: Str, seen: Seen) {
   @detail("{gutter(seen.line)} | {seen.code}")
 }
 
-fn Page.ending(edit self, ending: Ending, how: Str) {
+// A line that a change removed or added.
+type ChangedLine { line: Int, is_added: Bool, text: Str }
+
+fn Page.ending(edit self, last_seen: Seen, ending: Ending, how: Str) {
   summary = "Run {ending.run} {how} at {moment(ending.time)}"
   if ending.change.is_empty() { return @detail("{summary}, with no change to the code.") }
 
-  var rows = List<Text>()
+  var rows = List<ChangedLine>()
   for hunk in ending.change {
-    for at, text in hunk.removed { rows.push("{gutter(hunk.old_line + at)} - {text}") }
-    for at, text in hunk.added { rows.push("{gutter(hunk.new_line + at)} + {text}") }
+    for at, text in hunk.removed {
+      rows.push(ChangedLine { line: hunk.old_line + at, is_added: false, text })
+    }
+
+    for at, text in hunk.added {
+      rows.push(ChangedLine { line: hunk.new_line + at, is_added: true, text })
+    }
+  }
+
+  if rows.size > max_change_lines {
+    rows.sort_by(row => if row.is_added {
+      row.line != ending.line
+    } else {
+      row.line != last_seen.line
+    })
   }
 
   @detail("{summary}, after this change:")
-  for row in rows.first_items(max_change_lines) { @detail(row) }
+  for row in rows.first_items(max_change_lines) {
+    @detail("{gutter(row.line)} {if row.is_added { "+" } else { "-" }} {row.text}")
+  }
+
   if rows.size > max_change_lines {
     @detail("... and {(rows.size - max_change_lines).with_noun("more line")}")
   }
