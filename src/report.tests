@@ -92,6 +92,14 @@ test "however much else changed, the report has the error's line before and afte
   expect shown.size == min(size, 10) and Set.of(shown).size == shown.size
 }
 
+test "a fix that turns a tab into spaces can be seen" {
+  var session = Session("if a:\n    b\n\tc\n")
+  session.syntax_error(3, "inconsistent use of tabs")
+  session.replace("\t", "    ")
+  session.run(:passed)
+  expect report_of(session).contains("change:\n        3 - →c\n        3 + ····c\n")
+}
+
 test "a student's code can't control the terminal" {
   report = report_of(struggle_for(2, "\tgo\u{1b}[2J\r"))
   expect report.contains("1 +     go\u{fffd}[2J\n")
