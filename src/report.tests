@@ -100,6 +100,35 @@ test "a fix that turns a tab into spaces can be seen" {
   expect report_of(session).contains("change:\n        3 - →c\n        3 + ····c\n")
 }
 
+table Spacing | text: Str {
+  nothing     | ""
+  space       | " "
+  four_spaces | "    "
+  tab         | "\t"
+  mixed       | " \t"
+}
+
+data SpacedLine { indent: Spacing, middle: Spacing, end: Spacing, has_cr: Bool }
+
+fn SpacedLine.text(self) -> Text {
+  "{@indent.text}a{@middle.text}b{@end.text}{if @has_cr { "\r" } else { "" }}\n"
+}
+
+test "a line that changed never looks the same on both sides" (was: SpacedLine, now: SpacedLine) {
+  var session = Session(was.text())
+  session.syntax_error(1)
+  session.replace(was.text(), now.text())
+  session.run(:passed)
+
+  report = report_of(session)
+  expect report.contains("with no change") == (was == now)
+  if was == now { return }
+
+  [removed, added] = report.lines().last_items(2) else panic("it has a change")
+  expect removed.starts_with("        1 - ") and added.starts_with("        1 + ")
+  expect removed[12..].trim_end() != added[12..].trim_end()
+}
+
 test "a student's code can't control the terminal" {
   report = report_of(struggle_for(2, "\tgo\u{1b}[2J\r"))
   expect report.contains("1 +     go\u{fffd}[2J\n")
