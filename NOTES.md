@@ -50,6 +50,8 @@
 - Struggles are ranked by working time, and then by how many runs showed them.
 - The report cuts a longer change to ten lines, and then puts the error's own line first, as it was
   and as it became. `--json` has all.
+- If a removed line and an added one differ but would look the same, the report shows their spaces
+  as `·`, tabs as `→` and carriage returns as `␍`.
 - A return is a run of exactly the code of an earlier run, with a run of other code in between.
 - An edit or run on another exercise at the very instant that a pause starts or ends makes no break.
 - Snapshots don't count as activity. A student who has only snapshots hasn't started.

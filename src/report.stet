@@ -29,8 +29,12 @@ type Page { text: Text = "" }
 
 // Students write most of what's shown, so nothing reaches the terminal except through here.
 fn Page.line(edit self, text: Str) {
-  @text.add(printf.replace_control_chars(text.trim_end().replace("\t", "    ")))
+  @text.add(printed(text))
   @text.add("\n")
+}
+
+fn printed(text: Str) -> Text {
+  printf.replace_control_chars(text.trim_end().replace("\t", "    "))
 }
 
 fn Page.heading(edit self, title: Str) {
@@ -93,6 +97,19 @@ fn Page.error(edit self, kind: Str, seen: Seen) {
 // A line that a change removed or added.
 type ChangedLine { line: Int, is_added: Bool, text: Str }
 
+// If the other side has a different line that would look the same, the spacing is spelled out.
+fn ChangedLine.text_among(self, rows: [ChangedLine]) -> Text {
+  has_twin = rows.any(other => {
+    other.is_added != @is_added and other.text != @text and printed(other.text) == printed(@text)
+  })
+
+  if has_twin {
+    @text.replace(" ", "·").replace("\t", "→").replace("\r", "␍")
+  } else {
+    copy @text
+  }
+}
+
 fn Page.ending(edit self, last_seen: Seen, ending: Ending, how: Str) {
   summary = "Run {ending.run} {how} at {moment(ending.time)}"
   if ending.change.is_empty() { return @detail("{summary}, with no change to the code.") }
@@ -117,8 +134,10 @@ fn Page.ending(edit self, last_seen: Seen, ending: Ending, how: Str) {
   }
 
   @detail("{summary}, after this change:")
-  for row in rows.first_items(max_change_lines) {
-    @detail("{gutter(row.line)} {if row.is_added { "+" } else { "-" }} {row.text}")
+  shown = rows.first_items(max_change_lines)
+  for row in shown {
+    sign = if row.is_added { "+" } else { "-" }
+    @detail("{gutter(row.line)} {sign} {row.text_among(shown)}")
   }
 
   if rows.size > max_change_lines {
