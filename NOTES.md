@@ -1,9 +1,23 @@
 # Notes
 
-## Open question
+## Open questions
 - An error in a function was reached through one call. A later run lists that call in `skipped`, but
   runs the error's line from another call. Has it got past the spot? For now it has, since
   README.md only speaks of the error's own line. If not, a passing run there would be a bypass.
+- A student wraps their code in a new function. A run without `skipped` then crashes inside it,
+  above the old error. Has it got past? For now it has, since its call is further down. The
+  alternative is that once an error's line is indented, no crash inside a call gets past it, which
+  delays real fixes.
+- An error's line is deleted, and a run lists the lines on both sides of it in `skipped`. Has it got
+  past the gap? For now it has, since only a line that exists can be skipped. If not, a passing run
+  there would be a bypass.
+- If identical lines are each cut and pasted between two runs, should each paste be taken for the
+  line that was just cut? For now their neighbors and order decide, so their errors can swap.
+- Should a finding be marked unreliable if a damaged line was skipped after the last snapshot, or if
+  the snapshot that contradicts it comes after `--until`? For now it's marked in neither case.
+- Does the editor write `null` for a missing `message` or `inserted`, send an event twice, or replace
+  half of an emoji? For now the first is a damaged line, the second counts twice, and the third makes
+  its stretch unreliable.
 
 ## Rules that must always hold
 1. An error stays the same error when edits only shift or move its line.

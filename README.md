@@ -52,16 +52,18 @@ A run has to get past its spot, by failing only in a later stage (syntax, then c
 running), by failing further on in the same stage, or by reaching its end. "Further on" follows the
 calls. A runtime error's line isn't passed by a run that was stopped, or that lists it in `skipped`.
 A log without `skipped` can't show that a run took another branch, and no log shows which turn of a
-loop it was in, so such an error may be called fixed and then come back.
+loop it was in, so such an error may be called fixed and then come back. So may one whose code is
+wrapped in a new function, if a log without `skipped` has a crash above it in that function. A
+deleted line can't be listed in `skipped`, so a run that took another branch still gets past its gap.
 
 Nor can a log show that a parser skipped over an earlier mistake. With a syntax error on line 2, a
 student may drop a closing quote on line 3. The parser then reports only line 3, so the first error
 is called fixed, and later comes back.
 
-Nor does a log say that a paste is of what was cut. If a line is cut, and an identical one is cut or
-written before the next run, they're told apart by their neighbors and their order, which may be
-wrong. And a line that's both moved and typed again from nothing between two runs is taken to have
-been removed.
+A line that's cut and pasted is known by its text, and may be changed before or afterward. But if an
+identical one is cut or written before the next run, they're told apart by their neighbors and their
+order, which may be wrong. And a line that's both moved and typed again from nothing between two
+runs is taken to have been removed.
 
 ## How long a struggle lasted
 Every time that's reported is working time: the pauses between a student's edits and runs on the
@@ -95,9 +97,9 @@ student's timeline to the analysis, and printing the report or the JSON are only
 - Proved: an open error whose kind is reported, in its stage, on the line where it now is shows
   again as itself, and starts no new error. Every report is counted as some error.
 - Only tested: those steps together, identical lines that are cut or pasted over, lines that are
-  split, rewritten, or both moved and changed, and an error that's carried to a new line. Two models
-  check most of that on generated sessions. One has repeated and blank lines, calls, and blocks that
-  are moved and indented.
+  split, rewritten, or both moved and changed, and an error that's carried to a new line or is at the
+  end of the file. Two models check most of that on generated sessions. One has repeated and blank
+  lines, calls, and blocks that are moved and indented.
 
 **2. An error is fixed only by a run that gets past it.**
 - Proved, over all of an attempt's runs: the fix is the first run since the error last showed that
@@ -122,7 +124,8 @@ student's timeline to the analysis, and printing the report or the JSON are only
 **4. The change that's shown.**
 - Proved: for a fix or a bypass, it's the comparison of that run's code with the code of the last
   run that showed the error.
-- Only tested, on generated texts and sessions: the comparison itself, and the order of its parts.
+- Only tested, on generated texts and sessions: the comparison itself, the order of its parts, and
+  that the report shows the error's own line and any change of spacing.
 
 **5. Giving up.**
 - Proved: a student who passed, who only opened the exercise, or who has edited or run it within

@@ -1,3 +1,4 @@
+import ./events { RunResult }
 import ./replay
 import ./session { Session }
 
@@ -314,6 +315,30 @@ test "a syntax error is called fixed if the parser reports only a dropped quote 
   session.syntax_error(2)
   expect histories(session) == ["xF.", ".xh", "..x"]
   expect lives_in(session)[2].past.repeats == 0
+}
+
+// NOTES.md has these two as open questions.
+test "code that's wrapped in a function is passed by a crash above it, unless it's skipped" {
+  var session = Session("a\nbad\n")
+  session.crash(2)
+  session.replace("a\nbad\n", "def main():\n  a\n  bad\nmain()\n")
+  is_listed = each(false, true)
+  errors: List<Diagnostic> = [Diagnostic { line: 2, kind: "TypeError", calls: [4] }]
+  session.record(:run(RunResult {
+    outcome: :runtime_error,
+    errors,
+    skipped: if is_listed { [3] } else { [] },
+  }))
+
+  expect lives_in(session)[0].is_open() == is_listed
+}
+
+test "a deleted line is passed by a run that skipped the lines around it" {
+  var session = Session("if q:\n  a\n  bad\n  c\n")
+  session.crash(3)
+  session.replace("  bad\n", "")
+  session.run_without(:finished, [2, 3])
+  expect histories(session) == ["xF"]
 }
 
 // The model is a program whose lines know who they are, so it has no tracking to do. A run stops at
