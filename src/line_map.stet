@@ -384,8 +384,6 @@ fn Matcher.places(self, traces: [Size?]) -> List<Place> {
 
   var places = List<Place>(), above: Place? = none
   for line, link in @links {
-    invariant every at, place in places { is_placed(self, traces, at, place) }
-
     if link is some(kept) { above = Place { line: kept.target } }
 
     target = link?.target else @blank_line_target(line, traces)

@@ -70,6 +70,8 @@ fn record_errors(edit lives: List<Life>, runs: [Run], stage: Stage) {
   for done, error in errors {
     invariant lives.size == (old lives).size and is_recording(old lives, lives, reported, now)
     invariant every at in 0..lives.size { lives[at].spot.place == (old lives)[at].spot.place }
+
+    // Each report so far has been matched with every open error that's on its line.
     invariant shows_again(old lives, lives, stage, errors[..done], now)
 
     _ = show_matching(edit lives, run, stage, error)
