@@ -494,3 +494,72 @@ test "a bypass may need no change, and a later fix is reported after it" with sc
     """
   expect_output("", [log], "{expected}\n")
 }
+
+// A run that divides by zero on line 2, by way of these calls.
+fn divides_in_avg(calls: Str, skipped: Str = "") -> Text {
+  `"type":"run","outcome":"runtime_error","errors":[{"line":2,"kind":"ZeroDivisionError",`
+    + "\"message\":\"division by zero\",\"calls\":[{calls}]}],\"skipped\":[{skipped}]"
+}
+
+// A snapshot of the function `avg`, and then these lines.
+fn opens_avg(lines: [Str]) -> Text {
+  text = "def avg(xs):\n    return sum(xs) / len(xs)\n{lines.join("\n")}\n"
+  `"type":"snapshot","text":` + json.quote(text)
+}
+
+const mends_avg = `"type":"edit","offset":34,"deleted":6,"inserted":"max(len(xs), 1"`
+
+test "a run that skips an error's call doesn't cut the struggle in two" with scenarios {
+  log = log_of("ann", "avg", [
+    ("09:00:00", opens_avg(["print(avg([1, 3]))", "if input() == 'e':", "    print(avg([]))"])),
+    ("09:00:10", divides_in_avg("5")),
+    ("09:01:10", skipping(finishes, 5)),
+    ("09:02:10", divides_in_avg("5")),
+    ("09:04:10", mends_avg),
+    ("09:04:15", passes + `,"skipped":[]`),
+  ])
+  expected = """
+    == avg: 1 student (1 passed) ==
+
+    Longest struggles (1 of 1 error)
+
+      ann: 4m 05s
+        ZeroDivisionError on line 2: division by zero
+            2 | return sum(xs) / len(xs)
+        Shown in 2 runs, first in run 1 at 2027-01-05 09:00:10.
+        After it showed, it was not reached in 1 run.
+        Run 4 got past it at 2027-01-05 09:04:15, after this change:
+            2 -     return sum(xs) / len(xs)
+            2 +     return sum(xs) / max(len(xs), 1)
+    """
+  expect_output("", [log], "{expected}\n")
+}
+
+test "skipping an outer call hides an error before it shows, and bypasses it after" with scenarios {
+  starter = opens_avg([
+    "def show(xs):",
+    "    print(avg(xs))",
+    "show([1, 3])",
+    "if input() == 'e':",
+    "    show([])",
+  ])
+  log = log_of("bo", "avg", [
+    ("09:00:00", starter),
+    ("09:00:10", skipping(finishes, 7)),
+    ("09:00:30", divides_in_avg("7,4")),
+    ("09:01:00", `"type":"edit","offset":0,"deleted":0,"inserted":"# marks\n"`),
+    ("09:01:05", skipping(passes, 8)),
+  ])
+  seen = `{"time":"2027-01-05T09:00:30.000Z","line":2,"code":"return sum(xs) / len(xs)",`
+    + `"message":"division by zero"}`
+  expected = `{"exercise":"avg","student":"bo","standing":"passed","errors":[{"number":1,`
+    + `"stage":"runtime","kind":"ZeroDivisionError","first_seen":`
+    + seen
+    + `,"last_seen":`
+    + seen
+    + `,"lasted":35,"breaks":0,"shown_in":[2],"hidden_before":{"runs":[1],"behind":[]},`
+    + `"bypass":{"run":3,"time":"2027-01-05T09:01:05.000Z","change":[{"old_line":1,`
+    + `"removed":[],"new_line":1,"added":["# marks"]}]},`
+    + `"is_reliable":true}],"returns":[],"unreliable":[]}`
+  expect_output("--json", [log], "{expected}\n")
+}
