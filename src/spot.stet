@@ -57,9 +57,9 @@ pub fn Spot.is_passed_by(self, run: RunResult) -> Bool {
 
   // or that was killed, or took another branch.
   claim if @stage is :runtime and run.outcome is :stopped { not result }
-  claim if @stage is :runtime and not @place.is_removed {
+  claim if @stage is :runtime and result {
     every line in run.skipped {
-      if line == @place.line + 1 { not result }
+      not is_at(@place, line) and every call in @calls { not is_at(call, line) }
     }
   }
 
@@ -108,7 +108,7 @@ pub spec fn moved_spot(spot: Spot, line_map: LineMap) -> Spot {
 
 // The rule for getting past a spot, as README.md gives it. It uses none of the code above.
 pub spec fn gets_past(run: RunResult, spot: Spot) -> Bool {
-  was_skipped = spot.stage is :runtime and any line in run.skipped { is_at(spot.place, line) }
+  was_skipped = is_listed(spot.place, run) or any call in spot.calls { is_listed(call, run) }
   failed_there = any error in run.errors { is_at(spot.place, error.line) }
   failed_further_on = any error in run.errors { is_further_on(error, spot) }
   match (spot.stage, run.outcome) {
@@ -119,6 +119,10 @@ pub spec fn gets_past(run: RunResult, spot: Spot) -> Bool {
     (:runtime, _) | (:compile, :syntax_error) => false
     else => true
   }
+}
+
+spec fn is_listed(place: Place, run: RunResult) -> Bool {
+  any line in run.skipped { is_at(place, line) }
 }
 
 // After going through some of the same calls as the spot, the error's path is on a lower line.

@@ -57,9 +57,12 @@ test "a run that skipped the line hasn't passed it" {
   expect spot_at(:syntax, [5]).is_passed_by(run)
 }
 
-// NOTES.md has this as an open question.
-test "a run that skipped the call to a line, but not the line, has passed it" {
-  expect spot_at(:runtime, [20, 2]).is_passed_by(RunResult { outcome: :passed, skipped: [20] })
+test "nor has one that skipped any call to it, even if it crashed further on" {
+  ending = each(RunResult { outcome: :passed }, failure(:runtime_error, [30]))
+  line = each(9, 20, 21)
+  run = RunResult { ..ending, skipped: [line] }
+  expect spot_at(:runtime, [20, 9, 2]).is_passed_by(run) == (line == 21)
+  expect spot_at(:compile, [20, 9, 2]).is_passed_by(run)
 }
 
 test "the gap of a removed line is passed on reaching the line below it" {

@@ -78,6 +78,19 @@ test "a deleted line's gap goes with its block, when that's moved" {
 
 data BlockMove { from: Row, last: Row, to: Row }
 
+// `lines` is the session's text, and no two of them are alike.
+fn move_blocks(edit session: Session, edit lines: List<Text>, moves: [BlockMove]) {
+  for move in moves {
+    block = copy lines[move.from..=max(move.from, move.last)]
+    session.replace(block.join(""), "")
+    lines.remove_range(move.from, move.from + block.size)
+
+    to = min(move.to, lines.size)
+    session.splice(lines[..to].join("").size, 0, block.join(""))
+    lines.replace_range(to, to, block)
+  }
+}
+
 test "a deleted line is passed just when a run is past the line above it, and at the line below" (
   deleted: Row,
   moves: List<BlockMove>,
@@ -89,20 +102,41 @@ test "a deleted line is passed just when a run is past the line above it, and at
   session.replace(lines.remove(deleted), "")
   if each(false, true) { session.run(:stopped) }
 
-  for move in moves {
-    block = copy lines[move.from..=max(move.from, move.last)]
-    session.replace(block.join(""), "")
-    lines.remove_range(move.from, move.from + block.size)
-
-    to = min(move.to, lines.size)
-    session.splice(lines[..to].join("").size, 0, block.join(""))
-    lines.replace_range(to, to, block)
-  }
-
+  move_blocks(edit session, edit lines, moves)
   session.crash(stop + 1, "TypeError")
   is_past_above = deleted == 0 or lines[..stop].has("line{deleted - 1}\n")
   is_at_below = lines[..=stop].has("line{deleted + 1}\n")
   expect lives_in(session)[0].is_open() != (is_past_above and is_at_below)
+}
+
+data Crash { calls: List<Row>, row: Row }
+
+// The text of the error's line and of each of its calls.
+fn Crash.path(self) -> List<Text> { (@calls + [@row]).map(row => "line{row}\n") }
+
+fn Crash.report(self) -> Diagnostic {
+  Diagnostic { line: @row + 1, kind: "NameError", calls: @calls.map(row => row + 1) }
+}
+
+test "a run misses an error just when it skips its line or a call, wherever they've been moved" (
+  crash: Crash,
+  moves: List<BlockMove>,
+  skipped: List<Row>,
+) {
+  var lines = List.filled_by(7, row => "line{row}\n")
+  var session = Session(lines.join(""))
+  numbers = skipped.map(row => row + 1)
+  session.run_without(:finished, numbers)
+  session.run(:runtime_error, [crash.report()])
+  was_missed = skipped.any(row => crash.path().has(lines[row]))
+  expect lives_in(session)[0].past.hidden_in == if was_missed { [0] } else { [] }
+
+  move_blocks(edit session, edit lines, moves)
+  session.run_without(:passed, numbers)
+  is_missed = skipped.any(row => crash.path().has(lines[row]))
+  life = lives_in(session)[0]
+  expect (if is_missed { life.bypassed_in } else { life.fixed_in }) == 2
+  expect life.is_open() == is_missed
 }
 
 test "another kind of error on the same line leaves the first one open" {
