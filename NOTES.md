@@ -1,9 +1,6 @@
 # Notes
 
 ## Open questions
-- An error in a function was reached through one call. A later run lists that call in `skipped`, but
-  runs the error's line from another call. Has it got past the spot? For now it has, since
-  README.md only speaks of the error's own line. If not, a passing run there would be a bypass.
 - A student wraps their code in a new function. A run without `skipped` then crashes inside it,
   above the old error. Has it got past? For now it has, since its call is further down. The
   alternative is that once an error's line is indented, no crash inside a call gets past it, which
@@ -32,6 +29,7 @@
    student spent on another exercise.
 7. One student's work on one exercise never changes the errors that are found in another's.
 8. Once a student has passed, an error that never shows again gains no more time.
+9. An error is never called fixed by a run that lists its line, or a call that led there, as skipped.
 
 ## Other rules
 - A log is in the JSON Lines format that README.md gives, and an exercise is a single file.

@@ -50,7 +50,9 @@ there, outermost first. Without `calls`, an error is taken to be outside any fun
 ## When an error counts as fixed
 A run has to get past its spot, by failing only in a later stage (syntax, then compiling, then
 running), by failing further on in the same stage, or by reaching its end. "Further on" follows the
-calls. A runtime error's line isn't passed by a run that was stopped, or that lists it in `skipped`.
+calls. A runtime error isn't passed by a run that was stopped, or that lists in `skipped` its line or
+any of the calls that led there when it last showed, wherever those lines now are.
+
 A log without `skipped` can't show that a run took another branch, and no log shows which turn of a
 loop it was in, so such an error may be called fixed and then come back. So may one whose code is
 wrapped in a new function, if a log without `skipped` has a crash above it in that function. A

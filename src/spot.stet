@@ -66,7 +66,7 @@ pub fn Spot.is_passed_by(self, run: RunResult) -> Bool {
   // A run that skipped nothing and reached its end has passed every spot.
   claim if run.outcome is :finished | :passed and run.skipped.is_empty() { result }
 
-  if @stage is :runtime and run.skipped.any(line => @is_on(line)) { return false }
+  if @stage is :runtime and @is_skipped_by(run) { return false }
 
   failed_in =
     run.outcome.failed_in else return @stage is not :runtime or run.outcome is not :stopped
@@ -74,6 +74,15 @@ pub fn Spot.is_passed_by(self, run: RunResult) -> Bool {
   if run.errors.any(error => @is_on(error.line)) { return false }
 
   (run.checked_all and @stage is not :runtime) or run.errors.any(error => @comes_before(error))
+}
+
+// The error's line may have been run from another call, which says nothing about this one.
+fn Spot.is_skipped_by(self, run: RunResult) -> Bool {
+  skips(run, @place) or @calls.any(call => skips(run, call))
+}
+
+fn skips(run: RunResult, place: Place) -> Bool {
+  not place.is_removed and run.skipped.any(line => line - 1 == place.line)
 }
 
 // Compares the two call paths at the first line where they part. A function can be defined above
