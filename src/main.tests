@@ -563,3 +563,70 @@ test "skipping an outer call hides an error before it shows, and bypasses it aft
     + `"is_reliable":true}],"returns":[],"unreliable":[]}`
   expect_output("--json", [log], "{expected}\n")
 }
+
+test "a run that skips both sides of a deleted line doesn't reach it" with scenarios {
+  starter = "if input() == 'y':\n    print('a')\n    print(b)\n    print('c')\nprint('end')\n"
+  lacks_b = `"type":"run","outcome":"runtime_error","errors":[{"line":3,"kind":"NameError",`
+    + `"message":"name 'b' is not defined","calls":[]}],"skipped":[4,5]`
+  log = log_of("cy", "ask", [
+    ("09:00:00", `"type":"snapshot","text":` + json.quote(starter)),
+    ("09:00:10", lacks_b),
+    ("09:00:40", `"type":"edit","offset":34,"deleted":13,"inserted":""`),
+    ("09:00:45", finishes + `,"skipped":[2,3]`),
+    ("09:01:05", passes + `,"skipped":[2,3]`),
+    ("09:02:45", finishes + `,"skipped":[]`),
+  ])
+  expected = """
+    == ask: 1 student (1 passed) ==
+
+    Longest struggles (1 of 1 error)
+
+      cy: 55s
+        NameError on line 3: name 'b' is not defined
+            3 | print(b)
+        Shown in 1 run, first in run 1 at 2027-01-05 09:00:10.
+        After it showed, it was not reached in 1 run.
+        Run 3 passed the exercise without reaching it at 2027-01-05 09:01:05, after this change:
+            3 -     print(b)
+        Run 4 got past it at 2027-01-05 09:02:45, after this change:
+            3 -     print(b)
+    """
+  expect_output("", [log], "{expected}\n")
+}
+
+test "skipping one side of a deleted call, or some other line, is still a fix" with scenarios {
+  top: List<Str> = ["print(avg([1, 3]))", "if input() == 'e':"]
+  di = log_of("di", "avg", [
+    ("09:00:00", opens_avg(top + ["    print('none')", "    print(avg([]))", "print('end')"])),
+    ("09:00:10", divides_in_avg("6", skipped: "7")),
+    ("09:00:40", `"type":"edit","offset":98,"deleted":19,"inserted":""`),
+    ("09:00:45", skipping(passes, 5)),
+  ])
+  ed = log_of("ed", "avg", [
+    ("09:00:00", opens_avg(top + ["    print(avg([]))", "else:", "    print('ok')"])),
+    ("09:00:10", divides_in_avg("5", skipped: "7")),
+    ("09:01:10", mends_avg),
+    ("09:01:15", skipping(passes, 7)),
+  ])
+  expected = """
+    == avg: 2 students (2 passed) ==
+
+    Longest struggles (2 of 2 errors)
+
+      ed: 1m 05s
+        ZeroDivisionError on line 2: division by zero
+            2 | return sum(xs) / len(xs)
+        Shown in 1 run, first in run 1 at 2027-01-05 09:00:10.
+        Run 2 got past it at 2027-01-05 09:01:15, after this change:
+            2 -     return sum(xs) / len(xs)
+            2 +     return sum(xs) / max(len(xs), 1)
+
+      di: 35s
+        ZeroDivisionError on line 2: division by zero
+            2 | return sum(xs) / len(xs)
+        Shown in 1 run, first in run 1 at 2027-01-05 09:00:10.
+        Run 2 got past it at 2027-01-05 09:00:45, after this change:
+            6 -     print(avg([]))
+    """
+  expect_output("", [di + ed], "{expected}\n")
+}
