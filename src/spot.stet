@@ -63,6 +63,13 @@ pub fn Spot.is_passed_by(self, run: RunResult) -> Bool {
     }
   }
 
+  // A removed line can't be listed, but the lines on both sides of its gap can.
+  claim if @stage is :runtime and result {
+    every gap in @calls + [@place] {
+      not (gap.is_removed and lists(run, gap.line) and lists(run, gap.line + 1))
+    }
+  }
+
   // A run that skipped nothing and reached its end has passed every spot.
   claim if run.outcome is :finished | :passed and run.skipped.is_empty() { result }
 
@@ -117,7 +124,7 @@ pub spec fn moved_spot(spot: Spot, line_map: LineMap) -> Spot {
 
 // The rule for getting past a spot, as README.md gives it. It uses none of the code above.
 pub spec fn gets_past(run: RunResult, spot: Spot) -> Bool {
-  was_skipped = is_listed(spot.place, run) or any call in spot.calls { is_listed(call, run) }
+  was_skipped = is_skipped(spot.place, run) or any call in spot.calls { is_skipped(call, run) }
   failed_there = any error in run.errors { is_at(spot.place, error.line) }
   failed_further_on = any error in run.errors { is_further_on(error, spot) }
   match (spot.stage, run.outcome) {
@@ -130,8 +137,17 @@ pub spec fn gets_past(run: RunResult, spot: Spot) -> Bool {
   }
 }
 
-spec fn is_listed(place: Place, run: RunResult) -> Bool {
-  any line in run.skipped { is_at(place, line) }
+// A gap lies between the lines whose numbers are `place.line` and the next.
+spec fn is_skipped(place: Place, run: RunResult) -> Bool {
+  if place.is_removed {
+    lists(run, place.line) and lists(run, place.line + 1)
+  } else {
+    lists(run, place.line + 1)
+  }
+}
+
+spec fn lists(run: RunResult, number: Int) -> Bool {
+  any line in run.skipped { line == number }
 }
 
 // After going through some of the same calls as the spot, the error's path is on a lower line.

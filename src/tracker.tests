@@ -139,6 +139,29 @@ test "a run misses an error just when it skips its line or a call, wherever they
   expect life.is_open() == is_missed
 }
 
+test "a run misses a deleted line or call just when it skips both sides of its gap" (
+  deleted: Row,
+  moves: List<BlockMove>,
+  skipped: List<Row>,
+) {
+  var lines = List.filled_by(7, row => "line{row}\n")
+  var session = Session(lines.join(""))
+  is_call = each(false, true)
+  if is_call { session.crash(7, calls: [deleted + 1]) } else { session.crash(deleted + 1) }
+  session.replace(lines.remove(deleted), "")
+  if each(false, true) { session.run(:stopped) }
+
+  move_blocks(edit session, edit lines, moves)
+  session.run_without(:finished, skipped.map(row => row + 1))
+
+  above = lines.find("line{deleted - 1}\n") else -1
+  below = lines.find("line{deleted + 1}\n") else panic("the last line is never deleted")
+  gap = max(above + 1, below)
+  is_missed = (skipped.any(row => row == gap - 1) and skipped.any(row => row == gap))
+    or (is_call and skipped.any(row => lines[row] == "line6\n"))
+  expect lives_in(session)[0].is_open() == is_missed
+}
+
 test "another kind of error on the same line leaves the first one open" {
   var session = Session("bad\n")
   session.crash(1, "NameError")
@@ -351,7 +374,7 @@ test "a syntax error is called fixed if the parser reports only a dropped quote 
   expect lives_in(session)[2].past.repeats == 0
 }
 
-// NOTES.md has these two as open questions.
+// README.md gives this as a limit.
 test "code that's wrapped in a function is passed by a crash above it, unless it's skipped" {
   var session = Session("a\nbad\n")
   session.crash(2)
@@ -367,11 +390,20 @@ test "code that's wrapped in a function is passed by a crash above it, unless it
   expect lives_in(session)[0].is_open() == is_listed
 }
 
-test "a deleted line is passed by a run that skipped the lines around it" {
+test "a deleted line isn't passed by a run that skipped the lines around it" {
   var session = Session("if q:\n  a\n  bad\n  c\n")
   session.crash(3)
   session.replace("  bad\n", "")
   session.run_without(:finished, [2, 3])
+  expect histories(session) == ["xh"]
+}
+
+// A run only lists lines that have code. README.md gives it as a limit.
+test "a line that's blanked or commented out is passed by a run that skipped those around it" {
+  var session = Session("if q:\n  a\n  bad\n  c\n")
+  session.crash(3)
+  session.replace("bad", each("", "# bad"))
+  session.run_without(:finished, [2, 4])
   expect histories(session) == ["xF"]
 }
 
