@@ -5,9 +5,6 @@
   above the old error. Has it got past? For now it has, since its call is further down. The
   alternative is that once an error's line is indented, no crash inside a call gets past it, which
   delays real fixes.
-- An error's line is deleted, and a run lists the lines on both sides of it in `skipped`. Has it got
-  past the gap? For now it has, since only a line that exists can be skipped. If not, a passing run
-  there would be a bypass.
 - If identical lines are each cut and pasted between two runs, should each paste be taken for the
   line that was just cut? For now their neighbors and order decide, so their errors can swap.
 - Should a finding be marked unreliable if a damaged line was skipped after the last snapshot, or if

@@ -53,10 +53,14 @@ running), by failing further on in the same stage, or by reaching its end. "Furt
 calls. A runtime error isn't passed by a run that was stopped, or that lists in `skipped` its line or
 any of the calls that led there when it last showed, wherever those lines now are.
 
+A deleted line, whether the error's own or one of its calls, counts as skipped if the lines just above
+and just below its gap are both listed. If only one is, it doesn't, so a line that's deleted from the
+start or the end of a branch may be passed by a run that took another. A line that's blanked or
+commented out is never listed, so the same goes for it, and for a gap that's next to one.
+
 A log without `skipped` can't show that a run took another branch, and no log shows which turn of a
 loop it was in, so such an error may be called fixed and then come back. So may one whose code is
-wrapped in a new function, if a log without `skipped` has a crash above it in that function. A
-deleted line can't be listed in `skipped`, so a run that took another branch still gets past its gap.
+wrapped in a new function, if a log without `skipped` has a crash above it in that function.
 
 Nor can a log show that a parser skipped over an earlier mistake. With a syntax error on line 2, a
 student may drop a closing quote on line 3. The parser then reports only line 3, so the first error

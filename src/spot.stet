@@ -88,8 +88,11 @@ fn Spot.is_skipped_by(self, run: RunResult) -> Bool {
   skips(run, @place) or @calls.any(call => skips(run, call))
 }
 
+// A removed line can't be listed, so the lines on both sides of its gap have to be. One alone may
+// be in a branch that the removed line wasn't part of.
 fn skips(run: RunResult, place: Place) -> Bool {
-  not place.is_removed and run.skipped.any(line => line - 1 == place.line)
+  run.skipped.any(line => line - 1 == place.line)
+    and (not place.is_removed or run.skipped.any(line => line == place.line))
 }
 
 // Compares the two call paths at the first line where they part. A function can be defined above
