@@ -194,6 +194,13 @@ test "the call that led to an error is followed as well" {
   expect histories(session) == ["xh", ".x"]
 }
 
+test "an error that a run reports twice is missed by skipping either of its calls" {
+  var session = Session("def f():\n  bad\nf()\nf()\n")
+  session.run(:runtime_error, [3, 4].map(call => Diagnostic { line: 2, kind: "E", calls: [call] }))
+  session.run_without(:finished, [each(3, 4)])
+  expect histories(session) == ["xh"]
+}
+
 test "an error that's cut, and only pasted after a run, is still the same error" {
   var session = Session("a\nbad\nc\n")
   session.syntax_error(2, "at line 2")
