@@ -120,20 +120,23 @@ fn Crash.report(self) -> Diagnostic {
 
 test "a run misses an error just when it skips its line or a call, wherever they've been moved" (
   crash: Crash,
+  others: List<Crash>,  // The same run reports these too. Those on its line are the same error.
   moves: List<BlockMove>,
   skipped: List<Row>,
 ) {
   var lines = List.filled_by(7, row => "line{row}\n")
   var session = Session(lines.join(""))
+  crashes = [crash] + others
+  leading = crashes.filter(other => other.row == crash.row).flat_map(same => same.path())
   numbers = skipped.map(row => row + 1)
   session.run_without(:finished, numbers)
-  session.run(:runtime_error, [crash.report()])
-  was_missed = skipped.any(row => crash.path().has(lines[row]))
+  session.run(:runtime_error, crashes.map(each => each.report()))
+  was_missed = skipped.any(row => leading.has(lines[row]))
   expect lives_in(session)[0].past.hidden_in == if was_missed { [0] } else { [] }
 
   move_blocks(edit session, edit lines, moves)
   session.run_without(:passed, numbers)
-  is_missed = skipped.any(row => crash.path().has(lines[row]))
+  is_missed = skipped.any(row => leading.has(lines[row]))
   life = lives_in(session)[0]
   expect (if is_missed { life.bypassed_in } else { life.fixed_in }) == 2
   expect life.is_open() == is_missed
