@@ -35,7 +35,8 @@
 - Edits after the last snapshot aren't marked unreliable, since nothing contradicts them.
 - A student has given up when they never passed, and have left the exercise alone for an hour
   (`--give-up-after`) by the end of the log.
-- Reports of the same stage and kind on the same line are one error, whatever their messages say.
+- Reports of the same stage and kind on the same line are one error, whatever their messages say. If one
+  run has several, skipping a call of any of them misses the error. "Further on" goes by the first.
 - Another kind of error on the same line doesn't fix the first, which stays open behind it.
 - A split line goes with its larger part. A line that's deleted and written anew in the same place,
   between two runs, is the same line.

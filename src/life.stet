@@ -26,14 +26,20 @@ pub type Life {
 }
   claim @sightings.size > 0
 
-pub fn Life.new(run: Int, stage: Stage, error: Diagnostic, past: Past) -> Life {
+pub fn Life.new(
+  run: Int,
+  stage: Stage,
+  error: Diagnostic,
+  reports: [Diagnostic],
+  past: Past,
+) -> Life {
   claim result.fixed_in is none and result.bypassed_in is none
 
   sighting = Sighting { run, line: error.line, message: error.message }
   Life {
     past,
     kind: error.kind,
-    spot: Spot.of(stage, error),
+    spot: Spot.of(stage, error, reports),
     sightings: [sighting],
     last_report: proof_only(error),
   }
@@ -61,15 +67,16 @@ pub fn Life.follow(edit self, line_map: LineMap) {
   @spot = @spot.follow(line_map)
 }
 
-// Records that a run showed the error. One that's shown twice in a run counts once.
-pub fn Life.show(edit self, run: Int, error: Diagnostic) {
+// Records that a run showed the error, among these `reports`. One that's shown twice in a run
+// counts once.
+pub fn Life.show(edit self, run: Int, error: Diagnostic, reports: [Diagnostic]) {
   claim @fixed_in == old @fixed_in
   claim @last().run == run
   claim if (old self).last().run != run { @bypassed_in is none }
 
   if @last().run == run { return }
 
-  @spot = Spot.of(@spot.stage, error)
+  @spot = Spot.of(@spot.stage, error, reports)
   @bypassed_in = none
   @last_report = proof_only(error)
   @sightings.push(Sighting { run, line: error.line, message: error.message })

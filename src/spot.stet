@@ -2,28 +2,51 @@
 import ./events { Diagnostic, RunResult, Stage }
 import ./line_map { LineMap, Place }
 
-// `calls` are the calls that led to a runtime error, outermost first.
-pub data Spot { stage: Stage, calls: List<Place>, place: Place }
+pub data Spot {
+  stage: Stage,
+  calls: List<Place>,                   // The calls that led to a runtime error, outermost first.
+  other_paths: List<List<Place>> = [],  // The calls of each other report of it in the same run.
+  place: Place,
+}
 
-pub fn Spot.of(stage: Stage, error: Diagnostic) -> Spot {
-  claim result == reported_spot(stage, error)
+// `reports` are all the errors of the run that showed this one.
+pub fn Spot.of(stage: Stage, error: Diagnostic, reports: [Diagnostic] = []) -> Spot {
+  claim result == reported_spot(stage, error, reports)
+
+  // No call that led to this kind of error on this line is left out.
+  claim every report in reports {
+    if report.line == error.line and report.kind == error.kind {
+      path = report.calls.map(number => Place { line: number - 1 })
+      result.calls == path or result.other_paths.has(path)
+    }
+  }
 
   calls = error.calls.map(line => Place { line: line - 1 })
-  Spot { stage, calls, place: Place { line: error.line - 1 } }
+  other_paths = reports
+    .filter(other => other.line == error.line and other.kind == error.kind and other != error)
+    .map(other => other.calls.map(line => Place { line: line - 1 }))
+  Spot { stage, calls, other_paths, place: Place { line: error.line - 1 } }
 }
 
 pub fn Spot.follow(self, line_map: LineMap) -> Spot {
   claim result == moved_spot(self, line_map)
 
   calls = @calls.map(call => line_map.follow(call))
-  Spot { stage: @stage, calls, place: line_map.follow(@place) }
+  other_paths = @other_paths.map(path => path.map(call => line_map.follow(call)))
+  Spot { stage: @stage, calls, other_paths, place: line_map.follow(@place) }
 }
 
 // Returns the spot in the run before, or none if its line or one of its calls has changed since.
+// Another report's call is just left out if it has changed.
 pub fn Spot.earlier(self, line_map: LineMap) -> Spot? {
   var calls = List<Place>()
   for call in @calls { calls.push(Place { line: try line_map.origin(call.line) }) }
-  Spot { stage: @stage, calls, place: Place { line: try line_map.origin(@place.line) } }
+  other_paths = @other_paths.map(path => {
+    path.filter_map(call => Place { line: try line_map.origin(call.line) })
+  })
+
+  place = Place { line: try line_map.origin(@place.line) }
+  Spot { stage: @stage, calls, other_paths, place }
 }
 
 // Whether it's on the line with this number, which counts from 1 as a run's do.
@@ -58,15 +81,19 @@ pub fn Spot.is_passed_by(self, run: RunResult) -> Bool {
   // or that was killed, or took another branch.
   claim if @stage is :runtime and run.outcome is :stopped { not result }
   claim if @stage is :runtime and result {
-    every line in run.skipped {
-      not is_at(@place, line) and every call in @calls { not is_at(call, line) }
+    every path in [[@place], @calls] + @other_paths {
+      every place in path {
+        every line in run.skipped { not is_at(place, line) }
+      }
     }
   }
 
   // A removed line can't be listed, but the lines on both sides of its gap can.
   claim if @stage is :runtime and result {
-    every gap in @calls + [@place] {
-      not (gap.is_removed and lists(run, gap.line) and lists(run, gap.line + 1))
+    every path in [[@place], @calls] + @other_paths {
+      every gap in path {
+        not (gap.is_removed and lists(run, gap.line) and lists(run, gap.line + 1))
+      }
     }
   }
 
@@ -85,7 +112,9 @@ pub fn Spot.is_passed_by(self, run: RunResult) -> Bool {
 
 // The error's line may have been run from another call, which says nothing about this one.
 fn Spot.is_skipped_by(self, run: RunResult) -> Bool {
-  skips(run, @place) or @calls.any(call => skips(run, call))
+  skips(run, @place)
+    or @calls.any(call => skips(run, call))
+    or @other_paths.any(path => path.any(call => skips(run, call)))
 }
 
 // A removed line can't be listed, so the lines on both sides of its gap have to be. One alone may
@@ -114,20 +143,27 @@ fn Spot.comes_before(self, error: Diagnostic) -> Bool {
   if ours.is_removed { theirs >= ours.line } else { theirs > ours.line }
 }
 
-pub spec fn reported_spot(stage: Stage, error: Diagnostic) -> Spot {
+pub spec fn reported_spot(stage: Stage, error: Diagnostic, reports: [Diagnostic]) -> Spot {
   calls = error.calls.map(number => Place { line: number - 1 })
-  Spot { stage, calls, place: Place { line: error.line - 1 } }
+  other_paths = reports
+    .filter(other => other.line == error.line and other.kind == error.kind and other != error)
+    .map(other => other.calls.map(number => Place { line: number - 1 }))
+  Spot { stage, calls, other_paths, place: Place { line: error.line - 1 } }
 }
 
 // A spot's line and each of its calls go where the line map says.
 pub spec fn moved_spot(spot: Spot, line_map: LineMap) -> Spot {
   calls = spot.calls.map(call => line_map.follow(call))
-  Spot { stage: spot.stage, calls, place: line_map.follow(spot.place) }
+  other_paths = spot.other_paths.map(path => path.map(call => line_map.follow(call)))
+  Spot { stage: spot.stage, calls, other_paths, place: line_map.follow(spot.place) }
 }
 
 // The rule for getting past a spot, as README.md gives it. It uses none of the code above.
 pub spec fn gets_past(run: RunResult, spot: Spot) -> Bool {
-  was_skipped = is_skipped(spot.place, run) or any call in spot.calls { is_skipped(call, run) }
+  was_skipped = is_skipped(spot.place, run) or any path in [spot.calls] + spot.other_paths {
+    any call in path { is_skipped(call, run) }
+  }
+
   failed_there = any error in run.errors { is_at(spot.place, error.line) }
   failed_further_on = any error in run.errors { is_further_on(error, spot) }
   match (spot.stage, run.outcome) {

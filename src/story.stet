@@ -34,7 +34,9 @@ spec fn is_first_pass(pass: Int?, runs: [Run], from: Int, to: Int) -> Bool {
 
 // Where the error is in the code of this run, going by the line maps since it last showed.
 pub spec fn spot_in(life: Life, runs: [Run], run: Int) -> Spot {
-  followed(reported_spot(life.spot.stage, life.last_report), runs, life.last().run, run)
+  last = life.last().run
+  reports: [Diagnostic] = if 0 <= last < runs.size { runs[last].result.errors } else { [] }
+  followed(reported_spot(life.spot.stage, life.last_report, reports), runs, last, run)
 }
 
 spec fn followed(spot: Spot, runs: [Run], from: Int, to: Int) -> Spot {
@@ -60,7 +62,7 @@ spec fn was_last_shown_by(life: Life, run: RunResult) -> Bool {
 pub spec fn is_just_shown(life: Life, run: RunResult, position: Int) -> Bool {
   life.last().run == position
     and was_last_shown_by(life, run)
-    and life.spot == reported_spot(life.spot.stage, life.last_report)
+    and life.spot == reported_spot(life.spot.stage, life.last_report, run.errors)
     and life.fixed_in is none
     and life.bypassed_in is none
 }
@@ -118,10 +120,16 @@ pub spec fn shows(life: Life, error: Diagnostic, position: Int) -> Bool {
   life.last().run == position and life.kind == error.kind and life.last().line == error.line
 }
 
-pub spec fn is_shown_by(life: Life, stage: Stage, error: Diagnostic, position: Int) -> Bool {
+pub spec fn is_shown_by(
+  life: Life,
+  stage: Stage,
+  error: Diagnostic,
+  reports: [Diagnostic],
+  position: Int,
+) -> Bool {
   shows(life, error, position)
     and life.last_report == error
-    and life.spot == reported_spot(stage, error)
+    and life.spot == reported_spot(stage, error, reports)
     and life.fixed_in is none
     and life.bypassed_in is none
 }
@@ -131,9 +139,12 @@ pub spec fn is_shown_as(
   life: Life,
   stage: Stage,
   error: Diagnostic,
+  reports: [Diagnostic],
   position: Int,
 ) -> Bool {
-  was.last().run != position and goes_on(was, life) and is_shown_by(life, stage, error, position)
+  was.last().run != position
+    and goes_on(was, life)
+    and is_shown_by(life, stage, error, reports, position)
 }
 
 // It's the same open error, with all its sightings.

@@ -20,7 +20,12 @@ pub fn follow_errors(runs: [Run]) -> List<Life> {
       is_true_to(life, runs, index) and life.spot == spot_in(life, runs, index - 1)
     }
 
-    for edit life in lives { life.follow(run.line_map) }
+    for edit life in lives {
+      life.follow(run.line_map)
+      prove life.spot == spot_in(life, runs, index)
+      prove is_true_to(life, runs, index)
+    }
+
     prove every life in lives {
       is_true_to(life, runs, index) and life.spot == spot_in(life, runs, index)
     }
@@ -74,7 +79,7 @@ fn record_errors(edit lives: List<Life>, runs: [Run], stage: Stage) {
     // Each report so far has been matched with every open error that's on its line.
     invariant shows_again(old lives, lives, stage, errors[..done], now)
 
-    _ = show_matching(edit lives, run, stage, error)
+    _ = show_matching(edit lives, run, stage, error, errors)
   }
 
   for error in errors { record_error(edit lives, runs, stage, error) }
@@ -90,39 +95,47 @@ fn record_error(edit lives: List<Life>, runs: [Run], stage: Stage, error: Diagno
   claim if are_in_order(old lives, now) { are_in_order(lives, now) }
   claim (old lives).size <= lives.size <= (old lives).size + 1
   claim every at, was in old lives {
-    identical(lives[at], was) or is_shown_as(was, lives[at], stage, error, now)
+    identical(lives[at], was)
+      or is_shown_as(was, lives[at], stage, error, runs[now].result.errors, now)
   }
 
   claim if lives.size > (old lives).size {
-    is_shown_by(lives[lives.size - 1], stage, error, now)
+    is_shown_by(lives[lives.size - 1], stage, error, runs[now].result.errors, now)
       and every life in old lives { not is_open_at(life, stage, error) }
   }
 
   claim any life in lives { shows(life, error, now) }
 
   run = runs.size - 1
-  if show_matching(edit lives, run, stage, error) { return }
+  reports = runs[run].result.errors
+  if show_matching(edit lives, run, stage, error, reports) { return }
 
   if lives.find_where(life => was_carried(life, runs, stage, error)) is some(carried) {
-    lives[carried].show(run, error)
+    lives[carried].show(run, error, reports)
   } else {
     past = Past {
-      hidden_in: runs_that_hid(Spot.of(stage, error), runs),
+      hidden_in: runs_that_hid(Spot.of(stage, error, reports), runs),
       repeats: lives.find_last_where(life => has_come_back(life, runs, stage, error)),
     }
 
-    lives.push(Life(run, stage, error, past))
+    lives.push(Life(run, stage, error, reports, past))
   }
 }
 
 // Returns whether any open error matched. Several can, if their lines were joined.
-fn show_matching(edit lives: List<Life>, run: Int, stage: Stage, error: Diagnostic) -> Bool {
+fn show_matching(
+  edit lives: List<Life>,
+  run: Int,
+  stage: Stage,
+  error: Diagnostic,
+  reports: [Diagnostic],
+) -> Bool {
   claim result == any life in old lives { is_open_at(life, stage, error) }
   claim lives.size == (old lives).size
   claim if are_in_order(old lives, run) { are_in_order(lives, run) }
   claim every at, was in old lives {
     if is_open_at(was, stage, error) and was.last().run != run {
-      is_shown_as(was, lives[at], stage, error, run)
+      is_shown_as(was, lives[at], stage, error, reports, run)
     } else {
       identical(lives[at], was)
     }
@@ -131,7 +144,7 @@ fn show_matching(edit lives: List<Life>, run: Int, stage: Stage, error: Diagnost
   var is_known = false
   for edit life in lives {
     if life.is_open() and life.matches(stage, error) {
-      life.show(run, error)
+      life.show(run, error, reports)
       is_known = true
     }
   }
