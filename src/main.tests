@@ -630,3 +630,45 @@ test "skipping one side of a deleted call, or some other line, is still a fix" w
     """
   expect_output("", [di + ed], "{expected}\n")
 }
+
+test "a null in an optional field loses no event" with scenarios {
+  crashes = `"type":"run","outcome":"runtime_error",`
+    + `"errors":[{"line":1,"kind":"NameError","message":null,"calls":null}]`
+  log = log_of("flo", "sum", [
+    ("09:00:00", `"type":"snapshot","text":""`),
+    ("09:00:10", `"type":"edit","offset":0,"deleted":null,"inserted":"print(x)\n"`),
+    ("09:00:15", crashes),
+    ("09:00:45", `"type":"edit","offset":6,"deleted":1,"inserted":null`),
+    ("09:00:50", `"type":"edit","offset":6,"deleted":null,"inserted":"1"`),
+    ("09:00:55", passes + `,"errors":null,"skipped":null,"checked_all":null`),
+  ])
+  expected = """
+    == sum: 1 student (1 passed) ==
+
+    Longest struggles (1 of 1 error)
+
+      flo: 40s
+        NameError on line 1
+            1 | print(x)
+        Shown in 1 run, first in run 1 at 2027-01-05 09:00:15.
+        Run 2 got past it at 2027-01-05 09:00:55, after this change:
+            1 - print(x)
+            1 + print(1)
+    """
+  expect_output("--until 2027-01-06T00:00:00Z", [log], "{expected}\n")
+}
+
+test "a null in a required field makes a damaged line" with scenarios {
+  log = log_of("gus", "sum", [
+    ("09:00:00", `"type":"snapshot","text":"print(1)\n"`),
+    ("09:00:10", `"type":"edit","offset":null,"deleted":0,"inserted":"\n"`),
+    ("09:00:15", passes),
+  ])
+  with_tool(() => {
+    expect run_command("", input: log) == CommandResult {
+      exit_code: 1,
+      stdout: "== sum: 1 student (1 passed) ==\n\nNo errors.\n",
+      stderr: "errlife: standard input:2: skipped: \"offset\": is null\n",
+    }
+  })
+}
