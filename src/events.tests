@@ -47,3 +47,79 @@ test "an event that makes no sense is refused" {
   )
   expect attempts_in([line("ann", 0, fields)]) fails json.Error { .. }
 }
+
+// What an editor does with an optional field.
+type Written = left_out | null | given
+
+// An object's optional members, each with a comma before it.
+fn members(fields: [(Str, Written, Str)], writes_null: Bool) -> Text {
+  fields
+    .map(((name, written, value)) => match written {
+      :given => ",\"{name}\":{value}"
+      :null if writes_null => ",\"{name}\":null"
+      else => ""
+    })
+    .join("")
+}
+
+type Draft =
+  | edit(deleted: Written, inserted: Written)
+  | run(Outcome, errors: Written, skipped: Written, checked_all: Written, DraftError)
+
+data DraftError { message: Written, calls: Written }
+
+fn Draft.fields(self, writes_null: Bool) -> Text {
+  match self {
+    :edit(deleted, inserted) => `"type":"edit","offset":1`
+      + members([("deleted", deleted, "2"), ("inserted", inserted, `"x"`)], writes_null)
+    :run(outcome, errors, skipped, checked_all, error) => {
+      inner =
+        members([("message", error.message, `"m"`), ("calls", error.calls, "[3]")], writes_null)
+      error_list = `[{"line":1,"kind":"Name"` + inner + "}]"
+      "\"type\":\"run\",\"outcome\":\"{outcome.name}\"" + members(
+        [
+          ("errors", errors, error_list[..]),
+          ("skipped", skipped, "[2]"),
+          ("checked_all", checked_all, "true"),
+        ],
+        writes_null,
+      )
+    }
+  }
+}
+
+// Returns the event's action, or else why its line is damaged.
+fn reading_of(fields: Str) -> (Action?, Text) {
+  attempts = attempts_in([line("ann", 0, fields)]) catch e { return (none, "{e}") }
+  (attempts[0].events[0].action, "")
+}
+
+test "an event is read the same whether its optional fields are null or left out" (draft: Draft) {
+  reading = reading_of(draft.fields(writes_null: true))
+  expect reading == reading_of(draft.fields(writes_null: false))
+
+  is_sound = draft is not :run(outcome, errors, _, _, _)
+    or (errors is :given) == (outcome.failed_in is not none)
+  expect (reading.0 is not none) == is_sound
+}
+
+test "a null is refused in a required field, and as an item of a list" {
+  fields = each(
+    `"type":null`,
+    `"type":"snapshot","text":null`,
+    `"type":"edit","offset":null`,
+    `"type":"run","outcome":null`,
+    `"type":"run","outcome":"passed","skipped":[null]`,
+    `"type":"run","outcome":"runtime_error","errors":[null]`,
+    `"type":"run","outcome":"runtime_error","errors":[{"line":null,"kind":"Name"}]`,
+    `"type":"run","outcome":"runtime_error","errors":[{"line":1,"kind":null}]`,
+    `"type":"run","outcome":"runtime_error","errors":[{"line":1,"kind":"Name","calls":[null]}]`,
+  )
+  expect attempts_in([line("ann", 0, fields)]) fails json.Error { .. }
+}
+
+test "an event whose time, student or exercise is null is refused" {
+  sound = line("ann", 0, `"type":"edit","offset":0`)
+  damaged = sound.replace(each(`"2027-01-05T10:00:00Z"`, `"ann"`, `"sum"`), "null")
+  expect attempts_in([damaged]) fails json.Error { .. }
+}
