@@ -9,9 +9,8 @@
   line that was just cut? For now their neighbors and order decide, so their errors can swap.
 - Should a finding be marked unreliable if a damaged line was skipped after the last snapshot, or if
   the snapshot that contradicts it comes after `--until`? For now it's marked in neither case.
-- Does the editor write `null` for a missing `message` or `inserted`, send an event twice, or replace
-  half of an emoji? For now the first is a damaged line, the second counts twice, and the third makes
-  its stretch unreliable.
+- Does the editor send an event twice, or replace half of an emoji? For now the first counts twice,
+  and the second makes its stretch unreliable.
 
 ## Rules that must always hold
 1. An error stays the same error when edits only shift or move its line.
@@ -27,6 +26,7 @@
 7. One student's work on one exercise never changes the errors that are found in another's.
 8. Once a student has passed, an error that never shows again gains no more time.
 9. An error is never called fixed by a run that lists its line, or a call that led there, as skipped.
+10. A log gives the same report whether its optional fields are `null` or left out.
 
 ## Other rules
 - A log is in the JSON Lines format that README.md gives, and an exercise is a single file.

@@ -47,6 +47,9 @@ while running), `finished` (ran to its end, but didn't pass) or `passed`. Each o
 `line`, from 1, and a `kind`. It may have a `message`, and `calls`: the lines of the calls that led
 there, outermost first. Without `calls`, an error is taken to be outside any function.
 
+A `null` in `deleted`, `inserted`, `errors`, `skipped`, `checked_all`, `message` or `calls` means the
+same as leaving the field out. In a required field, or as an item of a list, it makes a damaged line.
+
 ## When an error counts as fixed
 A run has to get past its spot, by failing only in a later stage (syntax, then compiling, then
 running), by failing further on in the same stage, or by reaching its end. "Further on" follows the

@@ -31,9 +31,7 @@ pub data RunResult {
   errors: List<Diagnostic> = [],
   skipped: List<LineNumber> = [],  // Lines with code that this run is known not to have executed.
   checked_all: Bool = false,       // The compiler went on to the end of the file after its errors.
-}
-  where errors.is_empty() == (outcome.failed_in is none),
-    "a run lists errors if its outcome is an error, and only then"
+} where errors.is_empty() == (outcome.failed_in is none)
 
 // `offset` and `deleted` count UTF-16 code units, as editors in a browser do.
 pub data Edit { offset: Count, deleted: Count = 0, inserted: Text = "" }
@@ -41,16 +39,51 @@ pub data Edit { offset: Count, deleted: Count = 0, inserted: Text = "" }
 pub data Snapshot { text: Text }
 
 pub type Action = snapshot(Snapshot) | edit(Edit) | run(RunResult)
-pub Action is Json { tag = :member("type") }
 
 pub data Event { time: Moment, action: Action }
 
 // Whether the student did something. An editor may take snapshots while nobody is there.
 pub fn Event.is_activity(self) -> Bool { @action is not :snapshot(_) }
 
-// An event, with whose it is.
-pub data Entry { exercise: Text, student: Text, time: Moment, action: format.Flat<Action> }
+// An event as it's logged, with whose it is.
+pub data Entry { exercise: Text, student: Text, time: Moment, action: format.Flat<LoggedAction> }
 pub Entry is Json
+
+// A null in an optional field means the same as leaving it out. The JSON reader only takes one for
+// a `T?` or for a list that's empty by default, so each optional field here has to be one of those.
+pub type LoggedAction = snapshot(Snapshot) | edit(LoggedEdit) | run(LoggedRun)
+pub LoggedAction is Json { tag = :member("type") }
+
+pub data LoggedEdit { offset: Count, deleted: Count?, inserted: Text? }
+
+pub data LoggedRun {
+  outcome: Outcome,
+  errors: List<LoggedError> = [],
+  skipped: List<LineNumber> = [],
+  checked_all: Bool?,
+}
+  where errors.is_empty() == (outcome.failed_in is none),
+    "a run lists errors if its outcome is an error, and only then"
+
+pub data LoggedError { line: LineNumber, kind: Text, message: Text?, calls: List<LineNumber> = [] }
+
+fn LoggedAction.with_defaults(take self) -> Action {
+  match take self {
+    :snapshot(snapshot) => :snapshot(snapshot)
+    :edit(LoggedEdit { offset, deleted, inserted }) =>
+      :edit(Edit { offset, deleted: deleted else 0, inserted: inserted else "" })
+    :run(LoggedRun { outcome, errors, skipped, checked_all }) => :run(RunResult {
+      outcome,
+      errors: errors.map(error => error.with_defaults()),
+      skipped,
+      checked_all: checked_all else false,
+    })
+  }
+}
+
+fn LoggedError.with_defaults(self) -> Diagnostic {
+  Diagnostic { line: @line, kind: @kind, message: @message else "", calls: @calls }
+}
 
 // One student's work on one exercise.
 pub type Attempt {
@@ -92,7 +125,8 @@ pub fn EventLog.add_line(edit self, line: [u8]) {
   if line.trim().is_empty() { return }
 
   Entry { exercise, student, time, action } = json.decode<Entry>(line)
-  @events.get_or_insert((exercise, student), []).push(Event { time, action: action.value })
+  event = Event { time, action: action.value.with_defaults() }
+  @events.get_or_insert((exercise, student), []).push(event)
 }
 
 // Returns the time of the latest event.
