@@ -41,7 +41,8 @@
 - A split line goes with its larger part. A line that's deleted and written anew in the same place,
   between two runs, is the same line.
 - A removed line's spot is the gap above the line that was below it, and moves with that line. If the
-  line that was above it ends up further down, the gap is just below that one.
+  line that was above it ends up further down, the gap is just below that one. If either of
+  them is removed too, its own gap stands in for it.
 - Lines that are cut or pasted over are found again by their text. Identical ones are told apart by
   their neighbors, and otherwise keep their order. Changing just a line's spacing never loses it.
 - A line is also followed if it's changed before it's cut, or after it's pasted. The paste may come

@@ -114,9 +114,11 @@ student's timeline to the analysis, and printing the report or the JSON are only
 - Proved, over all of an attempt's runs: the fix is the first run since the error last showed that
   gets past its spot, as its line and its calls were followed to that run. If there's no such run,
   it isn't fixed. "Gets past" is the rule above, stated apart from the code.
+- Proved: once a line has left a gap, each later run's code has the gap just where NOTES.md says,
+  given where the lines on both sides of it went. A gap at the end of the file stays there.
 - Proved: two errors are never each further on than the other, and "further on" is transitive.
 - Only tested: that the order along calls is the order in which a program runs, on a model without
-  loops or branches; where a removed line's gap goes; and errors that were hidden or came back.
+  loops or branches; where a removed line's gap is first put; and errors that were hidden or came back.
 
 **3. What rests on a wrong replay is marked.**
 - Proved, over the whole replay: a stretch between snapshots is unreliable just when the one that

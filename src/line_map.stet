@@ -103,18 +103,26 @@ spec fn was_moved(before: [Text], after: [Text], traces: [Size?], line: Int, tar
 }
 
 pub fn LineMap.follow(self, place: Place) -> Place {
-  claim if place.line < @places.size {
-    result.line >= @places[place.line].line
-      and result.is_removed == (place.is_removed or @places[place.line].is_removed)
+  claim if place.line < @places.size and not place.is_removed { result == @places[place.line] }
+
+  // A gap moves with the line that was below it. But if the line that was above it ends up further
+  // down, the gap is just below that one, or in its gap if it has been removed.
+  claim if place.line < @places.size and place.is_removed {
+    below = @places[place.line]
+    result.is_removed
+      and if @places.get(place.line - 1) is some(above) and above.line > below.line {
+        if above.is_removed { result == above } else { result.line == above.line + 1 }
+      } else {
+        result.line == below.line
+      }
   }
 
-  // Only a gap can be further down than its line, and only if the line above it is too.
-  claim if place.line < @places.size and result.line > @places[place.line].line {
-    place.is_removed and place.line > 0 and @places[place.line - 1].line > @places[place.line].line
-  }
+  // The end of the file stays the end.
+  claim if place.line == @places.size { result == Place { ..place, line: @origins.size } }
 
-  // The end of the file stays the end. A line beyond that comes from an unreliable stretch, where
-  // its number is all that's known.
+  // A line beyond the end comes from an unreliable stretch, where its number is all that's known.
+  claim if place.line > @places.size { result == place }
+
   if place.line == @places.size { return Place { ..place, line: @origins.size } }
 
   next = @places.get(place.line) else return place

@@ -672,3 +672,50 @@ test "a null in a required field makes a damaged line" with scenarios {
     }
   })
 }
+
+// A run that ends at a name which isn't defined.
+fn lacks(name: Str, line: Int) -> Text {
+  `"type":"run","outcome":"runtime_error","errors":[{"line":`
+    + "{line},\"kind\":\"NameError\",\"message\":\"name '{name}' is not defined\",\"calls\":[]}]"
+}
+
+test "a gap stays just below the line above it when the line below goes to the top" with scenarios {
+  log = log_of("hal", "sum", [
+    ("09:00:00", `"type":"snapshot","text":"n = 0\na = 1\nprint(b)\nc = 3\nd = 4\n"`),
+    ("09:00:10", lacks("b", 3)),
+    ("09:00:40", `"type":"edit","offset":12,"deleted":9,"inserted":""`),
+    ("09:00:50", `"type":"edit","offset":10,"deleted":1,"inserted":"z"`),
+    ("09:00:55", lacks("z", 2)),
+    ("09:01:15", `"type":"edit","offset":12,"deleted":6,"inserted":""`),
+    ("09:01:20", `"type":"edit","offset":0,"deleted":0,"inserted":"c = 3\n"`),
+    ("09:01:25", lacks("z", 3)),
+    ("09:01:45", `"type":"edit","offset":16,"deleted":1,"inserted":"1"`),
+    ("09:02:05", `"type":"edit","offset":22,"deleted":1,"inserted":"y"`),
+    ("09:02:10", lacks("y", 4)),
+  ])
+  expected = """
+    == sum: 1 student (1 still working) ==
+
+    Longest struggles (1 of 3 errors)
+
+      hal: 2m 00s
+        NameError on line 3: name 'b' is not defined
+            3 | print(b)
+        Shown in 1 run, first in run 1 at 2027-01-05 09:00:10.
+        After it showed, it was not reached in 2 runs, hidden behind NameError.
+        Run 4 got past it at 2027-01-05 09:02:10, after this change:
+            3 - print(b)
+            4 - c = 3
+            5 - d = 4
+            4 + d = y
+            1 + c = 3
+
+    Still working when the log ends
+
+      hal: at 2027-01-05 09:02:10, after 2m 00s and 4 runs
+        Stuck for 0s on this:
+        NameError on line 4: name 'y' is not defined
+            4 | d = y
+    """
+  expect_output("--top 1", [log], "{expected}\n")
+}
