@@ -1,17 +1,5 @@
 # Notes
 
-## Open questions
-- A student wraps their code in a new function. A run without `skipped` then crashes inside it,
-  above the old error. Has it got past? For now it has, since its call is further down. The
-  alternative is that once an error's line is indented, no crash inside a call gets past it, which
-  delays real fixes.
-- If identical lines are each cut and pasted between two runs, should each paste be taken for the
-  line that was just cut? For now their neighbors and order decide, so their errors can swap.
-- Should a finding be marked unreliable if a damaged line was skipped after the last snapshot, or if
-  the snapshot that contradicts it comes after `--until`? For now it's marked in neither case.
-- Does the editor send an event twice, or replace half of an emoji? For now the first counts twice,
-  and the second makes its stretch unreliable.
-
 ## Rules that must always hold
 1. An error stays the same error when edits only shift or move its line.
 2. An error is never called fixed until a run gets past its spot. Being hidden by another error, or
@@ -25,7 +13,8 @@
    student spent on another exercise.
 7. One student's work on one exercise never changes the errors that are found in another's.
 8. Once a student has passed, an error that never shows again gains no more time.
-9. An error is never called fixed by a run that lists its line, or a call that led there, as skipped.
+9. An error is never called fixed by a run that lists its line, or a call that led there, as
+   skipped.
 10. A log gives the same report whether its optional fields are `null` or left out.
 
 ## Other rules
@@ -33,16 +22,21 @@
 - Whether a running program got past a spot goes by the order of the lines along the call path, and
   by the lines that the run says it skipped, if it says so.
 - Edits after the last snapshot aren't marked unreliable, since nothing contradicts them.
+- A damaged line is named, and marks nothing unreliable by itself.
+- `--until` gives the report of the log as it stood then, so a later snapshot marks nothing.
+- A repeated event counts twice, since a key can be pressed twice.
+- An edit to half of an emoji makes its stretch unreliable, since the next snapshot won't match.
 - A student has given up when they never passed, and have left the exercise alone for an hour
   (`--give-up-after`) by the end of the log.
-- Reports of the same stage and kind on the same line are one error, whatever their messages say. If one
-  run has several, skipping a call of any of them misses the error. "Further on" goes by the first.
+- Reports of the same stage and kind on the same line are one error, whatever their messages say. If
+  one run has several, skipping a call of any of them misses the error. "Further on" goes by the
+  first.
 - Another kind of error on the same line doesn't fix the first, which stays open behind it.
 - A split line goes with its larger part. A line that's deleted and written anew in the same place,
   between two runs, is the same line.
-- A removed line's spot is the gap above the line that was below it, and moves with that line. If the
-  line that was above it ends up further down, the gap is just below that one. If either of
-  them is removed too, its own gap stands in for it.
+- A removed line's spot is the gap above the line that was below it, and moves with that line. If
+  the line that was above it ends up further down, the gap is just below that one. If either of them
+  is removed too, its own gap stands in for it.
 - Lines that are cut or pasted over are found again by their text. Identical ones are told apart by
   their neighbors, and otherwise keep their order. Changing just a line's spacing never loses it.
 - A line is also followed if it's changed before it's cut, or after it's pasted. The paste may come

@@ -47,23 +47,25 @@ while running), `finished` (ran to its end, but didn't pass) or `passed`. Each o
 `line`, from 1, and a `kind`. It may have a `message`, and `calls`: the lines of the calls that led
 there, outermost first. Without `calls`, an error is taken to be outside any function.
 
-A `null` in `deleted`, `inserted`, `errors`, `skipped`, `checked_all`, `message` or `calls` means the
-same as leaving the field out. In a required field, or as an item of a list, it makes a damaged line.
+A `null` in `deleted`, `inserted`, `errors`, `skipped`, `checked_all`, `message` or `calls` means
+the same as leaving the field out. In a required field, or as an item of a list, it makes a damaged
+line.
 
 ## When an error counts as fixed
 A run has to get past its spot, by failing only in a later stage (syntax, then compiling, then
 running), by failing further on in the same stage, or by reaching its end. "Further on" follows the
-calls. A runtime error isn't passed by a run that was stopped, or that lists in `skipped` its line or
-any of the calls that led there when it last showed, wherever those lines now are.
+calls. A runtime error isn't passed by a run that was stopped, or that lists in `skipped` its line
+or any of the calls that led there when it last showed, wherever those lines now are.
 
-A deleted line, whether the error's own or one of its calls, counts as skipped if the lines just above
-and just below its gap are both listed. If only one is, it doesn't, so a line that's deleted from the
-start or the end of a branch may be passed by a run that took another. A line that's blanked or
-commented out is never listed, so the same goes for it, and for a gap that's next to one.
+A deleted line, whether the error's own or one of its calls, counts as skipped if the lines just
+above and just below its gap are both listed. If only one is, it doesn't, so a line that's deleted
+from the start or the end of a branch may be passed by a run that took another. A line that's
+blanked or commented out is never listed, so the same goes for it, and for a gap that's next to one.
 
 A log without `skipped` can't show that a run took another branch, and no log shows which turn of a
-loop it was in, so such an error may be called fixed and then come back. So may one whose code is
-wrapped in a new function, if a log without `skipped` has a crash above it in that function.
+loop it was in, so such an error may be called fixed and then come back. Without `skipped`, a crash
+inside a new function may also get past an error that was wrapped in it, even if the crash is above
+it.
 
 Nor can a log show that a parser skipped over an earlier mistake. With a syntax error on line 2, a
 student may drop a closing quote on line 3. The parser then reports only line 3, so the first error
@@ -72,7 +74,8 @@ is called fixed, and later comes back.
 A line that's cut and pasted is known by its text, and may be changed before or afterward. But if an
 identical one is cut or written before the next run, they're told apart by their neighbors and their
 order, which may be wrong. And a line that's both moved and typed again from nothing between two
-runs is taken to have been removed.
+runs is taken to have been removed. So is one that's only pasted after a run, until the error shows
+there again, and meanwhile `skipped` is checked at its old gap.
 
 ## How long a struggle lasted
 Every time that's reported is working time: the pauses between a student's edits and runs on the
@@ -110,15 +113,18 @@ student's timeline to the analysis, and printing the report or the JSON are only
   end of the file. Two models check most of that on generated sessions. One has repeated and blank
   lines, calls, and blocks that are moved and indented.
 
-**2. An error is fixed only by a run that gets past it.**
+**2 and 9. An error is fixed only by a run that gets past it.**
 - Proved, over all of an attempt's runs: the fix is the first run since the error last showed that
   gets past its spot, as its line and its calls were followed to that run. If there's no such run,
   it isn't fixed. "Gets past" is the rule above, stated apart from the code.
-- Proved: once a line has left a gap, each later run's code has the gap just where NOTES.md says,
-  given where the lines on both sides of it went. A gap at the end of the file stays there.
+- Proved, as part of that: a runtime error isn't fixed by a run that lists its line, a call that led
+  there when it last showed, or both sides of the gap that one of those left.
+- Proved: a removed line's gap is followed from one run to the next just as NOTES.md says, given
+  where the lines on both sides of it went. A gap at the end of the file stays there.
 - Proved: two errors are never each further on than the other, and "further on" is transitive.
 - Only tested: that the order along calls is the order in which a program runs, on a model without
-  loops or branches; where a removed line's gap is first put; and errors that were hidden or came back.
+  loops or branches; where a removed line's gap is first put; and errors that were hidden or came
+  back.
 
 **3. What rests on a wrong replay is marked.**
 - Proved, over the whole replay: a stretch between snapshots is unreliable just when the one that
@@ -157,6 +163,9 @@ student's timeline to the analysis, and printing the report or the JSON are only
   attempt has just those, in order of time. All that's found about an error, but for its time and
   breaks, depends on its attempt alone.
 - Only tested, on generated classes: all that together, and that other students change no times.
+
+**10. Nulls.** Only tested, on generated events: a `null` in an optional field is read as if the
+field were left out.
 
 Finding returns to tried code is only tested.
 

@@ -719,3 +719,22 @@ test "a gap stays just below the line above it when the line below goes to the t
     """
   expect_output("--top 1", [log], "{expected}\n")
 }
+
+test "only a snapshot that's replayed shows a lost, repeated or broken edit" with scenarios {
+  adds_x = `"type":"edit","offset":2,"inserted":"x"`
+  edits: List<Str> = each(
+    [`"type":"edit","inserted":"x"`],
+    [adds_x, adds_x],
+    [adds_x, `"type":"edit","offset":1,"deleted":1,"inserted":"\ude00"`],
+  )
+  log = log_of("ann", "sum", [("09:00:00", `"type":"snapshot","text":"😀"`)])
+    + log_of("ann", "sum", edits.map(fields => ("09:00:10", fields)))
+  checked = log + log_of("ann", "sum", [("09:01:00", `"type":"snapshot","text":"😀x"`)])
+  with_tool(() => {
+    expect run_command("--json", input: checked).stdout.contains(`"fault":"snapshot_differs"`)
+
+    unchecked = run_command("--json", input: log).stdout
+    expect unchecked.contains(`"unreliable":[]`)
+    expect run_command("--json --until 2027-01-05T09:00:59Z", input: checked).stdout == unchecked
+  })
+}
