@@ -7,7 +7,7 @@
 3. If the replayed text differs from a snapshot at all, the stretch since the snapshot before is
    marked unreliable, and so is whatever is reported from it.
 4. The change that's shown for a fix is just what differs between the last run that showed the error
-   and the run that got past it. The same goes for a bypass, and its passing run.
+   and the run that got past it. The same goes for a bypass, and its passing run, and for a stall.
 5. A student who passed, or who may still be working, is never said to have given up.
 6. Time away from the exercise is never counted as struggle. Nor is time that the log shows the
    student spent on another exercise.
@@ -16,6 +16,10 @@
 9. An error is never called fixed by a run that lists its line, or a call that led there, as
    skipped.
 10. A log gives the same report whether its optional fields are `null` or left out.
+11. With `--time`, every second of work is counted exactly once: a student's parts add up to their
+    working time on the exercise, and no error gets more than it lasted.
+12. `--time` only adds its field to the JSON, and puts its two sections in place of the struggles.
+    Without it, no answer has any of that.
 
 ## Other rules
 - A log is in the JSON Lines format that README.md gives, and an exercise is a single file.
@@ -52,9 +56,10 @@
 - An error is said to have been hidden before it showed if its line and calls were there unchanged,
   and not passed. A change elsewhere may still be what caused it.
 - A fixed error that comes back is a new struggle, which says so.
-- Struggles are ranked by working time, and then by how many runs showed them.
+- Struggles are ranked by working time, and then by how many runs showed them. Obstacles are ranked
+  by their own time, then by those runs, then by student, and then in the order that they began.
 - The report cuts a longer change to ten lines, and then puts the error's own line first, as it was
-  and as it became. `--json` has all.
+  and as it became. A stall's change stays in order of lines. `--json` has all.
 - If a removed line and an added one differ but would look the same, the report shows their spaces
   as `·`, tabs as `→` and carriage returns as `␍`.
 - A return is a run of exactly the code of an earlier run, with a run of other code in between.
@@ -65,3 +70,18 @@
 - Where a student left off is marked by an unreliable stretch from their last run to their last
   edit. An earlier one doesn't mark it, though its totals of time and runs cover that too.
 - Findings from an unreliable stretch are marked, and are still listed and ranked.
+- With `--time`, a pause belongs to one thing, by the last run at or before its start: to the start
+  if there's none, to the first error that it lists, to its stall, or to the time after passing.
+  Events at the same instant go by the order in which they're replayed.
+- If a run's first report is of several errors, because their lines were joined, the oldest gets the
+  time.
+- A `stopped` or `finished` run shows the open stall of its outcome, or begins one. A run that passes
+  fixes both kinds, and one that finishes fixes a `stopped` stall. No other run ends or splits one.
+- A row of `Where the time went` is for a label's text, so errors of one kind share it whatever
+  their stage. Labels with the same time are in order of their bytes, so capitals come first.
+- A row is marked if an unreliable stretch has either end of one of its pauses, or lies between
+  them. That includes a break, a pause of no length, and a student who isn't counted in the row.
+- Less than a second is still time, so its row or entry is listed, as `0s`.
+- An obstacle gives the message that took the most of the error's own time, and on a tie the one that
+  showed first. Messages are compared whole. A run shows an error with the message of its first
+  report of it, even if it lists another error before that.
