@@ -4,6 +4,11 @@ import ./timeline { Timeline }
 
 pub data Elapsed { worked: Duration = 0s, breaks: Int = 0 }
 
+pub fn Elapsed.add(edit self, more: Elapsed) {
+  @worked += more.worked
+  @breaks += more.breaks
+}
+
 // Has what had elapsed by each of an attempt's events.
 pub type WorkClock { readings: List<Elapsed>, pub readonly pauses: ProofOnly<List<Pause>> }
   claim @readings.size == @pauses.size
