@@ -1,12 +1,16 @@
 // What's reported about one attempt. Here runs and errors are numbered from 1, as people read them.
+part time_spent
+
 import json { Json }
 import time
 import ./change { Hunk }
 import ./events { Attempt, LineNumber, Outcome, Stage }
+import ./ledger { Ledger }
 import ./life { Life, Sighting }
 import ./line_map { Place }
 import ./replay { Fault, Replay, Run, are_runs_of, is_marked }
 import ./returns { Return }
+import ./stalls { Stall }
 import ./standing { Standing }
 import ./story { are_in_order, is_true_to }
 import ./timeline { Timeline }
@@ -23,6 +27,7 @@ pub data Findings {
   errors: List<Struggle>,
   returns: List<Retry>,
   unreliable: List<UnreliableStretch>,
+  time: TimeSpent?,  // If it was asked for.
 }
 
 pub Findings is Json
@@ -81,7 +86,12 @@ pub data UnreliableStretch { from: Moment, to: Moment, fault: Fault }
 
 type Study { attempt: read Attempt, played: Replay, clock: WorkClock }
 
-pub fn Findings.of(attempt: Attempt, timeline: Timeline, limits: Limits) -> Findings {
+pub fn Findings.of(
+  attempt: Attempt,
+  timeline: Timeline,
+  limits: Limits,
+  with_time: Bool = false,
+) -> Findings {
   spec played = replay.replay(attempt.events)
 
   // Nobody is said to have given up who passed, or who has edited or run anything lately.
@@ -175,6 +185,7 @@ pub fn Findings.of(attempt: Attempt, timeline: Timeline, limits: Limits) -> Find
       to: events[stretch.last].time,
       fault: stretch.fault,
     }),
+    time: if with_time { study.time_spent(lives) } else { none },
   }
 }
 

@@ -16,13 +16,15 @@ data Options {
   give_up_after: Period = 1h,  // how long away from an unfinished exercise means giving up
   until: Moment?,  // when the log ends, if not at its latest event
   as_json: Bool,  // print all the findings, as a line of JSON for each student and exercise
+  // show where the time went, and rank errors and stalls by their own time
+  with_time: Bool = false,
 }
 
 type Positive = Int where it >= 1
 type Period = Duration where it > 0s, "must be longer than 0s"
 
 Options is cli.Cli {
-  logs as "LOG", longest_pause as "--break", as_json as "--json"
+  logs as "LOG", longest_pause as "--break", as_json as "--json", with_time as "--time"
 }
 
 const exit_damaged_log: u8 = 1
@@ -64,7 +66,9 @@ fn study(take log: EventLog, options: Options) -> List<Findings> {
 
   attempts = log.into_attempts()
   timelines = timeline.by_student(attempts)
-  attempts.map(attempt => Findings.of(attempt, timelines[attempt.student], limits))
+  attempts.map(attempt => {
+    Findings.of(attempt, timelines[attempt.student], limits, options.with_time)
+  })
 }
 
 fn main() -> u8 {

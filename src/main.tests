@@ -738,3 +738,106 @@ test "only a snapshot that's replayed shows a lost, repeated or broken edit" wit
     expect run_command("--json --until 2027-01-05T09:00:59Z", input: checked).stdout == unchecked
   })
 }
+
+const is_stopped = `"type":"run","outcome":"stopped"`
+
+// An endless loop, with a typo on the way, and then a wrong answer.
+fn counting_log() -> Text {
+  log_of("ann", "count", [
+    ("09:00:00", `"type":"snapshot","text":""`),
+    ("09:01:00", `"type":"edit","offset":0,"inserted":"i = 0\nwhile i < 3:\n    print(i)\n"`),
+    ("09:02:30", is_stopped),
+    ("09:07:25", `"type":"edit","offset":15,"inserted":"="`),
+    ("09:07:30", is_stopped),
+    ("09:14:25", `"type":"edit","offset":33,"inserted":"    j += 1\n"`),
+    ("09:14:30", lacks("j", 4)),
+    ("09:14:55", `"type":"edit","offset":37,"deleted":6,"inserted":"i += 0"`),
+    ("09:15:00", is_stopped),
+    ("09:22:55", `"type":"edit","offset":42,"deleted":1,"inserted":"1"`),
+    ("09:23:00", finishes),
+    ("09:24:55", `"type":"edit","offset":15,"deleted":1`),
+    ("09:25:00", passes),
+  ])
+}
+
+test "--time adds each attempt's parts and stalls to the JSON" with scenarios {
+  later = log_of("ann", "count", [
+    ("09:25:55", `"type":"edit","offset":43,"inserted":"print('done')\n"`),
+    ("09:26:00", finishes),
+    ("09:26:25", `"type":"edit","offset":41,"deleted":1,"inserted":"0"`),
+    ("09:26:30", is_stopped),
+    ("09:27:05", `"type":"edit","offset":41,"deleted":1,"inserted":"2"`),
+  ])
+  expected = `{"exercise":"count","student":"ann","standing":"passed","errors":[{"number":1,`
+    + `"stage":"runtime","kind":"NameError","first_seen":{"time":"2027-01-05T09:14:30.000Z",`
+    + `"line":4,"code":"j += 1","message":"name 'j' is not defined"},`
+    + `"last_seen":{"time":"2027-01-05T09:14:30.000Z","line":4,"code":"j += 1",`
+    + `"message":"name 'j' is not defined"},"lasted":510,"breaks":0,"shown_in":[3],`
+    + `"hidden":{"runs":[4],"behind":[]},"fix":{"run":5,"time":"2027-01-05T09:23:00.000Z",`
+    + `"change":[{"old_line":4,"removed":["    j += 1"],"new_line":4,"added":["    i += 1"]}]},`
+    + `"is_reliable":true}],"returns":[],"unreliable":[],"time":{"worked":1565,`
+    + `"before_first_run":90,"after_passing":60,"errors":[30],"stalls":[{"outcome":"stopped",`
+    + `"spent":1200,"breaks":0,"shown_in":[1,2,4],"fix":{"run":5,`
+    + `"time":"2027-01-05T09:23:00.000Z","change":[{"old_line":4,"removed":["    i += 0"],`
+    + `"new_line":4,"added":["    i += 1"]}]},"is_reliable":true},{"outcome":"finished",`
+    + `"spent":120,"breaks":0,"shown_in":[5],"fix":{"run":6,"time":"2027-01-05T09:25:00.000Z",`
+    + `"change":[{"old_line":2,"removed":["while i <= 3:"],"new_line":2,`
+    + `"added":["while i < 3:"]}]},"is_reliable":true},{"outcome":"finished","spent":30,`
+    + `"breaks":0,"shown_in":[7],"is_reliable":true},{"outcome":"stopped","spent":35,`
+    + `"breaks":0,"shown_in":[8],"is_reliable":true}]}}`
+  expect_output("--time --json", [counting_log() + later], "{expected}\n")
+}
+
+const compiles_all = `"type":"run","outcome":"compile_error","checked_all":true,`
+
+const has_two_mistakes = compiles_all
+  + `"errors":[{"line":2,"kind":"BadType","message":"not an int"},`
+  + `{"line":1,"kind":"Unknown","message":"no b"}]`
+
+fn mends_both_at_once() -> Text {
+  log_of("flo", "types", [
+    ("09:00:00", `"type":"snapshot","text":"int a = b;\nint c = \"\";\n"`),
+    ("09:00:10", has_two_mistakes),
+    ("09:00:40", has_two_mistakes),
+    ("09:01:05", `"type":"edit","offset":8,"deleted":13,"inserted":"1;\nint c = 0"`),
+    ("09:01:10", passes),
+    ("09:02:10", `"type":"edit","offset":22,"inserted":"// ok\n"`),
+  ])
+}
+
+test "the JSON has zeros for an error that's never first, and before any work" with scenarios {
+  log = mends_both_at_once() + log_of("ivy", "types", [("09:00:00", `"type":"snapshot","text":""`)])
+  flo = `{"exercise":"types","student":"flo","standing":"passed","errors":[{"number":1,`
+    + `"stage":"compile","kind":"BadType","first_seen":{"time":"2027-01-05T09:00:10.000Z",`
+    + `"line":2,"code":"int c = \"\";","message":"not an int"},`
+    + `"last_seen":{"time":"2027-01-05T09:00:40.000Z","line":2,"code":"int c = \"\";",`
+    + `"message":"not an int"},"lasted":60,"breaks":0,"shown_in":[1,2],"fix":{"run":3,`
+    + `"time":"2027-01-05T09:01:10.000Z","change":[{"old_line":1,"removed":["int a = b;",`
+    + `"int c = \"\";"],"new_line":1,"added":["int a = 1;","int c = 0;"]}]},`
+    + `"is_reliable":true},{"number":2,"stage":"compile","kind":"Unknown",`
+    + `"first_seen":{"time":"2027-01-05T09:00:10.000Z","line":1,"code":"int a = b;",`
+    + `"message":"no b"},"last_seen":{"time":"2027-01-05T09:00:40.000Z","line":1,`
+    + `"code":"int a = b;","message":"no b"},"lasted":60,"breaks":0,"shown_in":[1,2],`
+    + `"fix":{"run":3,"time":"2027-01-05T09:01:10.000Z","change":[{"old_line":1,`
+    + `"removed":["int a = b;","int c = \"\";"],"new_line":1,"added":["int a = 1;",`
+    + `"int c = 0;"]}]},"is_reliable":true}],"returns":[],"unreliable":[],"time":{"worked":120,`
+    + `"before_first_run":0,"after_passing":60,"errors":[60,0],"stalls":[]}}`
+  ivy = `{"exercise":"types","student":"ivy","standing":"not_started","errors":[],"returns":[],`
+    + `"unreliable":[],"time":{"worked":0,"before_first_run":0,"after_passing":0,"errors":[],`
+    + `"stalls":[]}}`
+  expect_output("--time --json", [log], "{flo}\n{ivy}\n")
+}
+
+test "the JSON keeps fractions of a second" with scenarios {
+  log = log_of("ann", "sum", [
+    ("09:00:00", finishes),
+    ("09:00:00.25", passes),
+    ("09:00:01.750001", passes),
+  ])
+  with_tool(() => {
+    expect run_command("--time --json", input: log).stdout.contains(
+      `"worked":1.750001,"before_first_run":0,"after_passing":1.500001,"errors":[],`
+        + `"stalls":[{"outcome":"finished","spent":0.25,`
+    )
+  })
+}

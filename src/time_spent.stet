@@ -1,0 +1,52 @@
+// What's reported, with --time, about where one attempt's time went.
+part of findings
+
+pub data TimeSpent {
+  worked: time.Seconds,  // On the whole exercise. The other times add up to it.
+  before_first_run: time.Seconds,
+  after_passing: time.Seconds,
+  errors: List<time.Seconds>,  // Each error's own time.
+  stalls: List<TimedStall>,
+}
+
+pub data TimedStall {
+  outcome: Outcome,
+  spent: time.Seconds,
+  breaks: Int,
+  shown_in: List<Int>,
+  fix: Ending?,  // Its change is in order of lines.
+  is_reliable: Bool,
+}
+
+fn Study.time_spent(self, lives: [Life]) -> TimeSpent {
+  events = @attempt.events
+  found = stalls.find(@played.runs)
+  spells = ledger.spells(events, @played, @clock, lives, found)
+  totals = Ledger.of(spells, lives.size, found.size)
+  TimeSpent {
+    worked: @clock.between(0, events.size - 1).worked,
+    before_first_run: totals.start.worked,
+    after_passing: totals.after_passing.worked,
+    errors: totals.errors.map(own => own.worked),
+    stalls: List.filled_by(found.size, index => @timed_stall(found[index], totals.stalls[index])),
+  }
+}
+
+fn Study.timed_stall(self, stall: Stall, own: Elapsed) -> TimedStall {
+  runs = @played.runs
+  first = runs[stall.shown_in[0]]
+  last = runs[stall.shown_in[stall.shown_in.size - 1]]
+  end_event = if stall.fixed_in is some(run) { runs[run].event } else { @attempt.events.size - 1 }
+  TimedStall {
+    outcome: stall.outcome,
+    spent: own.worked,
+    breaks: own.breaks,
+    shown_in: stall.shown_in.map(run => run + 1),
+    fix: stall.fixed_in.map(run => Ending {
+      run: run + 1,
+      time: runs[run].time,
+      change: change.between(last.code, runs[run].code),
+    }),
+    is_reliable: @played.is_reliable(first.event, end_event),
+  }
+}
