@@ -5,7 +5,7 @@ import json { Json }
 import time
 import ./change { Hunk }
 import ./events { Attempt, LineNumber, Outcome, Stage }
-import ./ledger { Ledger }
+import ./ledger { Ledger, Spell }
 import ./life { Life, Sighting }
 import ./line_map { Place }
 import ./replay { Fault, Replay, Run, are_runs_of, is_marked }

@@ -1,13 +1,15 @@
 // The report that a teacher reads.
 import printf
 import time
+import ./breakdown
 import ./findings { Ending, Findings, Hidden, LeftOff, Seen, Struggle }
 import ./replay { Fault }
 import ./standing { Standing }
 
 const max_change_lines = 10
 
-// `all` has to be in order of exercise. `top` is how many struggles to list for each.
+// `all` has to be in order of exercise. `top` is how many struggles to list for each. Either all
+// the findings have their `time`, or none has.
 pub fn as_text(all: [Findings], top: Int) -> Text {
   if all.is_empty() { return "The log has no events.\n" }
 
@@ -15,7 +17,12 @@ pub fn as_text(all: [Findings], top: Int) -> Text {
   for group in all.chunks_by(found => found.exercise[..]) {
     if not page.text.is_empty() { page.line("") }
     page.line("== {group[0].exercise}: {group.size.with_noun("student")} ({tally(group)}) ==")
-    page.longest_struggles(group, top)
+    if group[0].time is none {
+      page.longest_struggles(group, top)
+    } else {
+      page.where_time_went(group)
+    }
+
     page.stopping_points(group, :gave_up, "Where students gave up")
     page.stopping_points(group, :still_working, "Still working when the log ends")
     page.returns(group)
@@ -43,6 +50,20 @@ fn Page.heading(edit self, title: Str) {
 }
 
 fn Page.detail(edit self, text: Str) { @line("    {text}") }
+
+fn Page.where_time_went(edit self, group: [Findings]) {
+  rows = breakdown.rows(group)
+  if rows.is_empty() { return }
+
+  var total = 0s
+  for row in rows { total += row.spent }
+  @heading("Where the time went ({span(total)} in all)")
+  for row in rows {
+    share = "{row.percent_of(total)}%"
+    columns = span(row.spent).pad_start(10) + share.pad_start(6)
+    @line("{columns}  {row.label} ({row.students.with_noun("student")}){caveat(row.is_reliable)}")
+  }
+}
 
 type Ranked { student: Str, struggle: read Struggle }
 

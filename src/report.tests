@@ -1,9 +1,9 @@
 import ./findings { Limits }
 import ./session { Session }
 
-fn findings_of(session: Session, student: Str = "ann") -> Findings {
+fn findings_of(session: Session, student: Str = "ann", with_time: Bool = false) -> Findings {
   limits = Limits { longest_pause: 10m, give_up_after: 1h, log_end: session.now + 1h }
-  Findings.of(session.attempt(student), session.timeline(), limits)
+  Findings.of(session.attempt(student), session.timeline(), limits, with_time)
 }
 
 fn report_of(session: Session) -> Text { as_text([findings_of(session)], 5) }
@@ -180,4 +180,60 @@ test "a student who gave up is shown with the error as they last saw it" {
             2 | still bad
     """
   expect report_of(session).ends_with("Where students gave up\n\n{expected}\n")
+}
+
+// The report with --time, on students who are called a, b, c and so on.
+fn timed_report_of(sessions: [Session], top: Int = 5) -> Text {
+  all = List.filled_by(sessions.size, at => {
+    findings_of(sessions[at], "abcdefgh"[at..at + 1], with_time: true)
+  })
+
+  as_text(all, top)
+}
+
+// A session with one error of this kind, and one pause after it.
+fn stuck_for(pause: Duration, kind: Str) -> Session {
+  var session = Session("bad\n")
+  session.crash(1, kind)
+  session.now += pause - 1m
+  session.run(:passed)
+  session
+}
+
+test "rows go longest first and then by label, and their shares round halves up" {
+  sessions = [stuck_for(1m, "bad"), stuck_for(4m, "Worst"), stuck_for(1m, "Worse")]
+  expected = """
+    Where the time went (8m 00s in all)
+        6m 00s   75%  Worst (2 students)
+        1m 00s   13%  Worse (1 student)
+        1m 00s   13%  bad (1 student)
+    """
+  expect timed_report_of(sessions + [stuck_for(2m, "Worst")], top: 1).contains("{expected}\n")
+}
+
+test "fractions of a second are added up before a row is rounded" {
+  sessions = [stuck_for(600ms, "Slow"), stuck_for(900ms, "Slow"), stuck_for(500ms, "Quick")]
+  expected = """
+    Where the time went (2s in all)
+            1s   75%  Slow (2 students)
+            0s   25%  Quick (1 student)
+    """
+  expect timed_report_of(sessions).contains("{expected}\n")
+}
+
+test "a student who only took a break isn't counted in a row, but can make it unreliable" {
+  var away = stuck_for(1h, "NameError")
+  away.text = "other"
+  away.snapshot()
+  expect timed_report_of([stuck_for(1m, "NameError"), away])
+    .contains("100%  NameError (1 student) [unreliable]\n")
+}
+
+test "an exercise with no time has no rows, and doesn't say that it had no errors" {
+  expect timed_report_of([stuck_for(each(0s, 1h), "NameError")])
+    == "== sum: 1 student (1 passed) ==\n"
+}
+
+test "an error's kind can't control the terminal from its row" {
+  expect timed_report_of([stuck_for(1m, "a\n\u{1b}[2J")]).contains("%  a\u{fffd}\u{fffd}[2J (1 ")
 }

@@ -7,7 +7,10 @@ pub data TimeSpent {
   after_passing: time.Seconds,
   errors: List<time.Seconds>,  // Each error's own time.
   stalls: List<TimedStall>,
+  spells: List<Spell> = [],
 }
+
+pub TimeSpent is Json { skip spells }
 
 pub data TimedStall {
   outcome: Outcome,
@@ -29,6 +32,7 @@ fn Study.time_spent(self, lives: [Life]) -> TimeSpent {
     after_passing: totals.after_passing.worked,
     errors: totals.errors.map(own => own.worked),
     stalls: List.filled_by(found.size, index => @timed_stall(found[index], totals.stalls[index])),
+    spells,
   }
 }
 
