@@ -2,9 +2,10 @@
 import printf
 import time
 import ./breakdown
-import ./findings { Ending, Findings, Hidden, LeftOff, Seen, Struggle }
+import ./findings { Ending, Findings, Hidden, LeftOff, Seen, Struggle, TimedStall }
 import ./replay { Fault }
 import ./standing { Standing }
+import ./work_clock { Elapsed }
 
 const max_change_lines = 10
 
@@ -21,6 +22,7 @@ pub fn as_text(all: [Findings], top: Int) -> Text {
       page.longest_struggles(group, top)
     } else {
       page.where_time_went(group)
+      page.longest_obstacles(group, top)
     }
 
     page.stopping_points(group, :gave_up, "Where students gave up")
@@ -78,34 +80,100 @@ fn Page.longest_struggles(edit self, group: [Findings], top: Int) {
   ranking.sort_by(entry => (-entry.struggle.lasted, -entry.struggle.shown_in.size))
   longest = ranking.first_items(top)
   @heading("Longest struggles ({longest.size} of {ranking.size.with_noun("error")})")
-  for entry in longest { @struggle(entry.student, entry.struggle) }
+  for Ranked { student, struggle } in longest {
+    lasted = Elapsed { worked: struggle.lasted, breaks: struggle.breaks }
+    @entry_heading(student, lasted, struggle.is_reliable)
+    @struggle(struggle, struggle.first_seen)
+  }
 }
 
-fn Page.struggle(edit self, student: Str, struggle: Struggle) {
-  away = if struggle.breaks > 0 {
-    ", not counting {struggle.breaks.with_noun("break")}"
-  } else {
-    ""
+type Cause = error(struggle: read Struggle, costliest: read Seen) | stall(read TimedStall)
+type Obstacle { student: Str, cause: Cause, own: Elapsed, shown_in: [Int], is_reliable: Bool }
+
+fn obstacles(found: Findings) -> List<Obstacle> {
+  spent = found.time else panic("the time was asked for")
+  var all = List<Obstacle>()
+  for index, struggle in found.errors {
+    detail = spent.error_details[index]
+    all.push(Obstacle {
+      student: found.student,
+      cause: :error(struggle, detail.costliest),
+      own: Elapsed { worked: spent.errors[index], breaks: detail.breaks },
+      shown_in: struggle.shown_in,
+      is_reliable: struggle.is_reliable,
+    })
   }
 
-  @heading("  {student}: {span(struggle.lasted)}{away}{caveat(struggle.is_reliable)}")
-  @error(struggle.kind, struggle.first_seen)
+  for stall in spent.stalls {
+    all.push(Obstacle {
+      student: found.student,
+      cause: :stall(stall),
+      own: Elapsed { worked: stall.spent, breaks: stall.breaks },
+      shown_in: stall.shown_in,
+      is_reliable: stall.is_reliable,
+    })
+  }
+
+  all
+}
+
+fn Page.longest_obstacles(edit self, group: [Findings], top: Int) {
+  var ranking = List<Obstacle>()
+  for found in group { ranking.append(obstacles(found)) }
+  ranking.retain(entry => entry.own.worked > 0s)
+  if ranking.is_empty() { return }
+
+  // The sort is stable, so errors that began in the same run stay in order of their numbers.
+  ranking.sort_by(entry => {
+    (-entry.own.worked, -entry.shown_in.size, entry.student, entry.shown_in[0])
+  })
+
+  longest = ranking.first_items(top)
+  @heading("Longest obstacles ({longest.size} of {ranking.size.with_commas()})")
+  for entry in longest {
+    @entry_heading(entry.student, entry.own, entry.is_reliable)
+    match entry.cause {
+      :error(struggle, costliest) => @struggle(struggle, costliest)
+      :stall(stall) => @stall(stall)
+    }
+  }
+}
+
+fn Page.entry_heading(edit self, student: Str, elapsed: Elapsed, is_reliable: Bool) {
+  away = if elapsed.breaks > 0 { ", not counting {elapsed.breaks.with_noun("break")}" } else { "" }
+  @heading("  {student}: {span(elapsed.worked)}{away}{caveat(is_reliable)}")
+}
+
+// `seen` is the showing of the error that's quoted.
+fn Page.struggle(edit self, struggle: Struggle, seen: Seen) {
+  @error(struggle.kind, seen)
   if struggle.repeats is not none { @detail("It had been fixed before, and came back.") }
   if struggle.hidden_before is some(hidden) {
     @detail("Its line was already there, but {hiding(hidden)}.")
   }
 
-  @detail(
-    "Shown in {struggle.shown_in.size.with_noun("run")}, "
-      + "first in run {struggle.shown_in[0]} at {moment(struggle.first_seen.time)}."
-  )
+  @shown_in(struggle.shown_in, struggle.first_seen.time)
   if struggle.hidden is some(hidden) { @detail("After it showed, it was {hiding(hidden)}.") }
   if struggle.bypass is some(bypass) {
-    @ending(struggle.last_seen, bypass, "passed the exercise without reaching it")
+    @ending(struggle.last_seen.line, bypass, "passed the exercise without reaching it")
   }
 
-  if struggle.fix is some(fix) { @ending(struggle.last_seen, fix, "got past it") }
+  if struggle.fix is some(fix) { @ending(struggle.last_seen.line, fix, "got past it") }
   if struggle.bypass is none and struggle.fix is none { @detail("No run ever got past it.") }
+}
+
+fn Page.stall(edit self, stall: TimedStall) {
+  @detail(breakdown.stall_label(stall))
+  @shown_in(stall.shown_in, stall.began)
+  if stall.fix is some(fix) {
+    @ending(none, fix, "got past it")
+  } else {
+    @detail("No run ever got past it.")
+  }
+}
+
+fn Page.shown_in(edit self, runs: [Int], began: Moment) {
+  @detail("Shown in {runs.size.with_noun("run")}, first in run {runs[0]} at {moment(began)}.")
 }
 
 fn Page.error(edit self, kind: Str, seen: Seen) {
@@ -131,7 +199,8 @@ fn ChangedLine.text_among(self, rows: [ChangedLine]) -> Text {
   }
 }
 
-fn Page.ending(edit self, last_seen: Seen, ending: Ending, how: Str) {
+// `last_line` is where the error last showed. A stall has no line.
+fn Page.ending(edit self, last_line: Int?, ending: Ending, how: Str) {
   summary = "Run {ending.run} {how} at {moment(ending.time)}"
   if ending.change.is_empty() { return @detail("{summary}, with no change to the code.") }
 
@@ -147,11 +216,7 @@ fn Page.ending(edit self, last_seen: Seen, ending: Ending, how: Str) {
   }
 
   if rows.size > max_change_lines {
-    rows.sort_by(row => if row.is_added {
-      row.line != ending.line
-    } else {
-      row.line != last_seen.line
-    })
+    rows.sort_by(row => if row.is_added { row.line != ending.line } else { row.line != last_line })
   }
 
   @detail("{summary}, after this change:")

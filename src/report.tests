@@ -1,3 +1,4 @@
+import ./events { Diagnostic }
 import ./findings { Limits }
 import ./session { Session }
 
@@ -236,4 +237,77 @@ test "an exercise with no time has no rows, and doesn't say that it had no error
 
 test "an error's kind can't control the terminal from its row" {
   expect timed_report_of([stuck_for(1m, "a\n\u{1b}[2J")]).contains("%  a\u{fffd}\u{fffd}[2J (1 ")
+}
+
+// Records a run that shows a NameError, and then a pause of so many minutes.
+fn Session.puzzle_over(edit self, line: Int, message: Str, minutes: Int) {
+  @run(:runtime_error, [Diagnostic { line, kind: "NameError", message }])
+  @now += 1m * (minutes - 1)
+}
+
+test "an obstacle gives the message that took most in all, and on a tie the earliest" {
+  (minutes, message) = each((3, "first"), (4, "first"), (5, "second"))
+  var session = Session("bad\n")
+  session.puzzle_over(1, "first", 2)
+  session.puzzle_over(1, "second", minutes)
+  session.puzzle_over(1, "first", 2)
+  session.run(:passed)
+  expect timed_report_of([session]).contains("NameError on line 1: {message}\n")
+}
+
+test "a message takes no time while it's listed second, but is quoted from when it first showed" {
+  other = Diagnostic { line: 1, kind: "Other" }
+  var session = Session("a\nbad\n")
+  session.run(:runtime_error, [other, Diagnostic { line: 2, kind: "NameError", message: "long" }])
+  session.now += 8m
+  session.run(:runtime_error, [other, Diagnostic { line: 2, kind: "NameError", message: "own" }])
+  session.replace("bad", "\nstill bad")
+  session.puzzle_over(3, "own", 1)
+  session.run(:passed)
+  expect timed_report_of([session])
+    .contains("a: 1m 00s\n    NameError on line 2: own\n        2 | bad\n")
+}
+
+test "an obstacle has only its own breaks" {
+  var session = Session("bad\n")
+  session.puzzle_over(1, "", 60)
+  session.puzzle_over(1, "", 2)
+  for _ in 0..3 {
+    session.run(:stopped)
+    session.now += 1h
+  }
+
+  session.run(:stopped)
+  session.run(:passed)
+  report = timed_report_of([session])
+  expect report.contains("a: 2m 00s, not counting 1 break\n    NameError")
+  expect report.contains("a: 1m 00s, not counting 3 breaks\n    Stopped")
+}
+
+test "obstacles that tie go by student, and then in the order that they began" {
+  var session = Session("bad\n")
+  session.run(:finished)
+  session.crash(1)
+  session.run(:stopped)
+  session.run(:passed)
+
+  lines = timed_report_of([session, session], top: 4).lines()
+  starts = List.filled_by(lines.size, at => at).filter(at => lines[at].ends_with(": 1m 00s"))
+  expect lines.has("Longest obstacles (4 of 6)")
+  expect starts.map(at => "{lines[at][2..3]} {lines[at + 1].trim()}") == [
+    "a Ended, but didn't pass",
+    "a NameError on line 1",
+    "a Stopped before it ended",
+    "b Ended, but didn't pass",
+  ]
+}
+
+test "a stall's long change is cut short in order of lines" {
+  var session = Session("a\nb\n")
+  session.run(:stopped)
+  session.replace("b", "B")
+  session.insert_before("a", "x\n".repeat(9))
+  session.run(:passed)
+  expect timed_report_of([session])
+    .ends_with("        9 + x\n        2 - b\n    ... and 1 more line\n")
 }

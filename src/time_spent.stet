@@ -7,10 +7,17 @@ pub data TimeSpent {
   after_passing: time.Seconds,
   errors: List<time.Seconds>,  // Each error's own time.
   stalls: List<TimedStall>,
+  error_details: List<ErrorDetail> = [],
   spells: List<Spell> = [],
 }
 
-pub TimeSpent is Json { skip spells }
+pub TimeSpent is Json {
+  skip error_details
+  skip spells
+}
+
+// The breaks in an error's own time, and the first showing of the message that took most of it.
+pub data ErrorDetail { breaks: Int, costliest: Seen }
 
 pub data TimedStall {
   outcome: Outcome,
@@ -19,7 +26,10 @@ pub data TimedStall {
   shown_in: List<Int>,
   fix: Ending?,  // Its change is in order of lines.
   is_reliable: Bool,
+  began: Moment = Moment.epoch(),
 }
+
+pub TimedStall is Json { skip began }
 
 fn Study.time_spent(self, lives: [Life]) -> TimeSpent {
   events = @attempt.events
@@ -32,8 +42,24 @@ fn Study.time_spent(self, lives: [Life]) -> TimeSpent {
     after_passing: totals.after_passing.worked,
     errors: totals.errors.map(own => own.worked),
     stalls: List.filled_by(found.size, index => @timed_stall(found[index], totals.stalls[index])),
+    error_details: List.filled_by(lives.size, index => ErrorDetail {
+      breaks: totals.errors[index].breaks,
+      costliest: seen(costliest_sighting(lives[index], index, spells), @played.runs),
+    }),
     spells,
   }
+}
+
+// `index` is the error's position. On a tie, it's the message that showed first.
+fn costliest_sighting(life: Life, index: Int, spells: [Spell]) -> Sighting {
+  var by_message = Map<Str, Duration>()
+  for sighting in life.sightings {
+    edit spent = by_message.get_or_insert(sighting.message, 0s)
+    after = spells[sighting.run + 1]
+    if after.owner == :error(index) { spent += after.elapsed.worked }
+  }
+
+  life.sightings.max_by(sighting => by_message[sighting.message]) else panic("it has shown")
 }
 
 fn Study.timed_stall(self, stall: Stall, own: Elapsed) -> TimedStall {
@@ -52,5 +78,6 @@ fn Study.timed_stall(self, stall: Stall, own: Elapsed) -> TimedStall {
       change: change.between(last.code, runs[run].code),
     }),
     is_reliable: @played.is_reliable(first.event, end_event),
+    began: first.time,
   }
 }
