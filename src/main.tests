@@ -841,3 +841,298 @@ test "the JSON keeps fractions of a second" with scenarios {
     )
   })
 }
+
+test "an endless loop is a stall, which a typo doesn't split" with scenarios {
+  expected = """
+    == count: 1 student (1 passed) ==
+
+    Where the time went (24m 00s in all)
+       20m 00s   83%  Stopped before it ended (1 student)
+        2m 00s    8%  Ended, but didn't pass (1 student)
+        1m 30s    6%  Before the first run (1 student)
+           30s    2%  NameError (1 student)
+
+    Longest obstacles (3 of 3)
+
+      ann: 20m 00s
+        Stopped before it ended
+        Shown in 3 runs, first in run 1 at 2027-01-05 09:02:30.
+        Run 5 got past it at 2027-01-05 09:23:00, after this change:
+            4 -     i += 0
+            4 +     i += 1
+
+      ann: 2m 00s
+        Ended, but didn't pass
+        Shown in 1 run, first in run 5 at 2027-01-05 09:23:00.
+        Run 6 got past it at 2027-01-05 09:25:00, after this change:
+            2 - while i <= 3:
+            2 + while i < 3:
+
+      ann: 30s
+        NameError on line 4: name 'j' is not defined
+            4 | j += 1
+        Shown in 1 run, first in run 3 at 2027-01-05 09:14:30.
+        After it showed, it was not reached in 1 run.
+        Run 5 got past it at 2027-01-05 09:23:00, after this change:
+            4 -     j += 1
+            4 +     i += 1
+    """
+  expect_output("--time", [counting_log()], "{expected}\n")
+}
+
+// A run that ends with an error on its first line.
+fn fails_with(outcome: Str, kind: Str, message: Str) -> Text {
+  "\"type\":\"run\",\"outcome\":\"{outcome}\","
+    + "\"errors\":[\{\"line\":1,\"kind\":\"{kind}\",\"message\":\"{message}\"}]"
+}
+
+fn rejects_int(text: Str) -> Text {
+  fails_with("runtime_error", "ValueError", "invalid literal for int() with base 10: '{text}'")
+}
+
+test "a hidden typo gets only its own time, and a row covers the class" with scenarios {
+  ann = log_of("ann", "mean", [
+    ("09:00:00", `"type":"snapshot","text":""`),
+    ("09:00:40", `"type":"edit","offset":0,"inserted":"print(nmae)\n"`),
+    ("09:01:00", lacks("nmae", 1)),
+    ("09:01:10", `"type":"edit","offset":7,"deleted":3`),
+    ("09:01:40", `"type":"edit","offset":0,"inserted":"n = int('x')\n"`),
+    ("09:01:45", rejects_int("x")),
+    ("09:06:45", `"type":"edit","offset":9,"deleted":1,"inserted":"y"`),
+    ("09:06:50", rejects_int("y")),
+    ("09:11:50", `"type":"edit","offset":9,"deleted":1,"inserted":"z"`),
+    ("09:11:55", rejects_int("z")),
+    ("09:16:55", `"type":"edit","offset":9,"deleted":1,"inserted":"3"`),
+    ("09:17:00", passes),
+  ])
+  bo = log_of("bo", "mean", [
+    ("09:00:00", `"type":"snapshot","text":"total = 6\ncount = 2\n"`),
+    ("09:00:50", `"type":"edit","offset":20,"inserted":"print(totl // cont)\n"`),
+    ("09:01:00", lacks("totl", 3)),
+    ("09:03:55", `"type":"edit","offset":29,"inserted":"a"`),
+    ("09:04:00", lacks("cont", 3)),
+    ("09:05:55", `"type":"edit","offset":35,"deleted":4,"inserted":"(cont)"`),
+    ("09:06:00", lacks("cont", 3)),
+    ("09:07:55", `"type":"edit","offset":35,"deleted":6,"inserted":"count"`),
+    ("09:08:00", passes),
+  ])
+  expected = """
+    == mean: 2 students (2 passed) ==
+
+    Where the time went (23m 30s in all)
+       15m 15s   65%  ValueError (1 student)
+        7m 45s   33%  NameError (2 students)
+           30s    2%  Before the first run (2 students)
+
+    Longest obstacles (3 of 3)
+
+      ann: 15m 15s
+        ValueError on line 1: invalid literal for int() with base 10: 'x'
+            1 | n = int('x')
+        Shown in 3 runs, first in run 2 at 2027-01-05 09:01:45.
+        Run 5 got past it at 2027-01-05 09:17:00, after this change:
+            1 - n = int('z')
+            1 + n = int('3')
+
+      bo: 7m 00s
+        NameError on line 3: name 'cont' is not defined
+            3 | print(total // cont)
+        Shown in 3 runs, first in run 1 at 2027-01-05 09:01:00.
+        Run 4 got past it at 2027-01-05 09:08:00, after this change:
+            3 - print(total // (cont))
+            3 + print(total // count)
+
+      ann: 45s
+        NameError on line 1: name 'nmae' is not defined
+            1 | print(nmae)
+        Shown in 1 run, first in run 1 at 2027-01-05 09:01:00.
+        After it showed, it was not reached in 3 runs, hidden behind ValueError.
+        Run 5 got past it at 2027-01-05 09:17:00, after this change:
+            1 - print(nmae)
+            1 + n = int('3')
+            2 + print(n)
+    """
+  expect_output("--time", [ann + bo], "{expected}\n")
+}
+
+test "a stall leaves out its breaks, and may never be fixed" with scenarios {
+  count = log_of("cy", "count", [
+    ("09:00:00", `"type":"snapshot","text":""`),
+    ("09:00:10", `"type":"edit","offset":0,"inserted":"while True:\n    pass\n"`),
+    ("09:00:30", is_stopped),
+    ("09:02:25", `"type":"edit","offset":16,"deleted":4,"inserted":"x = 1"`),
+    ("09:02:30", is_stopped),
+    ("09:14:10", `"type":"edit","offset":20,"deleted":1,"inserted":"2"`),
+    ("09:14:30", is_stopped),
+    ("09:17:50", `"type":"edit","offset":20,"deleted":1,"inserted":"3"`),
+    ("09:18:30", is_stopped),
+  ])
+  hello = log_of("cy", "hello", [
+    ("09:15:00", `"type":"snapshot","text":""`),
+    ("09:15:10", `"type":"edit","offset":0,"inserted":"print('hi')\n"`),
+    ("09:15:25", passes),
+  ])
+  expected = """
+    == count: 1 student (1 gave up) ==
+
+    Where the time went (3m 20s in all)
+        3m 00s   90%  Stopped before it ended (1 student)
+           20s   10%  Before the first run (1 student)
+
+    Longest obstacles (1 of 1)
+
+      cy: 3m 00s, not counting 2 breaks
+        Stopped before it ended
+        Shown in 4 runs, first in run 1 at 2027-01-05 09:00:30.
+        No run ever got past it.
+
+    Where students gave up
+
+      cy: at 2027-01-05 09:18:30, after 3m 20s and 4 runs
+        The last run was stopped before it ended.
+
+    == hello: 1 student (1 passed) ==
+
+    Where the time went (15s in all)
+           15s  100%  Before the first run (1 student)
+    """
+  expect_output("--time --until 2027-01-05T12:00:00Z", [count + hello], "{expected}\n")
+}
+
+test "an unreliable stretch marks just the row and the stall that it touches" with scenarios {
+  log = log_of("di", "sum", [
+    ("09:00:00", `"type":"snapshot","text":""`),
+    ("09:00:10", `"type":"edit","offset":0,"inserted":"print(sum(range(3))\n"`),
+    ("09:00:30", fails_with("syntax_error", "SyntaxError", "'(' was never closed")),
+    ("09:01:10", `"type":"edit","offset":19,"inserted":")"`),
+    ("09:01:15", finishes),
+    ("09:01:15", `"type":"snapshot","text":"print(sum(range(3)))\n"`),
+    ("09:02:55", `"type":"edit","offset":16,"deleted":1,"inserted":"5"`),
+    ("09:03:00", finishes),
+    ("09:03:00", `"type":"snapshot","text":"print(sum(range(5)))\n"`),
+    ("09:04:00", `"type":"edit","offset":0,"inserted":"# sum\n"`),
+    ("09:04:05", finishes),
+    ("09:04:05", `"type":"snapshot","text":"# sum\nprint(sum(range(2)))\n"`),
+    ("09:06:05", `"type":"edit","offset":22,"deleted":1,"inserted":"4"`),
+    ("09:06:10", passes),
+    ("09:06:40", `"type":"edit","offset":27,"inserted":"# done\n"`),
+    ("09:06:40", `"type":"snapshot","text":"# sum\nprint(sum(range(4)))\n# done\n"`),
+  ])
+  expected = """
+    == sum: 1 student (1 passed) ==
+
+    Where the time went (6m 30s in all)
+        4m 55s   76%  Ended, but didn't pass (1 student) [unreliable]
+           45s   12%  SyntaxError (1 student)
+           30s    8%  After passing (1 student)
+           20s    5%  Before the first run (1 student)
+
+    Longest obstacles (2 of 2)
+
+      di: 4m 55s [unreliable]
+        Ended, but didn't pass
+        Shown in 3 runs, first in run 2 at 2027-01-05 09:01:15.
+        Run 5 got past it at 2027-01-05 09:06:10, after this change:
+            2 - print(sum(range(5)))
+            2 + print(sum(range(4)))
+
+      di: 45s
+        SyntaxError on line 1: '(' was never closed
+            1 | print(sum(range(3))
+        Shown in 1 run, first in run 1 at 2027-01-05 09:00:30.
+        Run 2 got past it at 2027-01-05 09:01:15, after this change:
+            1 - print(sum(range(3))
+            1 + print(sum(range(3)))
+
+    Unreliable stretches
+      di: 2027-01-05 09:04:00 to 2027-01-05 09:04:05, the replayed text doesn't match the snapshot
+    """
+  expect_output("--time", [log], "{expected}\n")
+}
+
+test "--top limits the obstacles, which tie by runs and then by student" with scenarios {
+  has_one_mistake = compiles_all + `"errors":[{"line":1,"kind":"Unknown","message":"no b"}]`
+  ed = log_of("ed", "types", [
+    ("09:00:00", `"type":"snapshot","text":"int a = b;\nint c = \"\";\n"`),
+    ("09:00:10", has_two_mistakes),
+    ("09:01:05", `"type":"edit","offset":19,"deleted":2,"inserted":"0"`),
+    ("09:01:10", has_one_mistake),
+    ("09:02:05", `"type":"edit","offset":8,"deleted":1,"inserted":"1"`),
+    ("09:02:10", passes),
+  ])
+  expected = """
+    == types: 2 students (2 passed) ==
+
+    Where the time went (4m 00s in all)
+        2m 00s   50%  BadType (2 students)
+        1m 00s   25%  After passing (1 student)
+        1m 00s   25%  Unknown (1 student)
+
+    Longest obstacles (2 of 3)
+
+      ed: 1m 00s
+        Unknown on line 1: no b
+            1 | int a = b;
+        Shown in 2 runs, first in run 1 at 2027-01-05 09:00:10.
+        Run 3 got past it at 2027-01-05 09:02:10, after this change:
+            1 - int a = b;
+            1 + int a = 1;
+
+      flo: 1m 00s
+        BadType on line 2: not an int
+            2 | int c = "";
+        Shown in 2 runs, first in run 1 at 2027-01-05 09:00:10.
+        Run 3 got past it at 2027-01-05 09:01:10, after this change:
+            1 - int a = b;
+            2 - int c = "";
+            1 + int a = 1;
+            2 + int c = 0;
+    """
+  expect_output("--time --top 2", [ed + mends_both_at_once()], "{expected}\n")
+}
+
+test "the time after a bypass isn't the error's, and empty sections are left out" with scenarios {
+  gus = log_of("gus", "avg", [
+    ("09:00:00", `"type":"snapshot","text":"xs = []\n"`),
+    ("09:00:20", `"type":"edit","offset":8,"inserted":"print(sum(xs) / len(xs))\n"`),
+    ("09:00:25", divides_by_zero(2) + `,"skipped":[]`),
+    ("09:01:45", `"type":"edit","offset":8,"inserted":"if not xs: print('none')\nelse:\n    "`),
+    ("09:01:50", skipping(passes, 4)),
+    ("09:03:40", `"type":"edit","offset":68,"inserted":"# done\n"`),
+  ])
+  hal = log_of("hal", "read", [
+    ("09:00:00", `"type":"snapshot","text":"input()\n"`),
+    ("09:00:05", fails_with("runtime_error", "EOFError", "EOF when reading a line")),
+  ])
+  ivy = log_of("ivy", "read", [("09:00:00", `"type":"snapshot","text":"input()\n"`)])
+  expected = """
+    == avg: 1 student (1 passed) ==
+
+    Where the time went (3m 20s in all)
+        1m 50s   55%  After passing (1 student)
+        1m 25s   43%  ZeroDivisionError (1 student)
+            5s    3%  Before the first run (1 student)
+
+    Longest obstacles (1 of 1)
+
+      gus: 1m 25s
+        ZeroDivisionError on line 2: division by zero
+            2 | print(sum(xs) / len(xs))
+        Shown in 1 run, first in run 1 at 2027-01-05 09:00:25.
+        Run 2 passed the exercise without reaching it at 2027-01-05 09:01:50, after this change:
+            2 - print(sum(xs) / len(xs))
+            2 + if not xs: print('none')
+            3 + else:
+            4 +     print(sum(xs) / len(xs))
+
+    == read: 2 students (1 still working, 1 not started) ==
+
+    Still working when the log ends
+
+      hal: at 2027-01-05 09:00:05, after 0s and 1 run
+        Stuck for 0s on this:
+        EOFError on line 1: EOF when reading a line
+            1 | input()
+    """
+  expect_output("--time", [gus + hal + ivy], "{expected}\n")
+}
