@@ -52,11 +52,37 @@ def pasted_over(lines):
     yield dict(type="run", outcome="passed")
 
 
-def study(name):
+def stalling(rounds):
+    """One wrong answer outlasts a great many endless loops."""
+    yield dict(type="snapshot", text="loop\n")
+    for _ in range(rounds):
+        yield dict(type="run", outcome="stopped")
+        yield dict(type="run", outcome="finished")
+    yield dict(type="run", outcome="passed")
+
+
+def study(name, *options):
     began = time.monotonic()
-    output = subprocess.check_output([os.environ["PROGRAM"], "--json", "log"])
-    print(f"{name}: {os.path.getsize('log') >> 20} MB in {time.monotonic() - began:.1f} s")
+    output = subprocess.check_output([os.environ["PROGRAM"], "--json", *options, "log"])
+    title = " ".join([name, *options])
+    print(f"{title}: {os.path.getsize('log') >> 20} MB in {time.monotonic() - began:.1f} s")
     return [json.loads(line) for line in output.splitlines()]
+
+
+def check_time(name, findings):
+    """--time adds parts that make up the working time, and changes nothing else."""
+    timed = study(name, "--time")
+    times = [found.pop("time") for found in timed]
+    assert timed == findings, name
+    for found, spent in zip(findings, times):
+        stalls = sum(stall["spent"] for stall in spent["stalls"])
+        parts = spent["before_first_run"] + spent["after_passing"] + sum(spent["errors"]) + stalls
+        assert parts == spent["worked"], name
+        assert all(own <= e["lasted"] for own, e in zip(spent["errors"], found["errors"])), name
+
+    report = subprocess.check_output([os.environ["PROGRAM"], "--time", "log"])
+    assert b"Where the time went" in report and b"Longest obstacles" in report, name
+    return times
 
 
 def check(name, attempts, errors_each):
@@ -72,6 +98,15 @@ def check(name, attempts, errors_each):
         assert all("fix" in error for error in found["errors"]), name
 
     assert b"Longest struggles" in subprocess.check_output([os.environ["PROGRAM"], "log"]), name
+    check_time(name, findings)
+
+
+def check_stalls(rounds):
+    with open("log", "w") as log:
+        log.writelines(event(n, "ann", "sum", **action) for n, action in enumerate(stalling(rounds)))
+
+    [spent] = check_time("many stalls", study("many stalls"))
+    assert [stall["spent"] for stall in spent["stalls"]] == [1, rounds] + [1] * (rounds - 1)
 
 
 def check_juggler(exercises, rounds):
@@ -97,3 +132,4 @@ check("a long struggle", [("ann", "sum", pushed_down(1000, 20_000))], 1)
 check("a staircase", [("ann", "sum", staircase(2000))], 2000)
 check("a long paste", [("ann", "sum", pasted_over(50_000))], 1)
 check_juggler(2000, 100)
+check_stalls(100_000)
