@@ -5,7 +5,7 @@ import json { Json }
 import time
 import ./change { Hunk }
 import ./events { Attempt, LineNumber, Outcome, Stage }
-import ./ledger { Ledger, Spell }
+import ./ledger { Ledger, Spell, is_owner, micros_of }
 import ./life { Life, Sighting }
 import ./line_map { Place }
 import ./replay { Fault, Replay, Run, are_runs_of, is_marked }
@@ -125,6 +125,14 @@ pub fn Findings.of(
   claim every error in result.errors { has_lasted(error, played.runs, pauses) }
   claim if result.left_off is some(point) {
     point.worked.micros() == pauses.sum(pause => pause.micros_worked)
+  }
+
+  // Every second of work is counted exactly once, and no error gets more than it lasted.
+  claim (result.time is not none) == with_time
+  claim if result.time is some(spent) {
+    adds_up(spent, pauses)
+      and spent.errors.size == result.errors.size
+      and every at, own in spent.errors { 0s <= own <= result.errors[at].lasted }
   }
 
   // The change for a fix or a bypass leads to that run, from the last one that showed the error.

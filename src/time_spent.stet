@@ -32,16 +32,49 @@ pub data TimedStall {
 pub TimedStall is Json { skip began }
 
 fn Study.time_spent(self, lives: [Life]) -> TimeSpent {
+  proved require are_runs_of(@played.runs, @attempt.events, @attempt.events.size)
+  proved require every life in lives { is_true_to(life, @played.runs, @played.runs.size) }
+  proved require are_in_order(lives, @played.runs.size)
+  proved require @clock.pauses.size == @attempt.events.size
+  proved require @clock.pauses.first() is not some(pause) or pause.micros_worked == 0
+  claim adds_up(result, @clock.pauses)
+  claim result.errors.size == lives.size
+  claim every at, own in result.errors {
+    0 <= own.micros() <= micros_lived(lives[at], @played.runs, @clock.pauses)
+  }
+
   events = @attempt.events
   found = stalls.find(@played.runs)
   spells = ledger.spells(events, @played, @clock, lives, found)
+  proof ledger.spells_add_up(spells, @played.runs, @clock.pauses, 0, spells.size)
   totals = Ledger.of(spells, lives.size, found.size)
+  prove every at, life in lives {
+    0 <= micros_of(:error(at), spells) <= micros_lived(life, @played.runs, @clock.pauses)
+  } by {
+    ledger.within_range(
+      spells,
+      :error(at),
+      life.first().run + 1,
+      (life.ended_in() else @played.runs.size) + 1,
+    )
+    ledger.spells_add_up(
+      spells,
+      @played.runs,
+      @clock.pauses,
+      life.first().run + 1,
+      (life.ended_in() else @played.runs.size) + 1,
+    )
+  }
+
+  timed = List.filled_by(found.size, index => @timed_stall(found[index], totals.stalls[index]))
+  prove timed.map(stall => stall.spent.micros()) == totals.stalls.map(own => own.worked.micros())
+  prove timed.sum(stall => stall.spent.micros()) == totals.stalls.sum(own => own.worked.micros())
   TimeSpent {
     worked: @clock.between(0, events.size - 1).worked,
     before_first_run: totals.start.worked,
     after_passing: totals.after_passing.worked,
     errors: totals.errors.map(own => own.worked),
-    stalls: List.filled_by(found.size, index => @timed_stall(found[index], totals.stalls[index])),
+    stalls: timed,
     error_details: List.filled_by(lives.size, index => ErrorDetail {
       breaks: totals.errors[index].breaks,
       costliest: seen(costliest_sighting(lives[index], index, spells), @played.runs),
@@ -79,5 +112,25 @@ fn Study.timed_stall(self, stall: Stall, own: Elapsed) -> TimedStall {
     }),
     is_reliable: @played.is_reliable(first.event, end_event),
     began: first.time,
+  }
+}
+
+spec fn adds_up(spent: TimeSpent, pauses: [Pause]) -> Bool {
+  spent.worked.micros() == pauses.sum(pause => pause.micros_worked)
+    and spent.worked.micros()
+      == spent.before_first_run.micros()
+        + spent.after_passing.micros()
+        + spent.errors.sum(own => own.micros())
+        + spent.stalls.sum(stall => stall.spent.micros())
+}
+
+// The working time from an error's first run to its bypass or its fix, or else to the end.
+spec fn micros_lived(life: Life, runs: [Run], pauses: [Pause]) -> Int {
+  from = ledger.start_of(life.first().run + 1, runs, pauses)
+  to = ledger.start_of((life.ended_in() else runs.size) + 1, runs, pauses)
+  if 0 <= from <= to <= pauses.size {
+    pauses[from..to].sum(pause => pause.micros_worked)
+  } else {
+    0
   }
 }

@@ -14,6 +14,7 @@ pub type WorkClock { readings: List<Elapsed>, pub readonly pauses: ProofOnly<Lis
   claim @readings.size == @pauses.size
   claim every at, reading in @readings { is_elapsed(reading, @pauses[..at + 1]) }
   claim every reading in @readings { reading.worked >= 0s }
+  claim every pause in @pauses { pause.micros_worked >= 0 }
 
 // `timeline` is the student's, on all their exercises.
 pub fn WorkClock.new(events: [Event], timeline: Timeline, longest_pause: Duration) -> WorkClock {
