@@ -5,12 +5,12 @@ import json { Json }
 import time
 import ./change { Hunk }
 import ./events { Attempt, LineNumber, Outcome, Stage }
-import ./ledger { Ledger, Spell, is_owner, micros_of }
+import ./ledger { Ledger, Spell, are_spells_of, is_owner, micros_of }
 import ./life { Life, Sighting }
 import ./line_map { Place }
 import ./replay { Fault, Replay, Run, are_runs_of, is_marked }
 import ./returns { Return }
-import ./stalls { Stall }
+import ./stalls { Stall, is_stall_of }
 import ./standing { Standing }
 import ./story { are_in_order, is_true_to }
 import ./timeline { Timeline }

@@ -43,6 +43,18 @@ fn Study.time_spent(self, lives: [Life]) -> TimeSpent {
     0 <= own.micros() <= micros_lived(lives[at], @played.runs, @clock.pauses)
   }
 
+  // Each part has just the pauses after the runs that are its own.
+  claim are_spells_of(result.spells, @played.runs, @clock.pauses) and has_own_times(result)
+  claim result.spells[0].owner is :start
+  claim every run in 0..@played.runs.size {
+    is_owner(result.spells[run + 1].owner, run, @played.runs, lives, stalls.find(@played.runs))
+  }
+
+  claim result.stalls.size == stalls.find(@played.runs).size
+  claim every at, stall in stalls.find(@played.runs) {
+    is_report_of(result.stalls[at], stall, @played, @attempt.events.size)
+  }
+
   events = @attempt.events
   found = stalls.find(@played.runs)
   spells = ledger.spells(events, @played, @clock, lives, found)
@@ -96,6 +108,9 @@ fn costliest_sighting(life: Life, index: Int, spells: [Spell]) -> Sighting {
 }
 
 fn Study.timed_stall(self, stall: Stall, own: Elapsed) -> TimedStall {
+  proved require is_stall_of(stall, @played.runs)
+  claim result.spent == own.worked and is_report_of(result, stall, @played, @attempt.events.size)
+
   runs = @played.runs
   first = runs[stall.shown_in[0]]
   last = runs[stall.shown_in[stall.shown_in.size - 1]]
@@ -122,6 +137,34 @@ spec fn adds_up(spent: TimeSpent, pauses: [Pause]) -> Bool {
         + spent.after_passing.micros()
         + spent.errors.sum(own => own.micros())
         + spent.stalls.sum(stall => stall.spent.micros())
+}
+
+spec fn has_own_times(spent: TimeSpent) -> Bool {
+  spent.before_first_run.micros() == micros_of(:start, spent.spells)
+    and spent.after_passing.micros() == micros_of(:after_passing, spent.spells)
+    and (every at, own in spent.errors { own.micros() == micros_of(:error(at), spent.spells) })
+    and every at, stall in spent.stalls {
+      stall.spent.micros() == micros_of(:stall(at), spent.spells)
+    }
+}
+
+// It has the stall's runs, and is marked just if a stretch has an event from the first of them to
+// the fix, or else to the end.
+spec fn is_report_of(timed: TimedStall, stall: Stall, played: Replay, event_count: Int) -> Bool {
+  first = timed.shown_in.first() else return false
+  timed.outcome == stall.outcome
+    and timed.shown_in.size == stall.shown_in.size
+    and (every at, run in stall.shown_in { timed.shown_in[at] == run + 1 })
+    and timed.fix?.run == stall.fixed_in.map(run => run + 1)
+    and 1 <= first <= played.runs.size
+    and timed.is_reliable
+      == if timed.fix is some(fix) {
+        are_reliable(played, first, fix.run)
+      } else {
+        every stretch in played.unreliable {
+          stretch.last < played.runs[first - 1].event or stretch.first >= event_count
+        }
+      }
 }
 
 // The working time from an error's first run to its bypass or its fix, or else to the end.
