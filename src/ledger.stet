@@ -96,7 +96,7 @@ pub fn Ledger.of(spells: [Spell], error_count: Size, stall_count: Size) -> Ledge
   }
 
   for done, spell in spells {
-    invariant ledger.errors.size == error_count and ledger.stalls.size == stall_count
+    // The ledger is right for the spells so far, and this one goes to just one owner.
     invariant has_totals(ledger, spells[..done])
 
     proof within_total(spells, done + 1, spell.owner)

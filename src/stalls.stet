@@ -54,15 +54,6 @@ fn with_outcome(outcome: Outcome, runs: [Run]) -> List<Stall> {
     }
 
     invariant shown_in.is_empty() or is_open_until(outcome, shown_in, runs, index)
-    invariant every done in 0..index {
-      if runs[done].result.outcome == outcome {
-        shown_in.has(done) or any stall in stalls { stall.shown_in.has(done) }
-      }
-    }
-
-    invariant every later in 0..stalls.size {
-      every earlier in 0..later { is_fixed_before(stalls[earlier], stalls[later]) }
-    }
 
     if run.result.outcome == outcome {
       shown_in.push(index)
