@@ -6,6 +6,7 @@ where students gave up, and where they went back to code that they had already t
 
     stet build                          # writes tmp/main
     tmp/main sample/class.jsonl
+    tmp/main --time sample/class.jsonl
     tmp/main --json sample/class.jsonl
 
 The first run prints [sample/report.txt](sample/report.txt), which has entries like this:
@@ -22,10 +23,11 @@ The first run prints [sample/report.txt](sample/report.txt), which has entries l
 
 | Option | Meaning |
 |-|-|
-| `--top 5` | How many struggles to list for each exercise |
+| `--top 5` | How many struggles to list for each exercise, or with `--time` how many obstacles |
 | `--break 10m` | A longer pause is a break, and none of it counts as struggle |
 | `--give-up-after 1h` | How long away from an unfinished exercise means giving up |
 | `--until 2027-01-06T00:00:00Z` | When the log ends. Later events are left out. The default is its latest event |
+| `--time` | Show [where the time went](#where-the-time-went), and rank errors and stalls by their own time |
 | `--json` | Every error and finding, as one line for each student and exercise. Durations are in seconds |
 
 It reads any number of logs, or standard input. Times are shown in UTC. It exits with 1 if it had to
@@ -94,6 +96,47 @@ In `--json` it's `bypass`, which is shaped like `fix`. The error still isn't fix
 later ones aren't listed as hiding it, and a later fix is reported but adds no time or breaks. If
 the error shows again before it's fixed, it's still one struggle, and the passing run only hid it.
 
+## Where the time went
+A struggle goes on while its error is hidden, and a program can be wrong without any error. `--time`
+instead gives each pause to one thing, by the last run at or before its start. Breaks still add no
+time.
+
+| That run | The pause belongs to | Label |
+|-|-|-|
+| There's none | the start | `Before the first run` |
+| It has errors | the first error that it lists | the error's kind |
+| `stopped` | a stall | `Stopped before it ended` |
+| `finished` | a stall | `Ended, but didn't pass` |
+| `passed` | the time after passing | `After passing` |
+
+A `stopped` or `finished` run shows the open *stall* of its own outcome, or begins one, even after a
+pass. A `stopped` stall is fixed by the next run that finishes or passes, and a `finished` one by
+the next that passes. No other run ends or splits a stall. Its change leads from the last run that
+showed it to the fix. A log can't tell an endless loop from a slow one, or a wrong answer from
+unfinished work, so a stall may be either.
+
+Two sections take the place of the longest struggles. The first covers all an exercise's students:
+
+    Where the time went (24m 50s in all)
+       13m 55s   56%  IndexError (1 student)
+        8m 05s   33%  TypeError (1 student)
+        1m 50s    7%  SyntaxError (1 student)
+           45s    3%  NameError (1 student) [unreliable]
+           15s    1%  Before the first run (3 students) [unreliable]
+
+Each share is rounded by itself, so they needn't add up to 100%. A row is marked if an unreliable
+stretch touches any of its pauses, breaks included.
+
+The second, `Longest obstacles`, ranks errors and stalls together by their own time. An error is
+given with the message that took most of that time, as it first showed. A stall is marked if an
+unreliable stretch touches any event from its first run to its fix, or else to the end. Rows,
+obstacles and sections with no time are left out.
+
+With `--json`, each line ends with `time`. It has `worked`, `before_first_run`, `after_passing`,
+`errors` (each error's own time, by number) and `stalls` (in the order that they began). A stall has
+`outcome`, `spent`, `breaks`, `shown_in`, `fix` if it has one, and `is_reliable`. Zeros and
+fractions of a second are kept.
+
 ## What's proved, and what's only tested
 The numbers are those of the rules in [NOTES.md](NOTES.md). The proofs start from the decoded events
 and stop at the findings, and don't rule out a panic. Reading the log, passing each attempt and its
@@ -134,15 +177,17 @@ student's timeline to the analysis, and printing the report or the JSON are only
   first run to its fix, or else to the end. A return is marked just when one lies between its two
   runs or has either. Where a student left off is marked if their last run or a later edit is in
   one. Without such a stretch, nothing is marked.
+- Proved: a stall is marked just when such a stretch has an event from its first run to its fix, or
+  else to the end.
 - Only tested, against a recorder that loses edits: that no other struggle or stopping point is
-  marked, that an error which came back is marked along with its earlier life, and that the report
-  shows each mark.
+  marked, that an error which came back is marked along with its earlier life, which rows of
+  `Where the time went` are marked, and that the report shows each mark.
 
 **4. The change that's shown.**
-- Proved: for a fix or a bypass, it's the comparison of that run's code with the code of the last
-  run that showed the error.
-- Only tested, on generated texts and sessions: the comparison itself, the order of its parts, and
-  that the report shows the error's own line and any change of spacing.
+- Proved: for an error's fix or bypass, it's the comparison of that run's code with the code of the
+  last run that showed the error.
+- Only tested, on generated texts and sessions: the comparison itself, the order of its parts, a
+  stall's change, and that the report shows the error's own line and any change of spacing.
 
 **5. Giving up.**
 - Proved: a student who passed, who only opened the exercise, or who has edited or run it within
@@ -167,6 +212,23 @@ student's timeline to the analysis, and printing the report or the JSON are only
 **10. Nulls.** Only tested, on generated events: a `null` in an optional field is read as if the
 field were left out.
 
+**11. Every second is counted once.**
+- Proved: a student's time before the first run, after passing, on each error and on each stall adds
+  up to their working time on the exercise. No error gets more than it lasted.
+- Proved: each of those has exactly the pauses that were given to it. Those before the first run go
+  to the start. Those after a run go to a stall that it showed, to an error that it showed with the
+  kind and line of its first report, or, if it passed, to the time after passing. That every run has
+  one of those is checked on every call.
+- Proved: each `stopped` or `finished` run shows a stall. A stall has all the runs of its outcome
+  until the first run that can fix it, and no other of that outcome begins meanwhile.
+- Only tested, against a slow model: the rows' times and students, each obstacle's breaks, the order
+  of stalls, and the message that took most time. Only tested on examples: the shares, the ranking,
+  and which of two joined errors gets the time.
+
+**12. Without `--time`.** Proved: the findings have `time` just when it's asked for. Only tested, on
+generated sessions: that nothing else in them, or in the rest of the report, depends on it.
+
 Finding returns to tried code is only tested.
 
-The whole log is held in memory. A million events (129 MB) take two to three seconds and 170 MB.
+The whole log is held in memory. A million events (129 MB) take two to three seconds and 170 MB,
+with or without `--time`.
