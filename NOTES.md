@@ -75,13 +75,13 @@
   Events at the same instant go by the order in which they're replayed.
 - If a run's first report is of several errors, because their lines were joined, the oldest gets the
   time.
-- A `stopped` or `finished` run shows the open stall of its outcome, or begins one. A run that passes
-  fixes both kinds, and one that finishes fixes a `stopped` stall. No other run ends or splits one.
+- A `stopped` or `finished` run shows the open stall of its outcome, or begins one. A pass fixes
+  both kinds, and a run that finishes fixes a `stopped` stall. No other run ends or splits one.
 - A row of `Where the time went` is for a label's text, so errors of one kind share it whatever
   their stage. Labels with the same time are in order of their bytes, so capitals come first.
 - A row is marked if an unreliable stretch has either end of one of its pauses, or lies between
   them. That includes a break, a pause of no length, and a student who isn't counted in the row.
 - Less than a second is still time, so its row or entry is listed, as `0s`.
-- An obstacle gives the message that took the most of the error's own time, and on a tie the one that
-  showed first. Messages are compared whole. A run shows an error with the message of its first
+- An obstacle gives the message that took the most of the error's own time, and on a tie the one
+  that showed first. Messages are compared whole. A run shows an error with the message of its first
   report of it, even if it lists another error before that.
