@@ -20,6 +20,11 @@
     working time on the exercise, and no error gets more than it lasted.
 12. `--time` only adds its field to the JSON, and puts its two sections in place of the struggles.
     Without it, no answer has any of that.
+13. A student or exercise that wasn't picked never gets a heading, an entry or a line of JSON, and
+    is in no count of students.
+14. `--exercise` and `--student` only leave work out, and change nothing that's found about the
+    rest. So time on an exercise that isn't picked is still a break, as rule 6 requires. Without
+    them, all work is picked.
 
 ## Other rules
 - A log is in the JSON Lines format that README.md gives, and an exercise is a single file.
@@ -85,3 +90,10 @@
 - An obstacle gives the message that took the most of the error's own time, and on a tie the one
   that showed first. Messages are compared whole. A run shows an error with the message of its first
   report of it, even if it lists another error before that.
+- The argument after `--exercise` or `--student` is always the name, even if it's empty or starts
+  with a dash.
+- A snapshot is enough to make a name known, and a student who has only snapshots can be picked.
+- Each unknown name is given once, after any damaged lines: exercises and then students, each in
+  order of their bytes. No known name is suggested, since it might be a classmate's.
+- With either option, an empty log makes every name unknown, and an `--until` that's before every
+  event gives `No work matches.`
