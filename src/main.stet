@@ -6,11 +6,14 @@ import system
 import ./events { EventLog }
 import ./findings { Findings, Limits }
 import ./report
+import ./selection { Selection }
 import ./timeline
 
 // Follows each error through students' edits and runs, and reports the longest struggles.
 data Options {
   logs: List<cli.File>,  // event logs in JSON Lines, or standard input if there are none
+  exercises: List<cli.AnyText> = [],  // report only this exercise
+  students: List<cli.AnyText> = [],  // report only this student
   top: Positive = 5,  // how many struggles to list for each exercise
   longest_pause: Period = 10m,  // a longer pause is a break, and isn't counted
   give_up_after: Period = 1h,  // how long away from an unfinished exercise means giving up
@@ -24,7 +27,19 @@ type Positive = Int where it >= 1
 type Period = Duration where it > 0s, "must be longer than 0s"
 
 Options is cli.Cli {
-  logs as "LOG", longest_pause as "--break", as_json as "--json", with_time as "--time"
+  logs as "LOG",
+  exercises as "--exercise NAME",
+  students as "--student NAME",
+  longest_pause as "--break",
+  as_json as "--json",
+  with_time as "--time"
+}
+
+fn Options.selection(self) -> Selection {
+  Selection {
+    exercises: Set.of(@exercises.map(name => name.text())),
+    students: Set.of(@students.map(name => name.text())),
+  }
 }
 
 const exit_damaged_log: u8 = 1
@@ -64,8 +79,11 @@ fn study(take log: EventLog, options: Options) -> List<Findings> {
     log_end,
   }
 
-  attempts = log.into_attempts()
+  // The timelines come first, since time on an exercise that isn't picked is still a break.
+  var attempts = log.into_attempts()
   timelines = timeline.by_student(attempts)
+  wanted = options.selection()
+  attempts.retain(attempt => wanted.picks(attempt))
   attempts.map(attempt => {
     Findings.of(attempt, timelines[attempt.student], limits, options.with_time)
   })
@@ -82,6 +100,8 @@ fn main() -> u8 {
   io.with_stdout(add => {
     if options.as_json {
       for found in all { add("{json.encode(found)}\n") }
+    } else if all.is_empty() and options.selection().has_names() {
+      add("No work matches.\n")
     } else {
       add(report.as_text(all, options.top))
     }
