@@ -129,6 +129,9 @@ pub fn EventLog.add_line(edit self, line: [u8]) {
   @events.get_or_insert((exercise, student), []).push(event)
 }
 
+pub fn EventLog.exercises(self) -> Set<Text> { Set.of(@events.keys().map(owner => owner.0)) }
+pub fn EventLog.students(self) -> Set<Text> { Set.of(@events.keys().map(owner => owner.1)) }
+
 // Returns the time of the latest event.
 pub fn EventLog.end(self) -> Moment? {
   var end: Moment? = none

@@ -44,6 +44,7 @@ fn Options.selection(self) -> Selection {
 
 const exit_damaged_log: u8 = 1
 const exit_unreadable_log: u8 = 2
+const exit_unknown_name: u8 = 2
 const exit_output_lost: u8 = 3
 
 // Adds a file's events to the log. Says which lines it had to skip, and returns how many.
@@ -70,6 +71,10 @@ fn read_logs(edit log: EventLog, files: [cli.File]) -> Int {
   skipped
 }
 
+fn report_unknown(what: Str, names: Set<Text>) {
+  for name in names.keys().sorted() { Log.line("errlife: the logs have no {what} named {name}") }
+}
+
 fn study(take log: EventLog, options: Options) -> List<Findings> {
   log_end = options.until else log.end() else return []
   log.drop_after(log_end)
@@ -94,6 +99,14 @@ fn main() -> u8 {
   var log = EventLog()
   skipped = read_logs(edit log, options.logs) catch e {
     return io.report(exit_unreadable_log, "errlife: {e}")
+  }
+
+  // The log still has its events after --until here, and they're enough to make a name known.
+  unknown = options.selection().unknown_to(log)
+  if unknown.has_names() {
+    report_unknown("exercise", unknown.exercises)
+    report_unknown("student", unknown.students)
+    return exit_unknown_name
   }
 
   all = study(log, options)

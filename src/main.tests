@@ -1337,3 +1337,43 @@ test "a name may be empty, or look like an option" with scenarios {
       == CommandResult { stdout: "== {name}: 1 student (1 not started) ==\n\nNo errors.\n" }
   })
 }
+
+test "each unknown name is given once, and there's no report" with scenarios {
+  options = "--student an --student sum --student bo --exercise ann --student Ann --student an"
+  expected = """
+    errlife: the logs have no exercise named ann
+    errlife: the logs have no student named Ann
+    errlife: the logs have no student named an
+    errlife: the logs have no student named sum
+    """
+  with_tool(() => {
+    expect run_command(options + each("", " --json"), input: two_lessons())
+      == CommandResult { exit_code: 2, stderr: "{expected}\n" }
+  })
+}
+
+test "an unknown name outranks a damaged line, which makes no name known" with scenarios {
+  with_tool(() => {
+    result = run_with_damage("--student bo --student Ann", each("bo", "Ann"), "greet")
+    expect result.exit_code == 2 and result.stdout.is_empty()
+
+    [damaged, unknown] = result.stderr.lines() else panic("expected two messages")
+    expect damaged.starts_with("errlife: log.jsonl:24: skipped: ")
+    expect unknown == `errlife: the logs have no student named Ann`
+  })
+}
+
+test "any of the logs makes a name known, and an empty one knows none" with scenarios {
+  with_tool(() => {
+    expect run_command("--student bo ann bo") == run_command("bo")
+    expect run_command("--exercise sum")
+      == CommandResult { exit_code: 2, stderr: "errlife: the logs have no exercise named sum\n" }
+  })
+}
+
+test "an unknown name can't break its message's line" with scenarios {
+  with_tool(() => {
+    expect run_command("--student 'Zoë\nLee' ann").stderr
+      == `errlife: the logs have no student named "Zoë\x0aLee"` + "\n"
+  })
+}

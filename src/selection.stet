@@ -1,5 +1,5 @@
 // The exercises and students that a teacher asked for.
-import ./events { Attempt }
+import ./events { Attempt, EventLog }
 
 // An empty set of names leaves nothing out.
 pub data Selection { exercises: Set<Text>, students: Set<Text> }
@@ -11,3 +11,11 @@ pub fn Selection.picks(self, attempt: Attempt) -> Bool {
 }
 
 fn allows(names: Set<Text>, name: Str) -> Bool { names.is_empty() or names.has(name) }
+
+// Returns the names that no event of the log has.
+pub fn Selection.unknown_to(self, log: EventLog) -> Selection {
+  Selection {
+    exercises: @exercises.difference(log.exercises()),
+    students: @students.difference(log.students()),
+  }
+}
