@@ -36,10 +36,13 @@ Options is cli.Cli {
 }
 
 fn Options.selection(self) -> Selection {
-  Selection {
-    exercises: Set.of(@exercises.map(name => name.text())),
-    students: Set.of(@students.map(name => name.text())),
-  }
+  Selection { exercises: as_typed(@exercises), students: as_typed(@students) }
+}
+
+// Some private-use characters come escaped in an argument, but not in a log. A name that isn't
+// UTF-8 stays escaped.
+fn as_typed(names: [cli.AnyText]) -> Set<Text> {
+  Set.of(names.map(name => system.raw_name_bytes(name.text()).into_text() else name.text()))
 }
 
 const exit_damaged_log: u8 = 1

@@ -35,3 +35,9 @@ expect_exit 0 "$PROGRAM" --help
 expect_text out usage
 expect_text out '--exercise NAME'
 expect_text out '--student NAME'
+
+# U+10FE80 is one of the characters that the runtime escapes in an argument.
+name=$(printf '\364\217\272\200')
+head -1 log | sed "s/ann/$name/" > private
+expect_exit 0 "$PROGRAM" --student "$name" private
+expect_text out '== sum: 1 student'
