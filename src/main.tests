@@ -346,12 +346,14 @@ table Act   | fields: Str {
 type Minute = Int where 0 <= it <= 30
 data Logged { minute: Minute, student: Name, exercise: Name, act: Act }
 
+fn Logged.text(self) -> Text {
+  at = "09:{@minute.zero_pad(2)}:00"
+  log_of(@student.text, @exercise.text, [(at[..], @act.fields)])
+}
+
 fn study_logged(lines: [Logged]) -> List<Findings> {
   var log = EventLog()
-  for line in lines {
-    at = "09:{line.minute.zero_pad(2)}:00"
-    log.add_line(log_of(line.student.text, line.exercise.text, [(at[..], line.act.fields)]))
-  }
+  for line in lines { log.add_line(line.text()) }
 
   study(log, Options { logs: [], until: none, as_json: false })
 }
@@ -1375,5 +1377,54 @@ test "an unknown name can't break its message's line" with scenarios {
   with_tool(() => {
     expect run_command("--student 'Zoë\nLee' ann").stderr
       == `errlife: the logs have no student named "Zoë\x0aLee"` + "\n"
+  })
+}
+
+type Pick = student(Name) | exercise(Name)
+
+fn Pick.option(self) -> Text {
+  match self {
+    :student(name) => " --student {name.text}"
+    :exercise(name) => " --exercise {name.text}"
+  }
+}
+
+fn Pick.names(self, line: Logged) -> Bool {
+  self == :student(line.student) or self == :exercise(line.exercise)
+}
+
+fn model_picks(picks: [Pick], line: Logged) -> Bool {
+  (picks.has(:student(line.student)) or picks.all(pick => pick is :exercise(_)))
+    and (picks.has(:exercise(line.exercise)) or picks.all(pick => pick is :student(_)))
+}
+
+fn Logged.is_reported_in(self, row: Str) -> Bool {
+  row.starts_with("\{\"exercise\":\"{@exercise.text}\",\"student\":\"{@student.text}\",")
+}
+
+test "picking only leaves lines out of the JSON" (
+  lines: List<Logged>,
+  picks: List<Pick>,
+  until: Minute?,
+) with scenarios {
+  log = lines.map(line => line.text()).join("")
+  var options = "--json --time --give-up-after 5m"
+  if until is some(minute) {
+    options.add(" --until 2027-01-05T09:{minute.zero_pad(2)}:00Z")
+  }
+
+  with_tool(() => {
+    known = picks.filter(pick => lines.any(line => pick.names(line)))
+    picked = lines.filter(line => model_picks(known, line))
+    whole = run_command(options, input: log).stdout
+    rows = whole.lines().filter(row => picked.any(line => line.is_reported_in(row)))
+    expect run_command(options + known.map(pick => pick.option()).join(""), input: log)
+      == CommandResult { stdout: rows.map(row => "{row}\n").join("") }
+
+    if known != picks {
+      refusal = run_command(options + picks.map(pick => pick.option()).join(""), input: log)
+      expect refusal.exit_code == 2 and refusal.stdout.is_empty()
+      expect refusal.stderr.lines().size == Set.of(picks).size - Set.of(known).size
+    }
   })
 }
