@@ -101,6 +101,15 @@ def check(name, attempts, errors_each):
     check_time(name, findings)
 
 
+def check_picking():
+    """Half the students and one exercise of the school, whose log was the last to be written."""
+    students = sorted(f"s{s}" for s in range(100))
+    options = ["--json", "--exercise=e1", *(f"--student={student}" for student in students)]
+    output = subprocess.check_output([os.environ["PROGRAM"], *options, "log"])
+    owners = [(found["exercise"], found["student"]) for found in map(json.loads, output.splitlines())]
+    assert owners == [("e1", student) for student in students]
+
+
 def check_stalls(rounds):
     with open("log", "w") as log:
         log.writelines(event(n, "ann", "sum", **action) for n, action in enumerate(stalling(rounds)))
@@ -128,6 +137,7 @@ def check_juggler(exercises, rounds):
 
 school = [(f"s{s}", f"e{e}", pushed_down(50, 500)) for s in range(200) for e in range(10)]
 check("a school", school, 1)
+check_picking()
 check("a long struggle", [("ann", "sum", pushed_down(1000, 20_000))], 1)
 check("a staircase", [("ann", "sum", staircase(2000))], 2000)
 check("a long paste", [("ann", "sum", pasted_over(50_000))], 1)
