@@ -3,7 +3,7 @@ import cli
 import io
 import json
 import system
-import ./events { EventLog }
+import ./events { Attempt, EventLog }
 import ./findings { Findings, Limits }
 import ./report
 import ./selection { Selection }
@@ -87,14 +87,33 @@ fn study(take log: EventLog, options: Options) -> List<Findings> {
     log_end,
   }
 
-  // The timelines come first, since time on an exercise that isn't picked is still a break.
-  var attempts = log.into_attempts()
+  study_picked(log.into_attempts(), options.selection(), limits, options.with_time)
+}
+
+fn study_picked(
+  take attempts: List<Attempt>,
+  wanted: Selection,
+  limits: Limits,
+  with_time: Bool,
+) -> List<Findings> {
+  // Nothing is reported of a student or an exercise that wasn't asked for.
+  claim every found in result {
+    (wanted.students.is_empty() or wanted.students.has(found.student))
+      and (wanted.exercises.is_empty() or wanted.exercises.has(found.exercise))
+  }
+
+  // All the picked work is reported, in order, and is timed against all that its student did.
+  spec picked = (old attempts).filter(attempt => wanted.picks(attempt))
+  claim result.size == picked.size
+  claim every at, attempt in picked {
+    whole_timeline = timeline.by_student(old attempts)[attempt.student]
+    result[at] == Findings.of(attempt, whole_timeline, limits, with_time)
+  }
+
+  // Time on an exercise that isn't picked is still a break, so the timelines have every attempt.
   timelines = timeline.by_student(attempts)
-  wanted = options.selection()
   attempts.retain(attempt => wanted.picks(attempt))
-  attempts.map(attempt => {
-    Findings.of(attempt, timelines[attempt.student], limits, options.with_time)
-  })
+  attempts.map(attempt => Findings.of(attempt, timelines[attempt.student], limits, with_time))
 }
 
 fn main() -> u8 {

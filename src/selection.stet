@@ -7,6 +7,11 @@ pub data Selection { exercises: Set<Text>, students: Set<Text> }
 pub fn Selection.has_names(self) -> Bool { not @exercises.is_empty() or not @students.is_empty() }
 
 pub fn Selection.picks(self, attempt: Attempt) -> Bool {
+  // Work is left out just when an option was given, and none of its names is the work's.
+  claim (not result)
+    == ((@exercises.size > 0 and not @exercises.has(attempt.exercise))
+      or (@students.size > 0 and not @students.has(attempt.student)))
+
   allows(@exercises, attempt.exercise) and allows(@students, attempt.student)
 }
 
