@@ -8,6 +8,7 @@ where students gave up, and where they went back to code that they had already t
     tmp/main sample/class.jsonl
     tmp/main --time sample/class.jsonl
     tmp/main --json sample/class.jsonl
+    tmp/main --student ann sample/class.jsonl
 
 The first run prints [sample/report.txt](sample/report.txt), which has entries like this:
 
@@ -23,6 +24,8 @@ The first run prints [sample/report.txt](sample/report.txt), which has entries l
 
 | Option | Meaning |
 |-|-|
+| `--exercise NAME` | [Report only](#picking-an-exercise-or-a-student) this exercise. It can be repeated |
+| `--student NAME` | Report only this student. It can be repeated |
 | `--top 5` | How many struggles to list for each exercise, or with `--time` how many obstacles |
 | `--break 10m` | A longer pause is a break, and none of it counts as struggle |
 | `--give-up-after 1h` | How long away from an unfinished exercise means giving up |
@@ -31,8 +34,22 @@ The first run prints [sample/report.txt](sample/report.txt), which has entries l
 | `--json` | Every error and finding, as one line for each student and exercise. Durations are in seconds |
 
 It reads any number of logs, or standard input. Times are shown in UTC. It exits with 1 if it had to
-skip damaged lines, which it names, with 2 for a wrong option or a log that can't be read, and with
-3 if output was lost.
+skip damaged lines, which it names, with 2 for a wrong option, an unknown name or a log that can't
+be read, and with 3 if output was lost.
+
+## Picking an exercise or a student
+`--exercise` and `--student` each pick any of the names that they're given. With both, work has to
+match both. Names are compared whole and exactly, so `Ann` isn't `ann`. Headings, counts, rankings,
+`--top`, the rows and shares of `--time`, and the lines of `--json` cover just what's picked.
+
+All of the log is still read. It ends at its latest event, whoever's that is, unless `--until` is
+given. Time on an exercise that isn't picked is still a break. Anyone's damaged lines are named, and
+give exit code 1.
+
+A name that no undamaged line has is probably misspelled. Each such name is given on standard error,
+there's no report, and the exit code is 2, even if lines were damaged too. An event after `--until`
+is enough to make a name known. If the names are all known but pick no work, the report is
+`No work matches.`, or nothing with `--json`, and that's no failure.
 
 ## The log
 Each line is a JSON object with `time` (RFC 3339), `student`, `exercise` and `type`. Other fields
@@ -139,8 +156,8 @@ fractions of a second are kept.
 
 ## What's proved, and what's only tested
 The numbers are those of the rules in [NOTES.md](NOTES.md). The proofs start from the decoded events
-and stop at the findings, and don't rule out a panic. Reading the log, passing each attempt and its
-student's timeline to the analysis, and printing the report or the JSON are only tested.
+and stop at the findings, and don't rule out a panic. Reading the log and the options, passing
+them to the analysis, and printing the report or the JSON are only tested.
 
 **1. An error keeps its identity.**
 - Proved, a step at a time: each character is marked with its line at a run, and keeps its mark
@@ -227,6 +244,14 @@ field were left out.
 
 **12. Without `--time`.** Proved: the findings have `time` just when it's asked for. Only tested, on
 generated sessions: that nothing else in them, or in the rest of the report, depends on it.
+
+**13 and 14. Picking.**
+- Proved: there are no findings for a student or an exercise that wasn't picked. Work is left out
+  just when an option was given and none of its names is the work's.
+- Proved: each picked attempt has its findings, in the usual order. They're worked out from its
+  student's timeline on every exercise, picked or not.
+- Only tested, against the whole JSON of generated classes: that picking doesn't move the log's end,
+  and which names are unknown. Only tested on examples: the report's headings, counts and rankings.
 
 Finding returns to tried code is only tested.
 
