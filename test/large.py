@@ -106,7 +106,8 @@ def check_picking():
     students = sorted(f"s{s}" for s in range(100))
     options = ["--json", "--exercise=e1", *(f"--student={student}" for student in students)]
     output = subprocess.check_output([os.environ["PROGRAM"], *options, "log"])
-    owners = [(found["exercise"], found["student"]) for found in map(json.loads, output.splitlines())]
+    findings = [json.loads(line) for line in output.splitlines()]
+    owners = [(found["exercise"], found["student"]) for found in findings]
     assert owners == [("e1", student) for student in students]
 
 
