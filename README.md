@@ -155,47 +155,55 @@ With `--json`, each line ends with `time`. It has `worked`, `before_first_run`, 
 fractions of a second are kept.
 
 ## What's proved, and what's only tested
-The numbers are those of the rules in [NOTES.md](NOTES.md). The proofs start from the decoded events
-and stop at the findings, and don't rule out a panic. Reading the log and the options, passing
-them to the analysis, and printing the report or the JSON are only tested.
+The numbers are those of the rules in [NOTES.md](NOTES.md). The proofs cover the analysis, and don't
+rule out a crash. What comes before and after it is only tested: reading the log and the options,
+keeping events of the same instant in order, finding where the log ends, leaving out what's after
+`--until`, and printing the report or the JSON. [REVIEWS.md](REVIEWS.md) has the known bugs.
 
-**1. An error keeps its identity.**
-- Proved, a step at a time: each character is marked with its line at a run, and keeps its mark
-  through edits. A line that has any marked character left is found on a line that has one, so a
-  line that was only shifted or indented is found exactly, however many look like it. That leaves
-  out a blank last line.
-- Proved: a line that was cut and pasted is found at any indent, if no other with its text was cut
-  or written. That the diff library pairs only equal lines there is checked on every call.
-- Proved: an open error whose kind is reported, in its stage, on the line where it now is shows
-  again as itself, and starts no new error. Every report is counted as some error.
-- Only tested: those steps together, identical lines that are cut or pasted over, lines that are
-  split, rewritten, or both moved and changed, and an error that's carried to a new line or is at the
-  end of the file. Two models check most of that on generated sessions. One has repeated and blank
-  lines, calls, and blocks that are moved and indented.
+**1. An error keeps its identity.** Single steps are proved. That they add up to the rule is only
+tested.
+- Proved: a line that was only shifted or indented is found exactly, however many look like it. A
+  line that was edited is found on a line that still has some of its characters, if any are left.
+  Neither covers a blank last line.
+- Proved: a line that was cut and pasted unchanged is found at any indent, if no other with its text
+  was cut or written. That lines which are matched by their text really have the same text is
+  checked on every call.
+- Proved, for one run: if it reports an open error's kind, in the same stage, on the line where that
+  error now is, it's the same error and not a new one. No error that the run reports is dropped.
+- Only tested, mostly on generated sessions: identical lines that are cut or pasted over, lines that
+  are split, rewritten, or both moved and changed, and an error that's carried to a new line or is
+  at the end of the file. A line that's both moved and changed is sometimes lost.
 
-**2 and 9. An error is fixed only by a run that gets past it.**
-- Proved, over all of an attempt's runs: the fix is the first run since the error last showed that
-  gets past its spot, as its line and its calls were followed to that run. If there's no such run,
-  it isn't fixed. "Gets past" is the rule above, stated apart from the code.
-- Proved, as part of that: a runtime error isn't fixed by a run that lists its line, a call that led
-  there when it last showed, or both sides of the gap that one of those left.
-- Proved: a removed line's gap is followed from one run to the next just as NOTES.md says, given
-  where the lines on both sides of it went. A gap at the end of the file stays there.
-- Proved: two errors are never each further on than the other, and "further on" is transitive.
-- Only tested: that the order along calls is the order in which a program runs, on a model without
-  loops or branches; where a removed line's gap is first put; and errors that were hidden or came
-  back.
+**2 and 9. An error is fixed only by a run that gets past it.** What's proved is that the program
+follows [the rule above](#when-an-error-counts-as-fixed), and not that the student's code really ran
+that line. The rule takes lines to run from top to bottom, which is only tested, on simple programs.
+It can be wrong in a loop or a branch, with two calls on one line, or in a statement of several
+lines. The rule also trusts that the error's line was followed rightly. So a fix can be reported too
+early or too late.
+- Proved: an error's fix is the first run since it last showed that gets past it by that rule. If
+  there's no such run, it isn't fixed.
+- Proved: a runtime error isn't fixed by a run whose `skipped` lists its line, a call that led there
+  when it last showed, or both sides of the gap where one of those was deleted.
+- Proved: that gap moves with the lines on both sides of it, as NOTES.md says. A gap at the end of
+  the file stays there.
+- Proved: two errors are never each further on than the other. If a second is further on than the
+  first, and a third than the second, the third is further on than the first.
+- Only tested: where a deleted line's gap is first put, and which errors are said to have been
+  hidden before they showed, or to have come back.
 
-**3. What rests on a wrong replay is marked.**
-- Proved, over the whole replay: a stretch between snapshots is unreliable just when the one that
-  ends it differs at all, an edit doesn't fit, or an error is too far past the end. An edit changes
-  just the range that it names, and each run has the text that was replayed up to it.
-- Proved: a struggle is marked if any run that it names is in such a stretch, or any event from its
-  first run to its fix, or else to the end. A return is marked just when one lies between its two
-  runs or has either. Where a student left off is marked if their last run or a later edit is in
-  one. Without such a stretch, nothing is marked.
-- Proved: a stall is marked just when such a stretch has an event from its first run to its fix, or
-  else to the end.
+**3. What rests on a wrong replay is marked as unreliable.** An edit that's lost after the last
+snapshot may go unnoticed.
+- Proved: an edit changes just the range that it names, and each run has the text that was replayed
+  up to it.
+- Proved: the stretch from one snapshot to the next is unreliable just when the replayed text
+  differs from the later one, an edit reaches outside the text, or an error is more than one line
+  past the end.
+- Proved: a struggle is marked if such a stretch has any run that it names, or any event from its
+  first run to its fix (or to the end, if it has none). A stall is marked just when one has an event
+  from its first run to its fix or the end.
+- Proved: a return to tried code is marked just when such a stretch has either of its two runs, or
+  lies between them. Where a student left off is marked if one has their last run or a later edit.
+  Without such a stretch, none of these is marked.
 - Only tested, against a recorder that loses edits: that no other struggle or stopping point is
   marked, that an error which came back is marked along with its earlier life, which rows of
   `Where the time went` are marked, and that the report shows each mark.
@@ -204,26 +212,24 @@ them to the analysis, and printing the report or the JSON are only tested.
 - Proved: for an error's fix or bypass, it's the comparison of that run's code with the code of the
   last run that showed the error.
 - Only tested, on generated texts and sessions: the comparison itself, the order of its parts, a
-  stall's change, and that the report shows the error's own line and any change of spacing.
+  stall's change, and that the report shows the error's own line and any change of spaces or tabs.
 
 **5. Giving up.**
 - Proved: a student who passed, who only opened the exercise, or who has edited or run it within
-  `--give-up-after` of the log's end isn't said to have given up. Finding that end is only tested.
+  `--give-up-after` of the log's end isn't said to have given up.
 
 **6 and 8. Working time.**
 - Proved: a struggle's time is exactly the sum of its pauses that aren't breaks, and its breaks are
   the rest. It runs from its first run to its bypass, or else its fix, or else the end. A bypass is
   the first passing run since the error last showed, if that comes before any fix. The time on a
   whole exercise is such a sum too.
-- Proved: a pause is a break just when it's longer than `--break`, or has a moment of the student's
-  timeline strictly inside it. That timeline has their edits and runs on every exercise, and no
-  others.
+- Proved: a pause is a break just when it's longer than `--break`, or the student edited or ran
+  another exercise strictly inside it.
 - Only tested: that the runs listed as hiding an error stop at its bypass.
 
-**7. Attempts are kept apart.**
-- Proved: a line of the log changes no events but those of its own student and exercise, and an
-  attempt has just those, in order of time. All that's found about an error, but for its time and
-  breaks, depends on its attempt alone.
+**7. Each student's work on each exercise is kept apart.**
+- Proved: a line of the log changes no events but those of its own student and exercise. All that's
+  found about an error, but for its time and breaks, depends on those events alone.
 - Only tested, on generated classes: all that together, and that other students change no times.
 
 **10. Nulls.** Only tested, on generated events: a `null` in an optional field is read as if the
@@ -232,10 +238,9 @@ field were left out.
 **11. Every second is counted once.**
 - Proved: a student's time before the first run, after passing, on each error and on each stall adds
   up to their working time on the exercise. No error gets more than it lasted.
-- Proved: each of those has exactly the pauses that were given to it. Those before the first run go
-  to the start. Those after a run go to a stall that it showed, to an error that it showed with the
-  kind and line of its first report, or, if it passed, to the time after passing. That every run has
-  one of those is checked on every call.
+- Proved: each pause goes where the table in [Where the time went](#where-the-time-went) says, and
+  each part is the sum of its own pauses. That every run has a part to give its pauses to is checked
+  on every call.
 - Proved: each `stopped` or `finished` run shows a stall. A stall has all the runs of its outcome
   until the first run that can fix it, and no other of that outcome begins meanwhile.
 - Only tested, against a slow model: the rows' times and students, each obstacle's breaks, the order
@@ -248,8 +253,8 @@ generated sessions: that nothing else in them, or in the rest of the report, dep
 **13 and 14. Picking.**
 - Proved: there are no findings for a student or an exercise that wasn't picked. Work is left out
   just when an option was given and none of its names is the work's.
-- Proved: each picked attempt has its findings, in the usual order. They're worked out from its
-  student's timeline on every exercise, picked or not.
+- Proved: all picked work has its findings, in the usual order. Its breaks still go by what the
+  student did on every exercise, picked or not.
 - Only tested, against the whole JSON of generated classes: that picking doesn't move the log's end,
   and which names are unknown. Only tested on examples: the report's headings, counts and rankings.
 
