@@ -103,3 +103,124 @@ README.md or NOTES.md allows each of these. I saw each one, and it could mislead
   between two such instants are five minutes on each.
 - **Should an `--until` before every event say `The log has no events.`?** It does, without
   `--exercise` or `--student`, though the log has some.
+
+## 2027-01-08, a second review, of commit 24e8204
+The code is as it was, so I looked elsewhere, and the bugs are numbered on from those above. With
+runs from real Python, gcc and javac, I tried joined, retyped and commented lines, pasting over the
+whole file, lines that leave a function, several errors in a run, and what follows a lost edit.
+
+I found nothing wrong in 12,000 generated sessions that shift an error by whole-file or minimal
+edits, or in 300 classes whose logs were shuffled, split, put in mixed time zones, cut by `--until`
+and picked by exercise. Nor with unknown fields, a 300 MB line, 200,000 damaged lines or a full
+disk. Nothing panicked.
+
+### Bugs, worst first
+As above, the first code is the starter snapshot, and the events are 30 s apart.
+
+**5. If a run has two runtime errors, the later one "fixes" an error that's only hidden.**
+Here a checker calls each test, and lists every crash, without `skipped`:
+
+    def mean(xs):
+        n = len(xs)
+        return total / n
+    def test_mean(): mean([1])
+    def test_empty(): max([])
+
+Run 1 has a NameError on line 3, with `calls: [4]`. The student changes `len(xs)` to `xs.len`, and
+run 2 has an AttributeError on line 2, with `calls: [4]`. Both also list a ValueError on line 5.
+- Right: the NameError is hidden. The log shows that the same call stopped above it (rule 2).
+- Seen: `Run 2 got past it`, with `xs.len` as the fix. When that's undone, the error "came back".
+
+**6. An error stays on the wrong line if two lines are joined for one run, and then parted.**
+
+a. The code is `print("hello there")\nprint(b)\n`, and run 1 has a NameError on line 2. The student
+deletes the first newline, and run 2 has a SyntaxError on line 1. They put it back, and insert
+`print(1 / 0)\n` after it. Run 3 has a ZeroDivisionError on line 2, with `skipped: [3]`.
+- Right: the NameError is hidden, since `print(b)` is line 3, which was skipped (rules 1, 2 and 9).
+- Seen: `Run 3 got past it`, with `print(1 / 0)` as the fix. Once that line is mended, run 4 starts
+  a second struggle, which says that its line wasn't reached in the run before.
+
+b. The code is `int main() {\n  int n = 1;\n  n = aa;\n  n = bb + 1;\n  return n;\n}\n`, and gcc
+gives an error of one kind for each name. Lines 3 and 4 are joined for run 2, and parted for run 3.
+`aa` is mended for run 4, and `bb` for run 5.
+- Right: two struggles, fixed by runs 4 and 5.
+- Seen: three. `aa` is listed twice, and one of them lasts until run 5, as long as `bb` does.
+
+**7. A wrong time that comes from an unreliable stretch isn't marked.**
+The code is `a = 1\nprint(b)\nprint(a)\n`. An edit that puts `import math\n` at the top is lost.
+Then come three runs, a snapshot and two more runs. All five have the same NameError on line 3.
+- Right: `Stuck for 2m 30s`, as when the edit isn't lost, or else a mark (rule 3).
+- Seen: `Stuck for 30s`, and a struggle of `30s`, "first in run 4". Neither is marked. Only another
+  struggle is, which quotes `print(a)` and has runs 1 to 3.
+
+**8. A line that's moved out of a function is passed by a run that stops above it.**
+The log has no `skipped`, but there's no loop, branch or new function, as in README.md's limits.
+
+    def show():
+        print("hi")
+        print(total)
+    show()
+    print(1 / 0)
+
+Run 1 has a NameError on line 3, with `calls: [4]`. The student cuts that line, and pastes it at the
+end, without its indent. Run 2 has a ZeroDivisionError on line 4, just above it.
+- Right: the NameError is hidden (rules 1 and 2).
+- Seen: `Run 2 got past it`, with the move as the fix. When it next shows, it's said both to have
+  "been fixed before" and not to have been reached in that run.
+
+**9. A line that's rewritten in place is lost if other lines are written along with it.**
+
+a. The code is `int main() {\n  int n = 3;\n  return totl;\n}\n`, and run 1 has an error on line 3.
+The student pastes over the whole file. The new text has `return totl + n;`, and just above it
+`  if (n < 0) {\n    n = 0;\n  }\n`. Run 2 has the same kind and message on line 6.
+
+b. The code is `xs = [1]\nprint(xs[1])\n`, and run 1 has an IndexError on line 2. The student erases
+that line's text, and puts in `# get the item\nitem = xs[2]`. Run 2 has the same error on line 3.
+
+- Right: one struggle, still open. NOTES.md says that a line "written anew in the same place" is the
+  same line. The program gives that answer if the `if` has no braces, or there's no comment.
+- Seen, in both: `Run 2 got past it`, and run 2 starts a second struggle with the same message.
+
+**10. One paste can take gigabytes of memory.**
+A student pastes 6,000 lines such as `  word0,` into a C array, and gcc gives an error for each.
+They replace those with the words in quotes, and pass. The log has five events, in 833 kB.
+- Right: far less than the 170 MB that README.md gives for a million events. The report is 2.5 kB.
+- Seen: 4.5 GB, in 6 s. It's 0.4 GB for 2,000 words and 1.6 GB for 4,000, so one student's longer
+  list could cost a class its report. I didn't run it out of memory.
+
+**11. A fixed error takes over a new one whose line happens to be part of its old text.**
+The code is `x = 3\nif x < 1:\n    pass\nelif x > 5\n    pass\nprint(x)\n`, and run 1 has "expected
+':'" on line 4. The student adds the colon, and `if x > 5\n    print("big")\n` at the end. Run 2 has
+that message on line 7. That colon is added, and run 3 passes.
+- Right: two struggles, as when the new line is `if x > 6`. By NOTES.md the same message is enough
+  only if the line "was removed or split", and this one was neither.
+- Seen: one struggle of 2m 30s, which quotes line 4, and shows only the change to line 7.
+
+**12. An error that comes back in the very same code isn't said to have come back.**
+The code is `n = 2\nprint(n)\nprint(total / n)\n`, and run 1 has a NameError on line 3. The student
+changes `total / n` to `n`, deletes line 2, and passes. Then they paste the first code over it all.
+- Right: run 3's error "had been fixed before, and came back" (NOTES.md).
+- Seen: it has no `repeats`, though run 3 is listed as a return to the code of run 1.
+
+### Gaps for the owner to decide
+README.md or NOTES.md allows each of these, and the first review doesn't list it. I saw each one.
+- **Has a student given up whose code is still changing?** If edits and runs stop being recorded,
+  but a snapshot has new code every five minutes until the log ends, they "gave up" an hour before.
+  The stretches are listed, but the count and the line that says when they gave up aren't marked.
+- **Should a damaged run mark its student?** If the passing run is damaged, they "gave up", and
+  "made 1 edit without running the code". Only standard error hints at it, and names no student.
+- **Should an error need a line?** A linker's "undefined reference to main" has none, so its run is
+  damaged. A student with only that run has "not started", with `No errors.`
+- **Should a stopped run hide an error that its `skipped` shows it ran?** A typo on line 1 is
+  mended, and a loop below it is stopped five times. The typo gets all that time as a struggle, and
+  is said to have been "not reached in 5 runs".
+- **Should a later step of the same line hide an earlier one?** In `print(totl / 0)`, the name is
+  mended first. Its NameError is still "not reached", and outranks the ZeroDivisionError.
+- **Should an error stay on a comment?** A student comments out `print(totl)`, and tries
+  `print(totl, x)` below it. That's shown as the fix, and the same message starts a new struggle.
+- **Should a compiler's passes be told apart?** javac drops "might not have been initialized" while
+  there's an unknown name, so a typo further down is shown as its fix.
+- **Can an error be "hidden behind" one below it?** It's said to be, when a run skips its branch and
+  crashes further on.
+- **Should a stall's change show some of the new code?** If ten lines are wrapped in a function, it
+  shows the ten old lines, and "... and 11 more lines".
