@@ -1428,3 +1428,118 @@ test "picking only leaves lines out of the JSON" (
     }
   })
 }
+
+// A student's events on one exercise, 30 seconds apart from 09:00:00.
+fn steady_log(student: Str, exercise: Str, events: [Str]) -> Text {
+  lines = List.filled_by(events.size, at => {
+    log_of(student, exercise, [
+      ("09:{(at / 2).zero_pad(2)}:{(at % 2 * 30).zero_pad(2)}", events[at]),
+    ])
+  })
+
+  lines.join("")
+}
+
+fn opens(text: Str) -> Text { "\"type\":\"snapshot\",\"text\":{json.encode(text)}" }
+
+fn error_on(line: Int, kind: Str, message: Str, calls: Str = "") -> Text {
+  "\{\"line\":{line},\"kind\":\"{kind}\",\"message\":\"{message}\",\"calls\":[{calls}]}"
+}
+
+fn run_with(errors: [Str], outcome: Str = "runtime_error") -> Text {
+  "\"type\":\"run\",\"outcome\":\"{outcome}\",\"errors\":[{errors.join(",")}]"
+}
+
+test "another test's crash doesn't fix an error whose own call stopped above it" with scenarios {
+  no_total = error_on(3, "NameError", "name 'total' is not defined", calls: "4")
+  no_len = error_on(2, "AttributeError", "'list' object has no attribute 'len'", calls: "4")
+  no_argument = error_on(4, "TypeError", "mean() missing 1 required positional argument: 'xs'")
+  no_items = error_on(5, "ValueError", "max() arg is an empty sequence")
+  mean = "def mean(xs):\n    n = len(xs)\n    return total / n\n"
+  log = steady_log("ann", "mean", [
+    opens("{mean}def test_mean(): mean([1])\ndef test_empty(): max([])\n"),
+    run_with([no_total, no_items]),
+    edits(22, 7, "xs.len"),
+    run_with([no_len, no_items]),
+    edits(22, 6, "len(xs)"),
+    edits(73, 3, ""),
+    run_with([no_argument, no_items]),
+    edits(73, 0, "[2]"),
+    run_with([no_total, no_items]),
+    edits(41, 5, "sum(xs)"),
+    run_with([no_items]),
+    edits(103, 0, "0"),
+    passes,
+  ])
+  expected = """
+    == mean: 1 student (1 passed) ==
+
+    Longest struggles (2 of 4 errors)
+
+      ann: 5m 30s
+        ValueError on line 5: max() arg is an empty sequence
+            5 | def test_empty(): max([])
+        Shown in 5 runs, first in run 1 at 2027-01-05 09:00:30.
+        Run 6 got past it at 2027-01-05 09:06:00, after this change:
+            5 - def test_empty(): max([])
+            5 + def test_empty(): max([0])
+
+      ann: 4m 30s
+        NameError on line 3: name 'total' is not defined
+            3 | return total / n
+        Shown in 2 runs, first in run 1 at 2027-01-05 09:00:30.
+        After it showed, it was not reached in 2 runs, hidden behind AttributeError and TypeError.
+        Run 5 got past it at 2027-01-05 09:05:00, after this change:
+            3 -     return total / n
+            3 +     return sum(xs) / n
+    """
+  expect_output("--top 2", [log], "{expected}\n")
+}
+
+test "a test that's mended is fixed, though those around it still crash" with scenarios {
+  in_half = error_on(1, "ZeroDivisionError", "division by zero", calls: "4")
+  in_first = error_on(2, "IndexError", "list index out of range", calls: "5")
+  in_size = error_on(3, "NameError", "name 'ln' is not defined", calls: "6")
+  code = "def half(n): return n / 0\ndef first(xs): return xs[1]\ndef size(xs): return ln(xs)\n"
+    + "def test_half(): half(4)\ndef test_first(): first([7])\ndef test_size(): size([])\n"
+  log = steady_log("bo", "tools", [
+    opens(code),
+    run_with([in_half, in_first, in_size]),
+    edits(51, 1, "0"),
+    run_with([in_half, in_size]),
+    edits(24, 1, "2"),
+    run_with([in_size]),
+    edits(76, 0, "e"),
+    passes,
+  ])
+  expected = """
+    == tools: 1 student (1 passed) ==
+
+    Longest struggles (3 of 3 errors)
+
+      bo: 3m 00s
+        NameError on line 3: name 'ln' is not defined
+            3 | def size(xs): return ln(xs)
+        Shown in 3 runs, first in run 1 at 2027-01-05 09:00:30.
+        Run 4 got past it at 2027-01-05 09:03:30, after this change:
+            3 - def size(xs): return ln(xs)
+            3 + def size(xs): return len(xs)
+
+      bo: 2m 00s
+        ZeroDivisionError on line 1: division by zero
+            1 | def half(n): return n / 0
+        Shown in 2 runs, first in run 1 at 2027-01-05 09:00:30.
+        Run 3 got past it at 2027-01-05 09:02:30, after this change:
+            1 - def half(n): return n / 0
+            1 + def half(n): return n / 2
+
+      bo: 1m 00s
+        IndexError on line 2: list index out of range
+            2 | def first(xs): return xs[1]
+        Shown in 1 run, first in run 1 at 2027-01-05 09:00:30.
+        Run 2 got past it at 2027-01-05 09:01:30, after this change:
+            2 - def first(xs): return xs[1]
+            2 + def first(xs): return xs[0]
+    """
+  expect_output("", [log], "{expected}\n")
+}
