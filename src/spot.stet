@@ -78,6 +78,13 @@ pub fn Spot.is_passed_by(self, run: RunResult) -> Bool {
     }
   }
 
+  // or whose call to it stopped above it, at any depth, whatever else crashed,
+  claim if @stage is :runtime and not @calls.is_empty() {
+    every error in run.errors {
+      if stops_short(error, self) { not result }
+    }
+  }
+
   // or that was killed, or took another branch.
   claim if @stage is :runtime and run.outcome is :stopped { not result }
   claim if @stage is :runtime and result {
@@ -198,6 +205,15 @@ spec fn is_further_on(error: Diagnostic, spot: Spot) -> Bool {
         if depth < error.calls.size { error.calls[depth] } else { error.line },
       )
   }
+}
+
+// The error came through some of the spot's calls, and is on the next line that leads to the spot,
+// or inside those calls and above that line.
+spec fn stops_short(error: Diagnostic, spot: Spot) -> Bool {
+  depth = error.calls.size
+  next = if depth < spot.calls.size { spot.calls[depth] } else { spot.place }
+  shares_calls(error, spot, depth)
+    and (is_at(next, error.line) or (depth > 0 and error.line <= next.line))
 }
 
 spec fn shares_calls(error: Diagnostic, spot: Spot, depth: Int) -> Bool {

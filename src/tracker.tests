@@ -165,6 +165,51 @@ test "a run misses a deleted line or call just when it skips both sides of its g
   expect lives_in(session)[0].is_open() == is_missed
 }
 
+// A checker runs three tests. Each has four lines: its call, and then a function of its own.
+type Test = Int where 0 <= it <= 2
+type Progress = Int where 0 <= it <= 3
+
+// `shift` is how many lines are above the first test.
+fn crash_in(test: Int, at: Int, kind: Str, shift: Int = 0) -> Diagnostic {
+  call = shift + 4 * test + 1
+  Diagnostic { line: call + at, kind, calls: if at == 0 { [] } else { [call] } }
+}
+
+fn run_checker(edit session: Session, stops: [Progress?], shift: Int, is_reversed: Bool) {
+  var crashes = List<Diagnostic>()
+  for test, stop in stops {
+    if stop is some(at) { crashes.push(crash_in(test, at, "TypeError", shift)) }
+  }
+
+  if is_reversed { crashes.reverse() }
+  session.run(if crashes.is_empty() { :finished } else { :runtime_error }, crashes)
+}
+
+test "an error is hidden while its own test stops short of it, whatever the other tests do" (
+  own: Test,
+  stops: [Progress?; 3],
+  shift: Row,
+) {
+  at = each(1, 2, 3)
+  is_reversed = each(false, true)
+  var session = Session(List.filled_by(12, row => "line{row}\n").join(""))
+  run_checker(edit session, stops, 0, is_reversed)
+  session.run(:runtime_error, [crash_in(own, at, "NameError")])
+  session.splice(0, 0, "new\n".repeat(shift))
+  run_checker(edit session, stops, shift, is_reversed)
+
+  // If its own test didn't crash, it's only known to have run if the checker went beyond it.
+  is_hidden = if stops[own] is some(stop) {
+    stop <= at
+  } else {
+    stops.find_last_where(stop => stop is not none) is some(last) and last < own
+  }
+
+  life = lives_in(session).first_where(life => life.kind == "NameError") else panic("it showed")
+  expect history(life, 3) == if is_hidden { ".xh" } else { ".xF" }
+  expect life.past.hidden_in.has(0) == is_hidden
+}
+
 test "another kind of error on the same line leaves the first one open" {
   var session = Session("bad\n")
   session.crash(1, "NameError")
