@@ -25,6 +25,7 @@
 14. `--exercise` and `--student` only leave work out, and change nothing that's found about the
     rest. So time on an exercise that isn't picked is still a break, as rule 6 requires. Without
     them, all work is picked.
+15. A crash in another test never fixes an error whose own call stopped above it.
 
 ## Other rules
 - A log is in the JSON Lines format that README.md gives, and an exercise is a single file.
@@ -39,7 +40,11 @@
   (`--give-up-after`) by the end of the log.
 - Reports of the same stage and kind on the same line are one error, whatever their messages say. If
   one run has several, skipping a call of any of them misses the error. "Further on" goes by the
-  first.
+  first, and so does which outermost call is the error's own.
+- A crash is on or inside an outermost call if its own path starts at that line. One that only comes
+  through that line, from another outermost call, is another test's.
+- An error is said to be hidden behind the first error that each hiding run lists, even if that's
+  another test's.
 - Another kind of error on the same line doesn't fix the first, which stays open behind it.
 - A split line goes with its larger part. A line that's deleted and written anew in the same place,
   between two runs, is the same line.

@@ -76,6 +76,11 @@ running), by failing further on in the same stage, or by reaching its end. "Furt
 calls. A runtime error isn't passed by a run that was stopped, or that lists in `skipped` its line
 or any of the calls that led there when it last showed, wherever those lines now are.
 
+A checker may list a crash for each test. If any of them is on or inside a runtime error's outermost
+call, wherever that now is, and isn't further on, the run hides the error, before it first shows or
+after. An error with no `calls` has no such protection. Any crash further on gets past it, even if
+its own test stopped above it.
+
 A deleted line, whether the error's own or one of its calls, counts as skipped if the lines just
 above and just below its gap are both listed. If only one is, it doesn't, so a line that's deleted
 from the start or the end of a branch may be passed by a run that took another. A line that's
@@ -174,7 +179,7 @@ tested.
   are split, rewritten, or both moved and changed, and an error that's carried to a new line or is
   at the end of the file. A line that's both moved and changed is sometimes lost.
 
-**2 and 9. An error is fixed only by a run that gets past it.** What's proved is that the program
+**2, 9 and 15. An error is fixed only by a run that gets past it.** It's proved that the program
 follows [the rule above](#when-an-error-counts-as-fixed), and not that the student's code really ran
 that line. The rule takes lines to run from top to bottom, which is only tested, on simple programs.
 It can be wrong in a loop or a branch, with two calls on one line, or in a statement of several
@@ -184,7 +189,9 @@ early or too late.
   there's no such run, it isn't fixed.
 - Proved: a runtime error isn't fixed by a run whose `skipped` lists its line, a call that led there
   when it last showed, or both sides of the gap where one of those was deleted.
-- Proved: that gap moves with the lines on both sides of it, as NOTES.md says. A gap at the end of
+- Proved: nor is it fixed by a run that crashed on or inside its outermost call, and no further on,
+  whatever else crashed. If its last run reported it twice, that's the call of the first report.
+- Proved: a gap moves with the lines on both sides of it, as NOTES.md says. A gap at the end of
   the file stays there.
 - Proved: two errors are never each further on than the other. If a second is further on than the
   first, and a third than the second, the third is further on than the first.

@@ -113,8 +113,16 @@ pub fn Spot.is_passed_by(self, run: RunResult) -> Bool {
     run.outcome.failed_in else return @stage is not :runtime or run.outcome is not :stopped
   if failed_in != @stage { return Int(failed_in) > Int(@stage) }
   if run.errors.any(error => @is_on(error.line)) { return false }
+  if @stage is :runtime and run.errors.any(error => @is_cut_off_by(error)) { return false }
 
   (run.checked_all and @stage is not :runtime) or run.errors.any(error => @comes_before(error))
+}
+
+// Whether the spot's own outermost call crashed before it got there. A checker then goes on to its
+// next test, so a crash further on says nothing about this one.
+fn Spot.is_cut_off_by(self, error: Diagnostic) -> Bool {
+  outermost = error.calls.first() else error.line
+  @calls.first() == Place { line: outermost - 1 } and not @comes_before(error)
 }
 
 // The error's line may have been run from another call, which says nothing about this one.
@@ -173,14 +181,25 @@ pub spec fn gets_past(run: RunResult, spot: Spot) -> Bool {
 
   failed_there = any error in run.errors { is_at(spot.place, error.line) }
   failed_further_on = any error in run.errors { is_further_on(error, spot) }
+  call_stopped = any error in run.errors {
+    is_in_outermost_call(error, spot) and not is_further_on(error, spot)
+  }
+
   match (spot.stage, run.outcome) {
     (:syntax, :syntax_error) | (:compile, :compile_error) =>
       not failed_there and (failed_further_on or run.checked_all)
-    (:runtime, :runtime_error) => not was_skipped and not failed_there and failed_further_on
+    (:runtime, :runtime_error) =>
+      not was_skipped and not failed_there and not call_stopped and failed_further_on
     (:runtime, :finished | :passed) => not was_skipped
     (:runtime, _) | (:compile, :syntax_error) => false
     else => true
   }
+}
+
+// The error is on the line of the spot's outermost call, or has that as its own outermost call.
+spec fn is_in_outermost_call(error: Diagnostic, spot: Spot) -> Bool {
+  spot.calls.size > 0
+    and is_at(spot.calls[0], if error.calls.size > 0 { error.calls[0] } else { error.line })
 }
 
 // A gap lies between the lines whose numbers are `place.line` and the next.
