@@ -1543,3 +1543,47 @@ test "a test that's mended is fixed, though those around it still crash" with sc
     """
   expect_output("", [log], "{expected}\n")
 }
+
+test "a moved and changed line keeps its error when Enter follows the paste" with scenarios {
+  [first, second, third, fourth] = each(
+    [edits(6, 9, ""), edits(15, 0, "print(b)"), edits(23, 0, "\n"), edits(22, 0, ", a")],
+    [edits(13, 0, ", a"), edits(6, 12, ""), edits(15, 0, "print(b, a)"), edits(26, 0, "\n")],
+  )
+  log = steady_log("cy", "show", [
+    opens("a = 1\nprint(b)\nprint(c)\nprint(a)\n"),
+    lacks("b", 2) + `,"skipped":[3,4]`,
+    first,
+    second,
+    third,
+    fourth,
+    lacks("c", 2) + `,"skipped":[3,4]`,
+    edits(12, 1, "a"),
+    skipping(lacks("b", 3), 4),
+    edits(21, 1, "a"),
+    passes + `,"skipped":[]`,
+  ])
+  expected = """
+    == show: 1 student (1 passed) ==
+
+    Longest struggles (2 of 2 errors)
+
+      cy: 4m 30s
+        NameError on line 2: name 'b' is not defined
+            2 | print(b)
+        Shown in 2 runs, first in run 1 at 2027-01-05 09:00:30.
+        After it showed, it was not reached in 1 run, hidden behind NameError.
+        Run 4 got past it at 2027-01-05 09:05:00, after this change:
+            3 - print(b, a)
+            3 + print(a, a)
+
+      cy: 1m 00s
+        NameError on line 2: name 'c' is not defined
+            2 | print(c)
+        Its line was already there, but not reached in 1 run, hidden behind NameError.
+        Shown in 1 run, first in run 2 at 2027-01-05 09:03:00.
+        Run 3 got past it at 2027-01-05 09:04:00, after this change:
+            2 - print(c)
+            2 + print(a)
+    """
+  expect_output("", [log], "{expected}\n")
+}
