@@ -26,6 +26,7 @@
     rest. So time on an exercise that isn't picked is still a break, as rule 6 requires. Without
     them, all work is picked.
 15. A crash in another test never fixes an error whose own call stopped above it.
+16. A moved line keeps its error, whether Enter comes before the paste or after.
 
 ## Other rules
 - A log is in the JSON Lines format that README.md gives, and an exercise is a single file.
@@ -54,7 +55,10 @@
 - Lines that are cut or pasted over are found again by their text. Identical ones are told apart by
   their neighbors, and otherwise keep their order. Changing just a line's spacing never loses it.
 - A line is also followed if it's changed before it's cut, or after it's pasted. The paste may come
-  in the edit just before the cut. But a line that has its old text exactly is preferred.
+  in the edit just before the cut, not counting Enter. But a line that has its old text exactly is
+  preferred.
+- A line that's pasted at either end of another is followed if a newline parts them before the next
+  run.
 - An open error also goes to a newly written line that has its old text, unless its own line still
   does. If its line was removed or split, the same message there is enough. A line that was only
   indented isn't newly written.

@@ -95,7 +95,8 @@ Nor can a log show that a parser skipped over an earlier mistake. With a syntax 
 student may drop a closing quote on line 3. The parser then reports only line 3, so the first error
 is called fixed, and later comes back.
 
-A line that's cut and pasted is known by its text, and may be changed before or afterward. But if an
+A line that's cut and pasted is known by its text, and may be changed before or afterward. It may be
+pasted at either end of another line, with Enter before the paste or before the next run. But if an
 identical one is cut or written before the next run, they're told apart by their neighbors and their
 order, which may be wrong. And a line that's both moved and typed again from nothing between two
 runs is taken to have been removed. So is one that's only pasted after a run, until the error shows
@@ -165,8 +166,8 @@ rule out a crash. What comes before and after it is only tested: reading the log
 keeping events of the same instant in order, finding where the log ends, leaving out what's after
 `--until`, and printing the report or the JSON. [REVIEWS.md](REVIEWS.md) has the known bugs.
 
-**1. An error keeps its identity.** Single steps are proved. That they add up to the rule is only
-tested.
+**1 and 16. An error keeps its identity.** Single steps are proved. That they add up to the rules is
+only tested.
 - Proved: a line that was only shifted or indented is found exactly, however many look like it. A
   line that was edited is found on a line that still has some of its characters, if any are left.
   Neither covers a blank last line.
@@ -176,8 +177,8 @@ tested.
 - Proved, for one run: if it reports an open error's kind, in the same stage, on the line where that
   error now is, it's the same error and not a new one. No error that the run reports is dropped.
 - Only tested, mostly on generated sessions: identical lines that are cut or pasted over, lines that
-  are split, rewritten, or both moved and changed, and an error that's carried to a new line or is
-  at the end of the file. A line that's both moved and changed is sometimes lost.
+  are split, rewritten, or both moved and changed, with Enter before the paste or after, and an
+  error that's carried to a new line or is at the end of the file.
 
 **2, 9 and 15. An error is fixed only by a run that gets past it.** It's proved that the program
 follows [the rule above](#when-an-error-counts-as-fixed), and not that the student's code really ran

@@ -162,14 +162,45 @@ pub fn Buffer.mark_pasted(edit self, offset: Int, size: Int) {
   claim every at, mark in old @marks { mark is none or @marks[at] == mark }
 
   for (from, to) in @line_ranges(offset, size) {
-    if @first_mark(from, to) is not none { continue }
-
-    for at in from..to {
-      if @units[at] > ' ' { @marks[at] = @marked_lines }
-    }
-
-    @marked_lines += 1
+    if @first_mark(from, to) is none { _ = @add_mark(from, to) }
   }
+}
+
+// Gives a new mark to what's visible in this range, and returns it.
+pub fn Buffer.add_mark(edit self, from: Size, to: Size) -> Size {
+  mark = @marked_lines
+  for at in from..to {
+    if @units[at] > ' ' { @marks[at] = mark }
+  }
+
+  @marked_lines += 1
+  mark
+}
+
+// Pasted text that shares its line with other text. `text` is what was pasted, less its spacing.
+pub data Piece { from: Size, to: Size, text: List<u16> }
+
+// Returns the parts of these units that aren't whole lines.
+pub fn Buffer.pieces(self, offset: Int, size: Int) -> List<Piece> {
+  @parts(offset, size).filter_map(((from, to)) => {
+    if @is_whole_line(from, to) { return none }
+
+    Piece { from, to, text: @units[from..to].filter(unit => unit > ' ') }
+  })
+}
+
+// If these units split a line when they were inserted, returns where each half that has no mark
+// starts and ends.
+pub fn Buffer.unmarked_halves(self, offset: Size, size: Size) -> List<(Size, Size)> {
+  end = offset + size
+  if not (@units[offset..end].has('\n') and @has_text_before(offset) and @has_text_after(end)) {
+    return []
+  }
+
+  from = @units[..offset].find_last_where(unit => unit == '\n').map(at => at + 1) else 0
+  to = @units[end..].find('\n').map(at => end + at) else @units.size
+  halves: List<(Size, Size)> = [(from, offset), (end, to)]
+  halves.filter(half => @first_mark(half.0, half.1) is none)
 }
 
 fn Buffer.first_mark(self, from: Size, to: Size) -> Size? {
@@ -184,25 +215,37 @@ fn Buffer.first_mark(self, from: Size, to: Size) -> Size? {
   none
 }
 
-// Splits these units at each LF, and returns where each part starts and ends, if it has all that's
-// visible on its line and isn't blank. A single unit is a keystroke, which moves no line.
 fn Buffer.line_ranges(self, offset: Int, size: Int) -> List<(Size, Size)> {
+  @parts(offset, size).filter(((from, to)) => @is_whole_line(from, to))
+}
+
+// Splits these units at each LF, and returns where each part starts and ends, unless it's blank. A
+// single unit is a keystroke, which moves no line.
+fn Buffer.parts(self, offset: Int, size: Int) -> List<(Size, Size)> {
   if size < 2 or offset > @units.size - size { return [] }
 
   var ranges = List<(Size, Size)>(), from = offset
   for to in offset..=offset + size {
     if to < offset + size and @units[to] != '\n' { continue }
 
-    before = @units[..from].last_where(unit => unit > ' ' or unit == '\n') else '\n'
-    after = @units[to..].first_where(unit => unit > ' ' or unit == '\n') else '\n'
-    if before == '\n' and after == '\n' and @units[from..to].any(unit => unit > ' ') {
-      ranges.push((from, to))
-    }
-
+    if @units[from..to].any(unit => unit > ' ') { ranges.push((from, to)) }
     from = to + 1
   }
 
   ranges
+}
+
+fn Buffer.is_whole_line(self, from: Size, to: Size) -> Bool {
+  not @has_text_before(from) and not @has_text_after(to)
+}
+
+// Whether anything is visible between this position and the start of its line.
+fn Buffer.has_text_before(self, at: Size) -> Bool {
+  (@units[..at].last_where(unit => unit > ' ' or unit == '\n') else '\n') != '\n'
+}
+
+fn Buffer.has_text_after(self, at: Size) -> Bool {
+  (@units[at..].first_where(unit => unit > ' ' or unit == '\n') else '\n') != '\n'
 }
 
 // For each line that was marked, returns the line that now has most of its marked characters, or

@@ -77,6 +77,30 @@ test "a line that's cut and pasted is followed, though it's changed first, or af
   expect moved == "1 ^2 0 2"
 }
 
+test "two lines that are pasted against a third are followed, whichever Enter comes first" {
+  moved = after_edits("one\ntwo\nsix\nten\n", session => {
+    session.replace("one\ntwo\n", "")
+    session.insert_before("ten", "one")
+    session.insert_before("ten", "two")
+    for word in each(["two", "ten"], ["ten", "two"]) { session.insert_before(word, "\n") }
+    for word in ["one", "two"] { session.insert_before(word, "#") }
+  })
+
+  expect moved == "1 2 0 3 4"
+}
+
+test "a paste that's undone, or stays in another line, doesn't stop a line from being followed" {
+  moved = after_edits("one\ntwo\nsix\n", session => {
+    session.replace("one\n", "")
+    session.insert_before("six", "one")
+    if each(false, true) { session.replace("one", "") }
+    session.append("one\n")
+    session.insert_before("e\n", "c")
+  })
+
+  expect moved == "2 0 1 3"
+}
+
 test "a copy that's changed doesn't take the place of a line that's rewritten later" {
   copied = after_edits("one\ntwo\n", session => {
     session.append("one\n")
