@@ -1587,3 +1587,69 @@ test "a moved and changed line keeps its error when Enter follows the paste" wit
     """
   expect_output("", [log], "{expected}\n")
 }
+
+test "a struggle that may have begun in an unreliable stretch is marked" with scenarios {
+  di = log_of("di", "show", [
+    ("09:00:00", opens("a = 1\nprint(b)\nprint(a)\n")),
+    ("09:01:00", lacks("b", 3)),
+    ("09:01:30", lacks("b", 3)),
+    ("09:02:00", lacks("b", 3)),
+    ("09:02:30", opens("import math\na = 1\nprint(b)\nprint(a)\n")),
+    ("09:03:00", lacks("b", 3)),
+    ("09:03:30", lacks("b", 3)),
+  ])
+  ed = steady_log("ed", "show", [
+    opens("a = 1\nprint(b)\n"),
+    lacks("b", 2),
+    finishes,
+    opens("a = 1\nprint(a)\n"),
+    edits(15, 0, "print(c)\n"),
+    lacks("c", 3),
+    edits(21, 1, "2"),
+    passes,
+  ])
+  expected = """
+    == show: 2 students (1 passed, 1 still working) ==
+
+    Longest struggles (4 of 4 errors)
+
+      di: 2m 30s [unreliable]
+        NameError on line 3: name 'b' is not defined
+            3 | print(a)
+        Shown in 3 runs, first in run 1 at 2027-01-05 09:01:00.
+        After it showed, it was not reached in 2 runs, hidden behind NameError.
+        No run ever got past it.
+
+      ed: 1m 00s
+        NameError on line 3: name 'c' is not defined
+            3 | print(c)
+        Shown in 1 run, first in run 3 at 2027-01-05 09:02:30.
+        Run 4 got past it at 2027-01-05 09:03:30, after this change:
+            3 - print(c)
+            3 + print(2)
+
+      di: 30s [unreliable]
+        NameError on line 3: name 'b' is not defined
+            3 | print(b)
+        Shown in 2 runs, first in run 4 at 2027-01-05 09:03:00.
+        No run ever got past it.
+
+      ed: 30s [unreliable]
+        NameError on line 2: name 'b' is not defined
+            2 | print(b)
+        Shown in 1 run, first in run 1 at 2027-01-05 09:00:30.
+        Run 2 got past it at 2027-01-05 09:01:00, with no change to the code.
+
+    Still working when the log ends
+
+      di: at 2027-01-05 09:03:30, after 2m 30s and 5 runs
+        Stuck for 30s [unreliable] on this:
+        NameError on line 3: name 'b' is not defined
+            3 | print(b)
+
+    Unreliable stretches
+      di: 2027-01-05 09:01:00 to 2027-01-05 09:02:30, the replayed text doesn't match the snapshot
+      ed: 2027-01-05 09:00:30 to 2027-01-05 09:01:30, the replayed text doesn't match the snapshot
+    """
+  expect_output("", [di, ed], "{expected}\n")
+}
