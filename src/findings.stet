@@ -154,6 +154,15 @@ pub fn Findings.of(
     if error.is_reliable { rests_on_reliable_runs(error, played, attempt.events.size) }
   }
 
+  // as is a struggle that may have begun in one, as another error.
+  claim every error in result.errors {
+    every other in result.errors {
+      if error.is_reliable and may_continue(error, other) {
+        are_reliable(played, other.shown_in[0], error.shown_in[0])
+      }
+    }
+  }
+
   claim every retry in result.returns {
     retry.is_reliable == are_reliable(played, retry.first_tried_in, retry.run)
   }
@@ -166,7 +175,7 @@ pub fn Findings.of(
     }
   }
 
-  // and each such stretch is listed. Without one, nothing is marked.
+  // Each such stretch is listed. Without one, nothing is marked.
   claim result.unreliable.size == played.unreliable.size
   claim if played.unreliable.is_empty() {
     result.errors.all(error => error.is_reliable) and result.left_off?.is_reliable != false
@@ -369,6 +378,16 @@ spec fn rests_on_reliable_runs(error: Struggle, played: Replay, event_count: Int
         not is_marked(played.unreliable, event)
       }
     }
+}
+
+// Whether `other` has the error's stage and kind, and was open just before its first run.
+spec fn may_continue(error: Struggle, other: Struggle) -> Bool {
+  first = error.shown_in.first() else return false
+  other.stage == error.stage
+    and other.kind == error.kind
+    and other.shown_in.first() is some(began)
+    and began < first
+    and (other.fix is not some(fix) or fix.run >= first)
 }
 
 spec fn is_reliable_run(played: Replay, number: Int) -> Bool {

@@ -93,6 +93,29 @@ test "an error that came back is marked if it was hidden in an unreliable run be
   expect not errors[3].is_reliable
 }
 
+test "an error is marked just if one like it was open, and began before the text was restored" {
+  (outcome, kind) = each(
+    (Outcome.runtime_error, "NameError"),
+    (Outcome.runtime_error, "TypeError"),
+    (Outcome.compile_error, "NameError"),
+  )
+  between = each(Outcome.syntax_error, :finished, :passed)
+  var session = Session("a\nb\n")
+  session.crash(2)
+  session.text += "lost\n"
+  session.snapshot()
+  match between {
+    :syntax_error => session.syntax_error(1)
+    :passed => session.run_without(:passed, [2])  // A bypassed error is still open.
+    else => session.run(:finished)
+  }
+
+  session.append("c\n")
+  session.run(outcome, [Diagnostic { line: 4, kind }])
+  is_marked = outcome is :runtime_error and kind == "NameError" and between is not :finished
+  expect findings_of(session).errors.last()?.is_reliable == not is_marked
+}
+
 test "only the first pass since an error last showed bypasses it, and doesn't fix it" {
   var session = Session("a\nbad\n")
   session.crash(2)

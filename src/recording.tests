@@ -79,6 +79,12 @@ test "just the findings that rest on a period with a lost edit are marked" (step
     var first = error.shown_in[0]
     if error.hidden_before is some(hidden) { first = min(first, hidden.runs[0]) }
     if error.repeats is some(number) { first = min(first, found.errors[number - 1].shown_in[0]) }
+    for other in found.errors {
+      is_alike = other.stage == error.stage and other.kind == error.kind
+      was_fixed = other.fix is some(fix) and fix.run < error.shown_in[0]
+      if is_alike and not was_fixed { first = min(first, other.shown_in[0]) }
+    }
+
     end = error.fix.map(fix => recording.period_of(fix.run)) else recording.has_lost.size - 1
     expect error.is_reliable == recording.is_whole(recording.period_of(first), end)
   }
