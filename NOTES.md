@@ -27,6 +27,9 @@
     them, all work is picked.
 15. A crash in another test never fixes an error whose own call stopped above it.
 16. A moved line keeps its error, whether Enter comes before the paste or after.
+17. A struggle that may have begun in an unreliable stretch is marked. That's when another error of
+    its stage and kind was open just before its first run, and such a stretch has any event from
+    that error's first run to its own.
 
 ## Other rules
 - A log is in the JSON Lines format that README.md gives, and an exercise is a single file.

@@ -119,6 +119,10 @@ In `--json` it's `bypass`, which is shaped like `fix`. The error still isn't fix
 later ones aren't listed as hiding it, and a later fix is reported but adds no time or breaks. If
 the error shows again before it's fixed, it's still one struggle, and the passing run only hid it.
 
+A lost edit can make two struggles of one. The log can't show that, so they stay apart. But a
+struggle is also marked `[unreliable]` if another error of its stage and kind was open just before
+its first run, and an unreliable stretch has any event from that error's first run to its own.
+
 ## Where the time went
 A struggle goes on while its error is hidden, and a program can be wrong without any error. `--time`
 instead gives each pause to one thing, by the last run at or before its start. Breaks still add no
@@ -199,8 +203,8 @@ early or too late.
 - Only tested: where a deleted line's gap is first put, and which errors are said to have been
   hidden before they showed, or to have come back.
 
-**3. What rests on a wrong replay is marked as unreliable.** An edit that's lost after the last
-snapshot may go unnoticed.
+**3 and 17. What rests on a wrong replay is marked as unreliable.** An edit that's lost after the
+last snapshot may go unnoticed.
 - Proved: an edit changes just the range that it names, and each run has the text that was replayed
   up to it.
 - Proved: the stretch from one snapshot to the next is unreliable just when the replayed text
@@ -209,11 +213,13 @@ snapshot may go unnoticed.
 - Proved: a struggle is marked if such a stretch has any run that it names, or any event from its
   first run to its fix (or to the end, if it has none). A stall is marked just when one has an event
   from its first run to its fix or the end.
+- Proved: a struggle is also marked if it may have begun in such a stretch as another error, by
+  [the rule above](#how-long-a-struggle-lasted).
 - Proved: a return to tried code is marked just when such a stretch has either of its two runs, or
   lies between them. Where a student left off is marked if one has their last run or a later edit.
   Without such a stretch, none of these is marked.
 - Only tested, against a recorder that loses edits: that no other struggle or stopping point is
-  marked, that an error which came back is marked along with its earlier life, which rows of
+  marked, that an error which came back is marked by a stretch in its earlier life, which rows of
   `Where the time went` are marked, and that the report shows each mark.
 
 **4. The change that's shown.**

@@ -235,6 +235,7 @@ fn Study.struggle(self, lives: [Life], index: Int) -> Struggle {
   proved require are_in_order(lives, @played.runs.size)
   proved require @clock.pauses.size == @attempt.events.size
   claim has_lasted(result, @played.runs, @clock.pauses)
+  claim if result.is_reliable { began_reliably(lives[index], lives, @played) }
   claim result == Struggle {
     ..untimed_struggle(@attempt, @played, lives, index),
     lasted: result.lasted,
@@ -258,6 +259,7 @@ fn untimed_struggle(attempt: Attempt, played: Replay, lives: [Life], index: Int)
   proved require every life in lives { is_true_to(life, played.runs, played.runs.size) }
   proved require are_in_order(lives, played.runs.size)
   claim if result.is_reliable { rests_on_reliable_runs(result, played, attempt.events.size) }
+  claim if result.is_reliable { began_reliably(lives[index], lives, played) }
   claim if played.unreliable.is_empty() { result.is_reliable }
 
   life = lives[index]
@@ -271,10 +273,11 @@ fn untimed_struggle(attempt: Attempt, played: Replay, lives: [Life], index: Int)
     attempt.events.size - 1
   }
 
-  first_run_used = min(
+  first_run_named = min(
     life.past.hidden_in.min() else first.run,
     life.past.repeats.map(earlier => lives[earlier].first().run) else first.run,
   )
+  first_run_used = min(first_run_named, earliest_start(life, lives))
   hidden_in = life.hidden_in.filter(run => run < (life.bypassed_in else runs.size))
   Struggle {
     number: index + 1,
@@ -292,6 +295,29 @@ fn untimed_struggle(attempt: Attempt, played: Replay, lives: [Life], index: Int)
     fix: life.fixed_in.map(run => ending(life, run, runs)),
     is_reliable: played.is_reliable(runs[first_run_used].event, last_event_used),
   }
+}
+
+// A wrong replay can make two errors of one. So an error may really have begun with any other of
+// its stage and kind that was open just before it showed. Returns the first run of the oldest.
+fn earliest_start(life: Life, lives: [Life]) -> Int {
+  claim result <= life.first().run
+  claim every other in lives {
+    if was_open_before(other, life) { result <= other.first().run }
+  }
+
+  first = life.first().run
+  var earliest = first
+  for other in lives {
+    was_open = (other.fixed_in else first) >= first
+    if was_open
+        and other.first().run < earliest
+        and other.spot.stage == life.spot.stage
+        and other.kind == life.kind {
+      earliest = other.first().run
+    }
+  }
+
+  earliest
 }
 
 fn Study.retry(self, found: Return) -> Retry {
@@ -388,6 +414,22 @@ spec fn may_continue(error: Struggle, other: Struggle) -> Bool {
     and other.shown_in.first() is some(began)
     and began < first
     and (other.fix is not some(fix) or fix.run >= first)
+}
+
+// The same, of the tracker's errors.
+spec fn was_open_before(other: Life, life: Life) -> Bool {
+  other.spot.stage == life.spot.stage
+    and other.kind == life.kind
+    and other.first().run < life.first().run
+    and (other.fixed_in is not some(fix) or fix >= life.first().run)
+}
+
+spec fn began_reliably(life: Life, lives: [Life], played: Replay) -> Bool {
+  every other in lives {
+    if was_open_before(other, life) {
+      are_reliable(played, other.first().run + 1, life.first().run + 1)
+    }
+  }
 }
 
 spec fn is_reliable_run(played: Replay, number: Int) -> Bool {

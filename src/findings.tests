@@ -49,7 +49,7 @@ test "an error that's never fixed lasts until the student last worked" {
   expect struggle.fix is none and struggle.lasted == 1m
 }
 
-test "just the errors that lived in an unreliable stretch are marked" {
+test "just the errors that may have lived in an unreliable stretch are marked" {
   var session = Session("a\nb\nc\nd\n")
   session.crash(1)
   session.crash(2)
@@ -58,11 +58,12 @@ test "just the errors that lived in an unreliable stretch are marked" {
   session.text += "lost\n"
   session.snapshot()
   session.replace("d", "D")
-  session.crash(4)
+  (kind, is_new_kind) = each(("NameError", false), ("TypeError", true))
+  session.crash(4, kind)
   session.run(:passed)
 
   found = findings_of(session)
-  expect found.errors.map(error => error.is_reliable) == [true, false, false, true]
+  expect found.errors.map(error => error.is_reliable) == [true, false, false, is_new_kind]
   from = Moment.epoch() + 4m
   expect found.unreliable == [UnreliableStretch { from, to: from + 1m, fault: :snapshot_differs }]
 }
