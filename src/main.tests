@@ -1653,3 +1653,87 @@ test "a struggle that may have begun in an unreliable stretch is marked" with sc
     """
   expect_output("", [di, ed], "{expected}\n")
 }
+
+test "a line that's rewritten by a paste over the whole file keeps its error" with scenarios {
+  undeclared = "'totl' undeclared (first use in this function)"
+  start = "int main() \{\n  int n = 3;\n"
+  log = steady_log("flo", "total", [
+    opens("{start}  return totl;\n}\n"),
+    run_with([error_on(3, "error", undeclared)], "compile_error"),
+    edits(0, 43, "{start}  if (n < 0) \{\n    n = 0;\n  }\n  return totl + n;\n}\n"),
+    run_with([error_on(6, "error", undeclared)], "compile_error"),
+    edits(65, 7, ""),
+    passes,
+  ])
+  expected = """
+    == total: 1 student (1 passed) ==
+
+    Longest struggles (1 of 1 error)
+
+      flo: 2m 00s
+        error on line 3: 'totl' undeclared (first use in this function)
+            3 | return totl;
+        Shown in 2 runs, first in run 1 at 2027-01-05 09:00:30.
+        Run 3 got past it at 2027-01-05 09:02:30, after this change:
+            6 -   return totl + n;
+            6 +   return n;
+    """
+  expect_output("", [log], "{expected}\n")
+}
+
+fn is_out_of_range(line: Int) -> Text {
+  run_with([error_on(line, "IndexError", "list index out of range")])
+}
+
+test "an error goes to a line that's written in its place, and not elsewhere" with scenarios {
+  gus = steady_log("gus", "item", [
+    opens("xs = [1]\nprint(xs[1])\n"),
+    is_out_of_range(2),
+    edits(9, 12, ""),
+    edits(9, 0, "# get the item\nitem = xs[2]"),
+    is_out_of_range(3),
+    edits(34, 1, "0"),
+    passes,
+  ])
+  hal = steady_log("hal", "item", [
+    opens("xs = [1]\nitem = xs[1]\nys = []\n"),
+    is_out_of_range(2),
+    edits(9, 12, ""),
+    edits(9, 0, "item = xs[0]"),
+    edits(30, 0, "last = ys[0]\n"),
+    is_out_of_range(4),
+    edits(37, 1, "x"),
+    passes,
+  ])
+  expected = """
+    == item: 2 students (2 passed) ==
+
+    Longest struggles (3 of 3 errors)
+
+      gus: 2m 30s
+        IndexError on line 2: list index out of range
+            2 | print(xs[1])
+        Shown in 2 runs, first in run 1 at 2027-01-05 09:00:30.
+        Run 3 got past it at 2027-01-05 09:03:00, after this change:
+            3 - item = xs[2]
+            3 + item = xs[0]
+
+      hal: 2m 00s
+        IndexError on line 2: list index out of range
+            2 | item = xs[1]
+        Shown in 1 run, first in run 1 at 2027-01-05 09:00:30.
+        Run 2 got past it at 2027-01-05 09:02:30, after this change:
+            2 - item = xs[1]
+            2 + item = xs[0]
+            4 + last = ys[0]
+
+      hal: 1m 00s
+        IndexError on line 4: list index out of range
+            4 | last = ys[0]
+        Shown in 1 run, first in run 2 at 2027-01-05 09:02:30.
+        Run 3 got past it at 2027-01-05 09:03:30, after this change:
+            4 - last = ys[0]
+            4 + last = xs[0]
+    """
+  expect_output("", [gus, hal], "{expected}\n")
+}
