@@ -298,6 +298,74 @@ test "nor is an error whose call is moved and changed" {
   expect histories(session) == ["xhx", ".xF"]
 }
 
+type Writing = erase_and_paste | erase_and_type | paste_over | paste_over_and_add | paste_whole_file
+type Few = Int where 0 <= it <= 2
+
+// The error's line goes, with `above` and `below` of its neighbors, and new lines take their place.
+data Rewrite { above: Few, below: Few, extra_lines: Few, writing: Writing }
+
+// Returns the new lines.
+fn Rewrite.apply(self, edit session: Session) -> List<Text> {
+  block = ["<1>\n", "<2>\n", "bad\n", "<4>\n", "<5>\n"][2 - @above..3 + @below].join("")
+  lines = List.filled_by(@above + 1 + @below + @extra_lines, at => "new{at}")
+  text = lines.join("\n") + "\n"
+  offset = 4 * (3 - @above)
+  match @writing {
+    :erase_and_paste => {
+      session.replace(block, "")
+      session.splice(offset, 0, text)
+    }
+    :erase_and_type => {
+      for _ in 0..block.size { session.splice(offset, 1, "") }
+      for key in 0..text.size { session.splice(offset + key, 0, text[key..key + 1]) }
+    }
+    :paste_over => session.replace(block, text)
+    :paste_over_and_add => {
+      session.replace(block, text[..5])
+      session.splice(offset + 5, 0, text[5..])
+    }
+    :paste_whole_file => session.replace(copy session.text, session.text.replace(block, text))
+  }
+
+  lines
+}
+
+type ReportedRow = Int where 0 <= it <= 10
+data Report { row: ReportedRow, has_same_message: Bool }
+
+test "a rewritten line's error takes the first report of its message on a line in its place" (
+  rewrite: Rewrite,
+  first: Report,
+  others: List<Report>,
+) {
+  var session = Session("<0>\n<1>\n<2>\nbad\n<4>\n<5>\n<6>\n")
+  session.syntax_error(4, "same")
+  written = rewrite.apply(edit session)
+  if rewrite.writing is not :paste_whole_file {
+    session.insert_before("<0>", "top\n")
+    session.append("end\n")
+  }
+
+  lines = session.text.lines().map(line => copy line)
+  reports = ([first] + others).map(report => Diagnostic {
+    line: report.row % lines.size + 1,
+    kind: "SyntaxError",
+    message: if report.has_same_message { "same" } else { "other" },
+  })
+
+  session.run(:syntax_error, reports)
+
+  // On the line that it's guessed to be, any message will do.
+  guess = replay.replay(session.events).runs[1].line_map.places[3].line
+  expect written.has(lines[guess])
+  expected = reports.first_where(error => error.line == guess + 1) else reports.first_where(
+    error => error.message == "same" and written.has(lines[error.line - 1])
+  )
+  lives = lives_in(session)
+  expect lives[0].sightings.get(1)?.line == expected?.line
+  expect lives.count(life => life.last().run == 1) == Set.of(reports.map(error => error.line)).size
+}
+
 test "an error at the end of the file is the same error after Enter is pressed there" {
   var session = Session("print(1")
   session.syntax_error(2, "unexpected EOF")
