@@ -65,6 +65,11 @@
 - An open error also goes to a newly written line that has its old text, unless its own line still
   does. If its line was removed or split, the same message there is enough. A line that was only
   indented isn't newly written.
+- The lines that are written in place of an erased or pasted-over one are the new, non-blank lines
+  between its nearest neighbors that stayed put, whenever they were written between the two runs.
+  A blank line is such a neighbor, and so is a line that one other was pasted over. So after a paste
+  over the whole file, they're all its new lines. A snapshot that restores the text leaves none.
+- If several rewritten errors could take one report, the oldest does.
 - A blank last line and the line after the last are both the end of the file, so an error keeps its
   identity from one to the other.
 - Runs that hid an error before it showed don't add to its struggle.

@@ -102,6 +102,11 @@ order, which may be wrong. And a line that's both moved and typed again from not
 runs is taken to have been removed. So is one that's only pasted after a run, until the error shows
 there again, and meanwhile `skipped` is checked at its old gap.
 
+When an open error's line is erased or pasted over, and the next run has its stage, kind and last
+message on any line written in its place, it's the same error. Unless it's found in another way, it
+takes the first such report that isn't another error's. Without such a report, its new line is a
+guess, usually the one that looks most like it. So a run may be said to have got past it too soon.
+
 ## How long a struggle lasted
 Every time that's reported is working time: the pauses between a student's edits and runs on the
 exercise, without the breaks. A pause is a break if it's longer than `--break`, or if the student

@@ -6,6 +6,7 @@ pub type Clipboard {
   waiting: Map<List<u16>, Deque<Size>> = Map(),  // What's been cut and not pasted, by its text.
   just_pasted: List<WholeLine> = [],  // What the latest edit pasted that hadn't been cut.
   origins: Map<Size, Size> = Map(),  // For a line that an edit put in, the line that it first was.
+  pasted_over: Set<Size> = Set(),  // The origins of lines that another text was pasted over.
   pieces: List<Piece> = [],  // What was pasted against other text, and may yet get its own line.
 }
 
@@ -19,7 +20,10 @@ pub fn Clipboard.record(
   take pieces: List<Piece>,
 ) {
   // A line that's pasted over is still the same line, unless the new text was cut from another.
-  if cut is [was] and pasted is [now] { @origins[now.mark] = @origin_of(was) }
+  if cut is [was] and pasted is [now] {
+    @origins[now.mark] = @origin_of(was)
+    if now.text != was.text { @pasted_over.add(@origin_of(was)) }
+  }
 
   var cut_marks = Set<Size>()
   for line in cut {
@@ -82,12 +86,17 @@ fn Clipboard.recognize(edit self, take pasted: List<WholeLine>) -> List<WholeLin
   unknown
 }
 
+// A line of the last run, and the pasted line that it now is.
+pub data Move { line: Size, target: Size, was_pasted_over: Bool }
+
 // Pairs each of the last run's `line_count` lines that was pasted with the line where it now is.
 // `traces` says where each mark is.
-pub fn Clipboard.moves(self, line_count: Int, traces: [Size?]) -> List<(Size, Size)> {
-  var moves = List<(Size, Size)>()
-  for mark, origin in @origins {
-    if origin < line_count and traces[mark] is some(target) { moves.push((origin, target)) }
+pub fn Clipboard.moves(self, line_count: Int, traces: [Size?]) -> List<Move> {
+  var moves = List<Move>()
+  for mark, line in @origins {
+    if line < line_count and traces[mark] is some(target) {
+      moves.push(Move { line, target, was_pasted_over: @pasted_over.has(line) })
+    }
   }
 
   moves

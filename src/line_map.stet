@@ -1,6 +1,8 @@
 // Says where each line of one run's code is in the next run's. Lines are counted from 0.
 import diff
+import ./clipboard { Move }
 import ./events { Count }
+import ./rewrites { Pair, Rewrites }
 
 // Where a line is now. A line that was removed leaves a gap, which is just above `line`.
 pub data Place { line: Count, is_removed: Bool = false }
@@ -11,16 +13,19 @@ type Origin = unchanged(Size) | reindented(Size) | written
 pub type LineMap {
   pub readonly places: List<Place>,  // One for each old line.
   origins: List<Origin>,             // One for each new line.
+  pub readonly rewrites: Rewrites,   // Where else a line may be, if its place is only a guess.
 }
 
 // `traces` says where the edits left each old line's characters, and is trusted first. It knows
 // nothing of a line that was cut and pasted or typed again, so those are looked for by their text.
 // `moves` pairs old lines with where they were pasted, and finds those whose text has changed too.
+// If a snapshot has restored the text, nothing says what was written in place of what.
 pub fn LineMap.new(
   before: [Text],
   after: [Text],
   traces: [Size?],
-  moves: [(Size, Size)] = [],
+  moves: [Move] = [],
+  was_restored: Bool = false,
 ) -> LineMap {
   require traces.size == before.size
   claim result.places.size == before.size
@@ -65,6 +70,7 @@ pub fn LineMap.new(
   matcher.match_retyped()
   matcher.match_moved()
   matcher.match_pasted(moves)
+  rewrites = if was_restored { Rewrites() } else { matcher.rewrites(traces, moves) }
   matcher.match_rewritten()
 
   places = matcher.places(traces)
@@ -79,7 +85,7 @@ pub fn LineMap.new(
     }
   }
 
-  LineMap { places, origins }
+  LineMap { places, origins, rewrites }
 }
 
 // Whether these are the only old line with its text that the edits removed, and the only new line
@@ -357,12 +363,34 @@ fn Matcher.match_moved(edit self) {
 }
 
 // Finds lines that were moved, and also changed.
-fn Matcher.match_pasted(edit self, moves: [(Size, Size)]) {
+fn Matcher.match_pasted(edit self, moves: [Move]) {
   claim only_adds(old self, self)
 
-  for (line, target) in moves {
+  for Move { line, target, .. } in moves {
     if @is_lost(line) and not @is_taken[target] { @link(line, target, is_moved: true) }
   }
+}
+
+// Says where the lines that are still fresh were written.
+fn Matcher.rewrites(self, traces: [Size?], moves: [Move]) -> Rewrites {
+  var stayed = List<Pair>(), erased = List<Size>(), pasted_over = List<Pair>()
+  for line, trace in traces {
+    if @is_lost(line) { erased.push(line) }
+
+    // A blank line that's been written on no longer parts its neighbors.
+    if trace is some(target) and (not @before[line].is_blank() or @after[target].is_blank()) {
+      stayed.push(Pair { line, target })
+    }
+  }
+
+  for Move { line, target, was_pasted_over } in moves {
+    is_changed = was_pasted_over and @before[line].trim() != @after[target].trim()
+    if is_changed and @links[line]?.target == target { pasted_over.push(Pair { line, target }) }
+  }
+
+  if erased.is_empty() and pasted_over.is_empty() { return Rewrites() }
+
+  Rewrites.of(stayed, pasted_over, erased, @fresh_lines(0, @after.size))
 }
 
 // Takes a line that was written in place of a lost one to be its new version.

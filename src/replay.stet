@@ -48,8 +48,9 @@ pub fn Replay.is_reliable(self, first: Int, last: Int) -> Bool {
 type Player {
   buffer: Buffer = Buffer(),
   clipboard: Clipboard = Clipboard(),
-  unchecked_from: Int = 0,  // The first event after the latest snapshot.
-  fault: Fault? = none,     // The first one since then.
+  unchecked_from: Int = 0,     // The first event after the latest snapshot.
+  fault: Fault? = none,        // The first one since then.
+  was_restored: Bool = false,  // Whether a snapshot has changed the text since the latest run.
   replay: Replay = Replay { runs: [], unreliable: [] },
 }
 
@@ -120,7 +121,10 @@ fn Player.check_snapshot(edit self, event: Int, snapshot: [u16]) {
   }
 
   is_starter_code = event == 0
-  if not @buffer.sync(snapshot) and not is_starter_code { @note(:snapshot_differs) }
+  if not @buffer.sync(snapshot) and not is_starter_code {
+    @note(:snapshot_differs)
+    @was_restored = true
+  }
 
   @end_stretch(event)
 }
@@ -175,7 +179,9 @@ fn Player.record_run(edit self, event: Int, time: Moment, result: RunResult) {
 
   before: [Text] = if @replay.runs.last() is some(run) { run.code } else { [] }
   traces = @buffer.trace_lines()
-  line_map = LineMap(before, code, traces[..before.size], @clipboard.moves(before.size, traces))
+  moves = @clipboard.moves(before.size, traces)
+  line_map = LineMap(before, code, traces[..before.size], moves, @was_restored)
+  @was_restored = false
   @clipboard = Clipboard()
   @buffer.mark_lines()
   @replay.runs.push(Run { event, time, code, result, line_map })

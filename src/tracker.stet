@@ -72,6 +72,7 @@ fn record_errors(edit lives: List<Life>, runs: [Run], stage: Stage) {
   errors = runs[run].result.errors
 
   // Errors that are on their own lines go first, so that no guess can take one's place.
+  var unmatched = List<Size>()
   for done, error in errors {
     invariant lives.size == (old lives).size and is_recording(old lives, lives, reported, now)
     invariant every at in 0..lives.size { lives[at].spot.place == (old lives)[at].spot.place }
@@ -79,7 +80,11 @@ fn record_errors(edit lives: List<Life>, runs: [Run], stage: Stage) {
     // Each report so far has been matched with every open error that's on its line.
     invariant shows_again(old lives, lives, stage, errors[..done], now)
 
-    _ = show_matching(edit lives, run, stage, error, errors)
+    if not show_matching(edit lives, run, stage, error, errors) { unmatched.push(done) }
+  }
+
+  for clue in Clue.all {
+    for at in unmatched { show_by_clue(edit lives, runs, stage, errors[at], clue) }
   }
 
   for error in errors { record_error(edit lives, runs, stage, error) }
@@ -110,16 +115,12 @@ fn record_error(edit lives: List<Life>, runs: [Run], stage: Stage, error: Diagno
   reports = runs[run].result.errors
   if show_matching(edit lives, run, stage, error, reports) { return }
 
-  if lives.find_where(life => was_carried(life, runs, stage, error)) is some(carried) {
-    lives[carried].show(run, error, reports)
-  } else {
-    past = Past {
-      hidden_in: runs_that_hid(Spot.of(stage, error, reports), runs),
-      repeats: lives.find_last_where(life => has_come_back(life, runs, stage, error)),
-    }
-
-    lives.push(Life(run, stage, error, reports, past))
+  past = Past {
+    hidden_in: runs_that_hid(Spot.of(stage, error, reports), runs),
+    repeats: lives.find_last_where(life => has_come_back(life, runs, stage, error)),
   }
+
+  lives.push(Life(run, stage, error, reports, past))
 }
 
 // Returns whether any open error matched. Several can, if their lines were joined.
@@ -152,20 +153,57 @@ fn show_matching(
   is_known
 }
 
+// What may show that a report is of an open error that was thought to be elsewhere, strongest
+// first.
+type Clue = carried | rewritten
+
+// Gives a report to the oldest open error that the clue points to, unless it's already another's.
+fn show_by_clue(edit lives: List<Life>, runs: [Run], stage: Stage, error: Diagnostic, clue: Clue) {
+  proved require runs.size > 0 and runs[runs.size - 1].result.outcome.failed_in == stage
+  spec now = runs.size - 1
+  claim lives.size == (old lives).size and is_recording(old lives, lives, runs[now].result, now)
+  claim if are_in_order(old lives, now) { are_in_order(lives, now) }
+
+  // An error that has been found in this run stays where it was found.
+  claim every at, was in old lives {
+    if was.last().run == now { identical(lives[at], was) }
+  }
+
+  run = runs.size - 1
+  reports = runs[run].result.errors
+
+  // Reports of one kind on one line are one error, which shows as the first of them.
+  first = reports.first_where(other => other.line == error.line and other.kind == error.kind)
+    else panic("it's one of the reports")
+  found = lives.find_where(life => {
+    is_missing(life, run, stage, error.kind) and match clue {
+      :carried => was_carried(life, runs, first)
+      :rewritten => was_rewritten(life, runs[run], error)
+    }
+  })
+
+  if found is some(at) and not lives.any(life => life.is_open() and life.matches(stage, error)) {
+    lives[at].show(run, first, reports)
+  }
+}
+
+// Whether it's an open error of this stage and kind, which hasn't yet been found in the run.
+fn is_missing(life: Life, run: Int, stage: Stage, kind: Str) -> Bool {
+  life.is_open() and life.last().run != run and life.spot.stage == stage and life.kind == kind
+}
+
+// Whether the report has the error's last message, on a line just written in place of its own.
+fn was_rewritten(life: Life, run: Run, error: Diagnostic) -> Bool {
+  life.earlier_place is some(place)
+    and not place.is_removed
+    and error.message == life.last().message
+    and run.line_map.rewrites.has(place.line, error.line - 1)
+}
+
 // Whether the student carried an open error to a line that the line maps don't connect with its
 // own. That happens when they cut it and only paste it after a run, retype it somewhere else, or
 // split its line. It also happens at the end of the file, as a blank last line comes and goes.
-fn was_carried(life: Life, runs: [Run], stage: Stage, error: Diagnostic) -> Bool {
-  claim if result {
-    life.fixed_in is none
-      and life.spot.stage == stage
-      and life.kind == error.kind
-      and life.last().run != runs.size - 1
-  }
-
-  if not life.is_open() or life.spot.stage != stage or life.kind != error.kind { return false }
-  if life.last().run == runs.size - 1 { return false }
-
+fn was_carried(life: Life, runs: [Run], error: Diagnostic) -> Bool {
   latest = runs[runs.size - 1]
   earlier = runs[life.last().run]
   if earlier.is_end(life.last().line) and latest.is_end(error.line) { return true }

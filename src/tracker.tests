@@ -1,4 +1,4 @@
-import ./events { RunResult }
+import ./events { Outcome, RunResult }
 import ./replay
 import ./session { Session }
 
@@ -366,6 +366,90 @@ test "a rewritten line's error takes the first report of its message on a line i
   expect lives.count(life => life.last().run == 1) == Set.of(reports.map(error => error.line)).size
 }
 
+fn report_all(edit session: Session, reports: [(Int, Str)]) {
+  errors = reports.map(((line, message)) => Diagnostic { line, kind: "SyntaxError", message })
+  session.run(:syntax_error, errors)
+}
+
+fn last_lines(session: Session) -> List<Int> { lives_in(session).map(life => life.last().line) }
+
+test "a rewritten line's error leaves the reports that other errors have" {
+  var session = Session("a\none\ntwo\nb\n")
+  report_all(edit session, [(2, "same"), (3, "same")])
+  session.replace("one\ntwo", "one!\ntwo!\nx\ny\nz")
+  (lines, expected) = each(([3, 5, 6], [5, 3, 6]), ([6, 4, 5], [6, 4, 5]))
+  report_all(edit session, lines.map(line => (line, "same")))
+  expect last_lines(session) == expected
+}
+
+test "an error that's carried to a later report doesn't take an earlier one in its place" {
+  var session = Session("a\nlong bad\nb\n")
+  session.syntax_error(2, "same")
+  session.replace("long bad", "long bad!\nx")
+  session.append("bad\n")
+  report_all(edit session, [(3, "same"), (5, "same")])
+  expect last_lines(session) == [5, 3]
+}
+
+test "a hidden error's line can be rewritten, but only the next run can say where it went" {
+  var session = Session("a\nbad\nb\n")
+  session.crash(2)
+  session.insert_before("a", "top\n")
+  session.run(:stopped)
+  session.replace("bad", "# bad\nx")
+  is_next = each(false, true)
+  if not is_next { session.run(:stopped) }
+
+  session.crash(4)
+  expect histories(session)[0] == if is_next { "xhx" } else { "xhhF" }
+}
+
+test "a line can be written in another's place before that one is replaced" {
+  var session = Session("bad\n")
+  session.syntax_error(1)
+  session.insert_before("bad", "x\ny\n")
+  session.replace("bad", "good")
+  session.syntax_error(1)
+  expect histories(session) == ["xx"]
+}
+
+test "a line is written elsewhere if it's beyond a blank line, or one that's pasted over" {
+  var blank = Session("bad\n\n")
+  blank.crash(1)
+  blank.replace("bad", "# mended\ngood")
+  blank.append("x\n")
+  blank.crash(4)
+  expect histories(blank) == ["xF", ".x"]
+
+  var pasted = Session("bad\nnext\n")
+  pasted.crash(1)
+  pasted.replace("bad", "# mended\nnot bad")
+  pasted.replace("next", "other")
+  pasted.append("x\n")
+  pasted.crash(each(3, 4))
+  expect histories(pasted) == ["xF", ".x"]
+}
+
+test "a moved line keeps its error, though one that's written in its old place has its message" {
+  var session = Session("bad\nb\n")
+  session.crash(1)
+  session.replace("bad\n", "x\ny\n")
+  session.append("bad\n")
+  if each(false, true) { session.insert_before("ad", "r") }
+
+  session.crash(2)
+  expect histories(session) == ["xh", ".x"]
+}
+
+test "a snapshot that restores the text doesn't say where its lines were written" {
+  var session = Session("bad\nb\n")
+  session.crash(1)
+  session.text = "good\nb\nx\n"
+  session.snapshot()
+  session.crash(3)
+  expect histories(session) == ["xF", ".x"]
+}
+
 test "an error at the end of the file is the same error after Enter is pressed there" {
   var session = Session("print(1")
   session.syntax_error(2, "unexpected EOF")
@@ -534,7 +618,7 @@ test "a line that's blanked or commented out is passed by a run that skipped tho
 // the first line that's misspelled, or if there's none, at the first that crashes.
 type Flaw = sound | misspelled | crashing
 data ModelLine { name: Int, flaw: Flaw }
-data ModelError { name: Int, flaw: Flaw, history: Text }
+data ModelError { name: Int, flaw: Flaw, message: Text, history: Text }
 type Row = Int where 0 <= it <= 5
 
 type Step =
@@ -552,6 +636,9 @@ type Model {
   lines: List<ModelLine> = [],
   errors: List<ModelError> = [],
   runs: Int = 0,
+  last_run: List<ModelLine> = [],
+  moved: Set<Int> = Set(),  // The names of the lines that were moved since then.
+  typed_over: Set<Int> = Set(),
 }
 
 fn ModelLine.text(self) -> Text { "line{@name} {@flaw.name}\n" }
@@ -574,13 +661,50 @@ fn Model.insert(edit self, row: Int, line: ModelLine, key_by_key: Bool = false) 
 fn Model.remove(edit self, row: Int) -> ModelLine {
   offset = @offset(row)
   @session.splice(offset, @lines[row].text().size, "")
+  @moved.add(@lines[row].name)
   @lines.remove(row)
+}
+
+fn Model.is_new(self, line: ModelLine) -> Bool { not @last_run.any(was => was.name == line.name) }
+
+// If the error's line was typed over, and the line in this row was written with it, returns the
+// lines between the two.
+fn Model.written_with(self, error: ModelError, row: Int) -> List<ModelLine>? {
+  own = try @lines.find_where(line => line.name == error.name)
+  is_rewritten = @typed_over.has(error.name) and not @last_run.has(@lines[own])
+  if not is_rewritten or not @is_new(@lines[row]) { return none }
+
+  between = copy @lines[min(own, row) + 1..max(own, row)]
+  is_beside =
+    between.all(line => @is_new(line) or @moved.has(line.name) or @typed_over.has(line.name))
+  if is_beside { between } else { none }
+}
+
+// Returns the message for a run that stops in this row. If an open error has that message, and the
+// line was written in place of its own, it goes there.
+fn Model.stop_in(edit self, row: Int) -> Text {
+  for at in 0..@errors.size {
+    error = @errors[at]
+    if error.history.contains("F") or error.flaw != @lines[row].flaw { continue }
+
+    // Beyond another line that was typed over, it could be in either's place.
+    between = @written_with(error, row) else continue
+    if between.any(line => @typed_over.has(line.name)) { return "run {@runs}" }
+
+    if error.message == "usual" {
+      @errors[at].name = @lines[row].name
+      break
+    }
+  }
+
+  "usual"
 }
 
 fn Model.run(edit self) {
   stop = @lines.find_where(line => line.flaw is :misspelled)
     else @lines.find_where(line => line.flaw is :crashing)
   stopped_at = stop.map(row => @lines[row])
+  message = if stop is some(row) { @stop_in(row) } else { "" }
   var is_known = false
   for edit error in @errors {
     row = @lines.find_where(line => line.name == error.name)
@@ -588,6 +712,7 @@ fn Model.run(edit self) {
       "."
     } else if stopped_at == ModelLine { name: error.name, flaw: error.flaw } {
       is_known = true
+      error.message = message
       "x"
     } else if stop is some(stop_row) and stopped_at is some(line) and row is some(error_row) {
       is_past = if line.flaw == error.flaw { stop_row > error_row } else { line.flaw is :crashing }
@@ -600,11 +725,13 @@ fn Model.run(edit self) {
   }
 
   if stop is some(row) and stopped_at is some(line) {
-    if line.flaw is :misspelled { @session.syntax_error(row + 1) } else { @session.crash(row + 1) }
+    outcome: Outcome = if line.flaw is :misspelled { :syntax_error } else { :runtime_error }
+    @session.run(outcome, [Diagnostic { line: row + 1, kind: line.flaw.name, message }])
     if not is_known {
       @errors.push(ModelError {
         name: line.name,
         flaw: line.flaw,
+        message,
         history: ".".repeat(@runs) + "x",
       })
     }
@@ -613,6 +740,9 @@ fn Model.run(edit self) {
   }
 
   @runs += 1
+  @last_run = @lines
+  @moved.clear()
+  @typed_over.clear()
 }
 
 fn Model.has_open_error(self, line: ModelLine) -> Bool {
@@ -625,6 +755,7 @@ fn Model.take_step(edit self, number: Int, step: Step) {
     :type_line(row, flaw) => @insert(row, ModelLine { name: number, flaw }, key_by_key: true)
     :change(row, flaw) => if @lines.get(row) is some(line) {
       @session.replace("line{line.name} {line.flaw.name}", "line{line.name} {flaw.name}")
+      if flaw != line.flaw { @typed_over.add(line.name) }
       @lines[row].flaw = flaw
     }
     :amend(row, flaw) => if @lines.get(row) is some(line) {
