@@ -6,18 +6,37 @@ import subprocess
 import sys
 
 
-def quoted(words):
-    """Bare words are pasted into an array, and then pasted again in quotes."""
-    bare = "".join(f"  word{n},\n" for n in range(words))
-    mended = "".join(f'  "word{n}",\n' for n in range(words))
+def pasted_twice(words, gap, outcome):
+    """Bare words are pasted into an array, get an error each, and are pasted again in quotes."""
+    comment = "  // next\n" * gap
+    bare = "".join(f"  word{n},\n{comment}" for n in range(words))
+    mended = "".join(f'  "word{n}",\n{comment}' for n in range(words))
+    message = "'word{}' undeclared here (not in a function)"
     errors = [
-        dict(line=n + 2, kind="error", message=f"'word{n}' undeclared here (not in a function)")
-        for n in range(words)
+        dict(line=n * (gap + 1) + 2, kind="error", message=message.format(n)) for n in range(words)
     ]
     yield dict(type="snapshot", text="char *w[] = {\n};\nint main() { return 0; }\n")
     yield dict(type="edit", offset=14, inserted=bare)
-    yield dict(type="run", outcome="compile_error", checked_all=True, errors=errors)
+    yield dict(type="run", outcome=outcome, checked_all=True, errors=errors)
     yield dict(type="edit", offset=14, deleted=len(bare), inserted=mended)
+
+
+def quoted(words):
+    """The change is one long hunk."""
+    yield from pasted_twice(words, 0, "compile_error")
+    yield dict(type="run", outcome="passed")
+
+
+def scattered(words):
+    """The change has a hunk for each error, so each lists them in an order of its own."""
+    yield from pasted_twice(words, 1, "compile_error")
+    yield dict(type="run", outcome="passed")
+
+
+def bypassed(words):
+    """Each error has two long changes, one for its bypass and one for its fix."""
+    yield from pasted_twice(words, 0, "runtime_error")
+    yield dict(type="run", outcome="passed", skipped=list(range(2, words + 2)))
     yield dict(type="run", outcome="passed")
 
 
@@ -38,5 +57,8 @@ def peak_megabytes(session, size, options):
     return peak
 
 
-for options in [], ["--time"]:
-    assert peak_megabytes(quoted, 4000, options) < 200
+for session in quoted, scattered, bypassed:
+    for options in [], ["--time"]:
+        small, large = (peak_megabytes(session, size, options) for size in (1000, 4000))
+        assert large < 6 * small, "memory should grow about as the list does"
+        assert large < 200
