@@ -229,7 +229,7 @@ last snapshot may go unnoticed.
 
 **4. The change that's shown.**
 - Proved: for an error's fix or bypass, it's the comparison of that run's code with the code of the
-  last run that showed the error.
+  last run that showed the error. Putting the error's own part first loses no part, and adds none.
 - Only tested, on generated texts and sessions: the comparison itself, the order of its parts, a
   stall's change, and that the report shows the error's own line and any change of spaces or tabs.
 
@@ -280,4 +280,6 @@ generated sessions: that nothing else in them, or in the rest of the report, dep
 Finding returns to tried code is only tested.
 
 The whole log is held in memory. A million events (129 MB) take two to three seconds and 170 MB,
-with or without `--time`.
+with or without `--time`. A paste that fixes 4,000 errors takes under 20 MB to report. **But
+`--json` repeats the whole change for each error.** For that paste it prints 500 MB and takes 1 GB,
+and twice as many errors take four times that.

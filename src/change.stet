@@ -25,4 +25,23 @@ pub fn between(before: [Text], after: [Text]) -> List<Hunk> {
 fn Hunk.is_empty(self) -> Bool { @removed.is_empty() and @added.is_empty() }
 
 // Whether it changed or removed this line of the old version.
-pub fn Hunk.touches(self, line: Int) -> Bool { @old_line <= line < @old_line + @removed.size }
+fn Hunk.touches(self, line: Int) -> Bool { @old_line <= line < @old_line + @removed.size }
+
+// The change that ended an error or a stall. One paste can end thousands of errors, so they share
+// its hunks, and each only puts them in its own order when it's printed.
+pub data Change {
+  hunks: Frozen<List<Hunk>>,  // From top to bottom.
+  error_line: Int? = none,    // In the old version.
+}
+
+// A hunk on the error's own line comes first.
+pub fn Change.as_shown(self) -> List<Hunk> {
+  claim is_permutation(result, @hunks.value)
+
+  @hunks.value.sorted_by(hunk => not (@error_line is some(line) and hunk.touches(line)))
+}
+
+pub Change is StandIn {
+  fn stand_in(self) -> List<Hunk> { @as_shown() }
+  fn from_stand_in(take hunks: List<Hunk>) -> Change? { Change { hunks: Frozen.of(hunks) } }
+}

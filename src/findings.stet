@@ -3,7 +3,8 @@ part time_spent
 
 import json { Json }
 import time
-import ./change { Hunk }
+import ./change { Change }
+import ./comparisons { Comparisons, are_comparisons_of }
 import ./events { Attempt, LineNumber, Outcome, Stage }
 import ./ledger { Ledger, Spell, are_spells_of, is_owner, micros_of }
 import ./life { Life, Sighting }
@@ -69,11 +70,11 @@ pub data Seen { time: Moment, line: Int, code: Text, message: Text }
 pub data Hidden { runs: List<Int>, behind: List<Text> }
 
 // A run that bypassed or fixed an error. `change` leads to it from the last run that showed the
-// error. A hunk on the error's own line comes first.
+// error.
 pub data Ending {
   run: Int,
   time: Moment,
-  change: List<Hunk>,
+  change: Change,
   line: Int? = none,  // The error's line in this run, unless it was removed.
 }
 
@@ -115,7 +116,9 @@ pub fn Findings.of(
 
   // Apart from their times, the errors depend on this attempt alone.
   claim every at, error in result.errors {
-    untimed = untimed_struggle(attempt, played, tracker.follow_errors(played.runs), at)
+    found = tracker.follow_errors(played.runs)
+    untimed =
+      untimed_struggle(attempt, played, found, comparisons.for_endings(found, played.runs), at)
     error == Struggle { ..untimed, lasted: error.lasted, breaks: error.breaks }
   }
 
@@ -136,18 +139,7 @@ pub fn Findings.of(
   }
 
   // The change for a fix or a bypass leads to that run, from the last one that showed the error.
-  claim every error in result.errors {
-    every end in [error.fix, error.bypass] {
-      if end is some(ending) {
-        error.shown_in.last() is some(last)
-          and last < ending.run
-          and is_permutation(
-            ending.change,
-            change.between(played.runs[last - 1].code, played.runs[ending.run - 1].code),
-          )
-      }
-    }
-  }
+  claim every error in result.errors { has_true_changes(error, played.runs) }
 
   // Whatever is reported from an unreliable stretch is marked,
   claim every error in result.errors {
@@ -189,13 +181,14 @@ pub fn Findings.of(
   }
 
   lives = tracker.follow_errors(study.played.runs)
+  compared = comparisons.for_endings(lives, study.played.runs)
   standing = Standing.of(events, limits.log_end, limits.give_up_after)
   Findings {
     exercise: attempt.exercise,
     student: attempt.student,
     standing,
     left_off: if standing is :gave_up | :still_working { study.left_off(lives) } else { none },
-    errors: List.filled_by(lives.size, index => study.struggle(lives, index)),
+    errors: List.filled_by(lives.size, index => study.struggle(lives, compared, index)),
     returns: returns.find(study.played.runs).map(found => study.retry(found)),
     unreliable: study.played.unreliable.map(stretch => UnreliableStretch {
       from: events[stretch.first].time,
@@ -229,15 +222,22 @@ fn Study.left_off(self, lives: [Life]) -> LeftOff {
   }
 }
 
-fn Study.struggle(self, lives: [Life], index: Int) -> Struggle {
+fn Study.struggle(self, lives: [Life], compared: Comparisons, index: Int) -> Struggle {
   proved require are_runs_of(@played.runs, @attempt.events, @attempt.events.size)
   proved require every life in lives { is_true_to(life, @played.runs, @played.runs.size) }
   proved require are_in_order(lives, @played.runs.size)
   proved require @clock.pauses.size == @attempt.events.size
+  proved require are_comparisons_of(compared, @played.runs)
   claim has_lasted(result, @played.runs, @clock.pauses)
+  claim has_runs_of(result, lives[index]) and has_true_changes(result, @played.runs)
+  claim if result.is_reliable {
+    rests_on_reliable_runs(result, @played, @attempt.events.size)
+  }
+
+  claim if @played.unreliable.is_empty() { result.is_reliable }
   claim if result.is_reliable { began_reliably(lives[index], lives, @played) }
   claim result == Struggle {
-    ..untimed_struggle(@attempt, @played, lives, index),
+    ..untimed_struggle(@attempt, @played, lives, compared, index),
     lasted: result.lasted,
     breaks: result.breaks,
   }
@@ -247,17 +247,25 @@ fn Study.struggle(self, lives: [Life], index: Int) -> Struggle {
   end_event = if life.ended_in() is some(run) { runs[run].event } else { @attempt.events.size - 1 }
   elapsed = @clock.between(runs[life.first().run].event, end_event)
   Struggle {
-    ..untimed_struggle(@attempt, @played, lives, index),
+    ..untimed_struggle(@attempt, @played, lives, compared, index),
     lasted: elapsed.worked,
     breaks: elapsed.breaks,
   }
 }
 
 // This isn't given the clock, which is how other attempts could reach it.
-fn untimed_struggle(attempt: Attempt, played: Replay, lives: [Life], index: Int) -> Struggle {
+fn untimed_struggle(
+  attempt: Attempt,
+  played: Replay,
+  lives: [Life],
+  compared: Comparisons,
+  index: Int,
+) -> Struggle {
   proved require are_runs_of(played.runs, attempt.events, attempt.events.size)
   proved require every life in lives { is_true_to(life, played.runs, played.runs.size) }
   proved require are_in_order(lives, played.runs.size)
+  proved require are_comparisons_of(compared, played.runs)
+  claim has_runs_of(result, lives[index]) and has_true_changes(result, played.runs)
   claim if result.is_reliable { rests_on_reliable_runs(result, played, attempt.events.size) }
   claim if result.is_reliable { began_reliably(lives[index], lives, played) }
   claim if played.unreliable.is_empty() { result.is_reliable }
@@ -291,8 +299,8 @@ fn untimed_struggle(attempt: Attempt, played: Replay, lives: [Life], index: Int)
     hidden_before: hidden_by(life.past.hidden_in, runs),
     hidden: hidden_by(hidden_in, runs),
     repeats: life.past.repeats.map(earlier => earlier + 1),
-    bypass: life.bypassed_in.map(run => ending(life, run, runs)),
-    fix: life.fixed_in.map(run => ending(life, run, runs)),
+    bypass: life.bypassed_in.map(run => ending(life, run, runs, compared)),
+    fix: life.fixed_in.map(run => ending(life, run, runs, compared)),
     is_reliable: played.is_reliable(runs[first_run_used].event, last_event_used),
   }
 }
@@ -347,13 +355,12 @@ fn hidden_by(hiding: [Int], runs: [Run]) -> Hidden? {
   Hidden { runs: hiding.map(run => run + 1), behind }
 }
 
-fn ending(life: Life, run: Int, runs: [Run]) -> Ending {
+fn ending(life: Life, run: Int, runs: [Run], compared: Comparisons) -> Ending {
   last = life.last()
-  hunks = change.between(runs[last.run].code, runs[run].code)
   Ending {
     run: run + 1,
     time: runs[run].time,
-    change: hunks.sorted_by(hunk => not hunk.touches(last.line)),
+    change: Change { hunks: compared[(last.run, run)], error_line: last.line },
     line: line_after(last.line, runs[last.run + 1..=run]),
   }
 }
@@ -366,10 +373,23 @@ fn line_after(number: LineNumber, later: [Run]) -> Int? {
 }
 
 spec fn has_runs_of(error: Struggle, life: Life) -> Bool {
-  error.shown_in.size == life.sightings.size
+  error.stage == life.spot.stage
+    and error.kind == life.kind
+    and error.shown_in.size == life.sightings.size
     and (every at, sighting in life.sightings { error.shown_in[at] == sighting.run + 1 })
     and error.fix?.run == life.fixed_in.map(run => run + 1)
     and error.bypass?.run == life.bypassed_in.map(run => run + 1)
+}
+
+spec fn has_true_changes(error: Struggle, runs: [Run]) -> Bool {
+  every end in [error.fix, error.bypass] {
+    if end is some(ending) {
+      error.shown_in.last() is some(last)
+        and 1 <= last < ending.run <= runs.size
+        and ending.change.hunks.value
+          == change.between(runs[last - 1].code, runs[ending.run - 1].code)
+    }
+  }
 }
 
 spec fn has_lasted(error: Struggle, runs: [Run], pauses: [Pause]) -> Bool {

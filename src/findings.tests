@@ -1,3 +1,4 @@
+import ./change { Hunk }
 import ./events { Diagnostic, Edit }
 import ./session { Session }
 
@@ -27,7 +28,8 @@ test "a struggle lasts until a run gets past it, and its fix leaves out what was
   expect struggle.first_seen.code == "bad" and struggle.last_seen.code == "worse"
   expect struggle.hidden == Hidden { runs: [3], behind: ["SyntaxError"] }
   hunk = Hunk { old_line: 2, removed: ["worse"], new_line: 2, added: ["good"] }
-  expect struggle.fix == Ending { run: 4, time: Moment.epoch() + 2h + 8m, change: [hunk], line: 2 }
+  mend = Change { hunks: Frozen.of([hunk]), error_line: 2 }
+  expect struggle.fix == Ending { run: 4, time: Moment.epoch() + 2h + 8m, change: mend, line: 2 }
 }
 
 test "the change on the error's own line comes first" {
@@ -36,7 +38,8 @@ test "the change on the error's own line comes first" {
   session.replace("a", "A")
   session.replace("bad", "good")
   session.run(:passed)
-  expect findings_of(session).errors[0].fix?.change.map(hunk => hunk.old_line) == [3, 1]
+  expect findings_of(session).errors[0].fix?.change.as_shown().map(hunk => hunk.old_line) == [3, 1]
+  expect json.encode(findings_of(session)).contains(`"change":[{"old_line":3,`)
 }
 
 test "an error that's never fixed lasts until the student last worked" {
@@ -131,7 +134,8 @@ test "only the first pass since an error last showed bypasses it, and doesn't fi
 
   struggle = findings_of(session).errors[0]
   hunk = Hunk { old_line: 1, removed: ["a"], new_line: 1, added: ["if a:"] }
-  expect struggle.bypass == Ending { run: 5, time: Moment.epoch() + 7m, change: [hunk], line: 2 }
+  mend = Change { hunks: Frozen.of([hunk]), error_line: 2 }
+  expect struggle.bypass == Ending { run: 5, time: Moment.epoch() + 7m, change: mend, line: 2 }
   expect struggle.fix is none and struggle.lasted == 6m
   expect struggle.hidden == Hidden { runs: [2, 3], behind: ["SyntaxError"] }
 }

@@ -118,7 +118,7 @@ test "the report shows each mark, on its finding" (steps: Steps) {
 // Lists a change's lines as "1 - a0" and "1 + a1".
 fn rows_of(ending: Ending) -> List<Text> {
   var rows = List<Text>()
-  for hunk in ending.change {
+  for hunk in ending.change.as_shown() {
     for at, text in hunk.removed { rows.push("{hunk.old_line + at} - {text}") }
     for at, text in hunk.added { rows.push("{hunk.new_line + at} + {text}") }
   }

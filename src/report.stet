@@ -202,10 +202,11 @@ fn ChangedLine.text_among(self, rows: [ChangedLine]) -> Text {
 // `last_line` is where the error last showed. A stall has no line.
 fn Page.ending(edit self, last_line: Int?, ending: Ending, how: Str) {
   summary = "Run {ending.run} {how} at {moment(ending.time)}"
-  if ending.change.is_empty() { return @detail("{summary}, with no change to the code.") }
+  hunks = ending.change.as_shown()
+  if hunks.is_empty() { return @detail("{summary}, with no change to the code.") }
 
   var rows = List<ChangedLine>()
-  for hunk in ending.change {
+  for hunk in hunks {
     for at, text in hunk.removed {
       rows.push(ChangedLine { line: hunk.old_line + at, is_added: false, text })
     }

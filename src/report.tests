@@ -87,7 +87,7 @@ test "however much else changed, the report has the error's line before and afte
   report = report_of(session)
   expect report.contains(" {bad_row + 1} - bad\n") and report.contains(" {new_row + 1} + better\n")
 
-  hunks = findings_of(session).errors[0].fix?.change else panic("it was fixed")
+  hunks = findings_of(session).errors[0].fix?.change.as_shown() else panic("it was fixed")
   size = hunks.sum(hunk => hunk.removed.size + hunk.added.size)
   shown = report.lines().filter(line => line.contains(" - ") or line.contains(" + "))
   expect shown.size == min(size, 10) and Set.of(shown).size == shown.size

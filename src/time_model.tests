@@ -212,8 +212,9 @@ test "each stall has the runs, time, change and mark that the model gives it" (s
       before = runs[stall.shown_in[stall.shown_in.size - 1] - 1].code
       after = runs[fix.run - 1].code
       changed = [0, 1, 2].filter(line => before[line] != after[line])
-      expect fix.change.flat_map(hunk => hunk.removed) == changed.map(line => copy before[line])
-      expect fix.change.flat_map(hunk => hunk.added) == changed.map(line => copy after[line])
+      hunks = fix.change.as_shown()
+      expect hunks.flat_map(hunk => hunk.removed) == changed.map(line => copy before[line])
+      expect hunks.flat_map(hunk => hunk.added) == changed.map(line => copy after[line])
     }
   }
 }

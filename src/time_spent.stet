@@ -123,7 +123,7 @@ fn Study.timed_stall(self, stall: Stall, own: Elapsed) -> TimedStall {
     fix: stall.fixed_in.map(run => Ending {
       run: run + 1,
       time: runs[run].time,
-      change: change.between(last.code, runs[run].code),
+      change: Change { hunks: Frozen.of(change.between(last.code, runs[run].code)) },
     }),
     is_reliable: @played.is_reliable(first.event, end_event),
     began: first.time,
