@@ -285,7 +285,10 @@ fn untimed_struggle(
     life.past.hidden_in.min() else first.run,
     life.past.repeats.map(earlier => lives[earlier].first().run) else first.run,
   )
-  first_run_used = min(first_run_named, earliest_start(life, lives))
+
+  // The search is slow among many errors, and only matters if there's a stretch to find.
+  start = if played.unreliable.is_empty() { first.run } else { earliest_start(life, lives) }
+  first_run_used = min(first_run_named, start)
   hidden_in = life.hidden_in.filter(run => run < (life.bypassed_in else runs.size))
   Struggle {
     number: index + 1,

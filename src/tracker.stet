@@ -83,8 +83,15 @@ fn record_errors(edit lives: List<Life>, runs: [Run], stage: Stage) {
     if not show_matching(edit lives, run, stage, error, errors) { unmatched.push(done) }
   }
 
+  var missing = List<Size>()
+  for at, life in lives {
+    if life.is_open() and life.last().run != run { missing.push(at) }
+  }
+
   for clue in Clue.all {
-    for at in unmatched { show_by_clue(edit lives, runs, stage, errors[at], clue) }
+    for at in unmatched {
+      show_by_clue(edit lives, missing, runs, stage, errors[at], clue)
+    }
   }
 
   for error in errors { record_error(edit lives, runs, stage, error) }
@@ -158,7 +165,15 @@ fn show_matching(
 type Clue = carried | rewritten
 
 // Gives a report to the oldest open error that the clue points to, unless it's already another's.
-fn show_by_clue(edit lives: List<Life>, runs: [Run], stage: Stage, error: Diagnostic, clue: Clue) {
+// `missing` has the positions of the open errors that weren't on their own lines.
+fn show_by_clue(
+  edit lives: List<Life>,
+  missing: [Size],
+  runs: [Run],
+  stage: Stage,
+  error: Diagnostic,
+  clue: Clue,
+) {
   proved require runs.size > 0 and runs[runs.size - 1].result.outcome.failed_in == stage
   spec now = runs.size - 1
   claim lives.size == (old lives).size and is_recording(old lives, lives, runs[now].result, now)
@@ -170,21 +185,21 @@ fn show_by_clue(edit lives: List<Life>, runs: [Run], stage: Stage, error: Diagno
   }
 
   run = runs.size - 1
-  reports = runs[run].result.errors
+  found = missing.first_where(at => {
+    is_missing(lives[at], run, stage, error.kind) and match clue {
+      :carried => was_carried(lives[at], runs, error)
+      :rewritten => was_rewritten(lives[at], runs[run], error)
+    }
+  }) else return
 
-  // Reports of one kind on one line are one error, which shows as the first of them.
+  if lives.any(life => life.is_open() and life.matches(stage, error)) { return }
+
+  // Reports of one kind on one line are one error, which shows as the first of them. Only that one
+  // can say that it was carried.
+  reports = runs[run].result.errors
   first = reports.first_where(other => other.line == error.line and other.kind == error.kind)
     else panic("it's one of the reports")
-  found = lives.find_where(life => {
-    is_missing(life, run, stage, error.kind) and match clue {
-      :carried => was_carried(life, runs, first)
-      :rewritten => was_rewritten(life, runs[run], error)
-    }
-  })
-
-  if found is some(at) and not lives.any(life => life.is_open() and life.matches(stage, error)) {
-    lives[at].show(run, first, reports)
-  }
+  if clue is :rewritten or first == error { lives[found].show(run, first, reports) }
 }
 
 // Whether it's an open error of this stage and kind, which hasn't yet been found in the run.
