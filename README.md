@@ -169,11 +169,44 @@ With `--json`, each line ends with `time`. It has `worked`, `before_first_run`, 
 `outcome`, `spent`, `breaks`, `shown_in`, `fix` if it has one, and `is_reliable`. Zeros and
 fractions of a second are kept.
 
+## Other limits
+An error may be called fixed, by a change that didn't fix it, when:
+- a run crashes on a lower line that runs first, as with two calls on one line, or a statement of
+  several lines;
+- its line is joined to another for one run, and then parted. It may also be listed twice;
+- its branch isn't taken, but shares a line with its `if`;
+- there's no `skipped`, and its line is moved into a function or out of one;
+- a compiler leaves it out while another pass has errors, or it's a missing brace at the end of the
+  file and code is added below;
+- its line is commented out, and tried again below. The error stays on the comment.
+
+An error's story may be wrong in other ways:
+- A crash on the line of its call always hides it, even one that came after the call returned.
+- A mended error takes over a new one with its message, if the new line is part of its old text, as
+  `if x > 5` is of `elif x > 5`.
+- An error that comes back isn't always said to have, if its line was changed and then pasted over.
+- With CRLF line ends, Enter after the last line counts as changing it, so its error isn't said to
+  have been hidden before.
+- "Hidden behind" names each run's first error, even if that's further on, or another test's.
+
+The log is taken at its word:
+- One event from a wrong clock can move the log's end, and make others "give up". Use `--until`.
+- A student may be said to have given up, unmarked, if their passing run is damaged, or if only
+  snapshots show their code changing.
+- A run is damaged if an error has no line, as a linker's may not.
+- If a student has events on two exercises at the same instants, the time between counts on both.
+
+In the report:
+- Only spaces, tabs and carriage returns are spelled out. The fix for a no-break or zero-width space
+  is shown as two lines that look the same.
+- A stall's long change may be cut before any of its new lines.
+- An `--until` that's before every event gives `The log has no events.`, unless work is picked.
+
 ## What's proved, and what's only tested
 The numbers are those of the rules in [NOTES.md](NOTES.md). The proofs cover the analysis, and don't
 rule out a crash. What comes before and after it is only tested: reading the log and the options,
 keeping events of the same instant in order, finding where the log ends, leaving out what's after
-`--until`, and printing the report or the JSON. [REVIEWS.md](REVIEWS.md) has the known bugs.
+`--until`, and printing the report or the JSON. [REVIEWS.md](REVIEWS.md) has cases of the limits.
 
 **1 and 16. An error keeps its identity.** Single steps are proved. That they add up to the rules is
 only tested.

@@ -1,4 +1,6 @@
 # Reviews
+Bugs 2, 5, 7, 9 and 10 have since been fixed. The owner has let the other findings' answers stand,
+and closed their questions. README.md and NOTES.md give them as limits.
 
 ## 2027-01-08, of commit 90ab29c
 I ran the built program on short sessions whose runs came from real Python and javac, on 40,000
