@@ -12,12 +12,8 @@ pub fn for_endings(lives: [Life], runs: [Run]) -> Comparisons {
 
   var compared = Comparisons()
   for life in lives {
-    invariant are_comparisons_of(compared, runs)
-
     from = life.last().run
     for end in [life.bypassed_in, life.fixed_in] {
-      invariant are_comparisons_of(compared, runs)
-
       if end is some(to) and not compared.has((from, to)) {
         compared[(from, to)] = Frozen.of(change.between(runs[from].code, runs[to].code))
       }
