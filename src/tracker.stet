@@ -204,6 +204,13 @@ fn show_by_clue(
 
 // Whether it's an open error of this stage and kind, which hasn't yet been found in the run.
 fn is_missing(life: Life, run: Int, stage: Stage, kind: Str) -> Bool {
+  claim if result {
+    life.fixed_in is none
+      and life.spot.stage == stage
+      and life.kind == kind
+      and life.last().run != run
+  }
+
   life.is_open() and life.last().run != run and life.spot.stage == stage and life.kind == kind
 }
 
