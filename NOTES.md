@@ -1,5 +1,9 @@
 # Notes
 
+## Open question
+- If two tests reach the same error, are both its "own call" in rule 15? For now only the first
+  report's is, as for "further on". So a run may fix it though the second test stops above it.
+
 ## Rules that must always hold
 1. An error stays the same error when edits only shift or move its line.
 2. An error is never called fixed until a run gets past its spot. Being hidden by another error, or
@@ -47,8 +51,6 @@
   first, and so does which outermost call is the error's own.
 - A crash is on or inside an outermost call if its own path starts at that line. One that only comes
   through that line, from another outermost call, is another test's.
-- An error is said to be hidden behind the first error that each hiding run lists, even if that's
-  another test's.
 - Another kind of error on the same line doesn't fix the first, which stays open behind it.
 - A split line goes with its larger part. A line that's deleted and written anew in the same place,
   between two runs, is the same line.
@@ -60,8 +62,6 @@
 - A line is also followed if it's changed before it's cut, or after it's pasted. The paste may come
   in the edit just before the cut, not counting Enter. But a line that has its old text exactly is
   preferred.
-- A line that's pasted at either end of another is followed if a newline parts them before the next
-  run.
 - An open error also goes to a newly written line that has its old text, unless its own line still
   does. If its line was removed or split, the same message there is enough. A line that was only
   indented isn't newly written.
