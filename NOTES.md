@@ -1,9 +1,5 @@
 # Notes
 
-## Open question
-- If two tests reach the same error, are both its "own call" in rule 15? For now only the first
-  report's is, as for "further on". So a run may fix it though the second test stops above it.
-
 ## Rules that must always hold
 1. An error stays the same error when edits only shift or move its line.
 2. An error is never called fixed until a run gets past its spot. Being hidden by another error, or

@@ -174,6 +174,7 @@ An error may be called fixed, by a change that didn't fix it, when:
 - a run crashes on a lower line that runs first, as with two calls on one line, or a statement of
   several lines;
 - its line is joined to another for one run, and then parted. It may also be listed twice;
+- two tests reach it, and the second stops above it. Only the first report's call is its own;
 - its branch isn't taken, but shares a line with its `if`;
 - there's no `skipped`, and its line is moved into a function or out of one;
 - a compiler leaves it out while another pass has errors, or it's a missing brace at the end of the
