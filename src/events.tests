@@ -1,7 +1,4 @@
-fn line(student: Str, second: Int, fields: Str) -> Text {
-  time = "2027-01-05T10:00:{second.zero_pad(2)}Z"
-  `{"exercise":"sum","student":"` + student + `","time":"` + time + `",` + fields + "}"
-}
+import ./logs { edits, error_on, log_of, runs, snapshot }
 
 fn attempts_in(lines: [Text]) -> List<Attempt> {
   var log = EventLog()
@@ -11,10 +8,10 @@ fn attempts_in(lines: [Text]) -> List<Attempt> {
 
 test "each type of event is read" {
   [attempt] = attempts_in([
-    line("ann", 0, `"type":"snapshot","text":"x"`),
-    line("ann", 1, `"type":"edit","offset":1,"inserted":"y","cursor":2`),
+    log_of("ann", "sum", [("10:00:00", snapshot("x"))]),
+    log_of("ann", "sum", [("10:00:01", edits(1, 0, "y") + `,"cursor":2`)]),
     " ",
-    line("ann", 2, `"type":"run","outcome":"runtime_error","errors":[{"line":1,"kind":"Name"}]`),
+    log_of("ann", "sum", [("10:00:02", runs(:runtime_error, [error_on(1, "Name", "")]))]),
   ]) else panic("expected one attempt")
   expected: List<Action> = [
     :snapshot(Snapshot { text: "x" }),
@@ -26,10 +23,10 @@ test "each type of event is read" {
 
 test "events are grouped by student and put in order of time, and ties keep their order" {
   attempts = attempts_in([
-    line("bo", 5, `"type":"edit","offset":9`),
-    line("ann", 7, `"type":"edit","offset":2`),
-    line("ann", 7, `"type":"edit","offset":1`),
-    line("ann", 6, `"type":"edit","offset":3`),
+    log_of("bo", "sum", [("10:00:05", edits(9, 0, ""))]),
+    log_of("ann", "sum", [("10:00:07", edits(2, 0, ""))]),
+    log_of("ann", "sum", [("10:00:07", edits(1, 0, ""))]),
+    log_of("ann", "sum", [("10:00:06", edits(3, 0, ""))]),
   ])
   expected: List<Action> = [3, 2, 1].map(offset => Action.edit(Edit { offset }))
   expect attempts.map(attempt => attempt.student) == ["ann", "bo"]
@@ -45,7 +42,7 @@ test "an event that makes no sense is refused" {
     `"type":"run","outcome":"passed","errors":[{"line":1,"kind":"Name"}]`,
     `"type":"run","outcome":"syntax_error","errors":[{"line":0,"kind":"Syntax"}]`,
   )
-  expect attempts_in([line("ann", 0, fields)]) fails json.Error { .. }
+  expect attempts_in([log_of("ann", "sum", [("10:00:00", fields)])]) fails json.Error { .. }
 }
 
 // What an editor does with an optional field.
@@ -90,7 +87,10 @@ fn Draft.fields(self, writes_null: Bool) -> Text {
 
 // Returns the event's action, or else why its line is damaged.
 fn reading_of(fields: Str) -> (Action?, Text) {
-  attempts = attempts_in([line("ann", 0, fields)]) catch e { return (none, "{e}") }
+  attempts = attempts_in([log_of("ann", "sum", [("10:00:00", fields)])]) catch e {
+    return (none, "{e}")
+  }
+
   (attempts[0].events[0].action, "")
 }
 
@@ -101,6 +101,18 @@ test "an event is read the same whether its optional fields are null or left out
   is_sound = draft is not :run(outcome, errors, _, _, _)
     or (errors is :given) == (outcome.failed_in is not none)
   expect (reading.0 is not none) == is_sound
+}
+
+test "an event is read the same whether its defaults are spelled out or left out" {
+  (spelled_out, left_out) = each(
+    (`"type":"edit","offset":1,"deleted":0,"inserted":""`, edits(1, 0, "")),
+    (`"type":"run","outcome":"passed","errors":[],"skipped":[],"checked_all":false`, runs(:passed)),
+    (
+      runs(:runtime_error, [`{"line":1,"kind":"Name","message":"","calls":[]}`])[..],
+      runs(:runtime_error, [error_on(1, "Name", "")]),
+    ),
+  )
+  expect reading_of(spelled_out).0 is some(action) and reading_of(left_out).0 == action
 }
 
 test "a null is refused in a required field, and as an item of a list" {
@@ -115,11 +127,11 @@ test "a null is refused in a required field, and as an item of a list" {
     `"type":"run","outcome":"runtime_error","errors":[{"line":1,"kind":null}]`,
     `"type":"run","outcome":"runtime_error","errors":[{"line":1,"kind":"Name","calls":[null]}]`,
   )
-  expect attempts_in([line("ann", 0, fields)]) fails json.Error { .. }
+  expect attempts_in([log_of("ann", "sum", [("10:00:00", fields)])]) fails json.Error { .. }
 }
 
 test "an event whose time, student or exercise is null is refused" {
-  sound = line("ann", 0, `"type":"edit","offset":0`)
+  sound = log_of("ann", "sum", [("10:00:00", edits(0, 0, ""))])
   damaged = sound.replace(each(`"2027-01-05T10:00:00Z"`, `"ann"`, `"sum"`), "null")
   expect attempts_in([damaged]) fails json.Error { .. }
 }

@@ -1,27 +1,28 @@
 // These tests run the real main on a simulated machine.
 import server/scenarios { CommandResult, run_command, start_command }
 import ./findings { Struggle }
+import ./logs { edits, error_on, log_of, name_error, runs, snapshot }
 
-const ann_passes =
-  `{"exercise":"sum","student":"ann","time":"2027-01-05T10:00:00Z","type":"run","outcome":"passed"}`
+fn passing_log(student: Str) -> Text { log_of(student, "sum", [("10:00:00", runs(:passed))]) }
 
 // Runs a test's commands on a machine that has two small logs.
 fn with_tool(scene: fn()) {
-  bo_passes = ann_passes.replace("ann", "bo")
-  scenarios.run(main, autostart: false, files: [("ann", ann_passes), ("bo", bo_passes)], scene)
+  (ann, bo) = (passing_log("ann"), passing_log("bo"))
+  scenarios.run(main, autostart: false, files: [("ann", ann), ("bo", bo)], scene)
 }
 
 test "logs come from files or from standard input" with scenarios {
   with_tool(() => {
     expect run_command("ann bo").stdout.starts_with("== sum: 2 students")
-    expect run_command("", input: ann_passes) == run_command("ann")
+    expect run_command("", input: passing_log("ann").trim_end()) == run_command("ann")
     expect run_command("") == CommandResult { stdout: "The log has no events.\n" }
   })
 }
 
 test "a damaged line is named and skipped, and the rest is reported" with scenarios {
   with_tool(() => {
-    result = run_command("", input: ann_passes + "\n" + ann_passes.replace("passed", "won"))
+    result =
+      run_command("", input: passing_log("ann") + passing_log("ann").replace("passed", "won"))
     expect result.exit_code == 1
     expect result.stderr.starts_with("errlife: standard input:2: skipped: ")
     expect result.stdout == run_command("ann").stdout
@@ -50,7 +51,7 @@ test "an option that's out of range is refused" with scenarios {
 }
 
 test "giving up is judged at the end of the log, which --until can move" with scenarios {
-  log = ann_passes.replace("passed", "finished") + "\n" + ann_passes.replace("T10", "T13")
+  log = log_of("ann", "sum", [("10:00:00", runs(:finished)), ("13:00:00", runs(:passed))])
   with_tool(() => {
     (arguments, standing) = each(
       ("", "1 passed"),
@@ -97,12 +98,6 @@ test "a student's errors are the same alone as in the class, in any order of lin
   })
 }
 
-// A student's events on one exercise, as lines of a log. Each has its time of day, and its fields.
-fn log_of(student: Str, exercise: Str, events: [(Str, Str)]) -> Text {
-  owner = `"student":"` + student + `","exercise":"` + exercise + `"`
-  events.map(((at, fields)) => "\{\"time\":\"2027-01-05T{at}Z\",{owner},{fields}}\n").join("")
-}
-
 // Runs the command on these logs, and expects it to print just this.
 fn expect_output(options: Str, logs: [Text], stdout: Str) {
   with_tool(() => {
@@ -116,16 +111,8 @@ fn expect_output(options: Str, logs: [Text], stdout: Str) {
   })
 }
 
-const passes = `"type":"run","outcome":"passed"`
-const finishes = `"type":"run","outcome":"finished"`
-const opens_sum = `"type":"snapshot","text":"print(x)\n"`
-const mends_sum = `"type":"edit","offset":6,"deleted":1,"inserted":"1"`
-
-const lacks_x = `"type":"run","outcome":"runtime_error",`
-  + `"errors":[{"line":1,"kind":"NameError","message":"name 'x' is not defined"}]`
-
-// How --json gives `lacks_x`, in a run at this time of day.
-fn lack_seen_at(at: Str) -> Text {
+// How --json gives the NameError of `print(x)`, in a run at this time of day.
+fn x_seen_at(at: Str) -> Text {
   `{"time":"2027-01-05T`
     + at
     + `.000Z",`
@@ -134,15 +121,15 @@ fn lack_seen_at(at: Str) -> Text {
 
 test "time on another exercise is a break" with scenarios {
   sum = log_of("ann", "sum", [
-    ("09:00:00", opens_sum),
-    ("09:00:10", lacks_x),
-    ("09:09:20", mends_sum),
-    ("09:09:30", passes),
+    ("09:00:00", snapshot("print(x)\n")),
+    ("09:00:10", runs(:runtime_error, [name_error(1, "x")])),
+    ("09:09:20", edits(6, 1, "1")),
+    ("09:09:30", runs(:passed)),
   ])
   other = log_of("ann", "loop", [
-    ("09:01:00", `"type":"edit","offset":0,"inserted":"f"`),
-    ("09:05:00", `"type":"edit","offset":1,"inserted":"o"`),
-    ("09:09:00", `"type":"edit","offset":2,"inserted":"r"`),
+    ("09:01:00", edits(0, 0, "f")),
+    ("09:05:00", edits(1, 0, "o")),
+    ("09:09:00", edits(2, 0, "r")),
   ])
   expected = """
     == loop: 1 student (1 still working) ==
@@ -170,14 +157,17 @@ test "time on another exercise is a break" with scenarios {
 }
 
 test "a snapshot, another student or a run at either end makes no break" with scenarios {
-  log = log_of("ann", "sum", [("09:00:00", opens_sum), ("09:00:10", lacks_x)])
-    + log_of("ann", "loop", [("09:00:10", passes)])
-    + log_of("ann", "maps", [("09:03:20", `"type":"snapshot","text":""`)])
-    + log_of("bo", "loop", [("09:05:00", passes)])
-    + log_of("ann", "sets", [("09:09:20", passes)])
-    + log_of("ann", "sum", [("09:09:20", mends_sum), ("09:09:30", passes)])
+  log = log_of("ann", "sum", [
+    ("09:00:00", snapshot("print(x)\n")),
+    ("09:00:10", runs(:runtime_error, [name_error(1, "x")])),
+  ])
+    + log_of("ann", "loop", [("09:00:10", runs(:passed))])
+    + log_of("ann", "maps", [("09:03:20", snapshot(""))])
+    + log_of("bo", "loop", [("09:05:00", runs(:passed))])
+    + log_of("ann", "sets", [("09:09:20", runs(:passed))])
+    + log_of("ann", "sum", [("09:09:20", edits(6, 1, "1")), ("09:09:30", runs(:passed))])
   nothing = `"errors":[],"returns":[],"unreliable":[]}`
-  seen = lack_seen_at("09:00:10")
+  seen = x_seen_at("09:00:10")
   expected: List<Text> = [
     `{"exercise":"loop","student":"ann","standing":"passed",` + nothing,
     `{"exercise":"loop","student":"bo","standing":"passed",` + nothing,
@@ -197,19 +187,19 @@ test "a snapshot, another student or a run at either end makes no break" with sc
 
 test "an exercise in another log makes a break, and just one if it's also long" with scenarios {
   sum = log_of("ann", "sum", [
-    ("09:00:00", opens_sum),
-    ("09:00:10", lacks_x),
-    ("09:01:10", lacks_x),
-    ("09:03:20", lacks_x),
-    ("09:03:50", lacks_x),
-    ("09:25:00", lacks_x),
+    ("09:00:00", snapshot("print(x)\n")),
+    ("09:00:10", runs(:runtime_error, [name_error(1, "x")])),
+    ("09:01:10", runs(:runtime_error, [name_error(1, "x")])),
+    ("09:03:20", runs(:runtime_error, [name_error(1, "x")])),
+    ("09:03:50", runs(:runtime_error, [name_error(1, "x")])),
+    ("09:25:00", runs(:runtime_error, [name_error(1, "x")])),
   ])
   other = log_of("ann", "loop", [
-    ("09:01:40", finishes),
-    ("09:02:40", finishes),
-    ("09:05:00", finishes),
-    ("09:06:00", finishes),
-    ("10:25:00", finishes),
+    ("09:01:40", runs(:finished)),
+    ("09:02:40", runs(:finished)),
+    ("09:05:00", runs(:finished)),
+    ("09:06:00", runs(:finished)),
+    ("10:25:00", runs(:finished)),
   ])
   expected: List<Text> = [
     `{"exercise":"loop","student":"ann","standing":"still_working","left_off":{`
@@ -219,9 +209,9 @@ test "an exercise in another log makes a break, and just one if it's also long" 
       + `"time":"2027-01-05T09:25:00.000Z","worked":90,"runs":5,"last_outcome":"runtime_error",`
       + `"stuck_on":1,"edits_since_run":0,"is_reliable":true},"errors":[{"number":1,`
       + `"stage":"runtime","kind":"NameError","first_seen":`
-      + lack_seen_at("09:00:10")
+      + x_seen_at("09:00:10")
       + `,"last_seen":`
-      + lack_seen_at("09:25:00")
+      + x_seen_at("09:25:00")
       + `,"lasted":90,"breaks":2,`
       + `"shown_in":[1,2,3,4,5],"is_reliable":true}],"returns":[],"unreliable":[]}`,
   ]
@@ -239,11 +229,11 @@ table Wait | length: Duration {
   too_long | 11m
 }
 
-table Deed | fields: Str {
-  save     | opens_sum
-  mend     | mends_sum
-  crash    | lacks_x
-  finish   | finishes
+table Deed | fields: Text {
+  save     | snapshot("print(x)\n")
+  mend     | edits(6, 1, "1")
+  crash    | runs(:runtime_error, [name_error(1, "x")])
+  finish   | runs(:finished)
 }
 
 data Move { wait: Wait, student: Student, exercise: Exercise, deed: Deed }
@@ -333,14 +323,14 @@ table Name | text: Str {
   capital  | "A"
 }
 
-table Act   | fields: Str {
-  open      | opens_sum
-  push_down | `"type":"edit","offset":0,"inserted":"y\n"`
-  mend      | mends_sum
-  crash     | lacks_x
-  divide    | `"type":"run","outcome":"runtime_error","errors":[{"line":2,"kind":"ZeroDivisionError"}]`
-  skip      | `"type":"run","outcome":"passed","skipped":[1]`
-  finish    | finishes
+table Act   | fields: Text {
+  open      | snapshot("print(x)\n")
+  push_down | edits(0, 0, "y\n")
+  mend      | edits(6, 1, "1")
+  crash     | runs(:runtime_error, [name_error(1, "x")])
+  divide    | runs(:runtime_error, [error_on(2, "ZeroDivisionError", "")])
+  skip      | runs(:passed, skipped: [1])
+  finish    | runs(:finished)
 }
 
 type Minute = Int where 0 <= it <= 30
@@ -378,16 +368,14 @@ test "in any class, an attempt's errors are those that it has alone" (lines: Lis
   }
 }
 
-const opens_mean = `"type":"snapshot","text":"xs = []\nprint(sum(xs) / len(xs))\n"`
-const adds_check = `"type":"edit","offset":8,"inserted":"if xs:\n    "`
+const opens_mean: Text = snapshot("xs = []\nprint(sum(xs) / len(xs))\n")
+const adds_check: Text = edits(8, 0, "if xs:\n    ")
 
-fn divides_by_zero(line: Int) -> Text {
-  `"type":"run","outcome":"runtime_error","errors":[{"line":`
-    + "{line}"
-    + `,"kind":"ZeroDivisionError","message":"division by zero"}]`
+fn zero_division(line: Int, calls: [Int] = []) -> Text {
+  error_on(line, "ZeroDivisionError", "division by zero", calls)
 }
 
-// How --json gives `divides_by_zero`, in a run at this time of day.
+// How --json gives that error, in a run at this time of day.
 fn division_seen_at(at: Str, line: Int) -> Text {
   `{"time":"2027-01-05T`
     + at
@@ -396,16 +384,14 @@ fn division_seen_at(at: Str, line: Int) -> Text {
     + `,"code":"print(sum(xs) / len(xs))","message":"division by zero"}`
 }
 
-fn skipping(run: Str, line: Int) -> Text { "{run},\"skipped\":[{line}]" }
-
 test "a struggle ends when the student passes without reaching the error" with scenarios {
   log = log_of("bo", "mean", [
     ("09:00:00", opens_mean),
-    ("09:00:10", divides_by_zero(2)),
+    ("09:00:10", runs(:runtime_error, [zero_division(2)])),
     ("09:01:10", adds_check),
-    ("09:01:15", skipping(passes, 3)),
-    ("09:07:55", `"type":"edit","offset":0,"inserted":"# The mean.\n"`),
-    ("09:08:00", skipping(passes, 4)),
+    ("09:01:15", runs(:passed, skipped: [3])),
+    ("09:07:55", edits(0, 0, "# The mean.\n")),
+    ("09:08:00", runs(:passed, skipped: [4])),
   ])
   expected = """
     == mean: 1 student (1 passed) ==
@@ -427,13 +413,13 @@ test "a struggle ends when the student passes without reaching the error" with s
 test "a fix after a bypass adds no time, breaks or hiding runs" with scenarios {
   log = log_of("bo", "mean", [
     ("09:00:00", opens_mean),
-    ("09:00:10", divides_by_zero(2)),
+    ("09:00:10", runs(:runtime_error, [zero_division(2)])),
     ("09:01:10", adds_check),
-    ("09:01:15", skipping(finishes, 3)),
-    ("09:01:40", skipping(passes, 3)),
-    ("09:02:10", skipping(passes, 3)),
-    ("09:33:20", `"type":"edit","offset":6,"inserted":"4"`),
-    ("09:33:30", finishes),
+    ("09:01:15", runs(:finished, skipped: [3])),
+    ("09:01:40", runs(:passed, skipped: [3])),
+    ("09:02:10", runs(:passed, skipped: [3])),
+    ("09:33:20", edits(6, 0, "4")),
+    ("09:33:30", runs(:finished)),
   ])
   seen = division_seen_at("09:00:10", 2)
   expected = `{"exercise":"mean","student":"bo","standing":"passed","errors":[{"number":1,`
@@ -455,12 +441,12 @@ test "a fix after a bypass adds no time, breaks or hiding runs" with scenarios {
 test "a passing run only hid an error that shows again" with scenarios {
   log = log_of("bo", "mean", [
     ("09:00:00", opens_mean),
-    ("09:00:10", divides_by_zero(2)),
+    ("09:00:10", runs(:runtime_error, [zero_division(2)])),
     ("09:01:10", adds_check),
-    ("09:01:15", skipping(passes, 3)),
-    ("09:01:40", `"type":"edit","offset":11,"inserted":"not "`),
-    ("09:01:50", divides_by_zero(3)),
-    ("09:03:20", `"type":"edit","offset":0,"inserted":"#\n"`),
+    ("09:01:15", runs(:passed, skipped: [3])),
+    ("09:01:40", edits(11, 0, "not ")),
+    ("09:01:50", runs(:runtime_error, [zero_division(3)])),
+    ("09:03:20", edits(0, 0, "#\n")),
   ])
   expected = `{"exercise":"mean","student":"bo","standing":"passed","errors":[{"number":1,`
     + `"stage":"runtime","kind":"ZeroDivisionError","first_seen":`
@@ -474,11 +460,11 @@ test "a passing run only hid an error that shows again" with scenarios {
 
 test "a bypass may need no change, and a later fix is reported after it" with scenarios {
   log = log_of("cy", "ask", [
-    ("09:00:00", `"type":"snapshot","text":"if input():\n    print(x)\n"`),
-    ("09:00:10", lacks_x.replace(`"line":1`, `"line":2`)),
-    ("09:00:40", skipping(passes, 2)),
-    ("09:05:00", `"type":"edit","offset":22,"deleted":1,"inserted":"1"`),
-    ("09:05:10", passes),
+    ("09:00:00", snapshot("if input():\n    print(x)\n")),
+    ("09:00:10", runs(:runtime_error, [name_error(2, "x")])),
+    ("09:00:40", runs(:passed, skipped: [2])),
+    ("09:05:00", edits(22, 1, "1")),
+    ("09:05:10", runs(:passed)),
   ])
   expected = """
     == ask: 1 student (1 passed) ==
@@ -497,28 +483,22 @@ test "a bypass may need no change, and a later fix is reported after it" with sc
   expect_output("", [log], "{expected}\n")
 }
 
-// A run that divides by zero on line 2, by way of these calls.
-fn divides_in_avg(calls: Str, skipped: Str = "") -> Text {
-  `"type":"run","outcome":"runtime_error","errors":[{"line":2,"kind":"ZeroDivisionError",`
-    + "\"message\":\"division by zero\",\"calls\":[{calls}]}],\"skipped\":[{skipped}]"
-}
-
 // A snapshot of the function `avg`, and then these lines.
 fn opens_avg(lines: [Str]) -> Text {
   text = "def avg(xs):\n    return sum(xs) / len(xs)\n{lines.join("\n")}\n"
-  `"type":"snapshot","text":` + json.quote(text)
+  snapshot(text)
 }
 
-const mends_avg = `"type":"edit","offset":34,"deleted":6,"inserted":"max(len(xs), 1"`
+const mends_avg: Text = edits(34, 6, "max(len(xs), 1")
 
 test "a run that skips an error's call doesn't cut the struggle in two" with scenarios {
   log = log_of("ann", "avg", [
     ("09:00:00", opens_avg(["print(avg([1, 3]))", "if input() == 'e':", "    print(avg([]))"])),
-    ("09:00:10", divides_in_avg("5")),
-    ("09:01:10", skipping(finishes, 5)),
-    ("09:02:10", divides_in_avg("5")),
+    ("09:00:10", runs(:runtime_error, [zero_division(2, calls: [5])])),
+    ("09:01:10", runs(:finished, skipped: [5])),
+    ("09:02:10", runs(:runtime_error, [zero_division(2, calls: [5])])),
     ("09:04:10", mends_avg),
-    ("09:04:15", passes + `,"skipped":[]`),
+    ("09:04:15", runs(:passed)),
   ])
   expected = """
     == avg: 1 student (1 passed) ==
@@ -547,10 +527,10 @@ test "skipping an outer call hides an error before it shows, and bypasses it aft
   ])
   log = log_of("bo", "avg", [
     ("09:00:00", starter),
-    ("09:00:10", skipping(finishes, 7)),
-    ("09:00:30", divides_in_avg("7,4")),
-    ("09:01:00", `"type":"edit","offset":0,"deleted":0,"inserted":"# marks\n"`),
-    ("09:01:05", skipping(passes, 8)),
+    ("09:00:10", runs(:finished, skipped: [7])),
+    ("09:00:30", runs(:runtime_error, [zero_division(2, calls: [7, 4])])),
+    ("09:01:00", edits(0, 0, "# marks\n")),
+    ("09:01:05", runs(:passed, skipped: [8])),
   ])
   seen = `{"time":"2027-01-05T09:00:30.000Z","line":2,"code":"return sum(xs) / len(xs)",`
     + `"message":"division by zero"}`
@@ -568,15 +548,13 @@ test "skipping an outer call hides an error before it shows, and bypasses it aft
 
 test "a run that skips both sides of a deleted line doesn't reach it" with scenarios {
   starter = "if input() == 'y':\n    print('a')\n    print(b)\n    print('c')\nprint('end')\n"
-  lacks_b = `"type":"run","outcome":"runtime_error","errors":[{"line":3,"kind":"NameError",`
-    + `"message":"name 'b' is not defined","calls":[]}],"skipped":[4,5]`
   log = log_of("cy", "ask", [
-    ("09:00:00", `"type":"snapshot","text":` + json.quote(starter)),
-    ("09:00:10", lacks_b),
-    ("09:00:40", `"type":"edit","offset":34,"deleted":13,"inserted":""`),
-    ("09:00:45", finishes + `,"skipped":[2,3]`),
-    ("09:01:05", passes + `,"skipped":[2,3]`),
-    ("09:02:45", finishes + `,"skipped":[]`),
+    ("09:00:00", snapshot(starter)),
+    ("09:00:10", runs(:runtime_error, [name_error(3, "b")], skipped: [4, 5])),
+    ("09:00:40", edits(34, 13, "")),
+    ("09:00:45", runs(:finished, skipped: [2, 3])),
+    ("09:01:05", runs(:passed, skipped: [2, 3])),
+    ("09:02:45", runs(:finished)),
   ])
   expected = """
     == ask: 1 student (1 passed) ==
@@ -600,15 +578,15 @@ test "skipping one side of a deleted call, or some other line, is still a fix" w
   top: List<Str> = ["print(avg([1, 3]))", "if input() == 'e':"]
   di = log_of("di", "avg", [
     ("09:00:00", opens_avg(top + ["    print('none')", "    print(avg([]))", "print('end')"])),
-    ("09:00:10", divides_in_avg("6", skipped: "7")),
-    ("09:00:40", `"type":"edit","offset":98,"deleted":19,"inserted":""`),
-    ("09:00:45", skipping(passes, 5)),
+    ("09:00:10", runs(:runtime_error, [zero_division(2, calls: [6])], skipped: [7])),
+    ("09:00:40", edits(98, 19, "")),
+    ("09:00:45", runs(:passed, skipped: [5])),
   ])
   ed = log_of("ed", "avg", [
     ("09:00:00", opens_avg(top + ["    print(avg([]))", "else:", "    print('ok')"])),
-    ("09:00:10", divides_in_avg("5", skipped: "7")),
+    ("09:00:10", runs(:runtime_error, [zero_division(2, calls: [5])], skipped: [7])),
     ("09:01:10", mends_avg),
-    ("09:01:15", skipping(passes, 7)),
+    ("09:01:15", runs(:passed, skipped: [7])),
   ])
   expected = """
     == avg: 2 students (2 passed) ==
@@ -637,12 +615,12 @@ test "a null in an optional field loses no event" with scenarios {
   crashes = `"type":"run","outcome":"runtime_error",`
     + `"errors":[{"line":1,"kind":"NameError","message":null,"calls":null}]`
   log = log_of("flo", "sum", [
-    ("09:00:00", `"type":"snapshot","text":""`),
+    ("09:00:00", snapshot("")),
     ("09:00:10", `"type":"edit","offset":0,"deleted":null,"inserted":"print(x)\n"`),
     ("09:00:15", crashes),
     ("09:00:45", `"type":"edit","offset":6,"deleted":1,"inserted":null`),
     ("09:00:50", `"type":"edit","offset":6,"deleted":null,"inserted":"1"`),
-    ("09:00:55", passes + `,"errors":null,"skipped":null,"checked_all":null`),
+    ("09:00:55", runs(:passed) + `,"errors":null,"skipped":null,"checked_all":null`),
   ])
   expected = """
     == sum: 1 student (1 passed) ==
@@ -662,9 +640,9 @@ test "a null in an optional field loses no event" with scenarios {
 
 test "a null in a required field makes a damaged line" with scenarios {
   log = log_of("gus", "sum", [
-    ("09:00:00", `"type":"snapshot","text":"print(1)\n"`),
+    ("09:00:00", snapshot("print(1)\n")),
     ("09:00:10", `"type":"edit","offset":null,"deleted":0,"inserted":"\n"`),
-    ("09:00:15", passes),
+    ("09:00:15", runs(:passed)),
   ])
   with_tool(() => {
     expect run_command("", input: log) == CommandResult {
@@ -675,25 +653,19 @@ test "a null in a required field makes a damaged line" with scenarios {
   })
 }
 
-// A run that ends at a name which isn't defined.
-fn lacks(name: Str, line: Int) -> Text {
-  `"type":"run","outcome":"runtime_error","errors":[{"line":`
-    + "{line},\"kind\":\"NameError\",\"message\":\"name '{name}' is not defined\",\"calls\":[]}]"
-}
-
 test "a gap stays just below the line above it when the line below goes to the top" with scenarios {
   log = log_of("hal", "sum", [
-    ("09:00:00", `"type":"snapshot","text":"n = 0\na = 1\nprint(b)\nc = 3\nd = 4\n"`),
-    ("09:00:10", lacks("b", 3)),
-    ("09:00:40", `"type":"edit","offset":12,"deleted":9,"inserted":""`),
-    ("09:00:50", `"type":"edit","offset":10,"deleted":1,"inserted":"z"`),
-    ("09:00:55", lacks("z", 2)),
-    ("09:01:15", `"type":"edit","offset":12,"deleted":6,"inserted":""`),
-    ("09:01:20", `"type":"edit","offset":0,"deleted":0,"inserted":"c = 3\n"`),
-    ("09:01:25", lacks("z", 3)),
-    ("09:01:45", `"type":"edit","offset":16,"deleted":1,"inserted":"1"`),
-    ("09:02:05", `"type":"edit","offset":22,"deleted":1,"inserted":"y"`),
-    ("09:02:10", lacks("y", 4)),
+    ("09:00:00", snapshot("n = 0\na = 1\nprint(b)\nc = 3\nd = 4\n")),
+    ("09:00:10", runs(:runtime_error, [name_error(3, "b")])),
+    ("09:00:40", edits(12, 9, "")),
+    ("09:00:50", edits(10, 1, "z")),
+    ("09:00:55", runs(:runtime_error, [name_error(2, "z")])),
+    ("09:01:15", edits(12, 6, "")),
+    ("09:01:20", edits(0, 0, "c = 3\n")),
+    ("09:01:25", runs(:runtime_error, [name_error(3, "z")])),
+    ("09:01:45", edits(16, 1, "1")),
+    ("09:02:05", edits(22, 1, "y")),
+    ("09:02:10", runs(:runtime_error, [name_error(4, "y")])),
   ])
   expected = """
     == sum: 1 student (1 still working) ==
@@ -723,15 +695,15 @@ test "a gap stays just below the line above it when the line below goes to the t
 }
 
 test "only a snapshot that's replayed shows a lost, repeated or broken edit" with scenarios {
-  adds_x = `"type":"edit","offset":2,"inserted":"x"`
-  edits: List<Str> = each(
+  adds_x = edits(2, 0, "x")
+  recorded: List<Str> = each(
     [`"type":"edit","inserted":"x"`],
     [adds_x, adds_x],
     [adds_x, `"type":"edit","offset":1,"deleted":1,"inserted":"\ude00"`],
   )
-  log = log_of("ann", "sum", [("09:00:00", `"type":"snapshot","text":"😀"`)])
-    + log_of("ann", "sum", edits.map(fields => ("09:00:10", fields)))
-  checked = log + log_of("ann", "sum", [("09:01:00", `"type":"snapshot","text":"😀x"`)])
+  log = log_of("ann", "sum", [("09:00:00", snapshot("😀"))])
+    + log_of("ann", "sum", recorded.map(fields => ("09:00:10", fields)))
+  checked = log + log_of("ann", "sum", [("09:01:00", snapshot("😀x"))])
   with_tool(() => {
     expect run_command("--json", input: checked).stdout.contains(`"fault":"snapshot_differs"`)
 
@@ -741,34 +713,32 @@ test "only a snapshot that's replayed shows a lost, repeated or broken edit" wit
   })
 }
 
-const is_stopped = `"type":"run","outcome":"stopped"`
-
 // An endless loop, with a typo on the way, and then a wrong answer.
 fn counting_log() -> Text {
   log_of("ann", "count", [
-    ("09:00:00", `"type":"snapshot","text":""`),
-    ("09:01:00", `"type":"edit","offset":0,"inserted":"i = 0\nwhile i < 3:\n    print(i)\n"`),
-    ("09:02:30", is_stopped),
-    ("09:07:25", `"type":"edit","offset":15,"inserted":"="`),
-    ("09:07:30", is_stopped),
-    ("09:14:25", `"type":"edit","offset":33,"inserted":"    j += 1\n"`),
-    ("09:14:30", lacks("j", 4)),
-    ("09:14:55", `"type":"edit","offset":37,"deleted":6,"inserted":"i += 0"`),
-    ("09:15:00", is_stopped),
-    ("09:22:55", `"type":"edit","offset":42,"deleted":1,"inserted":"1"`),
-    ("09:23:00", finishes),
-    ("09:24:55", `"type":"edit","offset":15,"deleted":1`),
-    ("09:25:00", passes),
+    ("09:00:00", snapshot("")),
+    ("09:01:00", edits(0, 0, "i = 0\nwhile i < 3:\n    print(i)\n")),
+    ("09:02:30", runs(:stopped)),
+    ("09:07:25", edits(15, 0, "=")),
+    ("09:07:30", runs(:stopped)),
+    ("09:14:25", edits(33, 0, "    j += 1\n")),
+    ("09:14:30", runs(:runtime_error, [name_error(4, "j")])),
+    ("09:14:55", edits(37, 6, "i += 0")),
+    ("09:15:00", runs(:stopped)),
+    ("09:22:55", edits(42, 1, "1")),
+    ("09:23:00", runs(:finished)),
+    ("09:24:55", edits(15, 1, "")),
+    ("09:25:00", runs(:passed)),
   ])
 }
 
 test "--time adds each attempt's parts and stalls to the JSON" with scenarios {
   later = log_of("ann", "count", [
-    ("09:25:55", `"type":"edit","offset":43,"inserted":"print('done')\n"`),
-    ("09:26:00", finishes),
-    ("09:26:25", `"type":"edit","offset":41,"deleted":1,"inserted":"0"`),
-    ("09:26:30", is_stopped),
-    ("09:27:05", `"type":"edit","offset":41,"deleted":1,"inserted":"2"`),
+    ("09:25:55", edits(43, 0, "print('done')\n")),
+    ("09:26:00", runs(:finished)),
+    ("09:26:25", edits(41, 1, "0")),
+    ("09:26:30", runs(:stopped)),
+    ("09:27:05", edits(41, 1, "2")),
   ])
   expected = `{"exercise":"count","student":"ann","standing":"passed","errors":[{"number":1,`
     + `"stage":"runtime","kind":"NameError","first_seen":{"time":"2027-01-05T09:14:30.000Z",`
@@ -790,25 +760,22 @@ test "--time adds each attempt's parts and stalls to the JSON" with scenarios {
   expect_output("--time --json", [counting_log() + later], "{expected}\n")
 }
 
-const compiles_all = `"type":"run","outcome":"compile_error","checked_all":true,`
-
-const has_two_mistakes = compiles_all
-  + `"errors":[{"line":2,"kind":"BadType","message":"not an int"},`
-  + `{"line":1,"kind":"Unknown","message":"no b"}]`
+const bad_type: Text = error_on(2, "BadType", "not an int")
+const unknown_name: Text = error_on(1, "Unknown", "no b")
 
 fn mends_both_at_once() -> Text {
   log_of("flo", "types", [
-    ("09:00:00", `"type":"snapshot","text":"int a = b;\nint c = \"\";\n"`),
-    ("09:00:10", has_two_mistakes),
-    ("09:00:40", has_two_mistakes),
-    ("09:01:05", `"type":"edit","offset":8,"deleted":13,"inserted":"1;\nint c = 0"`),
-    ("09:01:10", passes),
-    ("09:02:10", `"type":"edit","offset":22,"inserted":"// ok\n"`),
+    ("09:00:00", snapshot("int a = b;\nint c = \"\";\n")),
+    ("09:00:10", runs(:compile_error, [bad_type, unknown_name], checked_all: true)),
+    ("09:00:40", runs(:compile_error, [bad_type, unknown_name], checked_all: true)),
+    ("09:01:05", edits(8, 13, "1;\nint c = 0")),
+    ("09:01:10", runs(:passed)),
+    ("09:02:10", edits(22, 0, "// ok\n")),
   ])
 }
 
 test "the JSON has zeros for an error that's never first, and before any work" with scenarios {
-  log = mends_both_at_once() + log_of("ivy", "types", [("09:00:00", `"type":"snapshot","text":""`)])
+  log = mends_both_at_once() + log_of("ivy", "types", [("09:00:00", snapshot(""))])
   flo = `{"exercise":"types","student":"flo","standing":"passed","errors":[{"number":1,`
     + `"stage":"compile","kind":"BadType","first_seen":{"time":"2027-01-05T09:00:10.000Z",`
     + `"line":2,"code":"int c = \"\";","message":"not an int"},`
@@ -832,9 +799,9 @@ test "the JSON has zeros for an error that's never first, and before any work" w
 
 test "the JSON keeps fractions of a second" with scenarios {
   log = log_of("ann", "sum", [
-    ("09:00:00", finishes),
-    ("09:00:00.25", passes),
-    ("09:00:01.750001", passes),
+    ("09:00:00", runs(:finished)),
+    ("09:00:00.25", runs(:passed)),
+    ("09:00:01.750001", runs(:passed)),
   ])
   with_tool(() => {
     expect run_command("--time --json", input: log).stdout.contains(
@@ -882,41 +849,35 @@ test "an endless loop is a stall, which a typo doesn't split" with scenarios {
   expect_output("--time", [counting_log()], "{expected}\n")
 }
 
-// A run that ends with an error on its first line.
-fn fails_with(outcome: Str, kind: Str, message: Str) -> Text {
-  "\"type\":\"run\",\"outcome\":\"{outcome}\","
-    + "\"errors\":[\{\"line\":1,\"kind\":\"{kind}\",\"message\":\"{message}\"}]"
-}
-
-fn rejects_int(text: Str) -> Text {
-  fails_with("runtime_error", "ValueError", "invalid literal for int() with base 10: '{text}'")
+fn not_an_int(text: Str) -> Text {
+  error_on(1, "ValueError", "invalid literal for int() with base 10: '{text}'")
 }
 
 test "a hidden typo gets only its own time, and a row covers the class" with scenarios {
   ann = log_of("ann", "mean", [
-    ("09:00:00", `"type":"snapshot","text":""`),
-    ("09:00:40", `"type":"edit","offset":0,"inserted":"print(nmae)\n"`),
-    ("09:01:00", lacks("nmae", 1)),
-    ("09:01:10", `"type":"edit","offset":7,"deleted":3`),
-    ("09:01:40", `"type":"edit","offset":0,"inserted":"n = int('x')\n"`),
-    ("09:01:45", rejects_int("x")),
-    ("09:06:45", `"type":"edit","offset":9,"deleted":1,"inserted":"y"`),
-    ("09:06:50", rejects_int("y")),
-    ("09:11:50", `"type":"edit","offset":9,"deleted":1,"inserted":"z"`),
-    ("09:11:55", rejects_int("z")),
-    ("09:16:55", `"type":"edit","offset":9,"deleted":1,"inserted":"3"`),
-    ("09:17:00", passes),
+    ("09:00:00", snapshot("")),
+    ("09:00:40", edits(0, 0, "print(nmae)\n")),
+    ("09:01:00", runs(:runtime_error, [name_error(1, "nmae")])),
+    ("09:01:10", edits(7, 3, "")),
+    ("09:01:40", edits(0, 0, "n = int('x')\n")),
+    ("09:01:45", runs(:runtime_error, [not_an_int("x")])),
+    ("09:06:45", edits(9, 1, "y")),
+    ("09:06:50", runs(:runtime_error, [not_an_int("y")])),
+    ("09:11:50", edits(9, 1, "z")),
+    ("09:11:55", runs(:runtime_error, [not_an_int("z")])),
+    ("09:16:55", edits(9, 1, "3")),
+    ("09:17:00", runs(:passed)),
   ])
   bo = log_of("bo", "mean", [
-    ("09:00:00", `"type":"snapshot","text":"total = 6\ncount = 2\n"`),
-    ("09:00:50", `"type":"edit","offset":20,"inserted":"print(totl // cont)\n"`),
-    ("09:01:00", lacks("totl", 3)),
-    ("09:03:55", `"type":"edit","offset":29,"inserted":"a"`),
-    ("09:04:00", lacks("cont", 3)),
-    ("09:05:55", `"type":"edit","offset":35,"deleted":4,"inserted":"(cont)"`),
-    ("09:06:00", lacks("cont", 3)),
-    ("09:07:55", `"type":"edit","offset":35,"deleted":6,"inserted":"count"`),
-    ("09:08:00", passes),
+    ("09:00:00", snapshot("total = 6\ncount = 2\n")),
+    ("09:00:50", edits(20, 0, "print(totl // cont)\n")),
+    ("09:01:00", runs(:runtime_error, [name_error(3, "totl")])),
+    ("09:03:55", edits(29, 0, "a")),
+    ("09:04:00", runs(:runtime_error, [name_error(3, "cont")])),
+    ("09:05:55", edits(35, 4, "(cont)")),
+    ("09:06:00", runs(:runtime_error, [name_error(3, "cont")])),
+    ("09:07:55", edits(35, 6, "count")),
+    ("09:08:00", runs(:passed)),
   ])
   expected = """
     == mean: 2 students (2 passed) ==
@@ -959,20 +920,20 @@ test "a hidden typo gets only its own time, and a row covers the class" with sce
 
 test "a stall leaves out its breaks, and may never be fixed" with scenarios {
   count = log_of("cy", "count", [
-    ("09:00:00", `"type":"snapshot","text":""`),
-    ("09:00:10", `"type":"edit","offset":0,"inserted":"while True:\n    pass\n"`),
-    ("09:00:30", is_stopped),
-    ("09:02:25", `"type":"edit","offset":16,"deleted":4,"inserted":"x = 1"`),
-    ("09:02:30", is_stopped),
-    ("09:14:10", `"type":"edit","offset":20,"deleted":1,"inserted":"2"`),
-    ("09:14:30", is_stopped),
-    ("09:17:50", `"type":"edit","offset":20,"deleted":1,"inserted":"3"`),
-    ("09:18:30", is_stopped),
+    ("09:00:00", snapshot("")),
+    ("09:00:10", edits(0, 0, "while True:\n    pass\n")),
+    ("09:00:30", runs(:stopped)),
+    ("09:02:25", edits(16, 4, "x = 1")),
+    ("09:02:30", runs(:stopped)),
+    ("09:14:10", edits(20, 1, "2")),
+    ("09:14:30", runs(:stopped)),
+    ("09:17:50", edits(20, 1, "3")),
+    ("09:18:30", runs(:stopped)),
   ])
   hello = log_of("cy", "hello", [
-    ("09:15:00", `"type":"snapshot","text":""`),
-    ("09:15:10", `"type":"edit","offset":0,"inserted":"print('hi')\n"`),
-    ("09:15:25", passes),
+    ("09:15:00", snapshot("")),
+    ("09:15:10", edits(0, 0, "print('hi')\n")),
+    ("09:15:25", runs(:passed)),
   ])
   expected = """
     == count: 1 student (1 gave up) ==
@@ -1003,22 +964,22 @@ test "a stall leaves out its breaks, and may never be fixed" with scenarios {
 
 test "an unreliable stretch marks just the row and the stall that it touches" with scenarios {
   log = log_of("di", "sum", [
-    ("09:00:00", `"type":"snapshot","text":""`),
-    ("09:00:10", `"type":"edit","offset":0,"inserted":"print(sum(range(3))\n"`),
-    ("09:00:30", fails_with("syntax_error", "SyntaxError", "'(' was never closed")),
-    ("09:01:10", `"type":"edit","offset":19,"inserted":")"`),
-    ("09:01:15", finishes),
-    ("09:01:15", `"type":"snapshot","text":"print(sum(range(3)))\n"`),
-    ("09:02:55", `"type":"edit","offset":16,"deleted":1,"inserted":"5"`),
-    ("09:03:00", finishes),
-    ("09:03:00", `"type":"snapshot","text":"print(sum(range(5)))\n"`),
-    ("09:04:00", `"type":"edit","offset":0,"inserted":"# sum\n"`),
-    ("09:04:05", finishes),
-    ("09:04:05", `"type":"snapshot","text":"# sum\nprint(sum(range(2)))\n"`),
-    ("09:06:05", `"type":"edit","offset":22,"deleted":1,"inserted":"4"`),
-    ("09:06:10", passes),
-    ("09:06:40", `"type":"edit","offset":27,"inserted":"# done\n"`),
-    ("09:06:40", `"type":"snapshot","text":"# sum\nprint(sum(range(4)))\n# done\n"`),
+    ("09:00:00", snapshot("")),
+    ("09:00:10", edits(0, 0, "print(sum(range(3))\n")),
+    ("09:00:30", runs(:syntax_error, [error_on(1, "SyntaxError", "'(' was never closed")])),
+    ("09:01:10", edits(19, 0, ")")),
+    ("09:01:15", runs(:finished)),
+    ("09:01:15", snapshot("print(sum(range(3)))\n")),
+    ("09:02:55", edits(16, 1, "5")),
+    ("09:03:00", runs(:finished)),
+    ("09:03:00", snapshot("print(sum(range(5)))\n")),
+    ("09:04:00", edits(0, 0, "# sum\n")),
+    ("09:04:05", runs(:finished)),
+    ("09:04:05", snapshot("# sum\nprint(sum(range(2)))\n")),
+    ("09:06:05", edits(22, 1, "4")),
+    ("09:06:10", runs(:passed)),
+    ("09:06:40", edits(27, 0, "# done\n")),
+    ("09:06:40", snapshot("# sum\nprint(sum(range(4)))\n# done\n")),
   ])
   expected = """
     == sum: 1 student (1 passed) ==
@@ -1053,14 +1014,13 @@ test "an unreliable stretch marks just the row and the stall that it touches" wi
 }
 
 test "--top limits the obstacles, which tie by runs and then by student" with scenarios {
-  has_one_mistake = compiles_all + `"errors":[{"line":1,"kind":"Unknown","message":"no b"}]`
   ed = log_of("ed", "types", [
-    ("09:00:00", `"type":"snapshot","text":"int a = b;\nint c = \"\";\n"`),
-    ("09:00:10", has_two_mistakes),
-    ("09:01:05", `"type":"edit","offset":19,"deleted":2,"inserted":"0"`),
-    ("09:01:10", has_one_mistake),
-    ("09:02:05", `"type":"edit","offset":8,"deleted":1,"inserted":"1"`),
-    ("09:02:10", passes),
+    ("09:00:00", snapshot("int a = b;\nint c = \"\";\n")),
+    ("09:00:10", runs(:compile_error, [bad_type, unknown_name], checked_all: true)),
+    ("09:01:05", edits(19, 2, "0")),
+    ("09:01:10", runs(:compile_error, [unknown_name], checked_all: true)),
+    ("09:02:05", edits(8, 1, "1")),
+    ("09:02:10", runs(:passed)),
   ])
   expected = """
     == types: 2 students (2 passed) ==
@@ -1095,18 +1055,18 @@ test "--top limits the obstacles, which tie by runs and then by student" with sc
 
 test "the time after a bypass isn't the error's, and empty sections are left out" with scenarios {
   gus = log_of("gus", "avg", [
-    ("09:00:00", `"type":"snapshot","text":"xs = []\n"`),
-    ("09:00:20", `"type":"edit","offset":8,"inserted":"print(sum(xs) / len(xs))\n"`),
-    ("09:00:25", divides_by_zero(2) + `,"skipped":[]`),
-    ("09:01:45", `"type":"edit","offset":8,"inserted":"if not xs: print('none')\nelse:\n    "`),
-    ("09:01:50", skipping(passes, 4)),
-    ("09:03:40", `"type":"edit","offset":68,"inserted":"# done\n"`),
+    ("09:00:00", snapshot("xs = []\n")),
+    ("09:00:20", edits(8, 0, "print(sum(xs) / len(xs))\n")),
+    ("09:00:25", runs(:runtime_error, [zero_division(2)])),
+    ("09:01:45", edits(8, 0, "if not xs: print('none')\nelse:\n    ")),
+    ("09:01:50", runs(:passed, skipped: [4])),
+    ("09:03:40", edits(68, 0, "# done\n")),
   ])
   hal = log_of("hal", "read", [
-    ("09:00:00", `"type":"snapshot","text":"input()\n"`),
-    ("09:00:05", fails_with("runtime_error", "EOFError", "EOF when reading a line")),
+    ("09:00:00", snapshot("input()\n")),
+    ("09:00:05", runs(:runtime_error, [error_on(1, "EOFError", "EOF when reading a line")])),
   ])
-  ivy = log_of("ivy", "read", [("09:00:00", `"type":"snapshot","text":"input()\n"`)])
+  ivy = log_of("ivy", "read", [("09:00:00", snapshot("input()\n"))])
   expected = """
     == avg: 1 student (1 passed) ==
 
@@ -1139,49 +1099,43 @@ test "the time after a bypass isn't the error's, and empty sections are left out
   expect_output("--time", [gus + hal + ivy], "{expected}\n")
 }
 
-const opens_empty = `"type":"snapshot","text":""`
-
-fn edits(offset: Int, deleted: Int, inserted: Str) -> Text {
-  "\"type\":\"edit\",\"offset\":{offset},\"deleted\":{deleted},\"inserted\":{json.encode(inserted)}"
-}
-
 const bad_operands = "unsupported operand type(s) for +: 'int' and 'str'"
 
 // Three students work on `greet`. Over an hour later, one of them and a fourth work on `sum`.
 fn two_lessons() -> Text {
-  never_closed = fails_with("syntax_error", "SyntaxError", "'(' was never closed")
+  never_closed = runs(:syntax_error, [error_on(1, "SyntaxError", "'(' was never closed")])
   ann_greets = log_of("ann", "greet", [
-    ("09:00:00", opens_empty),
+    ("09:00:00", snapshot("")),
     ("09:00:20", edits(0, 0, "print(hi)\n")),
-    ("09:00:30", lacks("hi", 1)),
+    ("09:00:30", runs(:runtime_error, [name_error(1, "hi")])),
     ("09:01:55", edits(6, 2, `"hi"`)),
-    ("09:02:00", passes),
+    ("09:02:00", runs(:passed)),
   ])
   bo_greets = log_of("bo", "greet", [
-    ("09:00:10", opens_empty),
+    ("09:00:10", snapshot("")),
     ("09:00:30", edits(0, 0, "print(\"hi\"\n")),
     ("09:00:50", never_closed),
     ("09:05:45", edits(6, 4, "'hi'")),
     ("09:05:50", never_closed),
   ])
   cy_greets = log_of("Lee, Cy", "greet", [
-    ("09:00:20", opens_empty),
+    ("09:00:20", snapshot("")),
     ("09:00:40", edits(0, 0, "prnt(\"hi\")\n")),
-    ("09:01:00", lacks("prnt", 1)),
+    ("09:01:00", runs(:runtime_error, [name_error(1, "prnt")])),
     ("09:03:55", edits(2, 0, "i")),
-    ("09:04:00", passes),
+    ("09:04:00", runs(:passed)),
   ])
   ann_sums = log_of("ann", "sum", [
-    ("10:30:00", opens_empty),
+    ("10:30:00", snapshot("")),
     ("10:30:30", edits(0, 0, "print(1 + \"2\")\n")),
-    ("10:30:45", fails_with("runtime_error", "TypeError", bad_operands)),
+    ("10:30:45", runs(:runtime_error, [error_on(1, "TypeError", bad_operands)])),
     ("10:32:40", edits(10, 3, "2")),
-    ("10:32:45", passes),
+    ("10:32:45", runs(:passed)),
   ])
   anna_sums = log_of("anna", "sum", [
-    ("10:30:10", opens_empty),
+    ("10:30:10", snapshot("")),
     ("10:30:40", edits(0, 0, "print(1 - 2)\n")),
-    ("10:30:50", finishes),
+    ("10:30:50", runs(:finished)),
   ])
   ann_greets + bo_greets + cy_greets + ann_sums + anna_sums
 }
@@ -1288,11 +1242,9 @@ test "known names that pick no work are no failure" with scenarios {
   expect_output(options, [two_lessons()], stdout)
 }
 
-const lacks_offset = `"type":"edit"`
-
 // Runs the command on `two_lessons`, with a damaged line of this student's as line 24.
 fn run_with_damage(options: Str, student: Str, exercise: Str) -> CommandResult {
-  damaged = log_of(student, exercise, [("09:07:00", lacks_offset)])
+  damaged = log_of(student, exercise, [("09:07:00", `"type":"edit"`)])
   scenarios.write_file("log.jsonl", two_lessons() + damaged)
   run_command("{options} log.jsonl")
 }
@@ -1319,12 +1271,12 @@ test "a damaged line is named though its student isn't picked" with scenarios {
 
 test "time on an exercise that isn't picked is still a break" with scenarios {
   sum = log_of("ann", "sum", [
-    ("09:00:00", opens_sum),
-    ("09:00:10", lacks_x),
-    ("09:09:20", mends_sum),
-    ("09:09:30", passes),
+    ("09:00:00", snapshot("print(x)\n")),
+    ("09:00:10", runs(:runtime_error, [name_error(1, "x")])),
+    ("09:09:20", edits(6, 1, "1")),
+    ("09:09:30", runs(:passed)),
   ])
-  other = log_of("ann", "loop", [("09:05:00", finishes)])
+  other = log_of("ann", "loop", [("09:05:00", runs(:finished))])
   with_tool(() => {
     page = run_command("--exercise sum", input: sum + other).stdout
     expect page.contains("  ann: 10s, not counting 1 break\n") and not page.contains("loop")
@@ -1333,9 +1285,9 @@ test "time on an exercise that isn't picked is still a break" with scenarios {
 
 test "a name may be empty, or look like an option" with scenarios {
   name = each("", "-x", "--json", " ann", "Zoë")
-  log = log_of(name, name, [("09:00:00", opens_empty)])
+  log = log_of(name, name, [("09:00:00", snapshot(""))])
   with_tool(() => {
-    expect run_command("--student '{name}' --exercise '{name}'", input: log + ann_passes)
+    expect run_command("--student '{name}' --exercise '{name}'", input: log + passing_log("ann"))
       == CommandResult { stdout: "== {name}: 1 student (1 not started) ==\n\nNo errors.\n" }
   })
 }
@@ -1429,47 +1381,26 @@ test "picking only leaves lines out of the JSON" (
   })
 }
 
-// A student's events on one exercise, 30 seconds apart from 09:00:00.
-fn steady_log(student: Str, exercise: Str, events: [Str]) -> Text {
-  lines = List.filled_by(events.size, at => {
-    log_of(student, exercise, [
-      ("09:{(at / 2).zero_pad(2)}:{(at % 2 * 30).zero_pad(2)}", events[at]),
-    ])
-  })
-
-  lines.join("")
-}
-
-fn opens(text: Str) -> Text { "\"type\":\"snapshot\",\"text\":{json.encode(text)}" }
-
-fn error_on(line: Int, kind: Str, message: Str, calls: Str = "") -> Text {
-  "\{\"line\":{line},\"kind\":\"{kind}\",\"message\":\"{message}\",\"calls\":[{calls}]}"
-}
-
-fn run_with(errors: [Str], outcome: Str = "runtime_error") -> Text {
-  "\"type\":\"run\",\"outcome\":\"{outcome}\",\"errors\":[{errors.join(",")}]"
-}
-
 test "another test's crash doesn't fix an error whose own call stopped above it" with scenarios {
-  no_total = error_on(3, "NameError", "name 'total' is not defined", calls: "4")
-  no_len = error_on(2, "AttributeError", "'list' object has no attribute 'len'", calls: "4")
+  no_total = name_error(3, "total", calls: [4])
+  no_len = error_on(2, "AttributeError", "'list' object has no attribute 'len'", calls: [4])
   no_argument = error_on(4, "TypeError", "mean() missing 1 required positional argument: 'xs'")
   no_items = error_on(5, "ValueError", "max() arg is an empty sequence")
   mean = "def mean(xs):\n    n = len(xs)\n    return total / n\n"
-  log = steady_log("ann", "mean", [
-    opens("{mean}def test_mean(): mean([1])\ndef test_empty(): max([])\n"),
-    run_with([no_total, no_items]),
-    edits(22, 7, "xs.len"),
-    run_with([no_len, no_items]),
-    edits(22, 6, "len(xs)"),
-    edits(73, 3, ""),
-    run_with([no_argument, no_items]),
-    edits(73, 0, "[2]"),
-    run_with([no_total, no_items]),
-    edits(41, 5, "sum(xs)"),
-    run_with([no_items]),
-    edits(103, 0, "0"),
-    passes,
+  log = log_of("ann", "mean", [
+    ("09:00:00", snapshot("{mean}def test_mean(): mean([1])\ndef test_empty(): max([])\n")),
+    ("09:00:30", runs(:runtime_error, [no_total, no_items])),
+    ("09:01:00", edits(22, 7, "xs.len")),
+    ("09:01:30", runs(:runtime_error, [no_len, no_items])),
+    ("09:02:00", edits(22, 6, "len(xs)")),
+    ("09:02:30", edits(73, 3, "")),
+    ("09:03:00", runs(:runtime_error, [no_argument, no_items])),
+    ("09:03:30", edits(73, 0, "[2]")),
+    ("09:04:00", runs(:runtime_error, [no_total, no_items])),
+    ("09:04:30", edits(41, 5, "sum(xs)")),
+    ("09:05:00", runs(:runtime_error, [no_items])),
+    ("09:05:30", edits(103, 0, "0")),
+    ("09:06:00", runs(:passed)),
   ])
   expected = """
     == mean: 1 student (1 passed) ==
@@ -1497,20 +1428,20 @@ test "another test's crash doesn't fix an error whose own call stopped above it"
 }
 
 test "a test that's mended is fixed, though those around it still crash" with scenarios {
-  in_half = error_on(1, "ZeroDivisionError", "division by zero", calls: "4")
-  in_first = error_on(2, "IndexError", "list index out of range", calls: "5")
-  in_size = error_on(3, "NameError", "name 'ln' is not defined", calls: "6")
+  in_half = error_on(1, "ZeroDivisionError", "division by zero", calls: [4])
+  in_first = error_on(2, "IndexError", "list index out of range", calls: [5])
+  in_size = name_error(3, "ln", calls: [6])
   code = "def half(n): return n / 0\ndef first(xs): return xs[1]\ndef size(xs): return ln(xs)\n"
     + "def test_half(): half(4)\ndef test_first(): first([7])\ndef test_size(): size([])\n"
-  log = steady_log("bo", "tools", [
-    opens(code),
-    run_with([in_half, in_first, in_size]),
-    edits(51, 1, "0"),
-    run_with([in_half, in_size]),
-    edits(24, 1, "2"),
-    run_with([in_size]),
-    edits(76, 0, "e"),
-    passes,
+  log = log_of("bo", "tools", [
+    ("09:00:00", snapshot(code)),
+    ("09:00:30", runs(:runtime_error, [in_half, in_first, in_size])),
+    ("09:01:00", edits(51, 1, "0")),
+    ("09:01:30", runs(:runtime_error, [in_half, in_size])),
+    ("09:02:00", edits(24, 1, "2")),
+    ("09:02:30", runs(:runtime_error, [in_size])),
+    ("09:03:00", edits(76, 0, "e")),
+    ("09:03:30", runs(:passed)),
   ])
   expected = """
     == tools: 1 student (1 passed) ==
@@ -1549,18 +1480,18 @@ test "a moved and changed line keeps its error when Enter follows the paste" wit
     [edits(6, 9, ""), edits(15, 0, "print(b)"), edits(23, 0, "\n"), edits(22, 0, ", a")],
     [edits(13, 0, ", a"), edits(6, 12, ""), edits(15, 0, "print(b, a)"), edits(26, 0, "\n")],
   )
-  log = steady_log("cy", "show", [
-    opens("a = 1\nprint(b)\nprint(c)\nprint(a)\n"),
-    lacks("b", 2) + `,"skipped":[3,4]`,
-    first,
-    second,
-    third,
-    fourth,
-    lacks("c", 2) + `,"skipped":[3,4]`,
-    edits(12, 1, "a"),
-    skipping(lacks("b", 3), 4),
-    edits(21, 1, "a"),
-    passes + `,"skipped":[]`,
+  log = log_of("cy", "show", [
+    ("09:00:00", snapshot("a = 1\nprint(b)\nprint(c)\nprint(a)\n")),
+    ("09:00:30", runs(:runtime_error, [name_error(2, "b")], skipped: [3, 4])),
+    ("09:01:00", first),
+    ("09:01:30", second),
+    ("09:02:00", third),
+    ("09:02:30", fourth),
+    ("09:03:00", runs(:runtime_error, [name_error(2, "c")], skipped: [3, 4])),
+    ("09:03:30", edits(12, 1, "a")),
+    ("09:04:00", runs(:runtime_error, [name_error(3, "b")], skipped: [4])),
+    ("09:04:30", edits(21, 1, "a")),
+    ("09:05:00", runs(:passed)),
   ])
   expected = """
     == show: 1 student (1 passed) ==
@@ -1590,23 +1521,23 @@ test "a moved and changed line keeps its error when Enter follows the paste" wit
 
 test "a struggle that may have begun in an unreliable stretch is marked" with scenarios {
   di = log_of("di", "show", [
-    ("09:00:00", opens("a = 1\nprint(b)\nprint(a)\n")),
-    ("09:01:00", lacks("b", 3)),
-    ("09:01:30", lacks("b", 3)),
-    ("09:02:00", lacks("b", 3)),
-    ("09:02:30", opens("import math\na = 1\nprint(b)\nprint(a)\n")),
-    ("09:03:00", lacks("b", 3)),
-    ("09:03:30", lacks("b", 3)),
+    ("09:00:00", snapshot("a = 1\nprint(b)\nprint(a)\n")),
+    ("09:01:00", runs(:runtime_error, [name_error(3, "b")])),
+    ("09:01:30", runs(:runtime_error, [name_error(3, "b")])),
+    ("09:02:00", runs(:runtime_error, [name_error(3, "b")])),
+    ("09:02:30", snapshot("import math\na = 1\nprint(b)\nprint(a)\n")),
+    ("09:03:00", runs(:runtime_error, [name_error(3, "b")])),
+    ("09:03:30", runs(:runtime_error, [name_error(3, "b")])),
   ])
-  ed = steady_log("ed", "show", [
-    opens("a = 1\nprint(b)\n"),
-    lacks("b", 2),
-    finishes,
-    opens("a = 1\nprint(a)\n"),
-    edits(15, 0, "print(c)\n"),
-    lacks("c", 3),
-    edits(21, 1, "2"),
-    passes,
+  ed = log_of("ed", "show", [
+    ("09:00:00", snapshot("a = 1\nprint(b)\n")),
+    ("09:00:30", runs(:runtime_error, [name_error(2, "b")])),
+    ("09:01:00", runs(:finished)),
+    ("09:01:30", snapshot("a = 1\nprint(a)\n")),
+    ("09:02:00", edits(15, 0, "print(c)\n")),
+    ("09:02:30", runs(:runtime_error, [name_error(3, "c")])),
+    ("09:03:00", edits(21, 1, "2")),
+    ("09:03:30", runs(:passed)),
   ])
   expected = """
     == show: 2 students (1 passed, 1 still working) ==
@@ -1657,13 +1588,13 @@ test "a struggle that may have begun in an unreliable stretch is marked" with sc
 test "a line that's rewritten by a paste over the whole file keeps its error" with scenarios {
   undeclared = "'totl' undeclared (first use in this function)"
   start = "int main() \{\n  int n = 3;\n"
-  log = steady_log("flo", "total", [
-    opens("{start}  return totl;\n}\n"),
-    run_with([error_on(3, "error", undeclared)], "compile_error"),
-    edits(0, 43, "{start}  if (n < 0) \{\n    n = 0;\n  }\n  return totl + n;\n}\n"),
-    run_with([error_on(6, "error", undeclared)], "compile_error"),
-    edits(65, 7, ""),
-    passes,
+  log = log_of("flo", "total", [
+    ("09:00:00", snapshot("{start}  return totl;\n}\n")),
+    ("09:00:30", runs(:compile_error, [error_on(3, "error", undeclared)])),
+    ("09:01:00", edits(0, 43, "{start}  if (n < 0) \{\n    n = 0;\n  }\n  return totl + n;\n}\n")),
+    ("09:01:30", runs(:compile_error, [error_on(6, "error", undeclared)])),
+    ("09:02:00", edits(65, 7, "")),
+    ("09:02:30", runs(:passed)),
   ])
   expected = """
     == total: 1 student (1 passed) ==
@@ -1681,29 +1612,27 @@ test "a line that's rewritten by a paste over the whole file keeps its error" wi
   expect_output("", [log], "{expected}\n")
 }
 
-fn is_out_of_range(line: Int) -> Text {
-  run_with([error_on(line, "IndexError", "list index out of range")])
-}
+fn index_error(line: Int) -> Text { error_on(line, "IndexError", "list index out of range") }
 
 test "an error goes to a line that's written in its place, and not elsewhere" with scenarios {
-  gus = steady_log("gus", "item", [
-    opens("xs = [1]\nprint(xs[1])\n"),
-    is_out_of_range(2),
-    edits(9, 12, ""),
-    edits(9, 0, "# get the item\nitem = xs[2]"),
-    is_out_of_range(3),
-    edits(34, 1, "0"),
-    passes,
+  gus = log_of("gus", "item", [
+    ("09:00:00", snapshot("xs = [1]\nprint(xs[1])\n")),
+    ("09:00:30", runs(:runtime_error, [index_error(2)])),
+    ("09:01:00", edits(9, 12, "")),
+    ("09:01:30", edits(9, 0, "# get the item\nitem = xs[2]")),
+    ("09:02:00", runs(:runtime_error, [index_error(3)])),
+    ("09:02:30", edits(34, 1, "0")),
+    ("09:03:00", runs(:passed)),
   ])
-  hal = steady_log("hal", "item", [
-    opens("xs = [1]\nitem = xs[1]\nys = []\n"),
-    is_out_of_range(2),
-    edits(9, 12, ""),
-    edits(9, 0, "item = xs[0]"),
-    edits(30, 0, "last = ys[0]\n"),
-    is_out_of_range(4),
-    edits(37, 1, "x"),
-    passes,
+  hal = log_of("hal", "item", [
+    ("09:00:00", snapshot("xs = [1]\nitem = xs[1]\nys = []\n")),
+    ("09:00:30", runs(:runtime_error, [index_error(2)])),
+    ("09:01:00", edits(9, 12, "")),
+    ("09:01:30", edits(9, 0, "item = xs[0]")),
+    ("09:02:00", edits(30, 0, "last = ys[0]\n")),
+    ("09:02:30", runs(:runtime_error, [index_error(4)])),
+    ("09:03:00", edits(37, 1, "x")),
+    ("09:03:30", runs(:passed)),
   ])
   expected = """
     == item: 2 students (2 passed) ==
@@ -1744,12 +1673,12 @@ test "errors that one paste fixes each show their own line of it first" with sce
     error_on(at + 2, "error", "'{words[at]}' undeclared here (not in a function)")
   })
 
-  log = steady_log("ivy", "words", [
-    opens("char *w[] = \{\n};\nint main() \{ return 0; }\n"),
-    edits(14, 0, words.map(word => "  {word},\n").join("")),
-    "{compiles_all}\"errors\":[{errors.join(",")}]",
-    edits(14, 72, words.map(word => "  \"{word}\",\n").join("")),
-    passes,
+  log = log_of("ivy", "words", [
+    ("09:00:00", snapshot("char *w[] = \{\n};\nint main() \{ return 0; }\n")),
+    ("09:00:30", edits(14, 0, words.map(word => "  {word},\n").join(""))),
+    ("09:01:00", runs(:compile_error, errors.map(error => error[..]), checked_all: true)),
+    ("09:01:30", edits(14, 72, words.map(word => "  \"{word}\",\n").join(""))),
+    ("09:02:00", runs(:passed)),
   ])
   expected = """
     == words: 1 student (1 passed) ==
