@@ -1,5 +1,6 @@
 // These tests run the real main on a simulated machine.
 import server/scenarios { CommandResult, run_command, start_command }
+import ./class { Logged, Move, Name, day_of, day_start, log_of_day, study_day }
 import ./findings { Struggle }
 import ./logs { edits, error_on, log_of, name_error, runs, snapshot }
 
@@ -9,6 +10,14 @@ fn passing_log(student: Str) -> Text { log_of(student, "sum", [("10:00:00", runs
 fn with_tool(scene: fn()) {
   (ann, bo) = (passing_log("ann"), passing_log("bo"))
   scenarios.run(main, autostart: false, files: [("ann", ann), ("bo", bo)], scene)
+}
+
+// What the command finds in a log, with --time, before any of it is printed.
+pub fn findings_in(text: Str) -> List<Findings> {
+  var log = EventLog()
+  for line in text.lines() { log.add_line(line) }
+
+  study(log, Options { logs: [], until: none, as_json: false, with_time: true })
 }
 
 test "logs come from files or from standard input" with scenarios {
@@ -218,55 +227,8 @@ test "an exercise in another log makes a break, and just one if it's also long" 
   expect_output("--json", [sum, other], expected.join("\n") + "\n")
 }
 
-// A day in a class, in which students go back and forth between exercises.
-type Student = ann | bo
-type Exercise = sum | sets | maps
-
-table Wait | length: Duration {
-  at_once  | 0s
-  briefly  | 1m
-  longest  | 10m
-  too_long | 11m
-}
-
-table Deed | fields: Text {
-  save     | snapshot("print(x)\n")
-  mend     | edits(6, 1, "1")
-  crash    | runs(:runtime_error, [name_error(1, "x")])
-  finish   | runs(:finished)
-}
-
-data Move { wait: Wait, student: Student, exercise: Exercise, deed: Deed }
-data Done { time: Moment, student: Str, exercise: Str, deed: Deed }
-
-// Each move also takes `gap`, so that a test can keep two from being at the same time.
-fn day_of(moves: [Move], gap: Duration = 0s) -> List<Done> {
-  var day = List<Done>(), time = Moment.epoch()
-  for move in moves {
-    time += move.wait.length + gap
-    day.push(Done {
-      time,
-      student: move.student.name,
-      exercise: move.exercise.name,
-      deed: move.deed,
-    })
-  }
-
-  day
-}
-
-fn study_day(day: [Done]) -> List<Findings> {
-  var log = EventLog()
-  for done in day {
-    owner = "\"student\":\"{done.student}\",\"exercise\":\"{done.exercise}\""
-    log.add_line("\{\"time\":\"{done.time}\",{owner},{done.deed.fields}}")
-  }
-
-  study(log, Options { logs: [], until: none, as_json: false })
-}
-
 // The working time and the breaks among some edits and runs of one attempt, the slow way.
-fn model_time(own: [Done], day: [Done]) -> (Duration, Int) {
+fn model_time(own: [Logged], day: [Logged]) -> (Duration, Int) {
   var worked = 0s, breaks = 0
   for at in 1..own.size {
     from = own[at - 1]
@@ -288,16 +250,21 @@ fn model_time(own: [Done], day: [Done]) -> (Duration, Int) {
 test "every working time is as a model has it, however students switch" (moves: List<Move>) {
   day = day_of(moves)
   for found in study_day(day) {
-    own = day.filter(done => {
-      done.student == found.student and done.exercise == found.exercise and done.deed is not :save
+    own = day.sorted_by(line => line.time).filter(line => {
+      line.student.text == found.student
+        and line.exercise.text == found.exercise
+        and line.deed is not :save
     })
 
-    if found.left_off is some(left_off) { expect left_off.worked == model_time(own, day).0 }
+    worked = model_time(own, day).0
+    expect found.time?.worked == worked
+    if found.left_off is some(left_off) { expect left_off.worked == worked }
 
-    runs = List.filled_by(own.size, at => at).filter(at => own[at].deed is not :mend)
+    positions = List.filled_by(own.size, at => at)
+    run_at = positions.filter(at => own[at].deed is not :mend | :push_down)
     for error in found.errors {
-      first = runs[error.shown_in[0] - 1]
-      last = if error.fix is some(fix) { runs[fix.run - 1] } else { own.size - 1 }
+      first = run_at[error.shown_in[0] - 1]
+      last = (error.bypass else error.fix).map(end => run_at[end.run - 1]) else own.size - 1
       expect (error.lasted, error.breaks) == model_time(own[first..last + 1], day)
     }
   }
@@ -305,65 +272,33 @@ test "every working time is as a model has it, however students switch" (moves: 
 
 test "a student never works for more time than has gone by" (moves: List<Move>) {
   // Events at the same instant don't show which exercise the student was on.
-  day = day_of(moves, gap: 1s).filter(done => done.student == "ann")
-  if day.first() is some(first) and day.last() is some(last) {
+  day = day_of(moves, gap: 1ms).filter(line => line.student is :short)
+  times = day.map(line => line.time)
+  if times.min() is some(first) and times.max() is some(last) {
     var worked = 0s
-    for found in study_day(day) {
-      if found.left_off is some(left_off) { worked += left_off.worked }
-    }
+    for found in study_day(day) { worked += found.time?.worked else panic("it was asked for") }
 
-    expect worked <= last.time - first.time
+    expect worked <= last - first
   }
-}
-
-// Names that run together, or differ only in case, are still different students and exercises.
-table Name | text: Str {
-  short    | "a"
-  long     | "aa"
-  capital  | "A"
-}
-
-table Act   | fields: Text {
-  open      | snapshot("print(x)\n")
-  push_down | edits(0, 0, "y\n")
-  mend      | edits(6, 1, "1")
-  crash     | runs(:runtime_error, [name_error(1, "x")])
-  divide    | runs(:runtime_error, [error_on(2, "ZeroDivisionError", "")])
-  skip      | runs(:passed, skipped: [1])
-  finish    | runs(:finished)
-}
-
-type Minute = Int where 0 <= it <= 30
-data Logged { minute: Minute, student: Name, exercise: Name, act: Act }
-
-fn Logged.text(self) -> Text {
-  at = "09:{@minute.zero_pad(2)}:00"
-  log_of(@student.text, @exercise.text, [(at[..], @act.fields)])
-}
-
-fn study_logged(lines: [Logged]) -> List<Findings> {
-  var log = EventLog()
-  for line in lines { log.add_line(line.text()) }
-
-  study(log, Options { logs: [], until: none, as_json: false })
 }
 
 fn untimed(errors: [Struggle]) -> List<Struggle> {
   errors.map(error => Struggle { ..error, lasted: 0s, breaks: 0 })
 }
 
-test "in any class, an attempt's errors are those that it has alone" (lines: List<Logged>) {
-  all = study_logged(lines)
+test "in any class, an attempt's errors are those that it has alone" (moves: List<Move>) {
+  lines = day_of(moves)
+  all = study_day(lines)
   expect all.size == Set.of(lines.map(line => (line.student, line.exercise))).size
 
   for found in all {
     own = lines.filter(line => line.student.text == found.student)
-    alone = study_logged(own.filter(line => line.exercise.text == found.exercise))[0]
+    alone = study_day(own.filter(line => line.exercise.text == found.exercise))[0]
     expect untimed(found.errors) == untimed(alone.errors)
     expect found.returns == alone.returns and found.unreliable == alone.unreliable
 
     // Only the student's own work on other exercises can change the times.
-    expect study_logged(own).first_where(same => same.exercise == found.exercise)?.errors
+    expect study_day(own).first_where(same => same.exercise == found.exercise)?.errors
       == found.errors
   }
 }
@@ -1332,6 +1267,7 @@ test "an unknown name can't break its message's line" with scenarios {
   })
 }
 
+type Minute = Int where 0 <= it <= 60
 type Pick = student(Name) | exercise(Name)
 
 fn Pick.option(self) -> Text {
@@ -1355,15 +1291,14 @@ fn Logged.is_reported_in(self, row: Str) -> Bool {
 }
 
 test "picking only leaves lines out of the JSON" (
-  lines: List<Logged>,
+  moves: List<Move>,
   picks: List<Pick>,
   until: Minute?,
 ) with scenarios {
-  log = lines.map(line => line.text()).join("")
+  lines = day_of(moves)
+  log = log_of_day(lines)
   var options = "--json --time --give-up-after 5m"
-  if until is some(minute) {
-    options.add(" --until 2027-01-05T09:{minute.zero_pad(2)}:00Z")
-  }
+  if until is some(minute) { options.add(" --until {day_start + 1m * minute}") }
 
   with_tool(() => {
     known = picks.filter(pick => lines.any(line => pick.names(line)))
