@@ -43,7 +43,13 @@ pub fn error_on(line: Int, kind: Str, message: Str, calls: [Int] = []) -> Text {
   "\{{fields}}"
 }
 
-// The commonest error in the tests, as Python words it.
+// The commonest errors in the tests, as Python words them.
 pub fn name_error(line: Int, name: Str, calls: [Int] = []) -> Text {
   error_on(line, "NameError", "name '{name}' is not defined", calls)
 }
+
+pub fn zero_division(line: Int, calls: [Int] = []) -> Text {
+  error_on(line, "ZeroDivisionError", "division by zero", calls)
+}
+
+pub fn index_error(line: Int) -> Text { error_on(line, "IndexError", "list index out of range") }
