@@ -57,3 +57,29 @@ test "errors that one paste fixes each show their own line of it first" with sce
     """
   expect_output("--top 2", [log], "{expected}\n")
 }
+
+test "a change spells out its tabs, and can't control the terminal" with scenarios {
+  mixed_tabs = error_on(3, "TabError", "inconsistent use of tabs\nand spaces")
+  log = log_of("cy", "tabs", [
+    ("09:00:00", snapshot("if 1:\n    a = 1\n\tb = 2\n")),
+    ("09:00:30", runs(:syntax_error, [mixed_tabs])),
+    ("09:01:00", edits(16, 1, "    ")),
+    ("09:01:30", edits(26, 0, "print('\u{1b}[2J')\n")),
+    ("09:02:00", runs(:passed)),
+  ])
+  expected = """
+    == tabs: 1 student (1 passed) ==
+
+    Longest struggles (1 of 1 error)
+
+      cy: 1m 30s
+        TabError on line 3: inconsistent use of tabs
+            3 | b = 2
+        Shown in 1 run, first in run 1 at 2027-01-05 09:00:30.
+        Run 2 got past it at 2027-01-05 09:02:00, after this change:
+            3 - →b·=·2
+            3 + ····b·=·2
+            4 + print('\u{fffd}[2J')
+    """
+  expect_output("", [log], "{expected}\n")
+}

@@ -265,3 +265,81 @@ test "a test that's mended is fixed, though those around it still crash" with sc
     """
   expect_output("", [log], "{expected}\n")
 }
+
+// README.md gives this as a limit.
+test "if two tests reach one error, only the first report's call is its own" with scenarios {
+  code = "def f(x):\n    y = 1 / x\n    return totl\n"
+    + "def test_a(): f(1)\ndef test_b(): f(2)\ndef test_c(): max([])\n"
+  no_totl_in_a = error_on(3, "NameError", "no totl", calls: [4])
+  no_totl_in_b = error_on(3, "NameError", "no totl", calls: [5])
+  no_items = error_on(6, "ValueError", "empty")
+  zero_in_a = error_on(2, "ZeroDivisionError", "by zero", calls: [4])
+  zero_in_b = error_on(2, "ZeroDivisionError", "by zero", calls: [5])
+  ivy = log_of("ivy", "tests", [
+    ("09:00:00", snapshot(code)),
+    ("09:00:30", runs(:runtime_error, [no_totl_in_a, no_totl_in_b, no_items])),
+    ("09:01:00", edits(35, 4, "y")),
+    ("09:01:30", edits(72, 1, "0")),
+    ("09:02:00", runs(:runtime_error, [zero_in_b, no_items])),
+    ("09:02:30", edits(72, 1, "2")),
+    ("09:03:00", edits(94, 0, "0")),
+    ("09:03:30", runs(:passed)),
+  ])
+  jo = log_of("jo", "tests", [
+    ("09:00:00", snapshot(code)),
+    ("09:00:30", runs(:runtime_error, [no_totl_in_a, no_totl_in_b, no_items])),
+    ("09:01:00", edits(35, 4, "y")),
+    ("09:01:30", edits(53, 1, "0")),
+    ("09:02:00", runs(:runtime_error, [zero_in_a, no_items])),
+    ("09:02:30", edits(53, 1, "1")),
+    ("09:03:00", edits(94, 0, "0")),
+    ("09:03:30", runs(:passed)),
+  ])
+  expected = """
+    == tests: 2 students (2 passed) ==
+
+    Longest struggles (4 of 6 errors)
+
+      ivy: 3m 00s
+        ValueError on line 6: empty
+            6 | def test_c(): max([])
+        Shown in 2 runs, first in run 1 at 2027-01-05 09:00:30.
+        Run 3 got past it at 2027-01-05 09:03:30, after this change:
+            5 - def test_b(): f(0)
+            6 - def test_c(): max([])
+            5 + def test_b(): f(2)
+            6 + def test_c(): max([0])
+
+      jo: 3m 00s
+        ValueError on line 6: empty
+            6 | def test_c(): max([])
+        Shown in 2 runs, first in run 1 at 2027-01-05 09:00:30.
+        Run 3 got past it at 2027-01-05 09:03:30, after this change:
+            6 - def test_c(): max([])
+            6 + def test_c(): max([0])
+            4 - def test_a(): f(0)
+            4 + def test_a(): f(1)
+
+      jo: 3m 00s
+        NameError on line 3: no totl
+            3 | return totl
+        Shown in 1 run, first in run 1 at 2027-01-05 09:00:30.
+        After it showed, it was not reached in 1 run, hidden behind ZeroDivisionError.
+        Run 3 got past it at 2027-01-05 09:03:30, after this change:
+            3 -     return totl
+            3 +     return y
+            6 - def test_c(): max([])
+            6 + def test_c(): max([0])
+
+      ivy: 1m 30s
+        NameError on line 3: no totl
+            3 | return totl
+        Shown in 1 run, first in run 1 at 2027-01-05 09:00:30.
+        Run 2 got past it at 2027-01-05 09:02:00, after this change:
+            3 -     return totl
+            3 +     return y
+            5 - def test_b(): f(2)
+            5 + def test_b(): f(0)
+    """
+  expect_output("--top 4", [ivy + jo], "{expected}\n")
+}

@@ -126,3 +126,65 @@ test "an error goes to a line that's written in its place, and not elsewhere" wi
     """
   expect_output("", [gus, hal], "{expected}\n")
 }
+
+test "an error follows a late paste, a dragged line and the end of the file" with scenarios {
+  kim = log_of("kim", "move", [
+    ("09:00:00", snapshot("a = 1\nprint(b)\nc = 2\n")),
+    ("09:00:30", runs(:runtime_error, [error_on(2, "NameError", "no b")])),
+    ("09:01:00", edits(6, 9, "")),
+    ("09:01:30", runs(:stopped)),
+    ("09:02:00", edits(12, 0, "print(b)\n")),
+    ("09:02:30", runs(:runtime_error, [error_on(3, "NameError", "no b")])),
+    ("09:03:00", edits(18, 1, "a")),
+    ("09:03:30", runs(:passed)),
+  ])
+  lou = log_of("lou", "move", [
+    ("09:00:00", snapshot("print(b)\nc = 2\n")),
+    ("09:00:30", runs(:runtime_error, [error_on(1, "NameError", "no b")])),
+    ("09:01:00", edits(15, 0, "print(b)\n")),
+    ("09:01:30", edits(0, 9, "")),
+    ("09:02:00", edits(12, 1, "d")),
+    ("09:02:30", runs(:runtime_error, [error_on(2, "NameError", "no d")])),
+    ("09:03:00", edits(12, 1, "c")),
+    ("09:03:20", runs(:passed)),
+  ])
+  max_log = log_of("max", "move", [
+    ("09:00:00", snapshot("print(1")),
+    ("09:00:30", runs(:syntax_error, [error_on(2, "SyntaxError", "unexpected EOF")])),
+    ("09:01:00", edits(7, 0, "\n")),
+    ("09:01:30", runs(:syntax_error, [error_on(2, "SyntaxError", "unexpected EOF")])),
+    ("09:02:00", edits(7, 0, ")")),
+    ("09:02:30", runs(:passed)),
+  ])
+  expected = """
+    == move: 3 students (3 passed) ==
+
+    Longest struggles (3 of 3 errors)
+
+      kim: 3m 00s
+        NameError on line 2: no b
+            2 | print(b)
+        Shown in 2 runs, first in run 1 at 2027-01-05 09:00:30.
+        After it showed, it was not reached in 1 run.
+        Run 4 got past it at 2027-01-05 09:03:30, after this change:
+            3 - print(b)
+            3 + print(a)
+
+      lou: 2m 50s
+        NameError on line 1: no b
+            1 | print(b)
+        Shown in 2 runs, first in run 1 at 2027-01-05 09:00:30.
+        Run 3 got past it at 2027-01-05 09:03:20, after this change:
+            2 - print(d)
+            2 + print(c)
+
+      max: 2m 00s
+        SyntaxError on line 2: unexpected EOF
+            2 |
+        Shown in 2 runs, first in run 1 at 2027-01-05 09:00:30.
+        Run 3 got past it at 2027-01-05 09:02:30, after this change:
+            1 - print(1
+            1 + print(1)
+    """
+  expect_output("", [kim + lou + max_log], "{expected}\n")
+}

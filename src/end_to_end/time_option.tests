@@ -324,6 +324,72 @@ test "the time after a bypass isn't the error's, and empty sections are left out
   expect_output("--time", [gus + hal + ivy], "{expected}\n")
 }
 
+test "Stuck for is how long an error lasted, and a stall's long change is cut" with scenarios {
+  ned = log_of("ned", "six", [
+    ("09:00:00", snapshot("x0 = 0\nx1 = 1\nx2 = 2\nx3 = 3\nx4 = 4\nx5 = 5\n")),
+    ("09:00:30", runs(:finished)),
+    ("09:04:00", edits(0, 42, "y0 = 0\ny1 = 1\ny2 = 2\ny3 = 3\ny4 = 4\ny5 = 5\n")),
+    ("09:04:30", runs(:passed)),
+  ])
+  oz = log_of("oz", "six", [
+    ("09:00:00", snapshot("a = 1\nprint(b)\n")),
+    ("09:00:30", runs(:runtime_error, [error_on(2, "NameError", "no b")])),
+    ("09:01:00", edits(4, 1, "(")),
+    ("09:01:30", runs(:syntax_error, [error_on(1, "SyntaxError", "never closed")])),
+    ("09:03:00", edits(4, 1, "2")),
+    ("09:03:30", runs(:runtime_error, [error_on(2, "NameError", "no b")])),
+  ])
+  expected = """
+    == six: 2 students (1 passed, 1 still working) ==
+
+    Where the time went (7m 00s in all)
+        4m 00s   57%  Ended, but didn't pass (1 student)
+        2m 00s   29%  SyntaxError (1 student)
+        1m 00s   14%  NameError (1 student)
+
+    Longest obstacles (3 of 3)
+
+      ned: 4m 00s
+        Ended, but didn't pass
+        Shown in 1 run, first in run 1 at 2027-01-05 09:00:30.
+        Run 2 got past it at 2027-01-05 09:04:30, after this change:
+            1 - x0 = 0
+            2 - x1 = 1
+            3 - x2 = 2
+            4 - x3 = 3
+            5 - x4 = 4
+            6 - x5 = 5
+            1 + y0 = 0
+            2 + y1 = 1
+            3 + y2 = 2
+            4 + y3 = 3
+        ... and 2 more lines
+
+      oz: 2m 00s
+        SyntaxError on line 1: never closed
+            1 | a = (
+        Shown in 1 run, first in run 2 at 2027-01-05 09:01:30.
+        Run 3 got past it at 2027-01-05 09:03:30, after this change:
+            1 - a = (
+            1 + a = 2
+
+      oz: 1m 00s
+        NameError on line 2: no b
+            2 | print(b)
+        Shown in 2 runs, first in run 1 at 2027-01-05 09:00:30.
+        After it showed, it was not reached in 1 run, hidden behind SyntaxError.
+        No run ever got past it.
+
+    Still working when the log ends
+
+      oz: at 2027-01-05 09:03:30, after 3m 00s and 3 runs
+        Stuck for 3m 00s on this:
+        NameError on line 2: no b
+            2 | print(b)
+    """
+  expect_output("--time", [ned + oz], "{expected}\n")
+}
+
 test "--time adds each attempt's parts and stalls to the JSON" with scenarios {
   later = log_of("ann", "count", [
     ("09:25:55", edits(43, 0, "print('done')\n")),

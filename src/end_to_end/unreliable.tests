@@ -1,6 +1,6 @@
 // What's marked when the replay can't be trusted.
 import server/scenarios { run_command }
-import ../logs { edits, log_of, name_error, runs, snapshot }
+import ../logs { edits, error_on, log_of, name_error, runs, snapshot }
 import ../main { expect_output, with_tool }
 
 test "only a snapshot that's replayed shows a lost, repeated or broken edit" with scenarios {
@@ -86,4 +86,44 @@ test "a struggle that may have begun in an unreliable stretch is marked" with sc
       ed: 2027-01-05 09:00:30 to 2027-01-05 09:01:30, the replayed text doesn't match the snapshot
     """
   expect_output("", [di, ed], "{expected}\n")
+}
+
+test "an edit or an error that's outside the text marks its stretch, and says why" with scenarios {
+  di = log_of("di", "show", [
+    ("09:00:00", snapshot("print(b)\n")),
+    ("09:00:30", runs(:runtime_error, [error_on(1, "NameError", "no b")])),
+    ("09:01:00", edits(9, 1, "")),
+    ("09:01:30", edits(6, 1, "1")),
+    ("09:02:00", runs(:passed)),
+  ])
+  ed = log_of("ed", "show", [
+    ("09:00:00", snapshot("print(1)\n")),
+    ("09:00:30", runs(:runtime_error, [error_on(4, "TypeError", "bad")])),
+    ("09:01:00", runs(:passed)),
+    ("09:01:30", snapshot("print(1)\n")),
+  ])
+  expected = """
+    == show: 2 students (2 passed) ==
+
+    Longest struggles (2 of 2 errors)
+
+      di: 1m 30s [unreliable]
+        NameError on line 1: no b
+            1 | print(b)
+        Shown in 1 run, first in run 1 at 2027-01-05 09:00:30.
+        Run 2 got past it at 2027-01-05 09:02:00, after this change:
+            1 - print(b)
+            1 + print(1)
+
+      ed: 30s [unreliable]
+        TypeError on line 4: bad
+            4 |
+        Shown in 1 run, first in run 1 at 2027-01-05 09:00:30.
+        Run 2 got past it at 2027-01-05 09:01:00, with no change to the code.
+
+    Unreliable stretches
+      di: 2027-01-05 09:00:30 to 2027-01-05 09:02:00, an edit reaches outside the replayed text
+      ed: 2027-01-05 09:00:30 to 2027-01-05 09:01:30, an error is on a line that the replayed text doesn't have
+    """
+  expect_output("", [di + ed], "{expected}\n")
 }
