@@ -2,14 +2,6 @@ import ./change { Hunk }
 import ./events { Diagnostic, Edit }
 import ./session { Session }
 
-fn findings_of(session: Session) -> Findings {
-  Findings.of(session.attempt(), session.timeline(), Limits {
-    longest_pause: 10m,
-    give_up_after: 1h,
-    log_end: session.now + 1h,
-  })
-}
-
 test "a struggle lasts until a run gets past it, and its fix leaves out what was undone" {
   var session = Session("a\nbad\n")
   session.crash(2)
@@ -22,7 +14,7 @@ test "a struggle lasts until a run gets past it, and its fix leaves out what was
   session.replace("(", "")
   session.run(:passed)
 
-  struggle = findings_of(session).errors[0]
+  struggle = session.findings().errors[0]
   expect struggle.lasted == 6m and struggle.breaks == 1
   expect struggle.shown_in == [1, 2]
   expect struggle.first_seen.code == "bad" and struggle.last_seen.code == "worse"
@@ -38,8 +30,8 @@ test "the change on the error's own line comes first" {
   session.replace("a", "A")
   session.replace("bad", "good")
   session.run(:passed)
-  expect findings_of(session).errors[0].fix?.change.as_shown().map(hunk => hunk.old_line) == [3, 1]
-  expect json.encode(findings_of(session)).contains(`"change":[{"old_line":3,`)
+  expect session.findings().errors[0].fix?.change.as_shown().map(hunk => hunk.old_line) == [3, 1]
+  expect json.encode(session.findings()).contains(`"change":[{"old_line":3,`)
 }
 
 test "an error that's never fixed lasts until the student last worked" {
@@ -48,7 +40,7 @@ test "an error that's never fixed lasts until the student last worked" {
   session.replace("bad", "good")
   session.snapshot()
 
-  struggle = findings_of(session).errors[0]
+  struggle = session.findings().errors[0]
   expect struggle.fix is none and struggle.lasted == 1m
 }
 
@@ -65,7 +57,7 @@ test "just the errors that may have lived in an unreliable stretch are marked" {
   session.crash(4, kind)
   session.run(:passed)
 
-  found = findings_of(session)
+  found = session.findings()
   expect found.errors.map(error => error.is_reliable) == [true, false, false, is_new_kind]
   from = Moment.epoch() + 4m
   expect found.unreliable == [UnreliableStretch { from, to: from + 1m, fault: :snapshot_differs }]
@@ -78,7 +70,7 @@ test "an error is marked if the runs that hid it are unreliable" {
   session.snapshot()
   session.crash(2)
 
-  struggle = findings_of(session).errors[1]
+  struggle = session.findings().errors[1]
   expect struggle.hidden_before == Hidden { runs: [1], behind: ["NameError"] }
   expect not struggle.is_reliable
 }
@@ -92,7 +84,7 @@ test "an error that came back is marked if it was hidden in an unreliable run be
   session.crash(4)
   session.crash(2, calls: [5])
 
-  errors = findings_of(session).errors
+  errors = session.findings().errors
   expect errors[3].repeats == 2 and errors[3].hidden_before?.runs == [1, 2, 3]
   expect not errors[3].is_reliable
 }
@@ -117,7 +109,7 @@ test "an error is marked just if one like it was open, and began before the text
   session.append("c\n")
   session.run(outcome, [Diagnostic { line: 4, kind }])
   is_marked = outcome is :runtime_error and kind == "NameError" and between is not :finished
-  expect findings_of(session).errors.last()?.is_reliable == not is_marked
+  expect session.findings().errors.last()?.is_reliable == not is_marked
 }
 
 test "only the first pass since an error last showed bypasses it, and doesn't fix it" {
@@ -132,7 +124,7 @@ test "only the first pass since an error last showed bypasses it, and doesn't fi
   session.syntax_error(1)
   session.run_without(:passed, [2])
 
-  struggle = findings_of(session).errors[0]
+  struggle = session.findings().errors[0]
   hunk = Hunk { old_line: 1, removed: ["a"], new_line: 1, added: ["if a:"] }
   mend = Change { hunks: Frozen.of([hunk]), error_line: 2 }
   expect struggle.bypass == Ending { run: 5, time: Moment.epoch() + 7m, change: mend, line: 2 }
@@ -145,12 +137,12 @@ test "a bypassed error is marked if a later run that could have fixed it is unre
   session.crash(1)
   session.run_without(:passed, [1])
   session.snapshot()
-  expect findings_of(session).errors[0].is_reliable
+  expect session.findings().errors[0].is_reliable
 
   session.run(each(Outcome.finished, :stopped))
   session.text += "lost\n"
   session.snapshot()
-  expect not findings_of(session).errors[0].is_reliable
+  expect not session.findings().errors[0].is_reliable
 }
 
 test "a student who gave up left off at the error of their last run" {
@@ -160,7 +152,7 @@ test "a student who gave up left off at the error of their last run" {
   session.append("c")
   session.snapshot()
 
-  found = findings_of(session)
+  found = session.findings()
   expect found.standing is :gave_up
   expect found.left_off == LeftOff {
     time: Moment.epoch() + 3m,
@@ -218,7 +210,7 @@ test "in any log, each run of an error's life shows it or hides it, until one fi
     }
   }
 
-  for error in findings_of(session).errors {
+  for error in session.findings().errors {
     var lived = copy error.shown_in
     if error.hidden is some(hidden) { lived.extend(hidden.runs) }
     first = error.shown_in[0]
@@ -260,8 +252,8 @@ test "once a student has passed, an error that never shows again gains nothing" 
   after: List<Turn>,
 ) {
   until_passing = before + [Turn.pass(skipped)]
-  later = findings_of(session_of(until_passing + after)).errors
-  for index, error in findings_of(session_of(until_passing)).errors {
+  later = session_of(until_passing + after).findings().errors
+  for index, error in session_of(until_passing).findings().errors {
     if later[index].shown_in == error.shown_in {
       expect later[index].lasted == error.lasted and later[index].breaks == error.breaks
       expect later[index].hidden == error.hidden
@@ -275,7 +267,7 @@ test "a struggle ends at its fix, or sooner at the first pass after it last show
   session = session_of(turns)
   events = session.events
   runs = List.filled_by(events.size, at => at).filter(at => events[at].action is :run(_))
-  for error in findings_of(session).errors {
+  for error in session.findings().errors {
     first = error.shown_in[0]
     last = error.shown_in[error.shown_in.size - 1]
     var ended_in: Int? = none

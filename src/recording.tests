@@ -1,5 +1,5 @@
 // Checks the findings against what a student really had, when the recorder may lose edits.
-import ./findings { Ending, Findings, Limits }
+import ./findings { Ending, Findings }
 import ./report
 import ./session { Session }
 
@@ -58,10 +58,7 @@ fn record(steps: [Step]) -> (Recording, Findings) {
   var recording = Recording {}
   for step in steps { recording.take_step(step) }
   recording.session.snapshot()
-
-  session = recording.session
-  limits = Limits { longest_pause: 10m, give_up_after: 1h, log_end: session.now + 1h }
-  found = Findings.of(session.attempt(), session.timeline(), limits)
+  found = recording.session.findings()
   (recording, found)
 }
 

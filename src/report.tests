@@ -1,13 +1,7 @@
 import ./events { Diagnostic }
-import ./findings { Limits }
 import ./session { Session }
 
-fn findings_of(session: Session, student: Str = "ann", with_time: Bool = false) -> Findings {
-  limits = Limits { longest_pause: 10m, give_up_after: 1h, log_end: session.now + 1h }
-  Findings.of(session.attempt(student), session.timeline(), limits, with_time)
-}
-
-fn report_of(session: Session) -> Text { as_text([findings_of(session)], 5) }
+fn report_of(session: Session) -> Text { as_text([session.findings()], 5) }
 
 // A session with one error, which takes this many minutes to fix.
 fn struggle_for(minutes: Int, fix: Str = "good") -> Session {
@@ -20,7 +14,7 @@ fn struggle_for(minutes: Int, fix: Str = "good") -> Session {
 
 test "the longest struggles come first, with the change that ended each" {
   all = [("ann", 2), ("bo", 61), ("cy", 3)].map(((name, minutes)) => {
-    findings_of(struggle_for(minutes), name)
+    struggle_for(minutes).findings(name)
   })
 
   expected = """
@@ -87,7 +81,7 @@ test "however much else changed, the report has the error's line before and afte
   report = report_of(session)
   expect report.contains(" {bad_row + 1} - bad\n") and report.contains(" {new_row + 1} + better\n")
 
-  hunks = findings_of(session).errors[0].fix?.change.as_shown() else panic("it was fixed")
+  hunks = session.findings().errors[0].fix?.change.as_shown() else panic("it was fixed")
   size = hunks.sum(hunk => hunk.removed.size + hunk.added.size)
   shown = report.lines().filter(line => line.contains(" - ") or line.contains(" + "))
   expect shown.size == min(size, 10) and Set.of(shown).size == shown.size
@@ -186,7 +180,7 @@ test "a student who gave up is shown with the error as they last saw it" {
 // The report with --time, on students who are called a, b, c and so on.
 fn timed_report_of(sessions: [Session], top: Int = 5) -> Text {
   all = List.filled_by(sessions.size, at => {
-    findings_of(sessions[at], "abcdefgh"[at..at + 1], with_time: true)
+    sessions[at].findings("abcdefgh"[at..at + 1], with_time: true)
   })
 
   as_text(all, top)

@@ -1,5 +1,6 @@
 // Records a student's session, for the other tests.
 import ./events { Action, Attempt, Diagnostic, Edit, Event, Outcome, RunResult, Snapshot }
+import ./findings { Findings, Limits }
 import ./timeline { Timeline }
 
 // Events are a minute apart. The text has to be ASCII, so that its bytes are its offsets.
@@ -50,9 +51,20 @@ pub fn Session.crash(edit self, line: Int, kind: Str = "NameError", calls: [Int]
   @run(:runtime_error, [Diagnostic { line, kind, calls: calls.map(call => call) }])
 }
 
-pub fn Session.attempt(self, student: Str = "ann") -> Attempt { Attempt("sum", student, @events) }
-
 // The timeline of a student who has no other exercise.
 pub fn Session.timeline(self) -> Timeline {
   Timeline(@events.filter(event => event.is_activity()).map(event => event.time))
+}
+
+// What's found with the default options, in a log that ends an hour after the session. `elsewhere`
+// is when the student worked on other exercises.
+pub fn Session.findings(
+  self,
+  student: Str = "ann",
+  with_time: Bool = false,
+  elsewhere: [Moment] = [],
+) -> Findings {
+  limits = Limits { longest_pause: 10m, give_up_after: 1h, log_end: @now + 1h }
+  timeline = Timeline(@timeline().times + elsewhere)
+  Findings.of(Attempt("sum", student, @events), timeline, limits, with_time)
 }

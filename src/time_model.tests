@@ -1,11 +1,10 @@
 // Checks --time against a slow model, which goes a pause at a time, on generated classes.
 import ./breakdown { Row }
 import ./events { Diagnostic, Event, Outcome }
-import ./findings { Findings, Limits, TimeSpent }
+import ./findings { Findings, TimeSpent }
 import ./replay
 import ./report
 import ./session { Session }
-import ./timeline { Timeline }
 
 type Line = Int where 1 <= it <= 2
 type Kind = typo | mismatch
@@ -66,9 +65,7 @@ fn work_of(steps: [Step]) -> Work {
 }
 
 fn Work.findings(self, student: Str = "ann", with_time: Bool = true) -> Findings {
-  limits = Limits { longest_pause: 10m, give_up_after: 1h, log_end: @session.now + 1h }
-  timeline = Timeline(@session.timeline().times + @elsewhere)
-  Findings.of(@session.attempt(student), timeline, limits, with_time)
+  @session.findings(student, with_time, @elsewhere)
 }
 
 fn time_of(found: Findings) -> TimeSpent { found.time else panic("it was asked for") }
