@@ -1,6 +1,8 @@
-import ./events { Outcome, RunResult }
+import ./events { RunResult }
 import ./replay
 import ./session { Session }
+
+type Row = Int where 0 <= it <= 5
 
 fn lives_in(session: Session) -> List<Life> { follow_errors(replay.replay(session.events).runs) }
 
@@ -17,10 +19,27 @@ fn history(life: Life, runs: Int) -> Text {
   letters
 }
 
-fn histories(session: Session) -> List<Text> {
+pub fn histories(session: Session) -> List<Text> {
   runs = session.events.count(event => event.action is :run(_))
   lives_in(session).map(life => history(life, runs))
 }
+
+data BlockMove { from: Row, last: Row, to: Row }
+
+// `lines` is the session's text, and no two of them are alike.
+fn move_blocks(edit session: Session, edit lines: List<Text>, moves: [BlockMove]) {
+  for move in moves {
+    block = copy lines[move.from..=max(move.from, move.last)]
+    session.replace(block.join(""), "")
+    lines.remove_range(move.from, move.from + block.size)
+
+    to = min(move.to, lines.size)
+    session.splice(lines[..to].join("").size, 0, block.join(""))
+    lines.replace_range(to, to, block)
+  }
+}
+
+// An error's identity, while its line stays or shifts.
 
 test "an error keeps its identity as its line shifts, though its message changes" {
   var session = Session("a\nbad\n")
@@ -40,174 +59,6 @@ test "an error with the same line number on another line is another error" {
   session.replace("worse\n", "")
   session.crash(2)
   expect histories(session) == ["xhx", ".xF"]
-}
-
-test "deleting an error's line doesn't fix it until a run gets past the gap" {
-  var session = Session("a\nbad\nc\n")
-  session.crash(2)
-  session.replace("bad\n", "")
-  expect histories(session) == ["x"]
-
-  session.syntax_error(2)
-  session.run(:stopped)
-  session.run(:finished)
-  expect histories(session) == ["xhhF", ".xF."]
-}
-
-test "moving the line below a gap to the top doesn't take a run past the gap" {
-  var session = Session("a\nb\nbad\nc\n")
-  session.crash(3)
-  session.replace("bad\n", "")
-  session.crash(1, "TypeError")
-  session.replace("c\n", "")
-  session.insert_before("a", "c\n")
-  session.crash(2, "TypeError")
-  expect histories(session) == ["xhh", ".xx"]
-}
-
-test "a deleted line's gap goes with its block, when that's moved" {
-  var session = Session("a\nbad\nb\nc\n")
-  session.crash(2)
-  session.replace("bad\n", "")
-  session.replace("a\nb\n", "")
-  session.append("a\nb\n")
-  session.crash(1, "TypeError")
-  session.crash(3, "TypeError")
-  expect histories(session) == ["xhF", ".xF", "..x"]
-}
-
-data BlockMove { from: Row, last: Row, to: Row }
-
-// `lines` is the session's text, and no two of them are alike.
-fn move_blocks(edit session: Session, edit lines: List<Text>, moves: [BlockMove]) {
-  for move in moves {
-    block = copy lines[move.from..=max(move.from, move.last)]
-    session.replace(block.join(""), "")
-    lines.remove_range(move.from, move.from + block.size)
-
-    to = min(move.to, lines.size)
-    session.splice(lines[..to].join("").size, 0, block.join(""))
-    lines.replace_range(to, to, block)
-  }
-}
-
-test "a deleted line is passed just when a run is past the line above it, and at the line below" (
-  deleted: Row,
-  moves: List<BlockMove>,
-  stop: Row,
-) {
-  var lines = List.filled_by(7, row => "line{row}\n")
-  var session = Session(lines.join(""))
-  session.crash(deleted + 1)
-  session.replace(lines.remove(deleted), "")
-  if each(false, true) { session.run(:stopped) }
-
-  move_blocks(edit session, edit lines, moves)
-  session.crash(stop + 1, "TypeError")
-  is_past_above = deleted == 0 or lines[..stop].has("line{deleted - 1}\n")
-  is_at_below = lines[..=stop].has("line{deleted + 1}\n")
-  expect lives_in(session)[0].is_open() != (is_past_above and is_at_below)
-}
-
-data Crash { calls: List<Row>, row: Row }
-
-// The text of the error's line and of each of its calls.
-fn Crash.path(self) -> List<Text> { (@calls + [@row]).map(row => "line{row}\n") }
-
-fn Crash.report(self) -> Diagnostic {
-  Diagnostic { line: @row + 1, kind: "NameError", calls: @calls.map(row => row + 1) }
-}
-
-test "a run misses an error just when it skips its line or a call, wherever they've been moved" (
-  crash: Crash,
-  others: List<Crash>,  // The same run reports these too. Those on its line are the same error.
-  moves: List<BlockMove>,
-  skipped: List<Row>,
-) {
-  var lines = List.filled_by(7, row => "line{row}\n")
-  var session = Session(lines.join(""))
-  crashes = [crash] + others
-  leading = crashes.filter(other => other.row == crash.row).flat_map(same => same.path())
-  numbers = skipped.map(row => row + 1)
-  session.run_without(:finished, numbers)
-  session.run(:runtime_error, crashes.map(each => each.report()))
-  was_missed = skipped.any(row => leading.has(lines[row]))
-  expect lives_in(session)[0].past.hidden_in == if was_missed { [0] } else { [] }
-
-  move_blocks(edit session, edit lines, moves)
-  session.run_without(:passed, numbers)
-  is_missed = skipped.any(row => leading.has(lines[row]))
-  life = lives_in(session)[0]
-  expect (if is_missed { life.bypassed_in } else { life.fixed_in }) == 2
-  expect life.is_open() == is_missed
-}
-
-test "a run misses a deleted line or call just when it skips both sides of its gap" (
-  deleted: Row,
-  moves: List<BlockMove>,
-  skipped: List<Row>,
-) {
-  var lines = List.filled_by(7, row => "line{row}\n")
-  var session = Session(lines.join(""))
-  is_call = each(false, true)
-  if is_call { session.crash(7, calls: [deleted + 1]) } else { session.crash(deleted + 1) }
-  session.replace(lines.remove(deleted), "")
-  if each(false, true) { session.run(:stopped) }
-
-  move_blocks(edit session, edit lines, moves)
-  session.run_without(:finished, skipped.map(row => row + 1))
-
-  above = lines.find("line{deleted - 1}\n") else -1
-  below = lines.find("line{deleted + 1}\n") else panic("the last line is never deleted")
-  gap = max(above + 1, below)
-  is_missed = (skipped.any(row => row == gap - 1) and skipped.any(row => row == gap))
-    or (is_call and skipped.any(row => lines[row] == "line6\n"))
-  expect lives_in(session)[0].is_open() == is_missed
-}
-
-// A checker runs three tests. Each has four lines: its call, and then a function of its own.
-type Test = Int where 0 <= it <= 2
-type Progress = Int where 0 <= it <= 3
-
-// `shift` is how many lines are above the first test.
-fn crash_in(test: Int, at: Int, kind: Str, shift: Int = 0) -> Diagnostic {
-  call = shift + 4 * test + 1
-  Diagnostic { line: call + at, kind, calls: if at == 0 { [] } else { [call] } }
-}
-
-fn run_checker(edit session: Session, stops: [Progress?], shift: Int, is_reversed: Bool) {
-  var crashes = List<Diagnostic>()
-  for test, stop in stops {
-    if stop is some(at) { crashes.push(crash_in(test, at, "TypeError", shift)) }
-  }
-
-  if is_reversed { crashes.reverse() }
-  session.run(if crashes.is_empty() { :finished } else { :runtime_error }, crashes)
-}
-
-test "an error is hidden while its own test stops short of it, whatever the other tests do" (
-  own: Test,
-  stops: [Progress?; 3],
-  shift: Row,
-) {
-  at = each(1, 2, 3)
-  is_reversed = each(false, true)
-  var session = Session(List.filled_by(12, row => "line{row}\n").join(""))
-  run_checker(edit session, stops, 0, is_reversed)
-  session.run(:runtime_error, [crash_in(own, at, "NameError")])
-  session.splice(0, 0, "new\n".repeat(shift))
-  run_checker(edit session, stops, shift, is_reversed)
-
-  // If its own test didn't crash, it's only known to have run if the checker went beyond it.
-  is_hidden = if stops[own] is some(stop) {
-    stop <= at
-  } else {
-    stops.find_last_where(stop => stop is not none) is some(last) and last < own
-  }
-
-  life = lives_in(session).first_where(life => life.kind == "NameError") else panic("it showed")
-  expect history(life, 3) == if is_hidden { ".xh" } else { ".xF" }
-  expect life.past.hidden_in.has(0) == is_hidden
 }
 
 test "another kind of error on the same line leaves the first one open" {
@@ -242,12 +93,7 @@ test "the call that led to an error is followed as well" {
   expect histories(session) == ["xh", ".x"]
 }
 
-test "an error that a run reports twice is missed by skipping either of its calls" {
-  var session = Session("def f():\n  bad\nf()\nf()\n")
-  session.run(:runtime_error, [3, 4].map(call => Diagnostic { line: 2, kind: "E", calls: [call] }))
-  session.run_without(:finished, [each(3, 4)])
-  expect histories(session) == ["xh"]
-}
+// Errors that are moved, or carried to another line.
 
 test "an error that's cut, and only pasted after a run, is still the same error" {
   var session = Session("a\nbad\nc\n")
@@ -297,6 +143,85 @@ test "nor is an error whose call is moved and changed" {
   session.crash(2, calls: [4])
   expect histories(session) == ["xhx", ".xF"]
 }
+
+test "the same mistake on another line is another error" {
+  var mended = Session("if a\nb\n")
+  mended.syntax_error(1)
+  mended.replace("if a", "if a:")
+  mended.append("if c\n")
+  mended.syntax_error(3)
+  expect histories(mended) == ["xF", ".x"]
+
+  var deleted = Session("bad\nb\nbad\n")
+  deleted.syntax_error(1)
+  deleted.replace("bad\n", "")
+  deleted.syntax_error(2)
+  expect histories(deleted) == ["xF", ".x"]
+
+  var copied = Session("a\nbad\n")
+  copied.syntax_error(2)
+  copied.insert_before("a", "bad\n")
+  copied.syntax_error(1)
+  expect histories(copied) == ["xh", ".x"]
+}
+
+test "indenting a line doesn't make it the home of an error that had its text" {
+  var mended = Session("bad\nbad\n")
+  mended.crash(1)
+  mended.replace("bad", "good")
+  mended.insert_before("bad", "  ")
+  mended.crash(2)
+  expect histories(mended) == ["xF", ".x"]
+
+  var deleted = Session("bad\nb\nbad\n")
+  deleted.crash(1)
+  deleted.replace("bad\n", "")
+  deleted.crash(1)
+  deleted.insert_before("bad", "  ")
+  deleted.crash(2)
+  expect lives_in(deleted).map(life => life.past.repeats) == [none, none, none]
+}
+
+test "an error at the end of the file is the same error after Enter is pressed there" {
+  var session = Session("print(1")
+  session.syntax_error(2, "unexpected EOF")
+  session.append("\n")
+  session.syntax_error(2, "unexpected EOF")
+  session.replace("1", "1)")
+  session.run(:passed)
+  expect histories(session) == ["xxF"]
+}
+
+table Key | text: Str {
+  letter  | "x"
+  space   | " "
+  enter   | "\n"
+  line    | "y\n"
+  delete  | ""
+}
+
+data Keystroke { key: Key, from_end: Row, then_run: Bool }
+
+test "an unexpected end of file is one error, however the file is edited" (keys: List<Keystroke>) {
+  // Parsers differ on whether a blank last line counts.
+  counts_blank_line = each(false, true)
+  var session = Session("f(")
+  session.syntax_error(2)
+  for stroke in keys {
+    end = max(session.text.size - stroke.from_end, 2)
+    deleted = if stroke.key is :delete and end > 2 { 1 } else { 0 }
+    session.splice(end - deleted, deleted, stroke.key.text)
+    if stroke.then_run {
+      line_count = session.text.count("\n") + 1
+      is_left_out = not counts_blank_line and session.text.ends_with("\n")
+      session.syntax_error(if is_left_out { line_count } else { line_count + 1 })
+    }
+  }
+
+  expect lives_in(session).size == 1
+}
+
+// Errors whose lines are rewritten.
 
 type Writing = erase_and_paste | erase_and_type | paste_over | paste_over_and_add | paste_whole_file
 type Few = Int where 0 <= it <= 2
@@ -450,82 +375,216 @@ test "a snapshot that restores the text doesn't say where its lines were written
   expect histories(session) == ["xF", ".x"]
 }
 
-test "an error at the end of the file is the same error after Enter is pressed there" {
-  var session = Session("print(1")
-  session.syntax_error(2, "unexpected EOF")
-  session.append("\n")
-  session.syntax_error(2, "unexpected EOF")
-  session.replace("1", "1)")
-  session.run(:passed)
-  expect histories(session) == ["xxF"]
-}
+// Getting past a line that was deleted.
 
-table Key | text: Str {
-  letter  | "x"
-  space   | " "
-  enter   | "\n"
-  line    | "y\n"
-  delete  | ""
-}
+test "deleting an error's line doesn't fix it until a run gets past the gap" {
+  var session = Session("a\nbad\nc\n")
+  session.crash(2)
+  session.replace("bad\n", "")
+  expect histories(session) == ["x"]
 
-data Keystroke { key: Key, from_end: Row, then_run: Bool }
-
-test "an unexpected end of file is one error, however the file is edited" (keys: List<Keystroke>) {
-  // Parsers differ on whether a blank last line counts.
-  counts_blank_line = each(false, true)
-  var session = Session("f(")
   session.syntax_error(2)
-  for stroke in keys {
-    end = max(session.text.size - stroke.from_end, 2)
-    deleted = if stroke.key is :delete and end > 2 { 1 } else { 0 }
-    session.splice(end - deleted, deleted, stroke.key.text)
-    if stroke.then_run {
-      line_count = session.text.count("\n") + 1
-      is_left_out = not counts_blank_line and session.text.ends_with("\n")
-      session.syntax_error(if is_left_out { line_count } else { line_count + 1 })
-    }
+  session.run(:stopped)
+  session.run(:finished)
+  expect histories(session) == ["xhhF", ".xF."]
+}
+
+test "moving the line below a gap to the top doesn't take a run past the gap" {
+  var session = Session("a\nb\nbad\nc\n")
+  session.crash(3)
+  session.replace("bad\n", "")
+  session.crash(1, "TypeError")
+  session.replace("c\n", "")
+  session.insert_before("a", "c\n")
+  session.crash(2, "TypeError")
+  expect histories(session) == ["xhh", ".xx"]
+}
+
+test "a deleted line's gap goes with its block, when that's moved" {
+  var session = Session("a\nbad\nb\nc\n")
+  session.crash(2)
+  session.replace("bad\n", "")
+  session.replace("a\nb\n", "")
+  session.append("a\nb\n")
+  session.crash(1, "TypeError")
+  session.crash(3, "TypeError")
+  expect histories(session) == ["xhF", ".xF", "..x"]
+}
+
+test "a deleted line is passed just when a run is past the line above it, and at the line below" (
+  deleted: Row,
+  moves: List<BlockMove>,
+  stop: Row,
+) {
+  var lines = List.filled_by(7, row => "line{row}\n")
+  var session = Session(lines.join(""))
+  session.crash(deleted + 1)
+  session.replace(lines.remove(deleted), "")
+  if each(false, true) { session.run(:stopped) }
+
+  move_blocks(edit session, edit lines, moves)
+  session.crash(stop + 1, "TypeError")
+  is_past_above = deleted == 0 or lines[..stop].has("line{deleted - 1}\n")
+  is_at_below = lines[..=stop].has("line{deleted + 1}\n")
+  expect lives_in(session)[0].is_open() != (is_past_above and is_at_below)
+}
+
+test "a deleted line isn't passed by a run that skipped the lines around it" {
+  var session = Session("if q:\n  a\n  bad\n  c\n")
+  session.crash(3)
+  session.replace("  bad\n", "")
+  session.run_without(:finished, [2, 3])
+  expect histories(session) == ["xh"]
+}
+
+test "a run misses a deleted line or call just when it skips both sides of its gap" (
+  deleted: Row,
+  moves: List<BlockMove>,
+  skipped: List<Row>,
+) {
+  var lines = List.filled_by(7, row => "line{row}\n")
+  var session = Session(lines.join(""))
+  is_call = each(false, true)
+  if is_call { session.crash(7, calls: [deleted + 1]) } else { session.crash(deleted + 1) }
+  session.replace(lines.remove(deleted), "")
+  if each(false, true) { session.run(:stopped) }
+
+  move_blocks(edit session, edit lines, moves)
+  session.run_without(:finished, skipped.map(row => row + 1))
+
+  above = lines.find("line{deleted - 1}\n") else -1
+  below = lines.find("line{deleted + 1}\n") else panic("the last line is never deleted")
+  gap = max(above + 1, below)
+  is_missed = (skipped.any(row => row == gap - 1) and skipped.any(row => row == gap))
+    or (is_call and skipped.any(row => lines[row] == "line6\n"))
+  expect lives_in(session)[0].is_open() == is_missed
+}
+
+// A run only lists lines that have code. README.md gives it as a limit.
+test "a line that's blanked or commented out is passed by a run that skipped those around it" {
+  var session = Session("if q:\n  a\n  bad\n  c\n")
+  session.crash(3)
+  session.replace("bad", each("", "# bad"))
+  session.run_without(:finished, [2, 4])
+  expect histories(session) == ["xF"]
+}
+
+// Getting past an error, by its calls and the lines that were skipped.
+
+data Crash { calls: List<Row>, row: Row }
+
+// The text of the error's line and of each of its calls.
+fn Crash.path(self) -> List<Text> { (@calls + [@row]).map(row => "line{row}\n") }
+
+fn Crash.report(self) -> Diagnostic {
+  Diagnostic { line: @row + 1, kind: "NameError", calls: @calls.map(row => row + 1) }
+}
+
+test "a run misses an error just when it skips its line or a call, wherever they've been moved" (
+  crash: Crash,
+  others: List<Crash>,  // The same run reports these too. Those on its line are the same error.
+  moves: List<BlockMove>,
+  skipped: List<Row>,
+) {
+  var lines = List.filled_by(7, row => "line{row}\n")
+  var session = Session(lines.join(""))
+  crashes = [crash] + others
+  leading = crashes.filter(other => other.row == crash.row).flat_map(same => same.path())
+  numbers = skipped.map(row => row + 1)
+  session.run_without(:finished, numbers)
+  session.run(:runtime_error, crashes.map(each => each.report()))
+  was_missed = skipped.any(row => leading.has(lines[row]))
+  expect lives_in(session)[0].past.hidden_in == if was_missed { [0] } else { [] }
+
+  move_blocks(edit session, edit lines, moves)
+  session.run_without(:passed, numbers)
+  is_missed = skipped.any(row => leading.has(lines[row]))
+  life = lives_in(session)[0]
+  expect (if is_missed { life.bypassed_in } else { life.fixed_in }) == 2
+  expect life.is_open() == is_missed
+}
+
+test "an error that a run reports twice is missed by skipping either of its calls" {
+  var session = Session("def f():\n  bad\nf()\nf()\n")
+  session.run(:runtime_error, [3, 4].map(call => Diagnostic { line: 2, kind: "E", calls: [call] }))
+  session.run_without(:finished, [each(3, 4)])
+  expect histories(session) == ["xh"]
+}
+
+// A checker runs three tests. Each has four lines: its call, and then a function of its own.
+type Test = Int where 0 <= it <= 2
+type Progress = Int where 0 <= it <= 3
+
+// `shift` is how many lines are above the first test.
+fn crash_in(test: Int, at: Int, kind: Str, shift: Int = 0) -> Diagnostic {
+  call = shift + 4 * test + 1
+  Diagnostic { line: call + at, kind, calls: if at == 0 { [] } else { [call] } }
+}
+
+fn run_checker(edit session: Session, stops: [Progress?], shift: Int, is_reversed: Bool) {
+  var crashes = List<Diagnostic>()
+  for test, stop in stops {
+    if stop is some(at) { crashes.push(crash_in(test, at, "TypeError", shift)) }
   }
 
-  expect lives_in(session).size == 1
+  if is_reversed { crashes.reverse() }
+  session.run(if crashes.is_empty() { :finished } else { :runtime_error }, crashes)
 }
 
-test "the same mistake on another line is another error" {
-  var mended = Session("if a\nb\n")
-  mended.syntax_error(1)
-  mended.replace("if a", "if a:")
-  mended.append("if c\n")
-  mended.syntax_error(3)
-  expect histories(mended) == ["xF", ".x"]
+test "an error is hidden while its own test stops short of it, whatever the other tests do" (
+  own: Test,
+  stops: [Progress?; 3],
+  shift: Row,
+) {
+  at = each(1, 2, 3)
+  is_reversed = each(false, true)
+  var session = Session(List.filled_by(12, row => "line{row}\n").join(""))
+  run_checker(edit session, stops, 0, is_reversed)
+  session.run(:runtime_error, [crash_in(own, at, "NameError")])
+  session.splice(0, 0, "new\n".repeat(shift))
+  run_checker(edit session, stops, shift, is_reversed)
 
-  var deleted = Session("bad\nb\nbad\n")
-  deleted.syntax_error(1)
-  deleted.replace("bad\n", "")
-  deleted.syntax_error(2)
-  expect histories(deleted) == ["xF", ".x"]
+  // If its own test didn't crash, it's only known to have run if the checker went beyond it.
+  is_hidden = if stops[own] is some(stop) {
+    stop <= at
+  } else {
+    stops.find_last_where(stop => stop is not none) is some(last) and last < own
+  }
 
-  var copied = Session("a\nbad\n")
-  copied.syntax_error(2)
-  copied.insert_before("a", "bad\n")
-  copied.syntax_error(1)
-  expect histories(copied) == ["xh", ".x"]
+  life = lives_in(session).first_where(life => life.kind == "NameError") else panic("it showed")
+  expect history(life, 3) == if is_hidden { ".xh" } else { ".xF" }
+  expect life.past.hidden_in.has(0) == is_hidden
 }
 
-test "indenting a line doesn't make it the home of an error that had its text" {
-  var mended = Session("bad\nbad\n")
-  mended.crash(1)
-  mended.replace("bad", "good")
-  mended.insert_before("bad", "  ")
-  mended.crash(2)
-  expect histories(mended) == ["xF", ".x"]
+// README.md gives this as a limit.
+test "code that's wrapped in a function is passed by a crash above it, unless it's skipped" {
+  var session = Session("a\nbad\n")
+  session.crash(2)
+  session.replace("a\nbad\n", "def main():\n  a\n  bad\nmain()\n")
+  is_listed = each(false, true)
+  errors: List<Diagnostic> = [Diagnostic { line: 2, kind: "TypeError", calls: [4] }]
+  session.record(:run(RunResult {
+    outcome: :runtime_error,
+    errors,
+    skipped: if is_listed { [3] } else { [] },
+  }))
 
-  var deleted = Session("bad\nb\nbad\n")
-  deleted.crash(1)
-  deleted.replace("bad\n", "")
-  deleted.crash(1)
-  deleted.insert_before("bad", "  ")
-  deleted.crash(2)
-  expect lives_in(deleted).map(life => life.past.repeats) == [none, none, none]
+  expect lives_in(session)[0].is_open() == is_listed
 }
+
+// A log can't tell this from a real fix. README.md gives it as a limit.
+test "a syntax error is called fixed if the parser reports only a dropped quote below it" {
+  var session = Session("a\nif b\nprint('c')\n")
+  session.syntax_error(2)
+  session.replace("c'", "c")
+  session.syntax_error(3, "unterminated string literal")
+  session.replace("'c", "'c'")
+  session.syntax_error(2)
+  expect histories(session) == ["xF.", ".xh", "..x"]
+  expect lives_in(session)[2].past.repeats == 0
+}
+
+// What's known of an error from before it showed.
 
 test "an error whose line was there but never reached was hidden behind the errors before it" {
   var session = Session("a(\nb\nbad\n")
@@ -567,244 +626,4 @@ test "a fixed error that comes back is a new struggle, which names the old one" 
   session.crash(1)
   expect histories(session) == ["xF...", "..xF.", "....x"]
   expect lives_in(session).map(life => life.past.repeats) == [none, 0, none]
-}
-
-// A log can't tell this from a real fix. README.md gives it as a limit.
-test "a syntax error is called fixed if the parser reports only a dropped quote below it" {
-  var session = Session("a\nif b\nprint('c')\n")
-  session.syntax_error(2)
-  session.replace("c'", "c")
-  session.syntax_error(3, "unterminated string literal")
-  session.replace("'c", "'c'")
-  session.syntax_error(2)
-  expect histories(session) == ["xF.", ".xh", "..x"]
-  expect lives_in(session)[2].past.repeats == 0
-}
-
-// README.md gives this as a limit.
-test "code that's wrapped in a function is passed by a crash above it, unless it's skipped" {
-  var session = Session("a\nbad\n")
-  session.crash(2)
-  session.replace("a\nbad\n", "def main():\n  a\n  bad\nmain()\n")
-  is_listed = each(false, true)
-  errors: List<Diagnostic> = [Diagnostic { line: 2, kind: "TypeError", calls: [4] }]
-  session.record(:run(RunResult {
-    outcome: :runtime_error,
-    errors,
-    skipped: if is_listed { [3] } else { [] },
-  }))
-
-  expect lives_in(session)[0].is_open() == is_listed
-}
-
-test "a deleted line isn't passed by a run that skipped the lines around it" {
-  var session = Session("if q:\n  a\n  bad\n  c\n")
-  session.crash(3)
-  session.replace("  bad\n", "")
-  session.run_without(:finished, [2, 3])
-  expect histories(session) == ["xh"]
-}
-
-// A run only lists lines that have code. README.md gives it as a limit.
-test "a line that's blanked or commented out is passed by a run that skipped those around it" {
-  var session = Session("if q:\n  a\n  bad\n  c\n")
-  session.crash(3)
-  session.replace("bad", each("", "# bad"))
-  session.run_without(:finished, [2, 4])
-  expect histories(session) == ["xF"]
-}
-
-// The model is a program whose lines know who they are, so it has no tracking to do. A run stops at
-// the first line that's misspelled, or if there's none, at the first that crashes.
-type Flaw = sound | misspelled | crashing
-data ModelLine { name: Int, flaw: Flaw }
-data ModelError { name: Int, flaw: Flaw, message: Text, history: Text }
-type Row = Int where 0 <= it <= 5
-
-type Step =
-  | paste_line(Row, Flaw)
-  | type_line(Row, Flaw)
-  | change(Row, Flaw)  // The whole line is typed over.
-  | amend(Row, Flaw)   // Just its last word is.
-  | move(Row, Row)
-  | drag(Row, Row)  // The line is put in its new place before it's taken from its old one.
-  | delete_sound_line(Row)
-  | run
-
-type Model {
-  session: Session = Session(""),
-  lines: List<ModelLine> = [],
-  errors: List<ModelError> = [],
-  runs: Int = 0,
-  last_run: List<ModelLine> = [],
-  moved: Set<Int> = Set(),  // The names of the lines that were moved since then.
-  typed_over: Set<Int> = Set(),
-}
-
-fn ModelLine.text(self) -> Text { "line{@name} {@flaw.name}\n" }
-
-fn Model.offset(self, row: Int) -> Int { @lines[..row].sum(line => line.text().size) }
-
-fn Model.insert(edit self, row: Int, line: ModelLine, key_by_key: Bool = false) {
-  at = min(row, @lines.size)
-  offset = @offset(at)
-  text = line.text()
-  if key_by_key {
-    for key in 0..text.size { @session.splice(offset + key, 0, text[key..key + 1]) }
-  } else {
-    @session.splice(offset, 0, text)
-  }
-
-  @lines.insert(at, line)
-}
-
-fn Model.remove(edit self, row: Int) -> ModelLine {
-  offset = @offset(row)
-  @session.splice(offset, @lines[row].text().size, "")
-  @moved.add(@lines[row].name)
-  @lines.remove(row)
-}
-
-fn Model.is_new(self, line: ModelLine) -> Bool { not @last_run.any(was => was.name == line.name) }
-
-// If the error's line was typed over, and the line in this row was written with it, returns the
-// lines between the two.
-fn Model.written_with(self, error: ModelError, row: Int) -> List<ModelLine>? {
-  own = try @lines.find_where(line => line.name == error.name)
-  is_rewritten = @typed_over.has(error.name) and not @last_run.has(@lines[own])
-  if not is_rewritten or not @is_new(@lines[row]) { return none }
-
-  between = copy @lines[min(own, row) + 1..max(own, row)]
-  is_beside =
-    between.all(line => @is_new(line) or @moved.has(line.name) or @typed_over.has(line.name))
-  if is_beside { between } else { none }
-}
-
-// Returns the message for a run that stops in this row. If an open error has that message, and the
-// line was written in place of its own, it goes there.
-fn Model.stop_in(edit self, row: Int) -> Text {
-  for at in 0..@errors.size {
-    error = @errors[at]
-    if error.history.contains("F") or error.flaw != @lines[row].flaw { continue }
-
-    // Beyond another line that was typed over, it could be in either's place.
-    between = @written_with(error, row) else continue
-    if between.any(line => @typed_over.has(line.name)) { return "run {@runs}" }
-
-    if error.message == "usual" {
-      @errors[at].name = @lines[row].name
-      break
-    }
-  }
-
-  "usual"
-}
-
-fn Model.run(edit self) {
-  stop = @lines.find_where(line => line.flaw is :misspelled)
-    else @lines.find_where(line => line.flaw is :crashing)
-  stopped_at = stop.map(row => @lines[row])
-  message = if stop is some(row) { @stop_in(row) } else { "" }
-  var is_known = false
-  for edit error in @errors {
-    row = @lines.find_where(line => line.name == error.name)
-    letter = if error.history.contains("F") {
-      "."
-    } else if stopped_at == ModelLine { name: error.name, flaw: error.flaw } {
-      is_known = true
-      error.message = message
-      "x"
-    } else if stop is some(stop_row) and stopped_at is some(line) and row is some(error_row) {
-      is_past = if line.flaw == error.flaw { stop_row > error_row } else { line.flaw is :crashing }
-      if is_past { "F" } else { "h" }
-    } else {
-      "F"
-    }
-
-    error.history.add(letter)
-  }
-
-  if stop is some(row) and stopped_at is some(line) {
-    outcome: Outcome = if line.flaw is :misspelled { :syntax_error } else { :runtime_error }
-    @session.run(outcome, [Diagnostic { line: row + 1, kind: line.flaw.name, message }])
-    if not is_known {
-      @errors.push(ModelError {
-        name: line.name,
-        flaw: line.flaw,
-        message,
-        history: ".".repeat(@runs) + "x",
-      })
-    }
-  } else {
-    @session.run(:finished)
-  }
-
-  @runs += 1
-  @last_run = @lines
-  @moved.clear()
-  @typed_over.clear()
-}
-
-fn Model.has_open_error(self, line: ModelLine) -> Bool {
-  @errors.any(error => error.name == line.name and not error.history.contains("F"))
-}
-
-fn Model.take_step(edit self, number: Int, step: Step) {
-  match step {
-    :paste_line(row, flaw) => @insert(row, ModelLine { name: number, flaw })
-    :type_line(row, flaw) => @insert(row, ModelLine { name: number, flaw }, key_by_key: true)
-    :change(row, flaw) => if @lines.get(row) is some(line) {
-      @session.replace("line{line.name} {line.flaw.name}", "line{line.name} {flaw.name}")
-      if flaw != line.flaw { @typed_over.add(line.name) }
-      @lines[row].flaw = flaw
-    }
-    :amend(row, flaw) => if @lines.get(row) is some(line) {
-      size = line.flaw.name.size
-      @session.splice(@offset(row + 1) - 1 - size, size, flaw.name)
-      @lines[row].flaw = flaw
-    }
-    :move(from, to) => if from < @lines.size {
-      line = @remove(from)
-      @insert(to, line)
-    }
-    :drag(from, to) => if @lines.get(from) is some(line) {
-      @insert(to, line)
-      _ = @remove(if to <= from { from + 1 } else { from })
-    }
-    :delete_sound_line(row) => if @lines.get(row) is some(line) and not @has_open_error(line) {
-      _ = @remove(row)
-    }
-    :run => @run()
-  }
-}
-
-test "errors live as they do in a model whose lines know who they are" (steps: List<Step>) {
-  var model = Model {}
-  for number, step in steps { model.take_step(number, step) }
-  model.run()
-  expect histories(model.session) == model.errors.map(error => error.history)
-}
-
-type Rearranging = change(Row, Flaw) | amend(Row, Flaw) | move(Row, Row) | drag(Row, Row)
-
-test "every line is followed, however often it's moved and changed between two runs" (
-  steps: List<Rearranging>,
-) {
-  var model = Model {}
-  for name in 0..6 { model.insert(name, ModelLine { name, flaw: :crashing }) }
-  model.run()
-  for step in steps {
-    model.take_step(0, match step {
-      :change(row, flaw) => Step.change(row, flaw)
-      :amend(row, flaw) => Step.amend(row, flaw)
-      :move(from, to) => Step.move(from, to)
-      :drag(from, to) => Step.drag(from, to)
-    })
-  }
-
-  model.run()
-  places = replay.replay(model.session.events).runs[1].line_map.places
-  for row, line in model.lines {
-    expect places[line.name].line == row and not places[line.name].is_removed
-  }
 }
