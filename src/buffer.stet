@@ -1,4 +1,5 @@
 // The text in a student's editor, rebuilt from the recorded changes.
+import ./span { Span, is_visible }
 
 pub type Buffer {
   pub readonly units: List<u16>,    // The text is in UTF-16, since that's what an edit counts.
@@ -9,46 +10,39 @@ pub type Buffer {
 
 pub fn Buffer.new() -> Buffer { Buffer { units: [], marks: [] } }
 
-// Makes an edit, or returns false if it reaches outside the text.
-pub fn Buffer.splice(edit self, offset: Int, deleted: Int, inserted: [u16]) -> Bool {
-  claim result == (offset >= 0 and deleted >= 0 and offset + deleted <= (old @units).size)
-  claim if result {
-    @units == (old @units)[..offset] + inserted + (old @units)[offset + deleted..]
-  }
+// Returns the range that an edit names, or none if it reaches outside the text.
+pub fn Buffer.span_at(self, offset: Int, size: Int) -> Span? {
+  claim (result is not none) == (offset >= 0 and size >= 0 and offset + size <= @units.size)
+  claim if result is some(span) { span.from == offset and span.to == offset + size }
+
+  if offset < 0 or size < 0 or offset > @units.size - size { return none }
+
+  Span { from: offset, to: offset + size }
+}
+
+pub fn Buffer.splice(edit self, removed: Span, inserted: [u16]) {
+  require removed.from <= removed.to <= @units.size
+  spec offset = removed.from
+  spec end = removed.to
+  claim @units == (old @units)[..offset] + inserted + (old @units)[end..]
 
   // Every character that stays keeps its mark.
-  claim if result {
-    @marks[..offset] == (old @marks)[..offset]
-      and @marks[offset + inserted.size..] == (old @marks)[offset + deleted..]
-  }
+  claim @marks[..offset] == (old @marks)[..offset]
+    and @marks[offset + inserted.size..] == (old @marks)[end..]
 
-  // No new one has a mark, unless just the spacing has changed, and then the rest keep theirs.
-  claim if result {
-    if solid((old @units)[offset..offset + deleted]) == solid(inserted) {
-      solid_marks(inserted, @marks[offset..offset + inserted.size]) == solid_marks(
-        (old @units)[offset..offset + deleted],
-        (old @marks)[offset..offset + deleted],
-      )
-    } else {
-      every at in offset..offset + inserted.size { @marks[at] is none }
-    }
-  }
-
-  claim if not result { identical(self, old self) }
-
-  if offset < 0 or deleted < 0 or offset > @units.size - deleted { return false }
-
-  end = offset + deleted
-  kept = if deleted > 0 {
-    respaced(@units[offset..end], @marks[offset..end], inserted)
+  // No new one has a mark, unless just spaces and tabs have changed. Then the rest keep theirs.
+  claim if solid((old @units)[offset..end]) == solid(inserted) {
+    solid_marks(inserted, @marks[offset..offset + inserted.size])
+      == solid_marks((old @units)[offset..end], (old @marks)[offset..end])
   } else {
-    none
+    every at in offset..offset + inserted.size { @marks[at] is none }
   }
 
+  Span { from, to } = removed
+  kept = if from < to { respaced(@units[from..to], @marks[from..to], inserted) } else { none }
   marks = kept else unmarked(inserted.size)
-  @units.replace_range(offset, end, copy inserted)
-  @marks.replace_range(offset, end, marks)
-  true
+  @units.replace_range(from, to, copy inserted)
+  @marks.replace_range(from, to, marks)
 }
 
 // An editor may indent a block by replacing it. If `after` differs from `before` only in its spaces
@@ -60,15 +54,14 @@ fn respaced(before: [u16], marks: [Size?], after: [u16]) -> List<Size?>? {
     kept.size == after.size and solid_marks(after, kept) == solid_marks(before, marks)
   }
 
-  if before.filter(unit => not is_spacing(unit)) != after.filter(unit => not is_spacing(unit)) {
-    return none
-  }
+  solid_before = before.filter(unit => not is_space_or_tab(unit))
+  if solid_before != after.filter(unit => not is_space_or_tab(unit)) { return none }
 
   var waiting = List<Size?>()
   for at, unit in before {
     invariant waiting == solid_marks(before[..at], marks[..at])
 
-    if not is_spacing(unit) { waiting.push(marks[at]) }
+    if not is_space_or_tab(unit) { waiting.push(marks[at]) }
   }
 
   var kept = List<Size?>(), next = 0
@@ -76,7 +69,7 @@ fn respaced(before: [u16], marks: [Size?], after: [u16]) -> List<Size?>? {
     invariant kept.size == at and next <= waiting.size and next == solid(after[..at]).size
     invariant solid_marks(after[..at], kept) == waiting[..next]
 
-    if is_spacing(unit) {
+    if is_space_or_tab(unit) {
       kept.push(none)
     } else {
       kept.push(waiting[next])
@@ -87,7 +80,7 @@ fn respaced(before: [u16], marks: [Size?], after: [u16]) -> List<Size?>? {
   kept
 }
 
-fn is_spacing(unit: u16) -> Bool { unit == ' ' or unit == '\t' }
+fn is_space_or_tab(unit: u16) -> Bool { unit == ' ' or unit == '\t' }
 
 // The text without its spaces and tabs.
 spec fn solid(units: [u16]) -> [u16] { units.filter(unit => unit != ' ' and unit != '\t') }
@@ -131,9 +124,8 @@ pub fn Buffer.mark_lines(edit self) {
   for at, unit in @units {
     invariant line == line_at(@units, at) and is_blank == is_blank_so_far(@units, at)
 
-    is_visible = unit > ' '
-    @marks[at] = if is_visible or (unit == '\n' and is_blank) { line } else { none }
-    if is_visible { is_blank = false }
+    @marks[at] = if is_visible(unit) or (unit == '\n' and is_blank) { line } else { none }
+    if is_visible(unit) { is_blank = false }
     if unit == '\n' {
       line += 1
       is_blank = true
@@ -143,109 +135,34 @@ pub fn Buffer.mark_lines(edit self) {
   @marked_lines = line + 1
 }
 
-// A line that one edit cut or pasted, with its text less its spacing.
-pub data WholeLine { mark: Size, text: List<u16> }
-
-// Returns the marked lines that are wholly within these units.
-pub fn Buffer.whole_lines(self, offset: Int, size: Int) -> List<WholeLine> {
-  @line_ranges(offset, size).filter_map(((from, to)) => {
-    mark = try @first_mark(from, to)
-    WholeLine { mark, text: @units[from..to].filter(unit => unit > ' ') }
-  })
-}
-
-// Gives a new mark to each line that has none, and is wholly within these units.
-pub fn Buffer.mark_pasted(edit self, offset: Int, size: Int) {
+// Returns the span's first mark. If it has none, what's visible in it is marked as a new line.
+pub fn Buffer.ensure_mark(edit self, span: Span) -> Size {
   claim @units == old @units
 
   // What has a mark keeps it.
   claim every at, mark in old @marks { mark is none or @marks[at] == mark }
 
-  for (from, to) in @line_ranges(offset, size) {
-    if @first_mark(from, to) is none { _ = @add_mark(from, to) }
-  }
-}
+  if @first_mark(span) is some(mark) { return mark }
 
-// Gives a new mark to what's visible in this range, and returns it.
-pub fn Buffer.add_mark(edit self, from: Size, to: Size) -> Size {
   mark = @marked_lines
-  for at in from..to {
-    if @units[at] > ' ' { @marks[at] = mark }
+  for at in span.from..span.to {
+    if is_visible(@units[at]) { @marks[at] = mark }
   }
 
   @marked_lines += 1
   mark
 }
 
-// Pasted text that shares its line with other text. `text` is what was pasted, less its spacing.
-pub data Piece { from: Size, to: Size, text: List<u16> }
-
-// Returns the parts of these units that aren't whole lines.
-pub fn Buffer.pieces(self, offset: Int, size: Int) -> List<Piece> {
-  @parts(offset, size).filter_map(((from, to)) => {
-    if @is_whole_line(from, to) { return none }
-
-    Piece { from, to, text: @units[from..to].filter(unit => unit > ' ') }
-  })
-}
-
-// If these units split a line when they were inserted, returns where each half that has no mark
-// starts and ends.
-pub fn Buffer.unmarked_halves(self, offset: Size, size: Size) -> List<(Size, Size)> {
-  end = offset + size
-  if not (@units[offset..end].has('\n') and @has_text_before(offset) and @has_text_after(end)) {
-    return []
-  }
-
-  from = @units[..offset].find_last_where(unit => unit == '\n').map(at => at + 1) else 0
-  to = @units[end..].find('\n').map(at => end + at) else @units.size
-  halves: List<(Size, Size)> = [(from, offset), (end, to)]
-  halves.filter(half => @first_mark(half.0, half.1) is none)
-}
-
-fn Buffer.first_mark(self, from: Size, to: Size) -> Size? {
+pub fn Buffer.first_mark(self, span: Span) -> Size? {
   claim if result is none {
-    every at in from..to { @marks[at] is none }
+    every at in span.from..span.to { @marks[at] is none }
   }
 
-  for mark in @marks[from..to] {
+  for mark in @marks[span.from..span.to] {
     if mark is not none { return mark }
   }
 
   none
-}
-
-fn Buffer.line_ranges(self, offset: Int, size: Int) -> List<(Size, Size)> {
-  @parts(offset, size).filter(((from, to)) => @is_whole_line(from, to))
-}
-
-// Splits these units at each LF, and returns where each part starts and ends, unless it's blank. A
-// single unit is a keystroke, which moves no line.
-fn Buffer.parts(self, offset: Int, size: Int) -> List<(Size, Size)> {
-  if size < 2 or offset > @units.size - size { return [] }
-
-  var ranges = List<(Size, Size)>(), from = offset
-  for to in offset..=offset + size {
-    if to < offset + size and @units[to] != '\n' { continue }
-
-    if @units[from..to].any(unit => unit > ' ') { ranges.push((from, to)) }
-    from = to + 1
-  }
-
-  ranges
-}
-
-fn Buffer.is_whole_line(self, from: Size, to: Size) -> Bool {
-  not @has_text_before(from) and not @has_text_after(to)
-}
-
-// Whether anything is visible between this position and the start of its line.
-fn Buffer.has_text_before(self, at: Size) -> Bool {
-  (@units[..at].last_where(unit => unit > ' ' or unit == '\n') else '\n') != '\n'
-}
-
-fn Buffer.has_text_after(self, at: Size) -> Bool {
-  (@units[at..].first_where(unit => unit > ' ' or unit == '\n') else '\n') != '\n'
 }
 
 // For each line that was marked, returns the line that now has most of its marked characters, or
@@ -335,8 +252,9 @@ fn unmarked(size: Size) -> List<Size?> { List<Size?>.filled(size, none) }
 test "offsets count UTF-16 code units" {
   var buffer = Buffer()
   expect not buffer.sync("é😀b\n".to_utf16())
-  expect buffer.splice(3, 1, "c\nd".to_utf16())
+  letter = buffer.span_at(3, 1) else panic("it's inside")
+  buffer.splice(letter, "c\nd".to_utf16())
   expect buffer.lines() == ["é😀c", "d", ""]
-  expect not buffer.splice(7, 1, [])
-  expect not buffer.splice(Int.max_value(), Int.max_value(), [])
+  expect buffer.span_at(7, 1) is none
+  expect buffer.span_at(Int.max_value(), Int.max_value()) is none
 }

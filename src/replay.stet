@@ -1,6 +1,6 @@
 // Replays an attempt's events, to find the code that each run ran, and the stretches in which the
 // replay can't be trusted.
-import ./buffer { Buffer, WholeLine, are_lines_of, has_part_of, is_freshly_marked, lines_of }
+import ./buffer { Buffer, are_lines_of, has_part_of, is_freshly_marked, lines_of }
 import ./clipboard { Clipboard }
 import ./events { Edit, Event, RunResult }
 import ./line_map { LineMap }
@@ -130,31 +130,7 @@ fn Player.check_snapshot(edit self, event: Int, snapshot: [u16]) {
 }
 
 fn Player.apply(edit self, change: Edit) {
-  inserted = change.inserted.to_utf16()
-  cut = @buffer.whole_lines(change.offset, change.deleted)
-  if not @buffer.splice(change.offset, change.deleted, inserted) {
-    return @note(:edit_outside_text)
-  }
-
-  @clipboard.shift_pieces(change.offset, change.deleted, inserted.size)
-  @split_off_pieces(change.offset, inserted.size)
-
-  // Enter may come between a paste and its cut, so it doesn't count as the next edit.
-  if cut.is_empty() and change.inserted.has('\n') and change.inserted.is_blank() { return }
-
-  @buffer.mark_pasted(change.offset, inserted.size)
-  pasted = @buffer.whole_lines(change.offset, inserted.size)
-  @clipboard.record(cut, pasted, @buffer.pieces(change.offset, inserted.size))
-}
-
-// Text that was pasted against another line becomes a line once an edit puts a newline between
-// them.
-fn Player.split_off_pieces(edit self, offset: Size, size: Size) {
-  for (from, to) in @buffer.unmarked_halves(offset, size) {
-    piece = @clipboard.take_piece(from, to) else continue
-    mark = @buffer.add_mark(piece.from, piece.to)
-    @clipboard.finish_paste(WholeLine { mark, text: piece.text })
-  }
+  if not @clipboard.apply(edit @buffer, change) { @note(:edit_outside_text) }
 }
 
 fn Player.record_run(edit self, event: Int, time: Moment, result: RunResult) {
