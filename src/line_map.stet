@@ -70,8 +70,10 @@ pub fn LineMap.new(
   matcher.match_retyped()
   matcher.match_moved()
   matcher.match_pasted(moves)
+
+  // What's left can only be guessed, so first note every line that each could have become.
   rewrites = if was_restored { Rewrites() } else { matcher.rewrites(traces, moves) }
-  matcher.match_rewritten()
+  matcher.match_by_likeness()
 
   places = matcher.places(traces)
   var origins = List.filled(after.size, Origin.written)
@@ -162,7 +164,7 @@ pub fn LineMap.origin_at_any_indent(self, line: Int) -> Size? {
 type Link { target: Size, is_moved: Bool }
 
 // The old and new lines that are still unmatched, between two lines that stayed in order.
-type Gap { lost: List<Size>, fresh: List<Size> }
+type Unmatched { lost: List<Size>, fresh: List<Size> }
 
 // Links old lines to new ones. It leaves blank lines out, since they all look alike.
 type Matcher { before: [Text], after: [Text], links: List<Link?>, is_taken: List<Bool> }
@@ -234,24 +236,24 @@ fn Matcher.fresh_lines(self, from: Size, to: Size) -> List<Size> {
   fresh
 }
 
-// Returns the gaps that have lost a line.
-fn Matcher.gaps(self) -> List<Gap> {
-  claim every gap in result {
-    every line in gap.fresh { line < @after.size and not @is_taken[line] }
+// Returns each group that has lost a line.
+fn Matcher.unmatched(self) -> List<Unmatched> {
+  claim every group in result {
+    every line in group.fresh { line < @after.size and not @is_taken[line] }
   }
 
-  claim every gap in result {
-    every line in gap.lost {
+  claim every group in result {
+    every line in group.lost {
       line < @links.size and @links[line] is none and not @before[line].is_blank()
     }
   }
 
-  var gaps = List<Gap>(), lost = List<Size>(), from = 0
+  var groups = List<Unmatched>(), lost = List<Size>(), from = 0
   for line, link in @links {
     if @is_lost(line) { lost.push(line) }
     if link is some(kept) and not kept.is_moved {
       if not lost.is_empty() {
-        gaps.push(Gap { lost: lost.take(), fresh: @fresh_lines(from, kept.target) })
+        groups.push(Unmatched { lost: lost.take(), fresh: @fresh_lines(from, kept.target) })
       }
 
       from = kept.target
@@ -259,10 +261,10 @@ fn Matcher.gaps(self) -> List<Gap> {
   }
 
   if not lost.is_empty() {
-    gaps.push(Gap { lost, fresh: @fresh_lines(from, @after.size) })
+    groups.push(Unmatched { lost, fresh: @fresh_lines(from, @after.size) })
   }
 
-  gaps
+  groups
 }
 
 // Finds lines that were put back where they were, as by an undo or by pasting over the whole file.
@@ -270,16 +272,16 @@ fn Matcher.match_retyped(edit self) {
   claim only_adds(old self, self)
   claim keeps_pairs(old self, self)
 
-  for gap in @gaps() {
+  for group in @unmatched() {
     invariant only_adds(old self, self) and keeps_pairs(old self, self)
 
     pairs = common_lines(
-      gap.lost.map(line => @before[line].trim()),
-      gap.fresh.map(line => @after[line].trim()),
+      group.lost.map(line => @before[line].trim()),
+      group.fresh.map(line => @after[line].trim()),
     )
     for (lost, fresh) in pairs {
-      line = gap.lost[lost]
-      target = gap.fresh[fresh]
+      line = group.lost[lost]
+      target = group.fresh[fresh]
       if @before[line].trim() != @after[target].trim() { panic("a diff pairs equal lines") }
 
       @link(line, target)
@@ -371,7 +373,7 @@ fn Matcher.match_pasted(edit self, moves: [Move]) {
   }
 }
 
-// Says where the lines that are still fresh were written.
+// Says which fresh lines were written in place of which lost ones, and links none of them.
 fn Matcher.rewrites(self, traces: [Size?], moves: [Move]) -> Rewrites {
   var stayed = List<Pair>(), erased = List<Size>(), pasted_over = List<Pair>()
   for line, trace in traces {
@@ -393,17 +395,17 @@ fn Matcher.rewrites(self, traces: [Size?], moves: [Move]) -> Rewrites {
   Rewrites.of(stayed, pasted_over, erased, @fresh_lines(0, @after.size))
 }
 
-// Takes a line that was written in place of a lost one to be its new version.
-fn Matcher.match_rewritten(edit self) {
+// Guesses that a lost line became the fresh line in its group that looks most like it.
+fn Matcher.match_by_likeness(edit self) {
   claim only_adds(old self, self)
 
-  for gap in @gaps() {
+  for group in @unmatched() {
     pairs = diff.pair_lines(
-      gap.lost.map(line => @before[line][..]),
-      gap.fresh.map(line => @after[line][..]),
+      group.lost.map(line => @before[line][..]),
+      group.fresh.map(line => @after[line][..]),
       text => text.bytes,
     )
-    for (lost, fresh) in pairs { @link(gap.lost[lost], gap.fresh[fresh]) }
+    for (lost, fresh) in pairs { @link(group.lost[lost], group.fresh[fresh]) }
   }
 }
 
