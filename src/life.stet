@@ -1,7 +1,7 @@
 // One error, from the run that first showed it to the run that got past it. Only this module can
 // call an error fixed. Runs are named by their position among the attempt's runs.
 import ./events { Diagnostic, LineNumber, RunResult, Stage }
-import ./line_map { LineMap, Place }
+import ./line_map { LineMap }
 import ./spot { Spot, gets_past }
 
 pub data Sighting { run: Int, line: LineNumber, message: Text }
@@ -16,8 +16,10 @@ pub data Past {
 pub type Life {
   pub readonly past: Past,
   pub readonly kind: Text,
-  pub readonly spot: Spot,                    // In the code of the latest run.
-  pub readonly earlier_place: Place? = none,  // In the code of the run before that.
+  pub readonly spot: Spot,  // In the code of the latest run.
+  // Its line in the run before that, unless it had been removed. This is only kept so that the
+  // tracker can ask what was written in its place.
+  pub readonly line_in_run_before: Int? = none,
   pub readonly sightings: List<Sighting>,
   pub readonly last_report: ProofOnly<Diagnostic>,  // The last sighting in full, with its calls.
   pub readonly hidden_in: List<Int> = [],  // The runs that neither showed it nor got past it.
@@ -65,7 +67,7 @@ pub fn Life.follow(edit self, line_map: LineMap) {
   // No edit fixes an error, not even one that removes its line.
   claim @fixed_in == old @fixed_in and @bypassed_in == old @bypassed_in
 
-  @earlier_place = @spot.place
+  @line_in_run_before = if @spot.place.is_removed { none } else { @spot.place.line }
   @spot = @spot.follow(line_map)
 }
 

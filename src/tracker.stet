@@ -68,66 +68,122 @@ fn record_errors(edit lives: List<Life>, runs: [Run], stage: Stage) {
     any life in lives { shows(life, error, now) }
   }
 
-  run = runs.size - 1
-  errors = runs[run].result.errors
-
-  // Errors that are on their own lines go first, so that no guess can take one's place.
-  var unmatched = List<Size>()
-  for done, error in errors {
-    invariant lives.size == (old lives).size and is_recording(old lives, lives, reported, now)
-    invariant every at in 0..lives.size { lives[at].spot.place == (old lives)[at].spot.place }
-
-    // Each report so far has been matched with every open error that's on its line.
-    invariant shows_again(old lives, lives, stage, errors[..done], now)
-
-    if not show_matching(edit lives, run, stage, error, errors) { unmatched.push(done) }
-  }
-
-  var missing = List<Size>()
-  for at, life in lives {
-    if life.is_open() and life.last().run != run { missing.push(at) }
-  }
-
-  for clue in Clue.all {
-    for at in unmatched {
-      show_by_clue(edit lives, missing, runs, stage, errors[at], clue)
-    }
-  }
-
-  for error in errors { record_error(edit lives, runs, stage, error) }
+  // Each step takes what those before it left, so that no guess can take a surer match's place.
+  var search = show_on_own_lines(edit lives, runs, stage)
+  search.show_carried(edit lives, runs)
+  search.show_rewritten(edit lives, runs)
+  search.add_new_errors(edit lives, runs)
 }
 
-fn record_error(edit lives: List<Life>, runs: [Run], stage: Stage, error: Diagnostic) {
-  proved require runs.size > 0
-  proved require every life in lives {
-    if life.last().run == runs.size - 1 { is_at(life.spot.place, life.last().line) }
-  }
+// What's still to be paired up, in the run that's being looked at.
+type Search {
+  stage: Stage,
+  // The positions of the stage's open errors that haven't shown in it, oldest first.
+  missing: List<Size> = [],
+  unclaimed: Map<ReportKey, Diagnostic> = Map(),  // For each key with no error, its first report.
+  before: ProofOnly<List<Life>>,                  // The errors as they were before this run.
+}
 
-  spec now = runs.size - 1
-  claim if are_in_order(old lives, now) { are_in_order(lives, now) }
-  claim (old lives).size <= lives.size <= (old lives).size + 1
-  claim every at, was in old lives {
-    identical(lives[at], was)
-      or is_shown_as(was, lives[at], stage, error, runs[now].result.errors, now)
-  }
+// Reports of one kind on one line are one error, which shows as the first of them.
+type ReportKey = (Int, Text)
 
-  claim if lives.size > (old lives).size {
-    is_shown_by(lives[lives.size - 1], stage, error, runs[now].result.errors, now)
-      and every life in old lives { not is_open_at(life, stage, error) }
-  }
+fn key_of(report: Diagnostic) -> ReportKey { (report.line, report.kind) }
 
-  claim any life in lives { shows(life, error, now) }
+// Gives each report to the open errors of its kind that are on its line, and returns what's left.
+fn show_on_own_lines(edit lives: List<Life>, runs: [Run], stage: Stage) -> Search {
+  proved require runs.size > 0 and runs[runs.size - 1].result.outcome.failed_in == stage
+  proved require every life in lives { life.last().run < runs.size - 1 }
+  claim is_under_way(result, lives, runs) and identical(result.before, old lives)
 
   run = runs.size - 1
   reports = runs[run].result.errors
-  if show_matching(edit lives, run, stage, error, reports) { return }
+  var search = Search { stage, before: proof_only(lives) }
+  for done, report in reports {
+    invariant lives.size == (old lives).size
+      and is_recording(old lives, lives, runs[run].result, run)
+    invariant every at in 0..lives.size { lives[at].spot.place == (old lives)[at].spot.place }
 
-  past = Past {
-    hidden_in: runs_that_hid(Spot.of(stage, error, reports), runs),
-    repeats: lives.find_last_where(life => has_come_back(life, runs, stage, error)),
+    // Each report so far has been matched with every open error that's on its line.
+    invariant shows_again(old lives, lives, stage, reports[..done], run)
+    invariant are_unclaimed(search, reports)
+      and none_is_dropped(search, lives, reports[..done], run)
+
+    if not show_matching(edit lives, run, stage, report, reports) {
+      _ = search.unclaimed.get_or_insert(key_of(report), report)
+    }
   }
 
-  lives.push(Life(run, stage, error, reports, past))
+  for at, life in lives {
+    invariant are_missing(search, lives, run) and every found in search.missing { found < at }
+
+    if life.is_open() and life.last().run != run and life.spot.stage == stage {
+      search.missing.push(at)
+    }
+  }
+
+  search
+}
+
+// Only an error's first report can say that it was carried to that line.
+fn Search.show_carried(edit self, edit lives: List<Life>, runs: [Run]) {
+  proved require is_under_way(self, lives, runs)
+  claim is_under_way(self, lives, runs) and identical(@before, old @before)
+
+  for report in @unclaimed.values() {
+    found = @missing.find_where(at => was_carried(lives[at], runs, report)) else continue
+    @pair(edit lives, runs, found, key_of(report))
+  }
+}
+
+// Any report can say that its line was rewritten, and the earliest gets the error.
+fn Search.show_rewritten(edit self, edit lives: List<Life>, runs: [Run]) {
+  proved require is_under_way(self, lives, runs)
+  claim is_under_way(self, lives, runs) and identical(@before, old @before)
+
+  run = runs[runs.size - 1]
+  for report in run.result.errors {
+    if not @unclaimed.has(key_of(report)) { continue }
+
+    found = @missing.find_where(at => was_rewritten(lives[at], run, report)) else continue
+    @pair(edit lives, runs, found, key_of(report))
+  }
+}
+
+// Gives an unclaimed report to the error at this position in `missing`.
+fn Search.pair(edit self, edit lives: List<Life>, runs: [Run], found: Size, key: ReportKey) {
+  proved require is_under_way(self, lives, runs)
+  proved require found < @missing.size and lives[@missing[found]].kind == key.1
+  claim is_under_way(self, lives, runs) and identical(@before, old @before)
+
+  // An error that has been found in this run stays where it was found.
+  claim every at, was in old lives {
+    if was.last().run == runs.size - 1 { identical(lives[at], was) }
+  }
+
+  run = runs.size - 1
+  first = @unclaimed.swap_remove(key) else panic("it's unclaimed")
+  lives[@missing.remove(found)].show(run, first, runs[run].result.errors)
+}
+
+// The reports that are left begin new errors, in the order that the run lists them.
+fn Search.add_new_errors(edit self, edit lives: List<Life>, runs: [Run]) {
+  proved require is_under_way(self, lives, runs)
+  claim is_under_way(self, lives, runs) and identical(@before, old @before)
+  claim every report in runs[runs.size - 1].result.errors {
+    not @unclaimed.has((report.line, report.kind))
+  }
+
+  run = runs.size - 1
+  reports = runs[run].result.errors
+  for report in reports {
+    first = @unclaimed.swap_remove(key_of(report)) else continue
+    past = Past {
+      hidden_in: runs_that_hid(Spot.of(@stage, first, reports), runs),
+      repeats: lives.find_last_where(life => has_come_back(life, runs, @stage, first)),
+    }
+
+    lives.push(Life(run, @stage, first, reports, past))
+  }
 }
 
 // Returns whether any open error matched. Several can, if their lines were joined.
@@ -160,72 +216,25 @@ fn show_matching(
   is_known
 }
 
-// What may show that a report is of an open error that was thought to be elsewhere, strongest
-// first.
-type Clue = carried | rewritten
-
-// Gives a report to the oldest open error that the clue points to, unless it's already another's.
-// `missing` has the positions of the open errors that weren't on their own lines.
-fn show_by_clue(
-  edit lives: List<Life>,
-  missing: [Size],
-  runs: [Run],
-  stage: Stage,
-  error: Diagnostic,
-  clue: Clue,
-) {
-  proved require runs.size > 0 and runs[runs.size - 1].result.outcome.failed_in == stage
-  spec now = runs.size - 1
-  claim lives.size == (old lives).size and is_recording(old lives, lives, runs[now].result, now)
-  claim if are_in_order(old lives, now) { are_in_order(lives, now) }
-
-  // An error that has been found in this run stays where it was found.
-  claim every at, was in old lives {
-    if was.last().run == now { identical(lives[at], was) }
-  }
-
-  run = runs.size - 1
-  found = missing.first_where(at => {
-    is_missing(lives[at], run, stage, error.kind) and match clue {
-      :carried => was_carried(lives[at], runs, error)
-      :rewritten => was_rewritten(lives[at], runs[run], error)
-    }
-  }) else return
-
-  if lives.any(life => life.is_open() and life.matches(stage, error)) { return }
-
-  // Reports of one kind on one line are one error, which shows as the first of them. Only that one
-  // can say that it was carried.
-  reports = runs[run].result.errors
-  first = reports.first_where(other => other.line == error.line and other.kind == error.kind)
-    else panic("it's one of the reports")
-  if clue is :rewritten or first == error { lives[found].show(run, first, reports) }
-}
-
-// Whether it's an open error of this stage and kind, which hasn't yet been found in the run.
-fn is_missing(life: Life, run: Int, stage: Stage, kind: Str) -> Bool {
-  claim if result {
-    life.fixed_in is none
-      and life.spot.stage == stage
-      and life.kind == kind
-      and life.last().run != run
-  }
-
-  life.is_open() and life.last().run != run and life.spot.stage == stage and life.kind == kind
-}
-
-// Whether the report has the error's last message, on a line just written in place of its own.
+// Whether the report has the error's kind and last message, on a line that was just written in
+// place of its own.
 fn was_rewritten(life: Life, run: Run, error: Diagnostic) -> Bool {
-  life.earlier_place is some(place)
-    and not place.is_removed
+  claim if result { error.kind == life.kind }
+
+  life.line_in_run_before is some(line)
+    and error.kind == life.kind
     and error.message == life.last().message
-    and run.line_map.rewrites.has(place.line, error.line - 1)
+    and run.line_map.rewrites.has(line, error.line - 1)
 }
 
 // Whether the student carried an open error to a line that the line maps don't connect with its
 // own. That happens when they cut it and only paste it after a run, retype it somewhere else, or
 // split its line. It also happens at the end of the file, as a blank last line comes and goes.
 fn was_carried(life: Life, runs: [Run], error: Diagnostic) -> Bool {
+  claim if result { error.kind == life.kind }
+
+  if error.kind != life.kind { return false }
+
   latest = runs[runs.size - 1]
   earlier = runs[life.last().run]
   if earlier.is_end(life.last().line) and latest.is_end(error.line) { return true }
@@ -278,4 +287,49 @@ fn has_come_back(life: Life, runs: [Run], stage: Stage, error: Diagnostic) -> Bo
     or (life.spot.place.is_removed and was_written_in(runs[life.last().run + 1..], error.line - 1))
 
   is_same_line and life.sightings.any(seen => runs[seen.run].line_text(seen.line) == text)
+}
+
+// What holds from one step of a search to the next.
+spec fn is_under_way(search: Search, lives: [Life], runs: [Run]) -> Bool {
+  latest = runs.last() else return false
+  run = latest.result
+  now = runs.size - 1
+  before = search.before
+  run.outcome.failed_in == search.stage
+    and is_recording(before, lives, run, now)
+    and (not are_in_order(before, now) or are_in_order(lives, now))
+    and shows_again(before, lives, search.stage, run.errors, now)
+    and (every at in before.size..lives.size { is_new(lives[at], before) })
+    and are_missing(search, lives, now)
+    and are_unclaimed(search, run.errors)
+    and none_is_dropped(search, lives, run.errors, now)
+}
+
+spec fn are_missing(search: Search, lives: [Life], now: Int) -> Bool {
+  missing = search.missing
+  (every at in missing {
+    at < lives.size
+      and lives[at].fixed_in is none
+      and lives[at].spot.stage == search.stage
+      and lives[at].last().run < now
+  })
+    and every later in 0..missing.size {
+      every earlier in 0..later { missing[earlier] < missing[later] }
+    }
+}
+
+// Each is one of the reports, and isn't on the line of an error of its kind that was open.
+spec fn are_unclaimed(search: Search, reports: [Diagnostic]) -> Bool {
+  every key, first in search.unclaimed {
+    reports.has(first)
+      and key == (first.line, first.kind)
+      and every was in search.before { not is_open_at(was, search.stage, first) }
+  }
+}
+
+spec fn none_is_dropped(search: Search, lives: [Life], reports: [Diagnostic], now: Int) -> Bool {
+  every report in reports {
+    search.unclaimed.has((report.line, report.kind))
+      or any life in lives { shows(life, report, now) }
+  }
 }
