@@ -1,35 +1,5 @@
-// What's reported, with --time, about where one attempt's time went.
+// Works out, for --time, where one attempt's time went.
 part of findings
-
-pub data TimeSpent {
-  worked: time.Seconds,  // On the whole exercise. The other times add up to it.
-  before_first_run: time.Seconds,
-  after_passing: time.Seconds,
-  errors: List<time.Seconds>,  // Each error's own time.
-  stalls: List<TimedStall>,
-  error_details: List<ErrorDetail> = [],
-  spells: List<Spell> = [],
-}
-
-pub TimeSpent is Json {
-  skip error_details
-  skip spells
-}
-
-// The breaks in an error's own time, and the first showing of the message that took most of it.
-pub data ErrorDetail { breaks: Int, costliest: Seen }
-
-pub data TimedStall {
-  outcome: Outcome,
-  spent: time.Seconds,
-  breaks: Int,
-  shown_in: List<Int>,
-  fix: Ending?,  // Its change is in order of lines.
-  is_reliable: Bool,
-  began: Moment = Moment.epoch(),
-}
-
-pub TimedStall is Json { skip began }
 
 fn Study.time_spent(self, lives: [Life]) -> TimeSpent {
   proved require are_runs_of(@played.runs, @attempt.events, @attempt.events.size)
@@ -127,53 +97,5 @@ fn Study.timed_stall(self, stall: Stall, own: Elapsed) -> TimedStall {
     }),
     is_reliable: @played.is_reliable(first.event, end_event),
     began: first.time,
-  }
-}
-
-spec fn adds_up(spent: TimeSpent, pauses: [Pause]) -> Bool {
-  spent.worked.micros() == pauses.sum(pause => pause.micros_worked)
-    and spent.worked.micros()
-      == spent.before_first_run.micros()
-        + spent.after_passing.micros()
-        + spent.errors.sum(own => own.micros())
-        + spent.stalls.sum(stall => stall.spent.micros())
-}
-
-spec fn has_own_times(spent: TimeSpent) -> Bool {
-  spent.before_first_run.micros() == micros_of(:start, spent.spells)
-    and spent.after_passing.micros() == micros_of(:after_passing, spent.spells)
-    and (every at, own in spent.errors { own.micros() == micros_of(:error(at), spent.spells) })
-    and every at, stall in spent.stalls {
-      stall.spent.micros() == micros_of(:stall(at), spent.spells)
-    }
-}
-
-// It has the stall's runs, and is marked just if a stretch has an event from the first of them to
-// the fix, or else to the end.
-spec fn is_report_of(timed: TimedStall, stall: Stall, played: Replay, event_count: Int) -> Bool {
-  first = timed.shown_in.first() else return false
-  timed.outcome == stall.outcome
-    and timed.shown_in.size == stall.shown_in.size
-    and (every at, run in stall.shown_in { timed.shown_in[at] == run + 1 })
-    and timed.fix?.run == stall.fixed_in.map(run => run + 1)
-    and 1 <= first <= played.runs.size
-    and timed.is_reliable
-      == if timed.fix is some(fix) {
-        are_reliable(played, first, fix.run)
-      } else {
-        every stretch in played.unreliable {
-          stretch.last < played.runs[first - 1].event or stretch.first >= event_count
-        }
-      }
-}
-
-// The working time from an error's first run to its bypass or its fix, or else to the end.
-spec fn micros_lived(life: Life, runs: [Run], pauses: [Pause]) -> Int {
-  from = ledger.start_of(life.first().run + 1, runs, pauses)
-  to = ledger.start_of((life.ended_in() else runs.size) + 1, runs, pauses)
-  if 0 <= from <= to <= pauses.size {
-    pauses[from..to].sum(pause => pause.micros_worked)
-  } else {
-    0
   }
 }
