@@ -7,7 +7,7 @@ import json { Json }
 import time
 import ./change { Change }
 import ./comparisons { Comparisons, are_comparisons_of }
-import ./events { Attempt, LineNumber, Outcome, Stage }
+import ./events { Attempt, Event, LineNumber, Outcome, Stage }
 import ./ledger { Ledger, Spell, are_spells_of, is_owner, micros_of }
 import ./life { Life, Sighting }
 import ./line_map { Place }

@@ -1,7 +1,8 @@
 // What the claims about findings mean, in terms of the runs and pauses. None of this is built.
 part of findings
 
-spec fn has_runs_of(error: Struggle, life: Life) -> Bool {
+// It has the error's stage and kind, and the runs that showed, bypassed and fixed it.
+spec fn is_account_of(error: Struggle, life: Life) -> Bool {
   error.stage == life.spot.stage
     and error.kind == life.kind
     and error.shown_in.size == life.sightings.size

@@ -26,10 +26,10 @@ pub fn Findings.of(
     any event in attempt.events { event.action is not :snapshot(_) }
   }
 
-  // Each error is reported with the runs that the tracker found to show, bypass and fix it.
+  // Each error is reported as the tracker found it, with the runs that show, bypass and fix it.
   claim result.errors.size == tracker.follow_errors(played.runs).size
   claim every at, life in tracker.follow_errors(played.runs) {
-    has_runs_of(result.errors[at], life)
+    is_account_of(result.errors[at], life)
   }
 
   // Apart from their times, the errors depend on this attempt alone.
@@ -147,7 +147,7 @@ fn Study.struggle(self, lives: [Life], compared: Comparisons, index: Int) -> Str
   proved require @clock.pauses.size == @attempt.events.size
   proved require are_comparisons_of(compared, @played.runs)
   claim has_lasted(result, @played.runs, @clock.pauses)
-  claim has_runs_of(result, lives[index]) and has_true_changes(result, @played.runs)
+  claim is_account_of(result, lives[index]) and has_true_changes(result, @played.runs)
   claim if result.is_reliable {
     rests_on_reliable_runs(result, @played, @attempt.events.size)
   }
@@ -162,8 +162,8 @@ fn Study.struggle(self, lives: [Life], compared: Comparisons, index: Int) -> Str
 
   life = lives[index]
   runs = @played.runs
-  end_event = if life.ended_in() is some(run) { runs[run].event } else { @attempt.events.size - 1 }
-  elapsed = @clock.between(runs[life.first().run].event, end_event)
+  end = event_or_last(life.ended_in(), runs, @attempt.events)
+  elapsed = @clock.between(runs[life.first().run].event, end)
   Struggle {
     ..untimed_struggle(@attempt, @played, lives, compared, index),
     lasted: elapsed.worked,
@@ -183,36 +183,19 @@ fn untimed_struggle(
   proved require every life in lives { is_true_to(life, played.runs, played.runs.size) }
   proved require are_in_order(lives, played.runs.size)
   proved require are_comparisons_of(compared, played.runs)
-  claim has_runs_of(result, lives[index]) and has_true_changes(result, played.runs)
+  claim is_account_of(result, lives[index]) and has_true_changes(result, played.runs)
   claim if result.is_reliable { rests_on_reliable_runs(result, played, attempt.events.size) }
   claim if result.is_reliable { began_reliably(lives[index], lives, played) }
   claim if played.unreliable.is_empty() { result.is_reliable }
 
   life = lives[index]
   runs = played.runs
-  first = life.first()
-
-  // The runs after a bypass are still relied on, since one of them could show or fix the error.
-  last_event_used = if life.fixed_in is some(run) {
-    runs[run].event
-  } else {
-    attempt.events.size - 1
-  }
-
-  first_run_named = min(
-    life.past.hidden_in.min() else first.run,
-    life.past.repeats.map(earlier => lives[earlier].first().run) else first.run,
-  )
-
-  // The search is slow among many errors, and only matters if there's a stretch to find.
-  start = if played.unreliable.is_empty() { first.run } else { earliest_start(life, lives) }
-  first_run_used = min(first_run_named, start)
   hidden_in = life.hidden_in.filter(run => run < (life.bypassed_in else runs.size))
   Struggle {
     number: index + 1,
     stage: life.spot.stage,
     kind: life.kind,
-    first_seen: seen(first, runs),
+    first_seen: seen(life.first(), runs),
     last_seen: seen(life.last(), runs),
     lasted: 0s,
     breaks: 0,
@@ -222,8 +205,27 @@ fn untimed_struggle(
     repeats: life.past.repeats.map(earlier => earlier + 1),
     bypass: life.bypassed_in.map(run => ending(life, run, runs, compared)),
     fix: life.fixed_in.map(run => ending(life, run, runs, compared)),
-    is_reliable: played.is_reliable(runs[first_run_used].event, last_event_used),
+    is_reliable: is_reliable_life(life, lives, played, attempt.events),
   }
+}
+
+// Whether no unreliable stretch touches what's said of the error. That goes on after a bypass,
+// since a later run could show or fix it.
+fn is_reliable_life(life: Life, lives: [Life], played: Replay, events: [Event]) -> Bool {
+  var first = first_run_named(life, lives)
+
+  // The search is slow among many errors, and only matters if there's a stretch to find.
+  if not played.unreliable.is_empty() { first = min(first, earliest_start(life, lives)) }
+  played.is_reliable(played.runs[first].event, event_or_last(life.fixed_in, played.runs, events))
+}
+
+// A struggle also names the runs that hid it before it showed, and the error that it brings back.
+fn first_run_named(life: Life, lives: [Life]) -> Int {
+  first = life.first().run
+  min(
+    life.past.hidden_in.min() else first,
+    life.past.repeats.map(earlier => lives[earlier].first().run) else first,
+  )
 }
 
 // A wrong replay can make two errors of one. So an error may really have begun with any other of
@@ -247,6 +249,11 @@ fn earliest_start(life: Life, lives: [Life]) -> Int {
   }
 
   earliest
+}
+
+// Where something ends among the events: at the run that ended it, or else with the attempt.
+fn event_or_last(ended_in: Int?, runs: [Run], events: [Event]) -> Int {
+  if ended_in is some(run) { runs[run].event } else { events.size - 1 }
 }
 
 fn Study.retry(self, found: Return) -> Retry {

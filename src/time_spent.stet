@@ -84,7 +84,6 @@ fn Study.timed_stall(self, stall: Stall, own: Elapsed) -> TimedStall {
   runs = @played.runs
   first = runs[stall.shown_in[0]]
   last = runs[stall.shown_in[stall.shown_in.size - 1]]
-  end_event = if stall.fixed_in is some(run) { runs[run].event } else { @attempt.events.size - 1 }
   TimedStall {
     outcome: stall.outcome,
     spent: own.worked,
@@ -95,7 +94,10 @@ fn Study.timed_stall(self, stall: Stall, own: Elapsed) -> TimedStall {
       time: runs[run].time,
       change: Change { hunks: Frozen.of(change.between(last.code, runs[run].code)) },
     }),
-    is_reliable: @played.is_reliable(first.event, end_event),
+    is_reliable: @played.is_reliable(
+      first.event,
+      event_or_last(stall.fixed_in, runs, @attempt.events),
+    ),
     began: first.time,
   }
 }
