@@ -90,19 +90,21 @@ pub data TimeSpent {
   worked: time.Seconds,  // On the whole exercise. The other times add up to it.
   before_first_run: time.Seconds,
   after_passing: time.Seconds,
-  errors: List<time.Seconds>,  // Each error's own time.
+  errors: List<TimedError>,  // In the order of the struggles.
   stalls: List<TimedStall>,
-  error_details: List<ErrorDetail> = [],
   spells: List<Spell> = [],
 }
 
-pub TimeSpent is Json {
-  skip error_details
-  skip spells
-}
+pub TimeSpent is Json { skip spells }
 
-// The breaks in an error's own time, and the first showing of the message that took most of it.
-pub data ErrorDetail { breaks: Int, costliest: Seen }
+// An error's own time, the breaks in it, and the first showing of the message that took most of it.
+pub data TimedError { spent: time.Seconds, breaks: Int, costliest: Seen }
+
+// The JSON has just the time, which isn't enough to read one back.
+pub TimedError is StandIn {
+  fn stand_in(self) -> time.Seconds { @spent }
+  fn from_stand_in(take _spent: time.Seconds) -> TimedError? { none }
+}
 
 pub data TimedStall {
   outcome: Outcome,

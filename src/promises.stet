@@ -99,14 +99,16 @@ spec fn adds_up(spent: TimeSpent, pauses: [Pause]) -> Bool {
     and spent.worked.micros()
       == spent.before_first_run.micros()
         + spent.after_passing.micros()
-        + spent.errors.sum(own => own.micros())
+        + spent.errors.sum(error => error.spent.micros())
         + spent.stalls.sum(stall => stall.spent.micros())
 }
 
 spec fn has_own_times(spent: TimeSpent) -> Bool {
   spent.before_first_run.micros() == micros_of(:start, spent.spells)
     and spent.after_passing.micros() == micros_of(:after_passing, spent.spells)
-    and (every at, own in spent.errors { own.micros() == micros_of(:error(at), spent.spells) })
+    and (every at, own in spent.errors {
+      own.spent.micros() == micros_of(:error(at), spent.spells)
+    })
     and every at, stall in spent.stalls {
       stall.spent.micros() == micros_of(:stall(at), spent.spells)
     }

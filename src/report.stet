@@ -94,11 +94,11 @@ fn obstacles(found: Findings) -> List<Obstacle> {
   spent = found.time else panic("the time was asked for")
   var all = List<Obstacle>()
   for index, struggle in found.errors {
-    detail = spent.error_details[index]
+    timed = spent.errors[index]
     all.push(Obstacle {
       student: found.student,
-      cause: :error(struggle, detail.costliest),
-      own: Elapsed { worked: spent.errors[index], breaks: detail.breaks },
+      cause: :error(struggle, timed.costliest),
+      own: Elapsed { worked: timed.spent, breaks: timed.breaks },
       shown_in: struggle.shown_in,
       is_reliable: struggle.is_reliable,
     })

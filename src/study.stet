@@ -53,7 +53,7 @@ pub fn Findings.of(
   claim if result.time is some(spent) {
     adds_up(spent, pauses)
       and spent.errors.size == result.errors.size
-      and every at, own in spent.errors { 0s <= own <= result.errors[at].lasted }
+      and every at, own in spent.errors { 0s <= own.spent <= result.errors[at].lasted }
   }
 
   // The change for a fix or a bypass leads to that run, from the last one that showed the error.

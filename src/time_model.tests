@@ -126,12 +126,12 @@ test "every second is counted once, and no error gets more than it lasted" (step
   found = work.findings()
   time = time_of(found)
   parts = [time.before_first_run, time.after_passing]
-    + time.errors
+    + time.errors.map(error => error.spent)
     + time.stalls.map(stall => stall.spent)
   expect parts.sum(part => part.micros()) == time.worked.micros()
   expect time.worked == total(work.pauses())
   expect time.errors.size == found.errors.size
-  for at, own in time.errors { expect 0s <= own <= found.errors[at].lasted }
+  for at, own in time.errors { expect 0s <= own.spent <= found.errors[at].lasted }
 }
 
 test "an error gets the pauses after the runs that list it first" (steps: Steps) {
@@ -149,13 +149,13 @@ test "an error gets the pauses after the runs that list it first" (steps: Steps)
         and pause.first?.line == error.first_seen.line
     })
 
-    detail = time.error_details[at]
-    expect time.errors[at] == total(own) and detail.breaks == own.count(pause => pause.is_break)
+    timed = time.errors[at]
+    expect timed.spent == total(own) and timed.breaks == own.count(pause => pause.is_break)
 
     on_first = total(own.filter(pause => pause.first?.message == error.first_seen.message))
-    expect (detail.costliest == error.first_seen) == (on_first >= total(own) - on_first)
-    expect (detail.costliest.message == error.first_seen.message)
-      == (detail.costliest == error.first_seen)
+    expect (timed.costliest == error.first_seen) == (on_first >= total(own) - on_first)
+    expect (timed.costliest.message == error.first_seen.message)
+      == (timed.costliest == error.first_seen)
   }
 }
 
@@ -242,7 +242,7 @@ test "the report lists each obstacle that took time, with its mark" (steps: Step
   time = time_of(found)
   var marks = time.stalls.filter(stall => stall.spent > 0s).map(stall => not stall.is_reliable)
   for at, error in found.errors {
-    if time.errors[at] > 0s { marks.push(not error.is_reliable) }
+    if time.errors[at].spent > 0s { marks.push(not error.is_reliable) }
   }
 
   page = report.as_text([found], top: 100)

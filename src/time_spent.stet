@@ -10,7 +10,7 @@ fn Study.time_spent(self, lives: [Life]) -> TimeSpent {
   claim adds_up(result, @clock.pauses)
   claim result.errors.size == lives.size
   claim every at, own in result.errors {
-    0 <= own.micros() <= micros_lived(lives[at], @played.runs, @clock.pauses)
+    0 <= own.spent.micros() <= micros_lived(lives[at], @played.runs, @clock.pauses)
   }
 
   // Each part has just the pauses after the runs that are its own.
@@ -48,19 +48,28 @@ fn Study.time_spent(self, lives: [Life]) -> TimeSpent {
     )
   }
 
-  timed = List.filled_by(found.size, index => @timed_stall(found[index], totals.stalls[index]))
-  prove timed.map(stall => stall.spent.micros()) == totals.stalls.map(own => own.worked.micros())
-  prove timed.sum(stall => stall.spent.micros()) == totals.stalls.sum(own => own.worked.micros())
+  timed_errors = List.filled_by(lives.size, index => TimedError {
+    spent: totals.errors[index].worked,
+    breaks: totals.errors[index].breaks,
+    costliest: seen(costliest_sighting(lives[index], index, spells), @played.runs),
+  })
+
+  timed_stalls =
+    List.filled_by(found.size, index => @timed_stall(found[index], totals.stalls[index]))
+  prove timed_errors.map(error => error.spent.micros())
+    == totals.errors.map(own => own.worked.micros())
+  prove timed_errors.sum(error => error.spent.micros())
+    == totals.errors.sum(own => own.worked.micros())
+  prove timed_stalls.map(stall => stall.spent.micros())
+    == totals.stalls.map(own => own.worked.micros())
+  prove timed_stalls.sum(stall => stall.spent.micros())
+    == totals.stalls.sum(own => own.worked.micros())
   TimeSpent {
     worked: @clock.between(0, events.size - 1).worked,
     before_first_run: totals.start.worked,
     after_passing: totals.after_passing.worked,
-    errors: totals.errors.map(own => own.worked),
-    stalls: timed,
-    error_details: List.filled_by(lives.size, index => ErrorDetail {
-      breaks: totals.errors[index].breaks,
-      costliest: seen(costliest_sighting(lives[index], index, spells), @played.runs),
-    }),
+    errors: timed_errors,
+    stalls: timed_stalls,
     spells,
   }
 }
