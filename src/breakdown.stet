@@ -1,14 +1,13 @@
 // Adds up where the time went, over all of an exercise's students.
-import ./findings { Findings, TimeSpent, TimedStall }
+import ./findings { Findings, TimeSpent, TimedFindings, TimedStall }
 import ./ledger { Owner }
 
 pub data Row { label: Text, spent: Duration = 0s, students: Int = 0, is_reliable: Bool = true }
 
 // Returns a row for each label that has any time, longest first.
-pub fn rows(group: [Findings]) -> List<Row> {
+pub fn rows(group: [TimedFindings]) -> List<Row> {
   var by_label = Map<Str, Row>()
-  for found in group {
-    time = found.time else panic("the time was asked for")
+  for TimedFindings { found, time } in group {
     var counted = Set<Str>()
     for spell in time.spells {
       label = label_of(spell.owner, found, time)

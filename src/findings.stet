@@ -33,6 +33,11 @@ pub data Findings {
 
 pub Findings is Json
 
+// Findings that are known to have their time.
+pub data TimedFindings { found: read Findings, time: read TimeSpent }
+
+pub fn Findings.timed(self) -> TimedFindings? { TimedFindings { found: self, time: try @time } }
+
 // How things stood when the student last worked.
 pub data LeftOff {
   time: Moment,

@@ -2,15 +2,15 @@
 import printf
 import time
 import ./breakdown
-import ./findings { Ending, Findings, Hidden, LeftOff, Seen, Struggle, TimedStall }
+import ./findings { Ending, Findings, Hidden, LeftOff, Seen, Struggle, TimedFindings, TimedStall }
 import ./replay { Fault }
 import ./standing { Standing }
 import ./work_clock { Elapsed }
 
 const max_change_lines = 10
 
-// `all` has to be in order of exercise. `top` is how many struggles to list for each. Either all
-// the findings have their `time`, or none has.
+// `all` has to be in order of exercise. `top` is how many struggles or obstacles to list for each.
+// Either all the findings have their `time`, or none has.
 pub fn as_text(all: [Findings], top: Int) -> Text {
   if all.is_empty() { return "The log has no events.\n" }
 
@@ -18,11 +18,12 @@ pub fn as_text(all: [Findings], top: Int) -> Text {
   for group in all.chunks_by(found => found.exercise[..]) {
     if not page.text.is_empty() { page.line("") }
     page.line("== {group[0].exercise}: {group.size.with_noun("student")} ({tally(group)}) ==")
-    if group[0].time is none {
+    timed = group.filter_map(found => found.timed())
+    if timed.is_empty() {
       page.longest_struggles(group, top)
     } else {
-      page.where_time_went(group)
-      page.longest_obstacles(group, top)
+      page.where_time_went(timed)
+      page.longest_obstacles(timed, top)
     }
 
     page.stopping_points(group, :gave_up, "Where students gave up")
@@ -53,7 +54,7 @@ fn Page.heading(edit self, title: Str) {
 
 fn Page.detail(edit self, text: Str) { @line("    {text}") }
 
-fn Page.where_time_went(edit self, group: [Findings]) {
+fn Page.where_time_went(edit self, group: [TimedFindings]) {
   rows = breakdown.rows(group)
   if rows.is_empty() { return }
 
@@ -67,81 +68,84 @@ fn Page.where_time_went(edit self, group: [Findings]) {
   }
 }
 
-type Ranked { student: Str, struggle: read Struggle }
+// What a ranking lists. An error comes with the showing of it that's quoted.
+type Cause = error(struggle: read Struggle, quoted: read Seen) | stall(read TimedStall)
+type Entry { student: Str, cause: Cause, elapsed: Elapsed, shown_in: [Int], is_reliable: Bool }
 
+fn Entry.of_error(student: Str, struggle: Struggle, quoted: Seen, take elapsed: Elapsed) -> Entry {
+  Entry {
+    student,
+    cause: :error(struggle, quoted),
+    elapsed,
+    shown_in: struggle.shown_in,
+    is_reliable: struggle.is_reliable,
+  }
+}
+
+fn Entry.of_stall(student: Str, stall: TimedStall) -> Entry {
+  Entry {
+    student,
+    cause: :stall(stall),
+    elapsed: Elapsed { worked: stall.spent, breaks: stall.breaks },
+    shown_in: stall.shown_in,
+    is_reliable: stall.is_reliable,
+  }
+}
+
+// A struggle is an error with all the time that it lasted.
 fn Page.longest_struggles(edit self, group: [Findings], top: Int) {
-  var ranking = List<Ranked>()
+  var entries = List<Entry>()
   for found in group {
-    for struggle in found.errors { ranking.push(Ranked { student: found.student, struggle }) }
-  }
-
-  if ranking.is_empty() { return @heading("No errors.") }
-
-  ranking.sort_by(entry => (-entry.struggle.lasted, -entry.struggle.shown_in.size))
-  longest = ranking.first_items(top)
-  @heading("Longest struggles ({longest.size} of {ranking.size.with_noun("error")})")
-  for Ranked { student, struggle } in longest {
-    lasted = Elapsed { worked: struggle.lasted, breaks: struggle.breaks }
-    @entry_heading(student, lasted, struggle.is_reliable)
-    @struggle(struggle, struggle.first_seen)
-  }
-}
-
-type Cause = error(struggle: read Struggle, costliest: read Seen) | stall(read TimedStall)
-type Obstacle { student: Str, cause: Cause, own: Elapsed, shown_in: [Int], is_reliable: Bool }
-
-fn obstacles(found: Findings) -> List<Obstacle> {
-  spent = found.time else panic("the time was asked for")
-  var all = List<Obstacle>()
-  for index, struggle in found.errors {
-    timed = spent.errors[index]
-    all.push(Obstacle {
-      student: found.student,
-      cause: :error(struggle, timed.costliest),
-      own: Elapsed { worked: timed.spent, breaks: timed.breaks },
-      shown_in: struggle.shown_in,
-      is_reliable: struggle.is_reliable,
-    })
-  }
-
-  for stall in spent.stalls {
-    all.push(Obstacle {
-      student: found.student,
-      cause: :stall(stall),
-      own: Elapsed { worked: stall.spent, breaks: stall.breaks },
-      shown_in: stall.shown_in,
-      is_reliable: stall.is_reliable,
-    })
-  }
-
-  all
-}
-
-fn Page.longest_obstacles(edit self, group: [Findings], top: Int) {
-  var ranking = List<Obstacle>()
-  for found in group { ranking.append(obstacles(found)) }
-  ranking.retain(entry => entry.own.worked > 0s)
-  if ranking.is_empty() { return }
-
-  // The sort is stable, so errors that began in the same run stay in order of their numbers.
-  ranking.sort_by(entry => {
-    (-entry.own.worked, -entry.shown_in.size, entry.student, entry.shown_in[0])
-  })
-
-  longest = ranking.first_items(top)
-  @heading("Longest obstacles ({longest.size} of {ranking.size.with_commas()})")
-  for entry in longest {
-    @entry_heading(entry.student, entry.own, entry.is_reliable)
-    match entry.cause {
-      :error(struggle, costliest) => @struggle(struggle, costliest)
-      :stall(stall) => @stall(stall)
+    for struggle in found.errors {
+      lasted = Elapsed { worked: struggle.lasted, breaks: struggle.breaks }
+      entries.push(Entry.of_error(found.student, struggle, struggle.first_seen, lasted))
     }
   }
+
+  if entries.is_empty() { return @heading("No errors.") }
+
+  total = entries.size.with_noun("error")
+  @ranking("Longest struggles", total, entries, top)
 }
 
-fn Page.entry_heading(edit self, student: Str, elapsed: Elapsed, is_reliable: Bool) {
-  away = if elapsed.breaks > 0 { ", not counting {elapsed.breaks.with_noun("break")}" } else { "" }
-  @heading("  {student}: {span(elapsed.worked)}{away}{caveat(is_reliable)}")
+// An obstacle is an error or a stall with just its own time, if it has any.
+fn Page.longest_obstacles(edit self, group: [TimedFindings], top: Int) {
+  var entries = List<Entry>()
+  for TimedFindings { found, time: spent } in group {
+    for index, error in spent.errors {
+      own = Elapsed { worked: error.spent, breaks: error.breaks }
+      entries.push(Entry.of_error(found.student, found.errors[index], error.costliest, own))
+    }
+
+    for stall in spent.stalls { entries.push(Entry.of_stall(found.student, stall)) }
+  }
+
+  entries.retain(entry => entry.elapsed.worked > 0s)
+  if entries.is_empty() { return }
+
+  total = entries.size.with_commas()
+  @ranking("Longest obstacles", total, entries, top)
+}
+
+fn Page.ranking(edit self, title: Str, total: Str, take entries: List<Entry>, top: Int) {
+  // The sort is stable, so errors that began in the same run stay in order of their numbers.
+  entries.sort_by(entry => {
+    (-entry.elapsed.worked, -entry.shown_in.size, entry.student, entry.shown_in[0])
+  })
+
+  longest = entries.first_items(top)
+  @heading("{title} ({longest.size} of {total})")
+  for entry in longest { @entry(entry) }
+}
+
+fn Page.entry(edit self, entry: Entry) {
+  Elapsed { worked, breaks } = entry.elapsed
+  away = if breaks > 0 { ", not counting {breaks.with_noun("break")}" } else { "" }
+  @heading("  {entry.student}: {span(worked)}{away}{caveat(entry.is_reliable)}")
+  match entry.cause {
+    :error(struggle, quoted) => @struggle(struggle, quoted)
+    :stall(stall) => @stall(stall)
+  }
 }
 
 // `seen` is the showing of the error that's quoted.

@@ -34,6 +34,19 @@ test "the longest struggles come first, with the change that ended each" {
   expect not as_text(all, 2).contains("ann")
 }
 
+test "struggles that tie go by student, and then in the order that they began" {
+  var session = Session("a\nb\n")
+  session.run(:compile_error, [2, 1].map(line => Diagnostic { line, kind: "E" }))
+  session.run(:finished)
+  session.crash(1)
+  session.run(:passed)
+
+  lines = as_text([session.findings("a"), session.findings("b")], 4).lines()
+  starts = List.filled_by(lines.size, at => at).filter(at => lines[at].ends_with(": 1m 00s"))
+  expect starts.map(at => "{lines[at][2..3]} {lines[at + 1].trim()}")
+    == ["a E on line 2", "a E on line 1", "a NameError on line 1", "b E on line 2"]
+}
+
 test "a long change is cut short, and an empty one is named" {
   expect report_of(struggle_for(2, "x\n".repeat(11) + "x"))
     .contains("9 + x\n    ... and 3 more lines")

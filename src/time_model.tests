@@ -234,7 +234,8 @@ test "each row has all of a class's pauses with its label" (ann: Steps, bo: Step
   }
 
   expected.sort_with((a, b) => a.spent > b.spent or (a.spent == b.spent and a.label < b.label))
-  expect breakdown.rows([works[0].findings("ann"), works[1].findings("bo")]) == expected
+  group = [works[0].findings("ann"), works[1].findings("bo")]
+  expect breakdown.rows(group.filter_map(found => found.timed())) == expected
 }
 
 test "the report lists each obstacle that took time, with its mark" (steps: Steps) {
