@@ -30,8 +30,9 @@ fn Hunk.touches(self, line: Int) -> Bool { @old_line <= line < @old_line + @remo
 // The change that ended an error or a stall. One paste can end thousands of errors, so they share
 // its hunks, and each only puts them in its own order when it's printed.
 pub data Change {
-  hunks: Frozen<List<Hunk>>,  // From top to bottom.
-  error_line: Int? = none,    // In the old version.
+  hunks: Frozen<List<Hunk>>,    // From top to bottom.
+  error_line: Int? = none,      // In the old version. A stall has none.
+  new_error_line: Int? = none,  // In the new version, unless it was removed.
 }
 
 // A hunk on the error's own line comes first.
@@ -39,6 +40,35 @@ pub fn Change.as_shown(self) -> List<Hunk> {
   claim is_permutation(result, @hunks.value)
 
   @hunks.value.sorted_by(hunk => not (@error_line is some(line) and hunk.touches(line)))
+}
+
+// A line that a change removed or added.
+pub data ChangedLine { line: Int, is_added: Bool, text: Text }
+
+pub data Excerpt { lines: List<ChangedLine>, left_out: Int }
+
+// Returns the first lines of the hunks as they're shown. If that leaves any out, the error's own
+// line goes ahead of the rest, as it was and as it became, since it may be far down its hunk.
+pub fn Change.excerpt(self, max_lines: Size) -> Excerpt {
+  var lines = List<ChangedLine>()
+  for hunk in take @as_shown() {
+    for at, text in take hunk.removed {
+      lines.push(ChangedLine { line: hunk.old_line + at, is_added: false, text })
+    }
+
+    for at, text in take hunk.added {
+      lines.push(ChangedLine { line: hunk.new_line + at, is_added: true, text })
+    }
+  }
+
+  left_out = max(lines.size - max_lines, 0)
+  if left_out > 0 { lines.sort_by(changed => not @is_error_line(changed)) }
+  lines.truncate(max_lines)
+  Excerpt { lines, left_out }
+}
+
+fn Change.is_error_line(self, changed: ChangedLine) -> Bool {
+  changed.line == if changed.is_added { @new_error_line } else { @error_line }
 }
 
 pub Change is StandIn {

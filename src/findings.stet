@@ -74,16 +74,9 @@ pub data Seen { time: Moment, line: Int, code: Text, message: Text }
 // Runs that didn't reach an error, and the kinds of error that stopped them.
 pub data Hidden { runs: List<Int>, behind: List<Text> }
 
-// A run that bypassed or fixed an error. `change` leads to it from the last run that showed the
-// error.
-pub data Ending {
-  run: Int,
-  time: Moment,
-  change: Change,
-  line: Int? = none,  // The error's line in this run, unless it was removed.
-}
-
-pub Ending is Json { skip line }
+// A run that bypassed or fixed an error, or fixed a stall. `change` leads to it from the last run
+// that showed that.
+pub data Ending { run: Int, time: Moment, change: Change }
 
 // A run of code that had already been tried.
 pub data Retry { run: Int, time: Moment, first_tried_in: Int, is_reliable: Bool }

@@ -20,8 +20,8 @@ test "a struggle lasts until a run gets past it, and its fix leaves out what was
   expect struggle.first_seen.code == "bad" and struggle.last_seen.code == "worse"
   expect struggle.hidden == Hidden { runs: [3], behind: ["SyntaxError"] }
   hunk = Hunk { old_line: 2, removed: ["worse"], new_line: 2, added: ["good"] }
-  mend = Change { hunks: Frozen.of([hunk]), error_line: 2 }
-  expect struggle.fix == Ending { run: 4, time: Moment.epoch() + 2h + 8m, change: mend, line: 2 }
+  mend = Change { hunks: Frozen.of([hunk]), error_line: 2, new_error_line: 2 }
+  expect struggle.fix == Ending { run: 4, time: Moment.epoch() + 2h + 8m, change: mend }
 }
 
 test "the change on the error's own line comes first" {
@@ -126,8 +126,8 @@ test "only the first pass since an error last showed bypasses it, and doesn't fi
 
   struggle = session.findings().errors[0]
   hunk = Hunk { old_line: 1, removed: ["a"], new_line: 1, added: ["if a:"] }
-  mend = Change { hunks: Frozen.of([hunk]), error_line: 2 }
-  expect struggle.bypass == Ending { run: 5, time: Moment.epoch() + 7m, change: mend, line: 2 }
+  mend = Change { hunks: Frozen.of([hunk]), error_line: 2, new_error_line: 2 }
+  expect struggle.bypass == Ending { run: 5, time: Moment.epoch() + 7m, change: mend }
   expect struggle.fix is none and struggle.lasted == 6m
   expect struggle.hidden == Hidden { runs: [2, 3], behind: ["SyntaxError"] }
 }

@@ -2,6 +2,7 @@
 import printf
 import time
 import ./breakdown
+import ./change { ChangedLine, Excerpt }
 import ./findings { Ending, Findings, Hidden, LeftOff, Seen, Struggle, TimedFindings, TimedStall }
 import ./replay { Fault }
 import ./standing { Standing }
@@ -158,11 +159,9 @@ fn Page.struggle(edit self, struggle: Struggle, seen: Seen) {
 
   @shown_in(struggle.shown_in, struggle.first_seen.time)
   if struggle.hidden is some(hidden) { @detail("After it showed, it was {hiding(hidden)}.") }
-  if struggle.bypass is some(bypass) {
-    @ending(struggle.last_seen.line, bypass, "passed the exercise without reaching it")
-  }
+  if struggle.bypass is some(bypass) { @ending(bypass, "passed the exercise without reaching it") }
 
-  if struggle.fix is some(fix) { @ending(struggle.last_seen.line, fix, "got past it") }
+  if struggle.fix is some(fix) { @ending(fix, "got past it") }
   if struggle.bypass is none and struggle.fix is none { @detail("No run ever got past it.") }
 }
 
@@ -170,7 +169,7 @@ fn Page.stall(edit self, stall: TimedStall) {
   @detail(breakdown.stall_label(stall))
   @shown_in(stall.shown_in, stall.began)
   if stall.fix is some(fix) {
-    @ending(none, fix, "got past it")
+    @ending(fix, "got past it")
   } else {
     @detail("No run ever got past it.")
   }
@@ -187,53 +186,30 @@ fn Page.error(edit self, kind: Str, seen: Seen) {
   @detail("{gutter(seen.line)} | {seen.code}")
 }
 
-// A line that a change removed or added.
-type ChangedLine { line: Int, is_added: Bool, text: Str }
-
-// If the other side has a different line that would look the same, the spacing is spelled out.
-fn ChangedLine.text_among(self, rows: [ChangedLine]) -> Text {
-  has_twin = rows.any(other => {
-    other.is_added != @is_added and other.text != @text and printed(other.text) == printed(@text)
-  })
-
-  if has_twin {
-    @text.replace(" ", "·").replace("\t", "→").replace("\r", "␍")
-  } else {
-    copy @text
-  }
-}
-
-// `last_line` is where the error last showed. A stall has no line.
-fn Page.ending(edit self, last_line: Int?, ending: Ending, how: Str) {
+fn Page.ending(edit self, ending: Ending, how: Str) {
   summary = "Run {ending.run} {how} at {moment(ending.time)}"
-  hunks = ending.change.as_shown()
-  if hunks.is_empty() { return @detail("{summary}, with no change to the code.") }
-
-  var rows = List<ChangedLine>()
-  for hunk in hunks {
-    for at, text in hunk.removed {
-      rows.push(ChangedLine { line: hunk.old_line + at, is_added: false, text })
-    }
-
-    for at, text in hunk.added {
-      rows.push(ChangedLine { line: hunk.new_line + at, is_added: true, text })
-    }
-  }
-
-  if rows.size > max_change_lines {
-    rows.sort_by(row => if row.is_added { row.line != ending.line } else { row.line != last_line })
-  }
+  Excerpt { lines, left_out } = ending.change.excerpt(max_change_lines)
+  if lines.is_empty() { return @detail("{summary}, with no change to the code.") }
 
   @detail("{summary}, after this change:")
-  shown = rows.first_items(max_change_lines)
-  for row in shown {
-    sign = if row.is_added { "+" } else { "-" }
-    @detail("{gutter(row.line)} {sign} {row.text_among(shown)}")
+  for changed in lines {
+    sign = if changed.is_added { "+" } else { "-" }
+    @detail("{gutter(changed.line)} {sign} {text_among(changed, lines)}")
   }
 
-  if rows.size > max_change_lines {
-    @detail("... and {(rows.size - max_change_lines).with_noun("more line")}")
-  }
+  if left_out > 0 { @detail("... and {left_out.with_noun("more line")}") }
+}
+
+// If the other side has a different line that would look the same, the spacing is spelled out.
+fn text_among(changed: ChangedLine, lines: [ChangedLine]) -> Text {
+  text = changed.text
+  has_twin = lines.any(other => {
+    other.is_added != changed.is_added
+      and other.text != text
+      and printed(other.text) == printed(text)
+  })
+
+  if has_twin { text.replace(" ", "·").replace("\t", "→").replace("\r", "␍") } else { text }
 }
 
 fn Page.stopping_points(edit self, group: [Findings], standing: Standing, heading: Str) {

@@ -288,8 +288,11 @@ fn ending(life: Life, run: Int, runs: [Run], compared: Comparisons) -> Ending {
   Ending {
     run: run + 1,
     time: runs[run].time,
-    change: Change { hunks: compared[(last.run, run)], error_line: last.line },
-    line: line_after(last.line, runs[last.run + 1..=run]),
+    change: Change {
+      hunks: compared[(last.run, run)],
+      error_line: last.line,
+      new_error_line: line_after(last.line, runs[last.run + 1..=run]),
+    },
   }
 }
 
