@@ -36,11 +36,6 @@ pub data Replay { runs: List<Run>, unreliable: List<Stretch> }
 // Whether the events from `first` to `last`, inclusive, are all outside the unreliable stretches.
 pub fn Replay.is_reliable(self, first: Int, last: Int) -> Bool {
   claim result == every stretch in @unreliable { stretch.last < first or last < stretch.first }
-  claim every stretch in @unreliable {
-    every event in first..=last {
-      if stretch.first <= event <= stretch.last { not result }
-    }
-  }
 
   not @unreliable.any(stretch => stretch.first <= last and first <= stretch.last)
 }

@@ -143,7 +143,6 @@ fn skips(run: RunResult, place: Place) -> Bool {
 // code that runs before it, so the errors' own lines aren't enough.
 fn Spot.comes_before(self, error: Diagnostic) -> Bool {
   claim result == is_further_on(error, self)
-  claim if @calls.is_empty() and error.calls.is_empty() and error.line <= @place.line { not result }
 
   var depth = 0
   while depth < @calls.size and depth < error.calls.size {

@@ -1,5 +1,5 @@
 // Where a student stands with an exercise when the log ends.
-import ./events { Event }
+import ./events { Event, is_in_order }
 
 pub table Standing | label: Str {
   passed           | "passed"
@@ -15,10 +15,7 @@ pub fn Standing.of(events: [Event], log_end: Moment, give_up_after: Duration) ->
     == any event in events { event.action is :run(run) and run.outcome is :passed }
 
   // Nobody has given up who has edited or run anything lately,
-  claim if result is :gave_up
-      and (every i in 0..events.size {
-        every j in 0..i { events[j].time <= events[i].time }
-      }) {
+  claim if result is :gave_up and is_in_order(events) {
     every event in events {
       if event.action is not :snapshot(_) { log_end - event.time >= give_up_after }
     }
