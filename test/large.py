@@ -61,61 +61,76 @@ def stalling(rounds):
     yield dict(type="run", outcome="passed")
 
 
-def study(name, *options):
+def write_log(name, attempts, second_of=lambda attempt, action: action):
+    """Takes (student, exercise, actions), a second apart by default, and returns the path."""
+    path = name.replace(" ", "_") + ".jsonl"
+    with open(path, "w") as log:
+        for attempt, (student, exercise, actions) in enumerate(attempts):
+            for n, action in enumerate(actions):
+                log.write(event(second_of(attempt, n), student, exercise, **action))
+    return path
+
+
+def run(log, *options):
+    return subprocess.check_output([os.environ["PROGRAM"], *options, log])
+
+
+def study(log, *options):
     began = time.monotonic()
-    output = subprocess.check_output([os.environ["PROGRAM"], "--json", *options, "log"])
-    title = " ".join([name, *options])
-    print(f"{title}: {os.path.getsize('log') >> 20} MB in {time.monotonic() - began:.1f} s")
+    output = run(log, "--json", *options)
+    title = " ".join([log, *options[:1]])
+    print(f"{title}: {os.path.getsize(log) >> 20} MB in {time.monotonic() - began:.1f} s")
     return [json.loads(line) for line in output.splitlines()]
 
 
-def check_time(name, findings):
+def check_time(log, findings):
     """--time adds parts that make up the working time, and changes nothing else."""
-    timed = study(name, "--time")
+    timed = study(log, "--time")
     times = [found.pop("time") for found in timed]
-    assert timed == findings, name
+    assert timed == findings, log
     for found, spent in zip(findings, times):
         stalls = sum(stall["spent"] for stall in spent["stalls"])
         parts = spent["before_first_run"] + spent["after_passing"] + sum(spent["errors"]) + stalls
-        assert parts == spent["worked"], name
-        assert all(own <= e["lasted"] for own, e in zip(spent["errors"], found["errors"])), name
+        assert parts == spent["worked"], log
+        assert all(own <= e["lasted"] for own, e in zip(spent["errors"], found["errors"])), log
 
-    report = subprocess.check_output([os.environ["PROGRAM"], "--time", "log"])
-    assert b"Where the time went" in report and b"Longest obstacles" in report, name
+    report = run(log, "--time")
+    assert b"Where the time went" in report and b"Longest obstacles" in report, log
     return times
 
 
-def check(name, attempts, errors_each):
-    with open("log", "w") as log:
-        for student, exercise, actions in attempts:
-            log.writelines(event(n, student, exercise, **action) for n, action in enumerate(actions))
-
-    findings = study(name)
-    assert len(findings) == len(attempts), name
+def check_fixed(log, attempts, errors_each):
+    """Every attempt passes, with all its errors fixed."""
+    findings = study(log)
+    assert len(findings) == attempts, log
     for found in findings:
-        assert found["standing"] == "passed" and not found["unreliable"], name
-        assert len(found["errors"]) == errors_each, name
-        assert all("fix" in error for error in found["errors"]), name
+        assert found["standing"] == "passed" and not found["unreliable"], log
+        assert len(found["errors"]) == errors_each, log
+        assert all("fix" in error for error in found["errors"]), log
 
-    assert b"Longest struggles" in subprocess.check_output([os.environ["PROGRAM"], "log"]), name
-    check_time(name, findings)
+    assert b"Longest struggles" in run(log), log
+    check_time(log, findings)
 
 
-def check_picking():
-    """Half the students and one exercise of the school, whose log was the last to be written."""
+def check_school():
+    """The whole school, and then half its students on one exercise."""
+    school = [(f"s{s}", f"e{e}", pushed_down(50, 500)) for s in range(200) for e in range(10)]
+    log = write_log("a school", school)
+    check_fixed(log, attempts=len(school), errors_each=1)
+
     students = sorted(f"s{s}" for s in range(100))
-    options = ["--json", "--exercise=e1", *(f"--student={student}" for student in students)]
-    output = subprocess.check_output([os.environ["PROGRAM"], *options, "log"])
-    findings = [json.loads(line) for line in output.splitlines()]
+    findings = study(log, "--exercise=e1", *(f"--student={student}" for student in students))
     owners = [(found["exercise"], found["student"]) for found in findings]
     assert owners == [("e1", student) for student in students]
 
 
-def check_stalls(rounds):
-    with open("log", "w") as log:
-        log.writelines(event(n, "ann", "sum", **action) for n, action in enumerate(stalling(rounds)))
+def check_attempt(name, actions, errors):
+    check_fixed(write_log(name, [("ann", "sum", actions)]), attempts=1, errors_each=errors)
 
-    [spent] = check_time("many stalls", study("many stalls"))
+
+def check_stalls(rounds):
+    log = write_log("many stalls", [("ann", "sum", stalling(rounds))])
+    [spent] = check_time(log, study(log))
     assert [stall["spent"] for stall in spent["stalls"]] == [1, rounds] + [1] * (rounds - 1)
 
 
@@ -124,23 +139,19 @@ def check_juggler(exercises, rounds):
     actions = [dict(type="snapshot", text="bad\n"), crash(1)]
     actions += [dict(type="edit", offset=0)] * rounds
     actions += [dict(type="run", outcome="passed", skipped=[1])] * rounds
-    with open("log", "w") as log:
-        for e in range(exercises):
-            for n, action in enumerate(actions):
-                log.write(event((n * exercises + e) / 100, "ann", f"e{e}", **action))
+    attempts = [("ann", f"e{e}", actions) for e in range(exercises)]
+    log = write_log("a juggler", attempts, lambda e, n: (n * exercises + e) / 100)
 
-    errors = [error for found in study("a juggler") for error in found["errors"]]
+    errors = [error for found in study(log) for error in found["errors"]]
     assert len(errors) == exercises
     for error in errors:
         assert error["lasted"] == 0 and error["breaks"] == rounds + 1, error
         assert error["bypass"]["run"] == 2 and "fix" not in error and "hidden" not in error, error
 
 
-school = [(f"s{s}", f"e{e}", pushed_down(50, 500)) for s in range(200) for e in range(10)]
-check("a school", school, 1)
-check_picking()
-check("a long struggle", [("ann", "sum", pushed_down(1000, 20_000))], 1)
-check("a staircase", [("ann", "sum", staircase(2000))], 2000)
-check("a long paste", [("ann", "sum", pasted_over(50_000))], 1)
+check_school()
+check_attempt("a long struggle", pushed_down(1000, 20_000), errors=1)
+check_attempt("a staircase", staircase(2000), errors=2000)
+check_attempt("a long paste", pasted_over(50_000), errors=1)
 check_juggler(2000, 100)
 check_stalls(100_000)
