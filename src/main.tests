@@ -131,3 +131,18 @@ test "the sample class gives the sample report" with scenarios {
       == CommandResult { stdout: sample_report.utf8_lossy() }
   })
 }
+
+const readme: [u8] = embed "../README.md"
+
+test "the examples in README.md run as they're shown" with scenarios {
+  page = readme.utf8_lossy()
+  (_, some(rest)) = page.cut_text("tmp/main <<'END'\n") else panic("it has an example")
+  (log, _) = rest.cut_text("END\n")
+  with_tool(() => {
+    result = run_command("", input: log)
+    expect result.exit_code == 0 and page.contains("```\n{result.stdout}```")
+
+    rows = run_command("--time", input: sample_log).stdout.lines()[2..8].map(row => "    {row}\n")
+    expect page.contains("\n{rows.join("")}\n")
+  })
+}
