@@ -51,7 +51,7 @@ blank last line. A line that's cut and pasted unchanged is proved to be found, i
 was cut or written. That retyped lines really have the same text is checked on every call. It's also
 proved that a report of an open error's stage and kind on its line is that error, and that no report
 is dropped. That these steps add up is only tested. So are lines that are identical, split,
-rewritten, or both moved and changed, and the end of the file.
+rewritten, or both moved and changed, and errors that turn up on a new line or at the file's end.
 
 **An error is fixed only by a run that gets past it.** It's proved that its fix is the first run
 since it last showed that meets [the rule below](#when-an-error-counts-as-fixed). So a runtime error
